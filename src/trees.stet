@@ -1,4 +1,5 @@
 // Rooted trees. A Runge-Kutta method has one order condition for each of them.
+part proofs/trees
 
 // A tree is a lone root, or a smaller tree (the stem) with one more branch grafted on its root.
 // Grafting the same branches in another sequence gives another value for the same rooted tree.
@@ -16,8 +17,38 @@ pub spec fn node_count(tree: Tree) -> Int {
   }
 }
 
+// Whether two values are the same rooted tree: their branches pair off, in any sequence.
+pub spec fn is_same_tree(a: Tree, b: Tree) -> Bool {
+  :graft(stem, branch) = a else return b is :root
+  any at in 0..branch_count(b) {
+    is_same_tree(branch, branch_at(b, at)) and is_same_tree(stem, without_branch(b, at))
+  }
+}
+
+spec fn branch_count(tree: Tree) -> Int {
+  claim result >= 0
+
+  :graft(stem, _) = tree else return 0
+  branch_count(stem) + 1
+}
+
+// Branches are numbered from the one that was grafted last.
+spec fn branch_at(tree: Tree, at: Int) -> Tree {
+  :graft(stem, branch) = tree else return :root
+  if at == 0 { branch } else { branch_at(stem, at - 1) }
+}
+
+spec fn without_branch(tree: Tree, at: Int) -> Tree {
+  :graft(stem, branch) = tree else return :root
+  if at == 0 { stem } else { grafted(without_branch(stem, at - 1), branch) }
+}
+
+pub spec fn grafted(stem: Tree, branch: Tree) -> Tree { :graft(Frozen.of(stem), Frozen.of(branch)) }
+
 // An arbitrary total order on trees, which picks one sequence for each set of branches.
 fn precedes(a: Tree, b: Tree) -> Bool {
+  claim result == sorts_before(a, b)
+
   :graft(b_stem, b_branch) = b else return false
   :graft(a_stem, a_branch) = a else return true
   if a_branch == b_branch { precedes(a_stem, b_stem) } else { precedes(a_branch, b_branch) }
@@ -31,6 +62,8 @@ fn may_follow(stem: Tree, branch: Tree) -> Bool {
 
 // Generates the trees, one size at a time.
 pub type Generator { levels: List<List<Tree>> }
+  claim @levels.size >= 1
+  claim every order in 0..@levels.size { is_level(@levels[order], order) }
 
 pub fn Generator.new() -> Generator { Generator { levels: [[]] } }
 
@@ -39,19 +72,53 @@ pub fn Generator.order(self) -> Int { @levels.size - 1 }
 
 // Returns each rooted tree of the next size once.
 pub fn Generator.next(edit self) -> List<Tree> {
+  claim @order() == (old self).order() + 1
+  claim is_level(result, @order())
+  claim every tree in result { node_count(tree) == @order() }
+  claim every tree: Tree {
+    if node_count(tree) == @order() { result.count(listed => is_same_tree(tree, listed)) == 1 }
+  } by {
+    level_has_each_once(result, @order(), tree)
+  }
+
   order = @levels.size
   var level = List<Tree>()
   if order == 1 { level.push(:root) }
   for branch_size in 1..order {
-    for branch in @levels[branch_size] {
-      for stem in @levels[order - branch_size] {
-        if may_follow(stem, branch) { level.push(graft(stem, branch)) }
-      }
+    invariant every tree: Tree {
+      level.count_of(tree) == one_if(
+        is_canonical(tree) and node_count(tree) == order and last_branch_size(tree) < branch_size
+      )
     }
+
+    level.extend(grafts(@levels[order - branch_size], @levels[branch_size]))
   }
 
   @levels.push(level)
   level
+}
+
+// Grafts each of the branches on each of the stems that it may follow.
+fn grafts(stems: [Tree], branches: [Tree]) -> List<Tree> {
+  claim every tree: Tree { result.count_of(tree) == graft_count(stems, branches, tree) }
+
+  var trees = List<Tree>()
+  for done, branch in branches {
+    invariant every tree: Tree {
+      trees.count_of(tree) == graft_count(stems, branches[..done], tree)
+    }
+
+    for at, stem in stems {
+      invariant every tree: Tree {
+        trees.count_of(tree)
+          == graft_count(stems, branches[..done], tree) + graft_count(stems[..at], [branch], tree)
+      }
+
+      if may_follow(stem, branch) { trees.push(graft(stem, branch)) }
+    }
+  }
+
+  trees
 }
 
 // The subtrees that hang from the root.
