@@ -1,0 +1,109 @@
+// Exact fractions of any size.
+import big { Integer }
+import system
+
+// A fraction in lowest terms, so `==` compares values.
+pub type Fraction { pub readonly numerator: Integer, pub readonly denominator: Integer }
+  claim @denominator.value() > 0
+
+pub Fraction is Shown {
+  fn text(self) -> Text {
+    if @denominator.to_int() == 1 { "{@numerator}" } else { "{@numerator}/{@denominator}" }
+  }
+}
+
+// Whether this fraction equals top/bottom.
+pub spec fn Fraction.is_ratio(self, top: Int, bottom: Int) -> Bool {
+  @numerator.value() * bottom == top * @denominator.value()
+}
+
+pub fn Fraction.whole(number: Int) -> Fraction {
+  Fraction { numerator: Integer.from_int(number), denominator: Integer.from_int(1) }
+}
+
+pub fn Fraction.ratio(top: Integer, bottom: Integer) -> Fraction {
+  require not bottom.is_zero()
+  claim result.is_ratio(top.value(), bottom.value())
+
+  common = top.magnitude.gcd(bottom.magnitude).to_integer()
+  numerator = exact_quotient(top, common)
+  denominator = exact_quotient(bottom, common)
+  if denominator.negative {
+    Fraction { numerator: numerator.neg(), denominator: denominator.neg() }
+  } else {
+    Fraction { numerator, denominator }
+  }
+}
+
+// Divides a number by one of its factors.
+pub fn exact_quotient(number: Integer, factor: Integer) -> Integer {
+  claim result.value() * factor.value() == number.value()
+
+  division = number.div_rem_truncated(factor) else panic("a factor isn't zero")
+  if not division.remainder.is_zero() { panic("a factor leaves no remainder") }
+  division.quotient
+}
+
+pub fn Fraction.is_zero(self) -> Bool { @numerator.is_zero() }
+
+pub fn Fraction.neg(self) -> Fraction {
+  Fraction { numerator: @numerator.neg(), denominator: @denominator }
+}
+
+pub fn Fraction.add(self, other: Fraction) -> Fraction {
+  Fraction.ratio(
+    @numerator.mul(other.denominator).add(other.numerator.mul(@denominator)),
+    @denominator.mul(other.denominator),
+  )
+}
+
+pub fn Fraction.sub(self, other: Fraction) -> Fraction { @add(other.neg()) }
+
+pub fn Fraction.mul(self, other: Fraction) -> Fraction {
+  Fraction.ratio(@numerator.mul(other.numerator), @denominator.mul(other.denominator))
+}
+
+pub fn Fraction.div(self, divisor: Fraction) -> Fraction {
+  require not divisor.is_zero()
+
+  Fraction.ratio(@numerator.mul(divisor.denominator), @denominator.mul(divisor.numerator))
+}
+
+// Reads forms such as 3, -7/24, 0.125 and 1./6., exactly as they're written.
+pub fn Fraction.parse(text: Str) -> Fraction? {
+  // Text that's copied from a paper often has the typographic minus sign.
+  if (text.strip_prefix("-") else text.strip_prefix("−")) is some(unsigned) {
+    return parse_unsigned(unsigned).map(value => value.neg())
+  }
+
+  parse_unsigned(text.trim_prefix("+"))
+}
+
+fn parse_unsigned(text: Str) -> Fraction? {
+  (top, bottom) = text.cut('/')
+  dividend = try parse_decimal(top)
+  divisor = try parse_decimal(bottom else "1")
+  if divisor.is_zero() { none } else { dividend.div(divisor) }
+}
+
+fn parse_decimal(text: Str) -> Fraction? {
+  (whole, after_point) = text.cut('.')
+  places = after_point else ""
+  digits = try big.Nat.parse_decimal("{whole}{places}", system.no_limit)
+  Fraction.ratio(digits.to_integer(), power_of_ten(places.size))
+}
+
+fn power_of_ten(exponent: Size) -> Integer { Integer.from_int(10).pow(exponent) }
+
+// The first two digits and the exponent, as in -1.6e-3. It uses no float, so that a tiny number
+// can't turn into zero.
+pub fn Fraction.scientific(self) -> Text {
+  if @is_zero() { return "0" }
+
+  shift = @denominator.decimal().size + 1
+  scaled = @numerator.abs().mul(power_of_ten(shift)).div_rem_truncated(@denominator)
+    else panic("a denominator isn't zero")
+  digits = scaled.quotient.decimal()
+  sign = if @numerator.negative { "-" } else { "" }
+  "{sign}{digits[..1]}.{digits[1..2]}e{digits.size - 1 - shift}"
+}

@@ -1,0 +1,43 @@
+fn of(top: Int, bottom: Int) -> Fraction {
+  Fraction.ratio(Integer.from_int(top), Integer.from_int(bottom))
+}
+
+type Divisor = i16 where it != 0
+
+test "arithmetic agrees with the school rules" (p: i16, q: Divisor, r: i16, s: Divisor) {
+  (a, b, c, d) = (Int(p), Int(q), Int(r), Int(s))
+  expect of(a, b).add(of(c, d)) == of(a * d + c * b, b * d)
+  expect of(a, b).sub(of(c, d)) == of(a * d - c * b, b * d)
+  expect of(a, b).mul(of(c, d)) == of(a * c, b * d)
+  expect of(a, b).div(of(d, b)) == of(a, d)
+  expect (of(a, b) == of(c, d)) == (a * d == c * b)
+}
+
+test "a fraction reads back from its text" (top: Int, bottom: Divisor) {
+  expect Fraction.parse("{of(top, bottom)}") == of(top, bottom)
+}
+
+test "fractions print in lowest terms" { expect "{of(6, -4)} {of(0, -7)} {of(8, 4)}" == "-3/2 0 2" }
+
+test "decimals and signs are read exactly" {
+  expect Fraction.parse("0.125") == of(1, 8)
+  expect Fraction.parse("-.5") == of(-1, 2)
+  expect Fraction.parse("+1./6.") == of(1, 6)
+  expect Fraction.parse("−7/24") == of(-7, 24)
+  expect Fraction.parse("0.33333333333333333333333333333333") != of(1, 3)
+  expect Fraction.parse("1{"0".repeat(6000)}/3{"0".repeat(6000)}") == of(1, 3)
+}
+
+test "anything else is refused" {
+  text = each("", ".", "-", "--1", "+-1", "++1", "1/0", "1/0.0", "1/", "/2", "1/2/3", "1/-2")
+  expect Fraction.parse(text) is none
+  expect Fraction.parse(each("1.2.3", "1.-2", "1e3", "1,5", "l/2", " 1")) is none
+}
+
+test "the scientific form has two digits at any size" {
+  expect of(-1, 600).scientific() == "-1.6e-3"
+  expect of(1, 1).scientific() == "1.0e0"
+  expect of(1, 9).scientific() == "1.1e-1"
+  expect of(12345, 1).scientific() == "1.2e4"
+  expect Fraction.parse("0.{"0".repeat(499)}25").map(tiny => tiny.scientific()) == "2.5e-500"
+}
