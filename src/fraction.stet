@@ -46,6 +46,11 @@ pub fn exact_quotient(number: Integer, factor: Integer) -> Integer {
 
 pub fn Fraction.is_zero(self) -> Bool { @numerator.is_zero() }
 
+// The same as `==`, but proofs about it needn't know that a fraction is in lowest terms.
+pub fn Fraction.equals(self, other: Fraction) -> Bool {
+  @numerator.mul(other.denominator).compare(other.numerator.mul(@denominator)) == 0
+}
+
 pub fn Fraction.neg(self) -> Fraction {
   Fraction { numerator: @numerator.neg(), denominator: @denominator }
 }

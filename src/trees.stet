@@ -1,6 +1,8 @@
 // Rooted trees. A Runge-Kutta method has one order condition for each of them.
 part proofs/trees
 
+import big { Integer }
+
 // A tree is a lone root, or a smaller tree (the stem) with one more branch grafted on its root.
 // Grafting the same branches in another sequence gives another value for the same rooted tree.
 pub type Tree = root | graft(stem: Frozen<Tree>, branch: Frozen<Tree>)
@@ -119,6 +121,19 @@ fn grafts(stems: [Tree], branches: [Tree]) -> List<Tree> {
   }
 
   trees
+}
+
+fn Tree.order(self) -> Int {
+  :graft(stem, branch) = self else return 1
+  stem.order() + branch.order()
+}
+
+// The number of nodes, times the density of each branch.
+pub fn Tree.density(self) -> Integer { @branch_densities().mul_int(@order()) }
+
+fn Tree.branch_densities(self) -> Integer {
+  :graft(stem, branch) = self else return Integer.from_int(1)
+  stem.branch_densities().mul(branch.branch_densities().mul_int(branch.order()))
 }
 
 // The subtrees that hang from the root.

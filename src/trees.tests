@@ -27,3 +27,9 @@ test "no two trees have the same shape" {
     }
   }
 }
+
+test "the densities of the trees of five nodes are Butcher's" {
+  var generator = Generator.new()
+  for _ in 0..4 { _ = generator.next() }
+  expect generator.next().map(tree => "{tree.density()}").join(" ") == "5 10 20 15 30 20 40 60 120"
+}

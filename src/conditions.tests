@@ -1,0 +1,67 @@
+fn numbers(text: Str) -> List<Fraction> {
+  text.words().map(word => Fraction.parse(word) else panic("{word} isn't a number"))
+}
+
+fn method(c: Str, a: [Str], b: Str) -> Method {
+  Method { c: numbers(c), a: a.map(row => numbers(row)), b: numbers(b) }
+}
+
+const rk4: [Str] = ["0 0 0 0", "1/2 0 0 0", "0 1/2 0 0", "0 0 1 0"]
+
+test "well-known methods have their published orders" {
+  expect check(method("0", ["0"], "1")).order == 1
+  expect check(method("1/2", ["1/2"], "1")).order == 2
+  expect check(method("1/3 1", ["5/12 -1/12", "3/4 1/4"], "3/4 1/4")).order == 3
+  expect check(method("0 1/2 1", ["0 0 0", "5/24 1/3 -1/24", "1/6 2/3 1/6"], "1/6 2/3 1/6")).order
+    == 4
+
+  verdict = check(method("0 1/2 1/2 1", rk4, "1/6 1/3 1/3 1/6"))
+  expect verdict.order == 4 and verdict.tree_counts == [1, 1, 2, 4, 9]
+  expect verdict.tree_failures.size == 9 and verdict.row_failures.is_empty()
+}
+
+test "an error in the fortieth digit is a failure" {
+  expect check(method("0 1/2 1/2 1", rk4, "1/6 1/3 0.{"3".repeat(40)} 1/6")).order == 0
+}
+
+test "a wrong stage time leaves order 1, though the trees don't see it" {
+  verdict = check(method("0 1/2 1/3 1", rk4, "1/6 1/3 1/3 1/6"))
+  expect verdict.order == 1 and verdict.tree_order == 4
+  expect verdict.row_failures == [RowFailure { stage: 2, sum: numbers("1/2")[0] }]
+}
+
+// The conditions of the first three orders, as a textbook writes them out.
+fn textbook_sides(method: Method) -> List<List<(Fraction, Str)>> {
+  c = method.a.map(row => sum_of(row.size, j => row[j]))
+  (a, b, s) = (method.a, method.b, c.size)
+  [
+    [(sum_of(s, i => b[i]), "1")],
+    [(sum_of(s, i => b[i].mul(c[i])), "1/2")],
+    [
+      (sum_of(s, i => b[i].mul(c[i]).mul(c[i])), "1/3"),
+      (sum_of(s, i => sum_of(s, j => b[i].mul(a[i][j]).mul(c[j]))), "1/6"),
+    ],
+  ]
+}
+
+fn sum_of(count: Int, term: fn(Int) -> Fraction) -> Fraction {
+  var sum = Fraction.whole(0)
+  for at in 0..count { sum = sum.add(term(at)) }
+  sum
+}
+
+test "every small two-stage method gets the textbook's order and failures" {
+  entries = ["0", "1/3", "-1/3", "1"]
+  rows = ["{each(entries)} {each(entries)}", "{each(entries)} {each(entries)}"]
+  tried = method("0 0", [rows[0], rows[1]], each("3/4 1/4", "1/2 1/2", "1 1/3"))
+  verdict = check(tried)
+  for order, sides in textbook_sides(tried) {
+    wrong = sides.filter(((left, right)) => "{left}" != right).map(((left, _)) => left)
+    if wrong.is_empty() { continue }
+    expect verdict.tree_order == order
+    expect verdict.tree_failures.map(failure => failure.found) == wrong
+    return
+  }
+
+  expect verdict.tree_order >= 3
+}
