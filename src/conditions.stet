@@ -1,7 +1,10 @@
 // Tests a Runge-Kutta method against its order conditions.
+part weigher, proofs/weigher
+
 import big { Integer }
 import ./fraction { Fraction, exact_quotient }
-import ./trees { Generator, Tree }
+import ./theory { condition_holds, exactly, has_order, is_ratio, stage_weight, weighted_sum }
+import ./trees { Generator, Tree, node_count }
 
 // One method: its stage times c, its square matrix a and its weights b.
 pub data Method { c: List<Fraction>, a: List<List<Fraction>>, b: List<Fraction> }
@@ -24,28 +27,62 @@ pub data Verdict {
 // Tries one order after another until a condition fails. One always does, since s stages can't
 // reach an order above 2s.
 pub fn check(method: Method) -> Verdict {
+  // Every order up to the one that's reported holds, and no higher one does.
+  claim every order: Int { has_order(method, order) == (order <= result.order) }
+  claim theory.trees_hold(method, result.tree_order)
+
+  // Each failure is real, and no failure of a lower order was passed over.
+  claim every failure in result.tree_failures {
+    is_true_failure(method, failure) and node_count(failure.tree) == result.tree_order + 1
+  }
+
   row_failures = find_row_failures(method)
   var weigher = Weigher.new(method), generator = Generator.new(), tree_counts = List<Int>()
   loop {
+    invariant weigher.method == method and theory.trees_hold(method, generator.order())
+
     tree_order = generator.order()
     level = generator.next()
     tree_counts.push(level.size)
     tree_failures = weigher.find_failures(level)
     if not tree_failures.is_empty() {
+      prove not condition_holds(method, tree_failures[0].tree)
+      prove node_count(tree_failures[0].tree) == tree_order + 1
+
       // Stage times play no part in order 1.
       order = if row_failures.is_empty() { tree_order } else { min(tree_order, 1) }
       return Verdict { order, tree_order, tree_counts, tree_failures, row_failures }
     }
+
+    proof theory.level_is_enough(method, level, generator.order())
   }
+}
+
+pub spec fn is_true_failure(method: Method, failure: TreeFailure) -> Bool {
+  not condition_holds(method, failure.tree)
+    and theory.equals(weighted_sum(method, method.b, failure.tree), failure.found)
 }
 
 // The right side of a tree's condition: one over its density.
 pub fn target(tree: Tree) -> Fraction { Fraction.ratio(Integer.from_int(1), tree.density()) }
 
 fn find_row_failures(method: Method) -> List<RowFailure> {
+  claim result.is_empty() == theory.row_sums_hold(method)
+
   var failures = List<RowFailure>()
   for stage, row in method.a {
+    invariant failures.is_empty() == every done in 0..stage {
+      theory.equals(theory.row_sum(method.a[done]), method.c[done])
+    }
+
     sum = total(row)
+    proof theory.ratios_compare(
+      theory.row_sum(row),
+      sum.numerator.value(),
+      sum.denominator.value(),
+      method.c[stage].numerator.value(),
+      method.c[stage].denominator.value(),
+    )
     if not sum.equals(method.c[stage]) { failures.push(RowFailure { stage, sum }) }
   }
 
@@ -53,97 +90,16 @@ fn find_row_failures(method: Method) -> List<RowFailure> {
 }
 
 fn total(row: [Fraction]) -> Fraction {
+  claim theory.equals(theory.row_sum(row), result)
+
   var sum = Fraction.whole(0)
-  for entry in row { sum = sum.add(entry) }
+  for at, entry in row {
+    invariant theory.equals(theory.row_sum(row[..at]), sum)
+
+    next = sum.add(entry)
+    proof theory.fractions_add(theory.row_sum(row[..at]), sum, entry, next)
+    sum = next
+  }
+
   sum
-}
-
-// Fractions over one denominator. Sums of their products need no greatest common divisors, which
-// would take most of the time.
-data Vector { tops: List<Integer>, bottom: Integer }
-
-fn Vector.of(row: [Fraction], bottom: Integer) -> Vector {
-  var tops = List<Integer>()
-  for entry in row {
-    tops.push(exact_quotient(entry.numerator.mul(bottom), entry.denominator))
-  }
-
-  Vector { tops, bottom }
-}
-
-fn Vector.times(self, other: Vector) -> Vector {
-  var tops = List<Integer>()
-  for at, top in @tops { tops.push(top.mul(other.tops[at])) }
-  Vector { tops, bottom: @bottom.mul(other.bottom) }
-}
-
-// The numerator of the dot product, whose denominator is the product of the two bottoms.
-fn Vector.dot(self, other: Vector) -> Integer {
-  var sum = Integer.from_int(0)
-  for at, top in @tops { sum = sum.add(top.mul(other.tops[at])) }
-  sum
-}
-
-fn common_denominator(rows: [List<Fraction>]) -> Integer {
-  var common = Integer.from_int(1)
-  for row in rows {
-    for entry in row {
-      common = common.mul(Fraction.ratio(common, entry.denominator).denominator)
-    }
-  }
-
-  common
-}
-
-// Works out the left sides of one method's conditions.
-type Weigher {
-  a: List<Vector>,
-  a_bottom: Integer,
-  b: Vector,
-  factors: Map<Tree, Vector>,  // what each branch so far multiplies the stage weights by
-}
-
-fn Weigher.new(method: Method) -> Weigher {
-  a_bottom = common_denominator(method.a)
-  var a = List<Vector>()
-  for row in method.a { a.push(Vector.of(row, a_bottom)) }
-  Weigher { a, a_bottom, b: Vector.of(method.b, common_denominator([method.b])), factors: Map() }
-}
-
-fn Weigher.stage_weights(edit self, tree: Tree) -> Vector {
-  :graft(stem, branch) = tree else return Vector {
-    tops: List.filled(@a.size, Integer.from_int(1)),
-    bottom: Integer.from_int(1),
-  }
-
-  if not @factors.has(branch.value) {
-    branch_weights = @stage_weights(branch)
-    @factors[branch.value] = @apply_matrix(branch_weights)
-  }
-
-  factor = @factors[branch.value]
-  @stage_weights(stem).times(factor)
-}
-
-fn Weigher.apply_matrix(self, weights: Vector) -> Vector {
-  var tops = List<Integer>()
-  for row in @a { tops.push(row.dot(weights)) }
-  Vector { tops, bottom: @a_bottom.mul(weights.bottom) }
-}
-
-// Returns the left side of the tree's condition, unless the condition holds.
-fn Weigher.mismatch(edit self, tree: Tree) -> Fraction? {
-  weights = @stage_weights(tree)
-  top = @b.dot(weights)
-  bottom = @b.bottom.mul(weights.bottom)
-  if top.mul(tree.density()).compare(bottom) == 0 { none } else { Fraction.ratio(top, bottom) }
-}
-
-fn Weigher.find_failures(edit self, level: [Tree]) -> List<TreeFailure> {
-  var failures = List<TreeFailure>()
-  for tree in level {
-    if @mismatch(tree) is some(found) { failures.push(TreeFailure { tree, found }) }
-  }
-
-  failures
 }

@@ -124,14 +124,31 @@ fn grafts(stems: [Tree], branches: [Tree]) -> List<Tree> {
 }
 
 fn Tree.order(self) -> Int {
+  claim result == node_count(self)
+
   :graft(stem, branch) = self else return 1
   stem.order() + branch.order()
 }
 
 // The number of nodes, times the density of each branch.
-pub fn Tree.density(self) -> Integer { @branch_densities().mul_int(@order()) }
+pub spec fn density_of(tree: Tree) -> Int { node_count(tree) * branch_product(tree) }
+
+pub spec fn branch_product(tree: Tree) -> Int {
+  claim result >= 1
+
+  :graft(stem, branch) = tree else return 1
+  branch_product(stem) * (node_count(branch) * branch_product(branch))
+}
+
+pub fn Tree.density(self) -> Integer {
+  claim result.value() == density_of(self)
+
+  @branch_densities().mul_int(@order())
+}
 
 fn Tree.branch_densities(self) -> Integer {
+  claim result.value() == branch_product(self)
+
   :graft(stem, branch) = self else return Integer.from_int(1)
   stem.branch_densities().mul(branch.branch_densities().mul_int(branch.order()))
 }

@@ -179,3 +179,20 @@ pub proof fn level_has_each_once(level: [Tree], order: Int, tree: Tree) {
     same_trees_have_one_form(tree, listed)
   }
 }
+
+proof fn inserting_multiplies_density(tree: Tree, branch: Tree) {
+  claim branch_product(inserted(tree, branch)) == branch_product(tree) * density_of(branch)
+
+  if tree is :graft(stem, _) { inserting_multiplies_density(stem, branch) }
+}
+
+pub proof fn form_keeps_density(tree: Tree) {
+  claim branch_product(canonical(tree)) == branch_product(tree)
+  claim density_of(canonical(tree)) == density_of(tree)
+
+  if tree is :graft(stem, branch) {
+    form_keeps_density(stem)
+    form_keeps_density(branch)
+    inserting_multiplies_density(canonical(stem), canonical(branch))
+  }
+}
