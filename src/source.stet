@@ -1,0 +1,152 @@
+// Reads the text of a table, in the format that README.md describes.
+import ./fraction { Fraction }
+import ./recipe { Entry, Mark, Place, Recipe }
+
+// A table, and where each of its entries was written.
+pub type Source { pub readonly recipe: Recipe, spans: Map<Place, Span> }
+
+// Lines count from 0, and the rest are byte offsets in the line.
+data Span { line: Int, start: Int, end: Int }
+
+pub data SyntaxError { line_number: Int?, message: Text }
+
+fn error_at(line: Int, message: Text) -> SyntaxError {
+  SyntaxError { line_number: line + 1, message }
+}
+
+data Cell { entry: Entry, span: Span }
+
+// What the lines say, before they're checked against each other.
+data Draft {
+  times: List<Cell> = [],
+  matrix: List<Row> = [],
+  weights: List<Row> = [],
+  orders: Orders? = none,
+}
+
+data Row { line: Int, cells: List<Cell> }
+data Orders { line: Int, values: List<Int> }
+
+pub fn parse(text: Str) -> Source {
+  var draft = Draft {}
+  for line, whole in text.trim_prefix("\u{feff}").lines() { draft.add_line(line, whole.cut('#').0) }
+  draft.finish()
+}
+
+pub fn Source.line_number(self, place: Place) -> Int { @spans[place].line + 1 }
+
+fn Draft.add_line(edit self, line: Int, content: Str) {
+  if is_decoration(content) { return }
+  if content.trim().strip_prefix("order") is some(rest) {
+    if @orders is not none { fail error_at(line, "the order was already given") }
+    @orders = Orders { line, values: parse_orders(line, rest) }
+    return
+  }
+
+  bar = content.find('|')
+    else fail error_at(line, `expected a row such as "1/2 | 0 1/2", or "order 4"`)
+  times = parse_cells(line, content[..bar], 0)
+  row = Row { line, cells: parse_cells(line, content, bar + 1) }
+  match times {
+    [] => @weights.push(row)
+    [time] => {
+      if not @weights.is_empty() {
+        fail error_at(line, "the stages have to come before the weights")
+      }
+
+      @times.push(time)
+      @matrix.push(row)
+    }
+    else => fail error_at(line, "expected one stage time before the bar, but found {times.size}")
+  }
+}
+
+// An empty line, or a rule such as ----+----.
+fn is_decoration(content: Str) -> Bool {
+  content.bytes.all(byte => byte.is_space() or "-+|".has(byte))
+}
+
+fn parse_orders(line: Int, text: Str) -> List<Int> {
+  var orders = List<Int>()
+  for word in text.words() {
+    order = word.to_int() else fail error_at(line, "\"{word}\" isn't an order")
+    if order < 1 { fail error_at(line, "an order has to be at least 1") }
+    orders.push(order)
+  }
+
+  orders
+}
+
+const spaces = ascii_set_where(byte => byte.is_space())
+
+fn parse_cells(line: Int, content: Str, from: Int) -> List<Cell> {
+  var cells = List<Cell>(), end = from
+  for word in content[from..].words() {
+    start = content.skip(end, spaces)
+    end = start + word.size
+    entry = parse_entry(word)
+      else fail error_at(line, "\"{word}\" isn't an entry such as -7/24, 0.5, 1/3?, 1/3! or ?")
+
+    cells.push(Cell { entry, span: Span { line, start, end } })
+  }
+
+  cells
+}
+
+fn parse_entry(word: Str) -> Entry? {
+  if word == "?" { return :blank }
+  if word.strip_suffix("?") is some(number) { return :given(try Fraction.parse(number), :suspect) }
+  if word.strip_suffix("!") is some(number) { return :given(try Fraction.parse(number), :trusted) }
+  :given(try Fraction.parse(word), :unmarked)
+}
+
+fn Draft.finish(self) -> Source {
+  @check_shape()
+
+  var cells = Map<Place, Cell>()
+  for stage, row in @matrix {
+    cells[:c(stage)] = @times[stage]
+    for column, cell in row.cells { cells[:a(stage, column)] = cell }
+  }
+
+  for index, row in @weights {
+    for stage, cell in row.cells { cells[:b(index, stage)] = cell }
+  }
+
+  recipe = Recipe {
+    stage_count: @matrix.size,
+    weight_rows: @weights.size,
+    orders: if @orders is some(orders) { orders.values } else { [] },
+    entries: Map.of_pairs(cells.map((place, cell) => (place, cell.entry))),
+  }
+
+  Source { recipe, spans: Map.of_pairs(cells.map((place, cell) => (place, cell.span))) }
+}
+
+fn Draft.check_shape(self) {
+  if @matrix.is_empty() {
+    fail SyntaxError { line_number: none, message: `there are no stages, such as "1/2 | 0 1/2"` }
+  }
+
+  if @weights.is_empty() {
+    fail SyntaxError {
+      line_number: none,
+      message: `there's no row of weights, such as "| 1/2 1/2"`,
+    }
+  }
+
+  stages = @matrix.size.with_noun("stage", "stages")
+  if @matrix.first_where(row => row.cells.size > @matrix.size) is some(row) {
+    fail error_at(row.line, "this row has {row.cells.size} entries, but the table has {stages}")
+  }
+
+  if @weights.first_where(row => row.cells.size != @matrix.size) is some(row) {
+    weights = row.cells.size.with_noun("weight", "weights")
+    fail error_at(row.line, "this row has {weights}, but the table has {stages}")
+  }
+
+  if @orders is some(orders) and orders.values.size != @weights.size {
+    wanted = @weights.size.with_noun("order", "orders")
+    fail error_at(orders.line, "expected {wanted}, one for each row of weights")
+  }
+}

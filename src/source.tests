@@ -1,0 +1,58 @@
+fn given(text: Str, mark: Mark) -> Entry {
+  :given(Fraction.parse(text) else panic("a number"), mark)
+}
+
+test "each entry is read into its place, with its mark" {
+  source = parse("# Heun and Euler\norder 2 1\n\n0 |\n1! | ?  # lost\n--+--\n| 0.5 1/2?\n  |1\t0\n")
+  expect source.recipe == Recipe {
+    stage_count: 2,
+    weight_rows: 2,
+    orders: [2, 1],
+    entries: Map.of_pairs<Place, Entry>([
+      (:c(0), given("0", :unmarked)),
+      (:c(1), given("1", :trusted)),
+      (:a(1, 0), :blank),
+      (:b(0, 0), given("1/2", :unmarked)),
+      (:b(0, 1), given("1/2", :suspect)),
+      (:b(1, 0), given("1", :unmarked)),
+      (:b(1, 1), given("0", :unmarked)),
+    ]),
+  }
+
+  expect source.line_number(:a(1, 0)) == 5
+  expect source.recipe.blanks() == [:a(1, 0)] and source.recipe.method(0) is none
+}
+
+test "entries that are left off a row are zeros" {
+  expect parse("0 |\n1 | 1\n| 0 1").recipe.method(0) is some(short)
+    and parse("0 | 0 0\n1 | 1 0\n| 0 1").recipe.method(0) == short
+}
+
+test "a file from Windows reads the same" {
+  expect parse("\u{feff}order 1\r\n0 |\r\n| 1\r\n").recipe == parse("order 1\n0 |\n| 1").recipe
+}
+
+fn complaint(text: Str) -> Text {
+  _ = parse(text) catch e { return "{e.line_number else 0}: {e.message}" }
+  "accepted"
+}
+
+test "a mistake is reported with its line" {
+  expect complaint("") == `0: there are no stages, such as "1/2 | 0 1/2"`
+  expect complaint("0 |") == `0: there's no row of weights, such as "| 1/2 1/2"`
+  expect complaint("0 |\n1 1") == `2: expected a row such as "1/2 | 0 1/2", or "order 4"`
+  expect complaint("0 | 1/0") == `1: "1/0" isn't an entry such as -7/24, 0.5, 1/3?, 1/3! or ?`
+  expect complaint("0 | 1?!") == `1: "1?!" isn't an entry such as -7/24, 0.5, 1/3?, 1/3! or ?`
+  expect complaint("0 1 | 1") == "1: expected one stage time before the bar, but found 2"
+  expect complaint("0 |\n| 1\n1 | 1") == "3: the stages have to come before the weights"
+  expect complaint("0 | 0 0\n| 1") == "1: this row has 2 entries, but the table has 1 stage"
+  expect complaint("0 |\n1 | 1\n| 1") == "3: this row has 1 weight, but the table has 2 stages"
+  expect complaint("order four") == `1: "four" isn't an order`
+  expect complaint("order 0") == "1: an order has to be at least 1"
+  expect complaint("order 1\norder 1") == "2: the order was already given"
+  expect complaint("order 1\n0 |\n| 1\n| 1") == "1: expected 2 orders, one for each row of weights"
+}
+
+test "no text makes the reader panic" (before: Text, inside: Text, after: Text) {
+  _ = complaint("{before}0 |{inside}\n| 1{after}")
+}
