@@ -1,7 +1,13 @@
 // These tests run the real main on a simulated machine.
 import server/scenarios { CommandResult, run_command }
 
-fn with_tool(scene: fn()) { scenarios.run(main, autostart: false, scene) }
+const rk4: Str = embed "../tables/rk4.txt"
+const wicker_skamarock: Str = embed "../tables/wicker-skamarock.txt"
+const dormand_prince: Str = embed "../tables/dormand-prince.txt"
+
+fn with_tool(scene: fn()) {
+  scenarios.run(main, autostart: false, files: [("rk4", rk4)], scene)
+}
 
 test "the conditions up to order 4 are the textbook's eight" with scenarios {
   stdout = """
@@ -23,5 +29,83 @@ test "the conditions up to order 4 are the textbook's eight" with scenarios {
     expect run_command("conditions 4") == CommandResult { stdout }
     expect run_command("conditions 5").stdout.contains("sum b_i a_ij c_j a_ik c_k = 1/20\n")
     expect run_command("conditions 0").exit_code == 2
+  })
+}
+
+test "a true claim is confirmed, and the next order's first failures are shown" with scenarios {
+  stdout = """
+    Row sums: 4 of 4 hold
+
+    Weights b
+      order 1: 1 of 1 hold
+      order 2: 1 of 1 hold
+      order 3: 2 of 2 hold
+      order 4: 4 of 4 hold
+      order 5: 0 of 9 hold
+        [t,t,t,t]  sum b_i c_i^4 should be 1/5, but is 5/24 (off by 8.3e-3)
+        (8 more)
+      Order reached: 4. The claimed order 4 is confirmed.
+
+    """
+  with_tool(() => {
+    expect run_command("check rk4 -n 1") == CommandResult { stdout }
+  })
+}
+
+test "a false claim exits with 1" with scenarios {
+  stdout = """
+    Row sums: 3 of 3 hold
+
+    Weights b
+      order 1: 1 of 1 hold
+      order 2: 1 of 1 hold
+      order 3: 1 of 2 hold
+        [t,t]  sum b_i c_i^2 should be 1/3, but is 1/4 (off by -8.3e-2)
+      Order reached: 2. The claimed order 3 is NOT confirmed.
+
+    """
+  with_tool(() => {
+    expect run_command("check -", input: wicker_skamarock) == CommandResult { exit_code: 1, stdout }
+  })
+}
+
+test "a wrong stage time is named" with scenarios {
+  with_tool(() => {
+    result = run_command("check -", input: dormand_prince.replace("8/9 ", "7/9 "))
+    expect result.exit_code == 1
+    expect result.stdout.contains("line 8: c[5] is 7/9, but its row sums to 8/9 (off by 1.1e-1)")
+    expect result.stdout.count("Order reached: 1, because of the row sums.") == 2
+  })
+}
+
+test "both claims of an embedded pair have to hold" with scenarios {
+  with_tool(() => {
+    for (orders, exit_code) in [("5 4", 0), ("4 3", 0), ("5 5", 1), ("6 4", 1)] {
+      input = dormand_prince.replace("order 5 4", "order {orders}")
+      expect run_command("check -", input: input).exit_code == exit_code
+    }
+  })
+}
+
+test "a table needn't claim an order" with scenarios {
+  with_tool(() => {
+    result = run_command("check -", input: "0 |\n| 2")
+    expect result.exit_code == 0 and result.stdout.ends_with("  Order reached: 0.\n")
+  })
+}
+
+fn refusal(message: Str) -> CommandResult {
+  CommandResult { exit_code: 2, stderr: "rkcheck: {message}\n" }
+}
+
+test "input that can't be checked exits with 2" with scenarios {
+  with_tool(() => {
+    expect run_command("check x") == refusal(`"x": no such file or folder`)
+    expect run_command("check -", input: "order 1\norder 2")
+      == refusal("line 2: the order was already given")
+    expect run_command("check -", input: "0 |\n| ?")
+      == refusal("line 2: b[1] is blank. To solve for it, use repair")
+    scenarios.write_file("binary", [u8(0xff)])
+    expect run_command("check binary") == refusal("the table isn't UTF-8 text")
   })
 }

@@ -1,0 +1,74 @@
+// Words the result of a check.
+import ./audit { Audit }
+import ./conditions { RowFailure, TreeFailure, Verdict }
+import ./equations
+import ./fraction { Fraction }
+import ./recipe { Place }
+import ./source { Source }
+
+// Shows at most `max_failures` failures in each list.
+pub fn describe(source: Source, result: Audit, max_failures: Size) -> Text {
+  // The rows of weights share one matrix, so they have the same row sums.
+  var text = describe_row_sums(source, result.verdicts[0].row_failures, max_failures)
+  if not result.verdicts[0].row_failures.is_empty() {
+    text.add("  Order 2 needs them all. Below, each c_i stands for the sum of its row.\n")
+  }
+
+  for row, verdict in result.verdicts {
+    text.add("\nWeights {recipe.weights_name(row)}\n")
+    text.add(describe_trees(verdict, max_failures))
+    text.add(conclusion(verdict, source.recipe.orders.get(row)))
+  }
+
+  text
+}
+
+fn describe_row_sums(source: Source, failures: [RowFailure], max_failures: Size) -> Text {
+  heading = "Row sums: {tally(source.recipe.stage_count, failures.size)}\n"
+  heading + list(failures, max_failures, failure => {
+    place = Place.c(failure.stage)
+    time = source.recipe.value(place) else panic("a table that was checked has no blanks")
+    "line {source.line_number(place)}: {place} is {time}, but its row sums to "
+      + with_error(failure.sum, time)
+  })
+}
+
+fn describe_trees(verdict: Verdict, max_failures: Size) -> Text {
+  var text = ""
+  for index, count in verdict.tree_counts {
+    failure_count = if index == verdict.tree_order { verdict.tree_failures.size } else { 0 }
+    text.add("  order {index + 1}: {tally(count, failure_count)}\n")
+  }
+
+  text + list(verdict.tree_failures, max_failures, failure => describe_failure(failure))
+}
+
+fn describe_failure(failure: TreeFailure) -> Text {
+  target = conditions.target(failure.tree)
+  "{failure.tree.brackets()}  {equations.left_side(failure.tree)} should be {target}, but is "
+    + with_error(failure.found, target)
+}
+
+fn conclusion(verdict: Verdict, claimed: Int?) -> Text {
+  var text = "  Order reached: {verdict.order}"
+  text.add(if verdict.order < verdict.tree_order { ", because of the row sums." } else { "." })
+  if claimed is some(order) {
+    outcome = if audit.confirms(verdict, order) { "confirmed" } else { "NOT confirmed" }
+    text.add(" The claimed order {order} is {outcome}.")
+  }
+
+  text + "\n"
+}
+
+fn tally(count: Int, failure_count: Int) -> Text { "{count - failure_count} of {count} hold" }
+
+fn with_error(found: Fraction, wanted: Fraction) -> Text {
+  "{found} (off by {found.sub(wanted).scientific()})"
+}
+
+fn list<T>(failures: [T], max_failures: Size, describe_one: fn(T) -> Text) -> Text {
+  var text = ""
+  for failure in failures.first_items(max_failures) { text.add("    {describe_one(failure)}\n") }
+  if failures.size > max_failures { text.add("    ({failures.size - max_failures} more)\n") }
+  text
+}
