@@ -1,0 +1,142 @@
+// Proposes values for a table's unknown entries. Nothing here is trusted, since the repair module
+// rechecks every proposal.
+//
+// Each condition that's linear in the unknowns eliminates one of them. That can make other
+// conditions linear, so those are put aside and tried again.
+import ./conditions
+import ./fraction { Fraction }
+import ./linear { Linear, Term }
+import ./recipe { Place, Recipe }
+import ./trees { Generator, Tree }
+
+pub data Proposal {
+  values: Map<Place, Fraction>,
+  // The unknowns that no linear condition settled. They're as written, or 0 if they were blank.
+  unsettled: List<Place>,
+}
+
+type Condition = row_sum(stage: Int) | tree(row: Int, tree: Tree)
+
+data Contradiction {}
+
+// Returns none if the linear conditions contradict each other, so that no values would do. The
+// table has to claim its orders, and every blank has to be among the unknowns.
+pub fn propose(table: Recipe, unknowns: [Place]) -> Proposal? {
+  require not table.orders.is_empty()
+
+  var solver = Solver.new(table, unknowns)
+  solver.solve() catch Contradiction(_) { return none }
+  values = solver.unknowns.map((place, value) => {
+    (place, value.evaluate(free => table.value(free) else Fraction.whole(0)))
+  })
+
+  Proposal { values: Map.of_pairs(values), unsettled: solver.free }
+}
+
+type Solver {
+  table: Recipe,
+  unknowns: Map<Place, Linear>,  // each unknown, in terms of those that are still free
+  free: List<Place>,
+  factors: Map<Tree, List<Term>>,  // what each branch multiplies the stage weights by
+}
+
+fn Solver.new(table: Recipe, unknowns: [Place]) -> Solver {
+  Solver {
+    table,
+    unknowns: Map.of(unknowns, place => (place, Linear.unknown(place))),
+    free: copy unknowns,
+    factors: Map(),
+  }
+}
+
+fn Solver.solve(edit self) {
+  max_order = @table.orders.max() else panic("the table claims an order")
+
+  // Order 1 doesn't need the row sums, but they're still the best value for an unknown time.
+  var pending = List<Condition>(), generator = Generator.new()
+  for stage in 0..@table.stage_count {
+    if max_order > 1 or @unknowns.has(:c(stage)) { pending.push(:row_sum(stage)) }
+  }
+
+  while generator.order() < max_order and not @free.is_empty() {
+    level = generator.next()
+    for row, claimed in @table.orders {
+      if generator.order() <= claimed {
+        pending.extend(level.map(tree => Condition.tree(row, tree)))
+      }
+    }
+
+    loop {
+      free_count = @free.size
+      pending = @impose_linear(pending)
+      if @free.size == free_count { break }
+    }
+  }
+}
+
+// Imposes the conditions that are linear, and returns the rest.
+fn Solver.impose_linear(edit self, pending: [Condition]) -> List<Condition> {
+  var nonlinear = List<Condition>()
+  for condition in pending {
+    if @residual(condition) is some(equation) {
+      @impose(equation)
+    } else {
+      nonlinear.push(condition)
+    }
+  }
+
+  nonlinear
+}
+
+// Makes the expression zero.
+fn Solver.impose(edit self, equation: Linear) {
+  if equation.is_zero() { return }
+  if equation.is_constant() { fail Contradiction {} }
+
+  // Blanks go first, so that what stays free is a suspect entry, which keeps its written value.
+  candidates = equation.unknowns()
+  pivot = candidates.first_where(place => @table.value(place) is none) else candidates[0]
+  for _, edit value in @unknowns { value.eliminate(pivot, equation) }
+  @free.retain(place => place != pivot)
+  @factors.clear()
+}
+
+// The condition's left side minus its right, or none if that isn't linear.
+fn Solver.residual(edit self, condition: Condition) -> Linear? {
+  (row, tree, right) = match condition {
+    :row_sum(stage) => (@matrix_row(stage), Tree.root, @entry(:c(stage)))
+    :tree(row, tree) => (@weights(row), tree, Linear.of(conditions.target(tree)))
+  }
+
+  :linear(left) = linear.dot(row, @stage_weights(tree)) else return none
+  var difference = left
+  difference.add_multiple(Fraction.whole(-1), right)
+  difference
+}
+
+fn Solver.stage_weights(edit self, tree: Tree) -> List<Term> {
+  :graft(stem, branch) = tree else return List.filled(@table.stage_count, Term.whole(1))
+  stem_weights = @stage_weights(stem)
+  if not @factors.has(branch.value) {
+    branch_weights = @stage_weights(branch)
+    @factors[branch.value] = List.filled_by(@table.stage_count, stage => {
+      linear.dot(@matrix_row(stage), branch_weights)
+    })
+  }
+
+  factor = @factors[branch.value]
+  List.filled_by(@table.stage_count, stage => stem_weights[stage].times(factor[stage]))
+}
+
+fn Solver.matrix_row(self, stage: Int) -> List<Term> {
+  List.filled_by(@table.stage_count, column => Term.linear(@entry(:a(stage, column))))
+}
+
+fn Solver.weights(self, row: Int) -> List<Term> {
+  List.filled_by(@table.stage_count, stage => Term.linear(@entry(:b(row, stage))))
+}
+
+fn Solver.entry(self, place: Place) -> Linear {
+  if @unknowns.get(place) is some(value) { return value }
+  Linear.of(@table.value(place) else panic("every blank is an unknown"))
+}

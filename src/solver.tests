@@ -1,0 +1,42 @@
+import ./source
+
+// Solves for the blanks.
+fn solved(text: Str) -> Text {
+  table = source.parse(text).recipe
+  proposal = propose(table, table.blanks()) else return "contradiction"
+  values = proposal.values.map((place, value) => "{place}={value}")
+  (values + proposal.unsettled.map(place => "({place} is free)")).join(" ")
+}
+
+test "all the weights follow from the stages" {
+  expect solved("order 4\n0 |\n1/2 | 1/2\n1/2 | 0 1/2\n1 | 0 0 1\n| ? ? ? ?")
+    == "b[1]=1/6 b[2]=1/3 b[3]=1/3 b[4]=1/6"
+}
+
+test "entries that multiply each other are found one after another" {
+  expect solved("order 3\n0 |\n1/2 | ?\n1 | ? ?\n| ? ? ?")
+    == "a[2,1]=1/2 a[3,1]=-1 a[3,2]=2 b[1]=1/6 b[2]=2/3 b[3]=1/6"
+}
+
+test "a condition that was put aside is used once it's linear" {
+  // b[2] c[2] is in the condition of order 2, and only a[3,2] b[3] c[2], of order 3, gives c[2].
+  expect solved("order 3\n0 |\n? | ?\n1 | -1 2\n| ? ? 1/6")
+    == "c[2]=1/2 a[2,1]=1/2 b[1]=1/6 b[2]=2/3"
+}
+
+test "each row of weights is held to its own order" {
+  expect solved("order 2 1\n0 |\n1 | 1\n| ? ?\n| ? 0") == "b[1]=1/2 b[2]=1/2 b2[1]=1"
+}
+
+test "an unknown that nothing settles is reported" {
+  expect solved("order 1\n0 |\n1 | 1\n| ? ?") == "b[1]=1 b[2]=0 (b[2] is free)"
+}
+
+test "a blank time is its row's sum, even at order 1" {
+  expect solved("order 1\n? | 1/3\n| 1") == "c[1]=1/3"
+}
+
+test "conditions that can't all hold are a contradiction" {
+  expect solved("order 3\n0 |\n1 | 1\n| ? ?") == "b[1]=1/2 b[2]=1/2"  // left to the recheck
+  expect solved("order 2\n0 |\n0 | 0\n| ? ?") == "contradiction"
+}
