@@ -43,6 +43,10 @@ pub fn Recipe.blanks(self) -> List<Place> {
   @entries.keys().filter(place => @entries[place] is :blank)
 }
 
+pub fn Recipe.marked(self, mark: Mark) -> List<Place> {
+  @entries.keys().filter(place => @entries[place] is :given(_, given) and given == mark)
+}
+
 // The method that uses this row of weights, or none if one of its entries is blank.
 pub fn Recipe.method(self, row: Int) -> Method? {
   claim if result is some(method) { @is_method(row, method) }
