@@ -4,6 +4,7 @@ import io
 import system
 import ./audit
 import ./equations
+import ./repair
 import ./report
 import ./source { Source }
 
@@ -12,7 +13,8 @@ data Options { command: Command }
 
 type Command =
   | check(file: cli.FileOrDash, Check)  // report a table's order and its first failures
-  | conditions(order: Order)            // list the conditions up to an order
+  | repair(file: cli.FileOrDash)  // print the table with its blank or wrong entries solved for
+  | conditions(order: Order)  // list the conditions up to an order
 
 data Check {
   failures: Size = 5,  // how many failures to show
@@ -24,7 +26,7 @@ Options is cli.Cli { command as "COMMAND" }
 Check is cli.Cli { failures as "-n --failures N" }
 
 const order_not_reached: u8 = 1
-const bad_input: u8 = 2
+const trouble: u8 = 2
 
 data BadInput { message: Text }
 
@@ -50,9 +52,26 @@ fn check_table(file: cli.FileOrDash, options: Check) -> u8 {
   if result.is_confirmed { 0 } else { order_not_reached }
 }
 
+// Only the table goes to standard output, so that it can be saved or compared with the original.
+fn repair_table(file: cli.FileOrDash) -> u8 {
+  table = read_table(file)
+  found = repair.find(table.recipe) catch reason {
+    io.print_error(report.describe_no_repair(reason))
+    return if reason is :no_order_claimed { trouble } else { order_not_reached }
+  }
+
+  io.write_stdout(table.rewrite(found.table)) catch e {
+    return io.report(trouble, "rkcheck: the table wasn't written: {e}")
+  }
+
+  io.print_error(report.describe_repair(table, found))
+  0
+}
+
 fn run(command: Command) -> u8 {
   match command {
     :check(file, options) => check_table(file, options)
+    :repair(file) => repair_table(file)
     :conditions(order) => {
       equations.list(order, line => Console.print(line))
       0
@@ -63,6 +82,6 @@ fn run(command: Command) -> u8 {
 fn main() -> u8 {
   options = cli.read<Options>("rkcheck") catch e { return cli.report(e) }
   run(options.command) catch e {
-    io.report(bad_input, "rkcheck: {system.unquoted_line(e.message)}")
+    io.report(trouble, "rkcheck: {system.unquoted_line(e.message)}")
   }
 }

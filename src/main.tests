@@ -109,3 +109,44 @@ test "input that can't be checked exits with 2" with scenarios {
     expect run_command("check binary") == refusal("the table isn't UTF-8 text")
   })
 }
+
+test "a repair prints the table, and says what changed" with scenarios {
+  input = rk4.replace("| 1/6  1/3 ", "| ?    1/8?")
+  stderr = """
+    line 9: b[1] was blank, and becomes 1/6
+    line 9: b[2] was 1/8, and becomes 1/3
+    Rechecked: every condition of order 4 now holds.
+
+    """
+  with_tool(() => {
+    expect run_command("repair -", input: input) == CommandResult { stdout: rk4, stderr }
+  })
+}
+
+test "a table that's right is printed as it is" with scenarios {
+  stderr = "The table already has order 4. Nothing changed.\n"
+  with_tool(() => {
+    expect run_command("repair rk4") == CommandResult { stdout: rk4, stderr }
+  })
+}
+
+test "a repair that isn't forced says so" with scenarios {
+  with_tool(() => {
+    result = run_command("repair -", input: "order 1\n0 |\n1 | 1\n| ? ?\n")
+    expect result.exit_code == 0 and result.stdout == "order 1\n0 |\n1 | 1\n| 1 0\n"
+    expect result.stderr.contains("Other repairs may exist") and result.stderr.ends_with(": b[2]\n")
+  })
+}
+
+test "no table is printed if there's no repair" with scenarios {
+  (input, exit_code, message) = each(
+    ("0 |\n| ?", 2, "No order to restore."),
+    ("order 3\n0 |\n| ?", 1, "more than twice its number of stages"),
+    ("order 2\n0! |\n| ?", 1, "no values for the blank and suspect entries"),
+    ("order 2\n0 |\n? | ?\n| ? ?", 1, "don't appear linearly: c[2], b[2]\n"),
+  )
+  with_tool(() => {
+    result = run_command("repair -", input: input)
+    expect result.exit_code == exit_code and result.stdout == "" and result.stderr.contains(message)
+  })
+}

@@ -1,9 +1,10 @@
-// Words the result of a check.
+// Words the result of a check or a repair.
 import ./audit { Audit }
 import ./conditions { RowFailure, TreeFailure, Verdict }
 import ./equations
 import ./fraction { Fraction }
 import ./recipe { Place }
+import ./repair { NoRepair, Repair }
 import ./source { Source }
 
 // Shows at most `max_failures` failures in each list.
@@ -72,3 +73,37 @@ fn list<T>(failures: [T], max_failures: Size, describe_one: fn(T) -> Text) -> Te
   if failures.size > max_failures { text.add("    ({failures.size - max_failures} more)\n") }
   text
 }
+
+pub fn describe_repair(source: Source, found: Repair) -> Text {
+  orders = found.table.orders.map(order => "{order}").join(" and ")
+  if found.changed.is_empty() {
+    return "The table already has order {orders}. Nothing changed."
+  }
+
+  var lines = found.changed.map(place => describe_change(source, found, place))
+  lines.push("Rechecked: every condition of order {orders} now holds.")
+  if not found.unsettled.is_empty() {
+    lines.push("Other repairs may exist, so this may not be the published table.")
+    lines.push("Not solved for, but kept as written or set to 0 if blank: {names(found.unsettled)}")
+  }
+
+  lines.join("\n")
+}
+
+fn describe_change(source: Source, found: Repair, place: Place) -> Text {
+  before = if source.recipe.value(place) is some(value) { "{value}" } else { "blank" }
+  after = found.table.value(place) else panic("a repair has no blanks")
+  "line {source.line_number(place)}: {place} was {before}, and becomes {after}"
+}
+
+pub fn describe_no_repair(reason: NoRepair) -> Text {
+  match reason {
+    :no_order_claimed => `No order to restore. Add a line such as "order 4" to the table.`
+    :too_few_stages => "No repair: a method's order can't be more than twice its number of stages."
+    :impossible => "No repair: no values for the blank and suspect entries restore the order."
+    :nonlinear(places) => "No repair was found, since these entries don't appear linearly: "
+      + "{names(places)}\nFill in one of them, or remove its mark, and try again."
+  }
+}
+
+fn names(places: [Place]) -> Text { places.map(place => "{place}").join(", ") }

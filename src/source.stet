@@ -1,9 +1,9 @@
-// Reads the text of a table, in the format that README.md describes.
+// Reads and rewrites the text of a table, in the format that README.md describes.
 import ./fraction { Fraction }
 import ./recipe { Entry, Mark, Place, Recipe }
 
 // A table, and where each of its entries was written.
-pub type Source { pub readonly recipe: Recipe, spans: Map<Place, Span> }
+pub type Source { pub readonly recipe: Recipe, lines: List<Text>, spans: Map<Place, Span> }
 
 // Lines count from 0, and the rest are byte offsets in the line.
 data Span { line: Int, start: Int, end: Int }
@@ -28,12 +28,53 @@ data Row { line: Int, cells: List<Cell> }
 data Orders { line: Int, values: List<Int> }
 
 pub fn parse(text: Str) -> Source {
+  lines: List<Text> = text.trim_prefix("\u{feff}").split('\n').map(line => copy line)
   var draft = Draft {}
-  for line, whole in text.trim_prefix("\u{feff}").lines() { draft.add_line(line, whole.cut('#').0) }
-  draft.finish()
+  for line, whole in lines { draft.add_line(line, whole.cut('#').0) }
+  draft.finish(lines)
 }
 
 pub fn Source.line_number(self, place: Place) -> Int { @spans[place].line + 1 }
+
+// The same text with the entries that differ in `table` replaced. Comments and layout are kept.
+pub fn Source.rewrite(self, table: Recipe) -> Text {
+  // What the user takes away is the table that was checked.
+  claim reads_as(result, table)
+
+  // Going from right to left keeps the remaining spans valid.
+  var lines = @lines
+  for place in reverse @spans.keys() {
+    entry = table.entries[place]
+    if entry == @recipe.entries[place] { continue }
+    span = @spans[place]
+    lines[span.line] = replace_cell(lines[span.line], span, entry_text(entry))
+  }
+
+  text = lines.join("\n")
+  if not reads_as(text, table) { panic("the rewritten table reads back differently") }
+  text
+}
+
+fn reads_as(text: Str, table: Recipe) -> Bool {
+  source = parse(text) catch _ { return false }
+  source.recipe == table
+}
+
+// Keeps the next column where it was, if there's room.
+fn replace_cell(line: Str, span: Span, cell: Str) -> Text {
+  next = line.skip(span.end, " ")
+  gap = if next == span.end { 0 } else { max(next - span.start - cell.size, 1) }
+  "{line[..span.start]}{cell}{" ".repeat(gap)}{line[next..]}"
+}
+
+fn entry_text(entry: Entry) -> Text {
+  match entry {
+    :blank => "?"
+    :given(value, :unmarked) => "{value}"
+    :given(value, :suspect) => "{value}?"
+    :given(value, :trusted) => "{value}!"
+  }
+}
 
 fn Draft.add_line(edit self, line: Int, content: Str) {
   if is_decoration(content) { return }
@@ -100,7 +141,7 @@ fn parse_entry(word: Str) -> Entry? {
   :given(try Fraction.parse(word), :unmarked)
 }
 
-fn Draft.finish(self) -> Source {
+fn Draft.finish(self, lines: List<Text>) -> Source {
   @check_shape()
 
   var cells = Map<Place, Cell>()
@@ -120,7 +161,7 @@ fn Draft.finish(self) -> Source {
     entries: Map.of_pairs(cells.map((place, cell) => (place, cell.entry))),
   }
 
-  Source { recipe, spans: Map.of_pairs(cells.map((place, cell) => (place, cell.span))) }
+  Source { recipe, lines, spans: Map.of_pairs(cells.map((place, cell) => (place, cell.span))) }
 }
 
 fn Draft.check_shape(self) {

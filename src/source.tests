@@ -56,3 +56,9 @@ test "a mistake is reported with its line" {
 test "no text makes the reader panic" (before: Text, inside: Text, after: Text) {
   _ = complaint("{before}0 |{inside}\n| 1{after}")
 }
+
+test "rewriting changes only the entries that differ, and keeps the columns if it can" {
+  source = parse("0|\r\n?    | ?  # café\r\n| ? ? \r\n| 0.5! 2/4?\r\n")
+  table = parse("0 |\n1/2 | 1/2\n| -10/3 13/3\n| 1/2! 1/2?").recipe
+  expect source.rewrite(table) == "0|\r\n1/2  | 1/2 # café\r\n| -10/3 13/3 \r\n| 0.5! 2/4?\r\n"
+}
