@@ -56,7 +56,7 @@ fn check_table(file: cli.FileOrDash, options: Check) -> u8 {
 fn repair_table(file: cli.FileOrDash) -> u8 {
   table = read_table(file)
   found = repair.find(table.recipe) catch reason {
-    io.print_error(report.describe_no_repair(reason))
+    io.print_error(report.describe_no_repair(table, reason))
     return if reason is :no_order_claimed { trouble } else { order_not_reached }
   }
 

@@ -142,11 +142,38 @@ test "no table is printed if there's no repair" with scenarios {
   (input, exit_code, message) = each(
     ("0 |\n| ?", 2, "No order to restore."),
     ("order 3\n0 |\n| ?", 1, "more than twice its number of stages"),
+    ("order 2\n0 |\n| 1", 1, "can't be restored by changing one entry"),
     ("order 2\n0! |\n| ?", 1, "no values for the blank and suspect entries"),
     ("order 2\n0 |\n? | ?\n| ? ?", 1, "don't appear linearly: c[2], b[2]\n"),
   )
   with_tool(() => {
     result = run_command("repair -", input: input)
     expect result.exit_code == exit_code and result.stdout == "" and result.stderr.contains(message)
+  })
+}
+
+test "two swapped digits are found with no marks" with scenarios {
+  stderr = """
+    line 8: a[5,3] was 64484/6561, and becomes 64448/6561
+    Rechecked: every condition of order 5 and 4 now holds.
+
+    """
+  with_tool(() => {
+    expect run_command("repair -", input: dormand_prince.replace("64448", "64484"))
+      == CommandResult { stdout: dormand_prince, stderr }
+  })
+}
+
+test "when several entries could be the mistake, the user chooses" with scenarios {
+  stderr = """
+    Each of these 2 repairs restores the order, and has been rechecked:
+      line 4: b[1] was 1/2, and becomes 2/3
+      line 4: b[2] was 1/3, and becomes 1/2
+    To choose one, mark only its entry with ?.
+
+    """
+  with_tool(() => {
+    expect run_command("repair -", input: "order 1\n0 |\n1 | 1\n| 1/2 1/3")
+      == CommandResult { exit_code: 1, stderr }
   })
 }

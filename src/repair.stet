@@ -13,7 +13,8 @@ pub data Repair {
 pub type NoRepair =
   | no_order_claimed
   | too_few_stages
-  | impossible              // no values for the blank and suspect entries would do
+  | impossible  // no values for the blank and suspect entries would do, and no typo was found
+  | ambiguous(List<Repair>)  // each of these would do
   | nonlinear(List<Place>)  // these entries couldn't be solved for
 
 // What a user can rely on in a repair: it has the orders that they claimed, and what they trusted
@@ -28,23 +29,70 @@ pub spec fn is_sound(original: Recipe, repaired: Recipe) -> Bool {
     }
 }
 
+pub spec fn all_sound(original: Recipe, repairs: [Repair]) -> Bool {
+  every repair in repairs { is_sound(original, repair.table) }
+}
+
 spec fn is_trusted(table: Recipe, place: Place) -> Bool {
   table.entries.get(place) is none | some(:given(_, :trusted))
 }
 
+// Solves for the blank and suspect entries. If no values for them would do, it looks for one
+// mistyped entry among those that have no mark.
 pub fn find(table: Recipe) -> Repair {
   claim if succeeds { is_sound(table, result.table) }
+  claim if fails NoRepair.ambiguous(repairs) { all_sound(table, repairs) }
 
   if table.orders.is_empty() { fail NoRepair.no_order_claimed }
 
   // This is Butcher's bound. Without it, a mistyped order could have us list trees for ever.
   if table.orders.any(order => order > 2 * table.stage_count) { fail NoRepair.too_few_stages }
 
-  match attempt(table, table.blanks() + table.marked(:suspect)) {
-    :repaired(repair) => repair
-    :impossible => fail NoRepair.impossible
-    :nonlinear(places) => fail NoRepair.nonlinear(places)
+  marked = table.blanks() + table.marked(:suspect)
+  match attempt(table, marked) {
+    :repaired(repair) => if repair.unsettled.is_empty() {
+      repair
+    } else {
+      with_fewer_suspects(table) else repair
+    }
+    :nonlinear(places) => with_fewer_suspects(table) else fail NoRepair.nonlinear(places)
+    :impossible =>
+      with_one_more(table, marked, table.marked(:unmarked)) else fail NoRepair.impossible
   }
+}
+
+// When there are more suspects than the conditions can settle, it's likely that most are right.
+fn with_fewer_suspects(table: Recipe) -> Repair? {
+  claim if succeeds and result is some(repair) { is_sound(table, repair.table) }
+  claim if fails NoRepair.ambiguous(repairs) { all_sound(table, repairs) }
+
+  (blanks, suspects) = (table.blanks(), table.marked(:suspect))
+  repair = if attempt(table, blanks) is :repaired(found) {
+    found
+  } else {
+    try with_one_more(table, blanks, suspects)
+  }
+
+  kept = suspects.filter(place => not repair.changed.has(place))
+  Repair { ..repair, unsettled: repair.unsettled + kept }
+}
+
+// Tries each candidate in turn as one more unknown. If several would do, we can't tell which of
+// them was mistyped, so it fails.
+fn with_one_more(table: Recipe, unknowns: [Place], candidates: [Place]) -> Repair? {
+  proved require every place in unknowns { not is_trusted(table, place) }
+  proved require every place in candidates { not is_trusted(table, place) }
+  claim if succeeds and result is some(repair) { is_sound(table, repair.table) }
+  claim if fails NoRepair.ambiguous(repairs) { all_sound(table, repairs) }
+
+  var repairs = List<Repair>()
+  for candidate in candidates {
+    :repaired(repair) = attempt(table, unknowns + [candidate]) else continue
+    if not repairs.any(other => other.table == repair.table) { repairs.push(repair) }
+  }
+
+  if repairs.size > 1 { fail NoRepair.ambiguous(repairs) }
+  repairs.pop()
 }
 
 type Attempt = repaired(Repair) | impossible | nonlinear(List<Place>)

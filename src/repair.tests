@@ -1,3 +1,5 @@
+import arrays
+import ./fraction { Fraction }
 import ./source
 
 const rk4: Str = embed "../tables/rk4.txt"
@@ -61,4 +63,91 @@ test "there has to be an order to restore, which the stages could reach" {
   expect find(read("0 |\n| ?")) fails NoRepair.no_order_claimed
   expect find(read("order 45\n? | ? ?\n? | ? ?\n| ? ?")) fails NoRepair.too_few_stages
   expect changes("order 2\n? | ?\n| ?") == "c[1]=1/2 a[1,1]=1/2 b[1]=1"
+}
+
+fn mistyped(original: Recipe, place: Place, mark: recipe.Mark) -> Recipe {
+  var table = original
+  value = original.value(place) else panic("a published table has no blanks")
+  table.entries[place] = :given(value.add(Fraction.whole(1)), mark)
+  table
+}
+
+test "one mistyped entry is found with no marks at all" {
+  original = read(each(rk4, dormand_prince))
+  place = each(original.entries.keys())
+  expect find(mistyped(original, place, :unmarked))
+    == Repair { table: original, changed: [place], unsettled: [] }
+}
+
+test "a mistyped entry that's trusted stays, so there's no repair" {
+  original = read(each(rk4, dormand_prince))
+  expect find(mistyped(original, each(original.entries.keys()), :trusted)) fails NoRepair.impossible
+}
+
+// Stages 1 and 3 of this table have the same time, so order 3 can't tell their columns apart.
+test "where two entries can make up for each other, both repairs are offered" {
+  original = read(ars)
+  place = each(original.entries.keys())
+  pair = [Place.a(2, 0), :a(2, 2)]
+  other_pair = [Place.a(3, 0), :a(3, 2)]
+  twins = if pair.has(place) { pair } else { other_pair }
+  if not twins.has(place) {
+    expect find(mistyped(original, place, :unmarked)).table == original
+    expect find(mistyped(original, place, :trusted)) fails NoRepair.impossible
+    return
+  }
+
+  expect find(mistyped(original, place, :unmarked)) fails NoRepair.ambiguous(repairs)
+    and repairs.flat_map(repair => repair.changed) == twins
+    and repairs.any(repair => repair.table == original)
+  expect find(mistyped(original, place, :trusted)).changed == twins.filter(twin => twin != place)
+}
+
+test "a mistyped entry is found beside a blank" {
+  expect changes(dormand_prince.replace("49/176", "?").replace("32/9", "23/9"))
+    == "a[6,4]=49/176 a[4,3]=32/9"
+}
+
+test "a zero that was left off isn't filled in" {
+  expect find(read("order 2\n1/2 |\n| 1")) fails NoRepair.impossible
+  expect changes("order 2\n1/2 | 0\n| 1") == "a[1,1]=1/2"
+}
+
+test "if everything is suspect, the one wrong entry is still found" {
+  original = read(rk4)
+  var table = mistyped(original, :a(2, 1), :suspect)
+  for _, edit entry in table.entries {
+    if entry is :given(value, _) { entry = :given(value, :suspect) }
+  }
+
+  repair = find(table)
+  expect repair.changed == [:a(2, 1)] and repair.table.method(0) == original.method(0)
+}
+
+table Cell     | text: Str {
+  zero         | "0"
+  half         | "1/2"
+  one          | "1"
+  blank        | "?"
+  suspect_half | "1/2?"
+  suspect_one  | "1?"
+  trusted_zero | "0!"
+  trusted_half | "1/2!"
+}
+
+type SmallOrder = Int where 1 <= it <= 3
+
+test "a repair of any small table changes one unmarked entry at most, and is final" (
+  order: SmallOrder,
+  cells: [Cell; 8],
+) {
+  [c1, a11, a12, c2, a21, a22, b1, b2] = arrays.map(cells, cell => cell.text)
+  table = read("order {order}\n{c1} | {a11} {a12}\n{c2} | {a21} {a22}\n| {b1} {b2}")
+  repair = find(table) catch _ { return }
+  expect repair.changed.count(place => table.marked(:unmarked).has(place)) <= 1
+  for place, entry in table.entries {
+    expect (repair.table.entries[place] != entry) == repair.changed.has(place)
+  }
+
+  expect find(repair.table).changed.is_empty()
 }

@@ -96,14 +96,32 @@ fn describe_change(source: Source, found: Repair, place: Place) -> Text {
   "line {source.line_number(place)}: {place} was {before}, and becomes {after}"
 }
 
-pub fn describe_no_repair(reason: NoRepair) -> Text {
+pub fn describe_no_repair(source: Source, reason: NoRepair) -> Text {
   match reason {
     :no_order_claimed => `No order to restore. Add a line such as "order 4" to the table.`
     :too_few_stages => "No repair: a method's order can't be more than twice its number of stages."
-    :impossible => "No repair: no values for the blank and suspect entries restore the order."
+    :impossible => if source.recipe.blanks().is_empty()
+        and source.recipe.marked(:suspect).is_empty() {
+      "No repair: the order can't be restored by changing one entry that isn't trusted.\n{mark_more}"
+    } else {
+      "No repair: no values for the blank and suspect entries restore the order, and no single "
+        + "mistake was found in the unmarked ones.\n{mark_more}"
+    }
+    :ambiguous(repairs) => describe_choices(source, repairs)
     :nonlinear(places) => "No repair was found, since these entries don't appear linearly: "
       + "{names(places)}\nFill in one of them, or remove its mark, and try again."
   }
+}
+
+const mark_more = "If several entries may be wrong, mark each of them with ?."
+
+fn describe_choices(source: Source, repairs: [Repair]) -> Text {
+  var text = "Each of these {repairs.size} repairs restores the order, and has been rechecked:\n"
+  for found in repairs {
+    text.add("  {found.changed.map(place => describe_change(source, found, place)).join("; ")}\n")
+  }
+
+  text + "To choose one, mark only its entry with ?."
 }
 
 fn names(places: [Place]) -> Text { places.map(place => "{place}").join(", ") }
