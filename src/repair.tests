@@ -151,3 +151,18 @@ test "a repair of any small table changes one unmarked entry at most, and is fin
 
   expect find(repair.table).changed.is_empty()
 }
+
+// The published values are a solution, so it would be a lie to say that there's none, or that a
+// different one is forced.
+test "blanks in a correct table are never called impossible" (is_implicit: Bool, picks: List<u8>) {
+  original = read(if is_implicit { ars } else { dormand_prince })
+  places = original.entries.keys()
+  var table = copy original
+  for pick in picks { table.entries[places[Int(pick) % places.size]] = :blank }
+  repair = find(table) catch reason {
+    expect reason is :nonlinear(_)
+    return
+  }
+
+  expect repair.table == original or not repair.unsettled.is_empty()
+}

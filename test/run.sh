@@ -18,6 +18,19 @@ expect_text() {
   grep -qF -- "$2" "$1" || { echo "expected '$2' in $1, but got: $(cat "$1")"; exit 1; }
 }
 
+printf 'order 2\n0 |\n1 | 1\n| 1/2! 1/3\n' > mistyped
+expect_exit 1 "$PROGRAM" check mistyped
+expect_text out 'The claimed order 2 is NOT confirmed.'
+
+expect_exit 0 "$PROGRAM" repair mistyped
+expect_text err 'line 4: b[2] was 1/3, and becomes 1/2'
+mv out repaired
+expect_exit 0 "$PROGRAM" check repaired
+expect_text out 'The claimed order 2 is confirmed.'
+
+expect_exit 2 "$PROGRAM" check missing
+expect_text err 'no such file or folder'
+
 expect_exit 0 "$PROGRAM" conditions 10
 expect_text out 'order 10: 719 conditions'
 

@@ -1,0 +1,69 @@
+#!/usr/bin/env python3
+"""Runs the built program on large tables whose orders are known from theory."""
+import os
+import subprocess
+from fractions import Fraction
+
+
+def collocation(stages):
+    """An implicit method on evenly spaced times. An odd number of stages s gives order s + 1."""
+    times = [Fraction(i, stages - 1) for i in range(stages)]
+
+    def integral(j, end):
+        basis = [Fraction(1)]
+        for other in times[:j] + times[j + 1:]:
+            pairs = zip([0] + basis, basis + [0])
+            basis = [(lower - other * same) / (times[j] - other) for lower, same in pairs]
+        return sum(term * end ** (k + 1) / (k + 1) for k, term in enumerate(basis))
+
+    matrix = [[integral(j, time) for j in range(stages)] for time in times]
+    return matrix, matrix[-1][:]
+
+
+def extrapolation(order):
+    """Euler's method with 1, 2, ... steps, extrapolated: an explicit method of this order."""
+    matrix, weights = [[]], [Fraction(0)]
+    for steps in range(1, order + 1):
+        share = Fraction(1, steps)
+        for other in range(1, order + 1):
+            if other != steps:
+                share *= Fraction(steps, steps - other)
+        weights[0] += share
+        earlier = [0]
+        for _ in range(steps - 1):
+            matrix.append([Fraction(j in earlier, steps) for j in range(len(matrix))])
+            earlier.append(len(weights))
+            weights.append(share)
+    return matrix, weights
+
+
+def write(order, matrix, weights, replaced={}):
+    lines = [f"order {order}"]
+    for i, row in enumerate(matrix):
+        cells = [replaced.get((i, j), str(entry)) for j, entry in enumerate(row)]
+        lines.append(f"{sum(row)} | {' '.join(cells)}")
+    return "\n".join(lines + [f"| {' '.join(map(str, weights))}", ""])
+
+
+def run(command, text):
+    return subprocess.run(
+        [os.environ["PROGRAM"], command, "-"], input=text, capture_output=True, text=True
+    )
+
+
+def expect_order(order, method):
+    result = run("check", write(order, *method))
+    assert result.returncode == 0 and f"Order reached: {order}." in result.stdout, result
+
+
+def expect_repair(order, method, replaced):
+    result = run("repair", write(order, *method, replaced))
+    assert result.returncode == 0, result.stderr
+    assert result.stdout.split() == write(order, *method).split(), result.stderr
+
+
+if __name__ == "__main__":
+    expect_order(14, collocation(13))
+    expect_order(10, extrapolation(10))
+    expect_repair(10, extrapolation(10), {(45, 44): "1/19"})
+    expect_repair(12, collocation(11), {(5, j): "?" for j in range(11)})
