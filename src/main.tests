@@ -115,7 +115,7 @@ test "a repair prints the table, and says what changed" with scenarios {
   stderr = """
     line 9: b[1] was blank, and becomes 1/6
     line 9: b[2] was 1/8, and becomes 1/3
-    Rechecked: every condition of order 4 now holds.
+    Rechecked: every condition up to order 4 now holds.
 
     """
   with_tool(() => {
@@ -144,7 +144,7 @@ test "no table is printed if there's no repair" with scenarios {
     ("order 3\n0 |\n| ?", 1, "more than twice its number of stages"),
     ("order 2\n0 |\n| 1", 1, "can't be restored by changing one entry"),
     ("order 2\n0! |\n| ?", 1, "no values for the blank and suspect entries"),
-    ("order 2\n0 |\n? | ?\n| ? ?", 1, "don't appear linearly: c[2], b[2]\n"),
+    ("order 2\n0 |\n? | ?\n| ? ?", 1, "no linear condition settles these entries: c[2], b[2]\n"),
   )
   with_tool(() => {
     result = run_command("repair -", input: input)
@@ -155,7 +155,7 @@ test "no table is printed if there's no repair" with scenarios {
 test "two swapped digits are found with no marks" with scenarios {
   stderr = """
     line 8: a[5,3] was 64484/6561, and becomes 64448/6561
-    Rechecked: every condition of order 5 and 4 now holds.
+    Rechecked: every condition up to order 5 and 4 now holds.
 
     """
   with_tool(() => {

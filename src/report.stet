@@ -81,7 +81,7 @@ pub fn describe_repair(source: Source, found: Repair) -> Text {
   }
 
   var lines = found.changed.map(place => describe_change(source, found, place))
-  lines.push("Rechecked: every condition of order {orders} now holds.")
+  lines.push("Rechecked: every condition up to order {orders} now holds.")
   if not found.unsettled.is_empty() {
     lines.push("Other repairs may exist, so this may not be the published table.")
     lines.push("Not solved for, but kept as written or set to 0 if blank: {names(found.unsettled)}")
@@ -108,8 +108,8 @@ pub fn describe_no_repair(source: Source, reason: NoRepair) -> Text {
         + "mistake was found in the unmarked ones.\n{mark_more}"
     }
     :ambiguous(repairs) => describe_choices(source, repairs)
-    :nonlinear(places) => "No repair was found, since these entries don't appear linearly: "
-      + "{names(places)}\nFill in one of them, or remove its mark, and try again."
+    :nonlinear(places) => "No repair was found, since no linear condition settles these entries: "
+      + "{names(places)}\nFill in some of them, or remove their marks, and try again."
   }
 }
 
