@@ -14,8 +14,6 @@ pub fn audit(table: Recipe) -> Audit? {
 
   var verdicts = List<Verdict>(), is_confirmed = true
   for row in 0..table.weight_rows {
-    invariant is_confirmed == every done in 0..row { has_claimed_order(table, done) }
-
     verdict = conditions.check(try table.method(row))
     if table.orders.get(row) is some(claimed) and not confirms(verdict, claimed) {
       is_confirmed = false

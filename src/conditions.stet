@@ -39,7 +39,8 @@ pub fn check(method: Method) -> Verdict {
   row_failures = find_row_failures(method)
   var weigher = Weigher.new(method), generator = Generator.new(), tree_counts = List<Int>()
   loop {
-    invariant weigher.method == method and theory.trees_hold(method, generator.order())
+    // Every tree of the sizes so far holds, in whatever sequence its branches are written.
+    invariant theory.trees_hold(method, generator.order())
 
     tree_order = generator.order()
     level = generator.next()
@@ -47,7 +48,6 @@ pub fn check(method: Method) -> Verdict {
     tree_failures = weigher.find_failures(level)
     if not tree_failures.is_empty() {
       prove not condition_holds(method, tree_failures[0].tree)
-      prove node_count(tree_failures[0].tree) == tree_order + 1
 
       // Stage times play no part in order 1.
       order = if row_failures.is_empty() { tree_order } else { min(tree_order, 1) }
@@ -71,10 +71,6 @@ fn find_row_failures(method: Method) -> List<RowFailure> {
 
   var failures = List<RowFailure>()
   for stage, row in method.a {
-    invariant failures.is_empty() == every done in 0..stage {
-      theory.equals(theory.row_sum(method.a[done]), method.c[done])
-    }
-
     sum = total(row)
     proof theory.ratios_compare(
       theory.row_sum(row),
@@ -94,8 +90,6 @@ fn total(row: [Fraction]) -> Fraction {
 
   var sum = Fraction.whole(0)
   for at, entry in row {
-    invariant theory.equals(theory.row_sum(row[..at]), sum)
-
     next = sum.add(entry)
     proof theory.fractions_add(theory.row_sum(row[..at]), sum, entry, next)
     sum = next

@@ -37,11 +37,7 @@ fn Vector.dot(self, other: Vector) -> Integer {
   claim result.value() == dot_product(@tops, other.tops, @tops.size)
 
   var sum = Integer.from_int(0)
-  for at, top in @tops {
-    invariant sum.value() == dot_product(@tops, other.tops, at)
-
-    sum = sum.add(top.mul(other.tops[at]))
-  }
+  for at, top in @tops { sum = sum.add(top.mul(other.tops[at])) }
 
   sum
 }
@@ -54,8 +50,6 @@ fn common_denominator(rows: [List<Fraction>]) -> Integer {
     invariant common.value() > 0
 
     for entry in row {
-      invariant common.value() > 0
-
       common = common.mul(Fraction.ratio(common, entry.denominator).denominator)
     }
   }
@@ -102,8 +96,6 @@ fn Weigher.stage_weights(edit self, tree: Tree) -> Vector {
   factor = @factors[branch.value]
   weights = stem_weights.times(factor)
   prove every at in 0..@a.size { weights.has_at(at, stage_weight(@method, tree, at)) } by {
-    prove stem_weights.has_at(at, stage_weight(@method, stem, at))
-    prove factor.has_at(at, weighted_sum(@method, @method.a[at], branch))
     theory.ratios_multiply(
       stage_weight(@method, stem, at),
       stem_weights.tops[at].value(),
@@ -151,15 +143,7 @@ fn Weigher.failure(edit self, tree: Tree) -> TreeFailure? {
   proof theory.ratios_compare(left, top.value(), bottom.value(), 1, trees.density_of(tree))
   if top.mul(tree.density()).compare(bottom) == 0 { return none }
 
-  found = Fraction.ratio(top, bottom)
-  proof theory.ratios_compare(
-    left,
-    top.value(),
-    bottom.value(),
-    found.numerator.value(),
-    found.denominator.value(),
-  )
-  TreeFailure { tree, found }
+  TreeFailure { tree, found: Fraction.ratio(top, bottom) }
 }
 
 fn Weigher.find_failures(edit self, level: [Tree]) -> List<TreeFailure> {

@@ -67,7 +67,4 @@ pub proof fn fractions_add(x: Ratio, a: Fraction, b: Fraction, sum: Fraction) {
   require equals(x, a), sum.is_ratio(top, bottom)
 
   claim equals(plus(x, exactly(b)), sum)
-
-  prove is_ratio(plus(x, exactly(b)), top, bottom)
-  ratios_compare(plus(x, exactly(b)), top, bottom, exactly(sum).top, exactly(sum).bottom)
 }

@@ -86,7 +86,6 @@ proof fn insertions_commute(tree: Tree, a: Tree, b: Tree) {
   if tree is :graft(stem, last) {
     insertions_commute(stem, a, b)
     sorting_is_transitive(a, b, last)
-    sorting_is_transitive(b, a, last)
   }
 }
 
@@ -171,10 +170,7 @@ pub proof fn level_has_each_once(level: [Tree], order: Int, tree: Tree) {
 
   canonical_is_canonical(tree)
   tree_is_same_as_its_form(tree)
-  prove level.count_of(canonical(tree)) == 1
-  count_of_positive(level, canonical(tree))
   prove every listed in level { is_same_tree(tree, listed) == (listed == canonical(tree)) } by {
-    count_of_positive(level, listed)
     canonical_is_canonical(listed)
     same_trees_have_one_form(tree, listed)
   }

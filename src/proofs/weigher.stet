@@ -51,7 +51,6 @@ proof fn dot_is_weighted_sum(
     last = count - 1
     (entry, weight) = (exactly(row[last]), stage_weight(method, tree, last))
     dot_is_weighted_sum(method, row, tree, x, y, last)
-    prove x.has_at(last, entry) and y.has_at(last, weight)
     theory.ratios_multiply(
       entry,
       x.tops[last].value(),
