@@ -11,3 +11,15 @@
 4. A suggested repair has been rechecked against all the conditions of the claimed order.
 5. A repair never changes an entry that I marked as trusted.
 6. The numbers that are checked are the ones that I typed, with nothing rounded.
+
+## Other rules
+- A repair needs an `order` line. It restores that order and no more, even if the published table has a higher one.
+- If several single entries could each be the mistake, all of those repairs are listed, no table is printed, and the exit code is 1.
+- If the conditions can't settle all the suspect entries, a repair that changes none of them comes first, and then one that changes just one.
+- An entry that no condition settles keeps its written value, or becomes 0 if it's blank. The result is rechecked like any other, and the exit code is 0.
+- A condition counts as nonlinear if any of its terms is a product of unknowns, even if those terms would cancel.
+- An entry that a repair changes loses its mark. A suspect entry that was right keeps its mark.
+- A zero that's written out is an ordinary entry, so a repair may change it even above the diagonal.
+- `check` refuses a table that has a blank, and takes suspect entries as they're written.
+- `check` goes on past the claimed order, until a condition fails.
+- "Off by" is the value found minus the value wanted, cut to two digits and not rounded.
