@@ -46,6 +46,10 @@ test "a suspect entry changes only if it's wrong" {
   expect changes(rk4.replace("1/6", "1/6?")) == ""
 }
 
+test "order 1 doesn't depend on the times, so a suspect time stays" {
+  expect changes("order 1\n0 | 0 ?\n1? | 0 0\n| 1? ?") == "a[1,2]=0 b[2]=0"
+}
+
 test "where there's a choice, a suspect entry keeps its value and a blank gives way" {
   expect changes("order 1\n0 |\n1 | 1\n| 1/4? ?") == "b[2]=3/4"
   expect changes("order 1\n0 |\n1 | 1\n| ? 1/4?") == "b[1]=3/4"

@@ -52,10 +52,10 @@ fn Solver.new(table: Recipe, unknowns: [Place]) -> Solver {
 fn Solver.solve(edit self) {
   max_order = @table.orders.max() else panic("the table claims an order")
 
-  // Order 1 doesn't need the row sums, but they're still the best value for an unknown time.
+  // Order 1 doesn't need the row sums, but they're still the best value for a blank time.
   var pending = List<Condition>(), generator = Generator.new()
   for stage in 0..@table.stage_count {
-    if max_order > 1 or @unknowns.has(:c(stage)) { pending.push(:row_sum(stage)) }
+    if max_order > 1 or @table.value(:c(stage)) is none { pending.push(:row_sum(stage)) }
   }
 
   while generator.order() < max_order and not @free.is_empty() {
