@@ -72,6 +72,6 @@ It's proved that no repair is offered without the first of these checks, and no 
 - The repaired text is read back, and has to give the table that was rechecked.
 
 ## What's only tested
-- Reading the table's numbers and marks from its text.
+- Reading the table's numbers, marks and orders from its text, and looking an entry up by its place. The proofs start from the table as it was read.
 - The wording of reports and equations, their counts, which rows are named as failing, and the exit codes.
 - That a repair is found when there is one, so "No repair" isn't proved. Nor is it proved that a repair changes at most one unmarked entry, or that it's the only one.

@@ -1,4 +1,3 @@
-import arrays
 import ./fraction { Fraction }
 import ./source
 
@@ -145,7 +144,7 @@ test "a repair of any small table changes one unmarked entry at most, and is fin
   order: SmallOrder,
   cells: [Cell; 8],
 ) {
-  [c1, a11, a12, c2, a21, a22, b1, b2] = arrays.map(cells, cell => cell.text)
+  [c1, a11, a12, c2, a21, a22, b1, b2] = cells.map(cell => cell.text) else panic("eight cells")
   table = read("order {order}\n{c1} | {a11} {a12}\n{c2} | {a21} {a22}\n| {b1} {b2}")
   repair = find(table) catch _ { return }
   expect repair.changed.count(place => table.marked(:unmarked).has(place)) <= 1
