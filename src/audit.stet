@@ -12,6 +12,13 @@ pub data Audit {
 pub fn audit(table: Recipe) -> Audit? {
   claim if result is some(audit) { audit.is_confirmed == has_claimed_orders(table) }
 
+  // Each row of weights gets the checker's verdict on that row.
+  claim if result is some(audit) {
+    audit.verdicts.size == table.weight_rows and every row, verdict in audit.verdicts {
+      table.method(row) is some(method) and verdict == conditions.check(method)
+    }
+  }
+
   var verdicts = List<Verdict>(), is_confirmed = true
   for row in 0..table.weight_rows {
     verdict = conditions.check(try table.method(row))

@@ -36,11 +36,26 @@ pub fn check(method: Method) -> Verdict {
     is_true_failure(method, failure) and node_count(failure.tree) == result.tree_order + 1
   }
 
+  // No failing tree of that order is left out or listed twice, however its branches are written.
+  claim every tree: Tree {
+    if node_count(tree) == result.tree_order + 1 {
+      result.tree_failures.count(failure => trees.is_same_tree(tree, failure.tree))
+        == if condition_holds(method, tree) { 0 } else { 1 }
+    }
+  }
+
+  // Each order up to that one has a count, which is its number of rooted trees.
+  claim result.tree_counts.size == result.tree_order + 1
+  claim every index, count in result.tree_counts { trees.is_tree_count(count, index + 1) }
+  claim are_row_failures(method, result.row_failures)
+
   row_failures = find_row_failures(method)
   var weigher = Weigher.new(method), generator = Generator.new(), tree_counts = List<Int>()
   loop {
     // Every tree of the sizes so far holds, in whatever sequence its branches are written.
     invariant theory.trees_hold(method, generator.order())
+    invariant tree_counts.size == generator.order()
+    invariant every index, count in tree_counts { trees.is_tree_count(count, index + 1) }
 
     tree_order = generator.order()
     level = generator.next()
@@ -48,6 +63,7 @@ pub fn check(method: Method) -> Verdict {
     tree_failures = weigher.find_failures(level)
     if not tree_failures.is_empty() {
       prove not condition_holds(method, tree_failures[0].tree)
+      proof failures_are_listed_once(method, level, tree_order + 1, tree_failures)
 
       // Stage times play no part in order 1.
       order = if row_failures.is_empty() { tree_order } else { min(tree_order, 1) }
@@ -63,14 +79,28 @@ pub spec fn is_true_failure(method: Method, failure: TreeFailure) -> Bool {
     and theory.equals(weighted_sum(method, method.b, failure.tree), failure.found)
 }
 
+// The list has just the stages whose times are wrong, each once and from the top down, with the
+// true sums of their rows.
+spec fn are_row_failures(method: Method, failures: [RowFailure]) -> Bool {
+  failures.map(failure => failure.stage)
+      == range_list(0, method.a.size).filter(stage => not theory.row_sum_holds(method, stage))
+    and every failure in failures {
+      method.a.get(failure.stage) is some(row) and theory.equals(theory.row_sum(row), failure.sum)
+    }
+}
+
 // The right side of a tree's condition: one over its density.
 pub fn target(tree: Tree) -> Fraction { Fraction.ratio(Integer.from_int(1), tree.density()) }
 
 fn find_row_failures(method: Method) -> List<RowFailure> {
   claim result.is_empty() == theory.row_sums_hold(method)
+  claim are_row_failures(method, result)
 
   var failures = List<RowFailure>()
   for stage, row in method.a {
+    invariant failures.map(failure => failure.stage)
+      == range_list(0, stage).filter(done => not theory.row_sum_holds(method, done))
+
     sum = total(row)
     proof theory.ratios_compare(
       theory.row_sum(row),

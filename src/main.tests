@@ -78,6 +78,20 @@ test "a wrong stage time is named" with scenarios {
   })
 }
 
+test "each wrong stage time is counted, and they're named from the top down" with scenarios {
+  start = """
+    Row sums: 1 of 4 hold
+        line 1: c[1] is 1, but its row sums to 0 (off by -1.0e0)
+        line 3: c[3] is 1/2, but its row sums to 3/4 (off by 2.5e-1)
+        (1 more)
+
+    """
+  with_tool(() => {
+    input = "1 |\n1 | 1\n1/2 | 1/4 1/2\n0 | 1\n| 1 0 0 0"
+    expect run_command("check - -n 2", input: input).stdout.starts_with(start)
+  })
+}
+
 test "both claims of an embedded pair have to hold" with scenarios {
   with_tool(() => {
     for (orders, exit_code) in [("5 4", 0), ("4 3", 0), ("5 5", 1), ("6 4", 1)] {

@@ -61,8 +61,12 @@ pub spec fn equals(x: Ratio, number: Fraction) -> Bool {
   is_ratio(x, number.numerator.value(), number.denominator.value())
 }
 
+pub spec fn row_sum_holds(method: Method, stage: Int) -> Bool {
+  0 <= stage < method.a.size and equals(row_sum(method.a[stage]), method.c[stage])
+}
+
 pub spec fn row_sums_hold(method: Method) -> Bool {
-  every stage in 0..method.a.size { equals(row_sum(method.a[stage]), method.c[stage]) }
+  every stage in 0..method.a.size { row_sum_holds(method, stage) }
 }
 
 pub spec fn trees_hold(method: Method, order: Int) -> Bool {

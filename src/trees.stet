@@ -62,6 +62,18 @@ fn may_follow(stem: Tree, branch: Tree) -> Bool {
   not precedes(branch, last)
 }
 
+// The list has each rooted tree of this size once, and nothing else.
+pub spec fn lists_each_once(level: [Tree], order: Int) -> Bool {
+  every tree in level { node_count(tree) == order } and every tree: Tree {
+    if node_count(tree) == order { level.count(listed => is_same_tree(tree, listed)) == 1 }
+  }
+}
+
+// Whether there are just this many rooted trees of this size.
+pub spec fn is_tree_count(count: Int, order: Int) -> Bool {
+  any level: List<Tree> { lists_each_once(level, order) and level.size == count }
+}
+
 // Generates the trees, one size at a time.
 pub type Generator { levels: List<List<Tree>> }
   claim @levels.size >= 1
@@ -82,6 +94,8 @@ pub fn Generator.next(edit self) -> List<Tree> {
   } by {
     level_has_each_once(result, @order(), tree)
   }
+
+  claim is_tree_count(result.size, @order())
 
   order = @levels.size
   var level = List<Tree>()

@@ -156,8 +156,12 @@ fn Weigher.find_failures(edit self, level: [Tree]) -> List<TreeFailure> {
     every tree in level { condition_holds(@method, tree) }
   }
 
+  claim result.map(failure => failure.tree) == failing_trees(@method, level)
+
   var failures = List<TreeFailure>()
-  for tree in level {
+  for at, tree in level {
+    invariant failures.map(failure => failure.tree) == failing_trees(@method, level[..at])
+
     if @failure(tree) is some(failure) { failures.push(failure) }
   }
 

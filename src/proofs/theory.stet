@@ -30,6 +30,16 @@ proof fn form_keeps_sum(method: Method, row: [Fraction], tree: Tree) {
   }
 }
 
+pub proof fn same_trees_have_one_condition(method: Method, a: Tree, b: Tree) {
+  claim if trees.is_same_tree(a, b) { condition_holds(method, a) == condition_holds(method, b) }
+
+  trees.same_trees_have_one_form(a, b)
+  form_keeps_sum(method, method.b, a)
+  form_keeps_sum(method, method.b, b)
+  trees.form_keeps_density(a)
+  trees.form_keeps_density(b)
+}
+
 pub proof fn level_is_enough(method: Method, level: [Tree], order: Int) {
   require trees.is_level(level, order), trees_hold(method, order - 1)
   require every tree in level { condition_holds(method, tree) }

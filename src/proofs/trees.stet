@@ -104,7 +104,7 @@ proof fn any_branch_may_be_last(tree: Tree, at: Int) {
   }
 }
 
-proof fn same_trees_have_one_form(a: Tree, b: Tree) {
+pub proof fn same_trees_have_one_form(a: Tree, b: Tree) {
   claim if is_same_tree(a, b) { canonical(a) == canonical(b) }
 
   if a is :graft(stem, branch) {

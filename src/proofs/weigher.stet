@@ -1,4 +1,4 @@
-// Which fractions the weigher's whole numbers stand for.
+// Which fractions the weigher's whole numbers stand for, and why it lists each failure once.
 part of conditions
 
 spec fn Vector.has_at(self, at: Int, value: theory.Ratio) -> Bool {
@@ -66,5 +66,41 @@ proof fn dot_is_weighted_sum(
       x.tops[last].value() * y.tops[last].value(),
       x.bottom.value() * y.bottom.value(),
     )
+  }
+}
+
+spec fn failing_trees(method: Method, level: [Tree]) -> [Tree] {
+  level.filter(tree => not condition_holds(method, tree))
+}
+
+proof fn failing_copies(method: Method, level: [Tree], tree: Tree) {
+  claim failing_trees(method, level).count(listed => trees.is_same_tree(tree, listed))
+    == if condition_holds(method, tree) {
+      0
+    } else {
+      level.count(listed => trees.is_same_tree(tree, listed))
+    }
+
+  if level.last() is some(last) {
+    failing_copies(method, level[..level.size - 1], tree)
+    theory.same_trees_have_one_condition(method, tree, last)
+  }
+}
+
+proof fn failures_are_listed_once(
+  method: Method,
+  level: [Tree],
+  order: Int,
+  failures: [TreeFailure],
+) {
+  require trees.lists_each_once(level, order)
+  require failures.map(failure => failure.tree) == failing_trees(method, level)
+  claim every tree: Tree {
+    if node_count(tree) == order {
+      failures.count(failure => trees.is_same_tree(tree, failure.tree))
+        == if condition_holds(method, tree) { 0 } else { 1 }
+    }
+  } by {
+    failing_copies(method, level, tree)
   }
 }
