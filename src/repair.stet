@@ -17,9 +17,16 @@ pub type NoRepair =
   | ambiguous(List<Repair>)  // each of these would do
   | nonlinear(List<Place>)  // these entries couldn't be solved for
 
-// What a user can rely on in a repair: it has the orders that they claimed, and what they trusted
-// is as they wrote it. A zero that they left off a row is trusted too.
-pub spec fn is_sound(original: Recipe, repaired: Recipe) -> Bool {
+// What a user can rely on in a repair.
+pub spec fn is_sound(original: Recipe, repair: Repair) -> Bool {
+  restores(original, repair.table)
+    and changes_one_unmarked_at_most(original, repair.table)
+    and lists_changes(original, repair.table, repair.changed)
+}
+
+// The table has the orders that the user claimed, and what they trusted is as they wrote it. A zero
+// that they left off a row is trusted too.
+spec fn restores(original: Recipe, repaired: Recipe) -> Bool {
   audit.has_claimed_orders(repaired)
     and repaired.orders == original.orders
     and repaired.stage_count == original.stage_count
@@ -29,18 +36,47 @@ pub spec fn is_sound(original: Recipe, repaired: Recipe) -> Bool {
     }
 }
 
+spec fn changes_one_unmarked_at_most(original: Recipe, repaired: Recipe) -> Bool {
+  every first: Place {
+    every second: Place {
+      if is_unmarked(original, first) and is_unmarked(original, second) and first != second {
+        not (differs(original, repaired, first) and differs(original, repaired, second))
+      }
+    }
+  }
+}
+
+// The list has each entry whose number or mark differs, once, and no other.
+spec fn lists_changes(original: Recipe, repaired: Recipe, changed: [Place]) -> Bool {
+  every place: Place {
+    changed.count_of(place) == Int(differs(original, repaired, place))
+  }
+}
+
+spec fn differs(original: Recipe, repaired: Recipe, place: Place) -> Bool {
+  repaired.entries.get(place) != original.entries.get(place)
+}
+
 pub spec fn all_sound(original: Recipe, repairs: [Repair]) -> Bool {
-  every repair in repairs { is_sound(original, repair.table) }
+  every repair in repairs { is_sound(original, repair) }
 }
 
 spec fn is_trusted(table: Recipe, place: Place) -> Bool {
   table.entries.get(place) is none | some(:given(_, :trusted))
 }
 
+spec fn is_unmarked(table: Recipe, place: Place) -> Bool {
+  table.entries.get(place) is some(:given(_, :unmarked))
+}
+
+spec fn is_blank_or_suspect(table: Recipe, place: Place) -> Bool {
+  table.entries.get(place) is some(:blank | :given(_, :suspect))
+}
+
 // Solves for the blank and suspect entries. If no values for them would do, it looks for one
 // mistyped entry among those that have no mark.
 pub fn find(table: Recipe) -> Repair {
-  claim if succeeds { is_sound(table, result.table) }
+  claim if succeeds { is_sound(table, result) }
   claim if fails NoRepair.ambiguous(repairs) { all_sound(table, repairs) }
 
   if table.orders.is_empty() { fail NoRepair.no_order_claimed }
@@ -63,7 +99,7 @@ pub fn find(table: Recipe) -> Repair {
 
 // When there are more suspects than the conditions can settle, it's likely that most are right.
 fn with_fewer_suspects(table: Recipe) -> Repair? {
-  claim if succeeds and result is some(repair) { is_sound(table, repair.table) }
+  claim if succeeds and result is some(repair) { is_sound(table, repair) }
   claim if fails NoRepair.ambiguous(repairs) { all_sound(table, repairs) }
 
   (blanks, suspects) = (table.blanks(), table.marked(:suspect))
@@ -80,9 +116,9 @@ fn with_fewer_suspects(table: Recipe) -> Repair? {
 // Tries each candidate in turn as one more unknown. If several would do, we can't tell which of
 // them was mistyped, so it fails.
 fn with_one_more(table: Recipe, unknowns: [Place], candidates: [Place]) -> Repair? {
-  proved require every place in unknowns { not is_trusted(table, place) }
+  proved require every place in unknowns { is_blank_or_suspect(table, place) }
   proved require every place in candidates { not is_trusted(table, place) }
-  claim if succeeds and result is some(repair) { is_sound(table, repair.table) }
+  claim if succeeds and result is some(repair) { is_sound(table, repair) }
   claim if fails NoRepair.ambiguous(repairs) { all_sound(table, repairs) }
 
   var repairs = List<Repair>()
@@ -97,16 +133,25 @@ fn with_one_more(table: Recipe, unknowns: [Place], candidates: [Place]) -> Repai
 
 type Attempt = repaired(Repair) | impossible | nonlinear(List<Place>)
 
-// Tries to restore the claimed orders by changing only these entries.
+// Tries to restore the claimed orders by changing only these entries. Only the last may be
+// unmarked.
 fn attempt(table: Recipe, unknowns: [Place]) -> Attempt {
   proved require every place in unknowns { not is_trusted(table, place) }
-  claim if result is :repaired(repair) { is_sound(table, repair.table) }
+  proved require every at in 0..unknowns.size - 1 { is_blank_or_suspect(table, unknowns[at]) }
+  claim if result is :repaired(repair) { is_sound(table, repair) }
 
   proposal = solver.propose(table, unknowns) else return :impossible
   var repaired = table, changed = List<Place>()
   for place in unknowns {
+    invariant lists_changes(table, repaired, changed)
+    invariant every other: Place {
+      if differs(table, repaired, other) {
+        unknowns.has(other) and repaired.value(other) == proposal.values.get(other)
+      }
+    }
+
     value = proposal.values[place]
-    if table.value(place) == value { continue }
+    if repaired.value(place) == value { continue }
     repaired.entries[place] = :given(value, :unmarked)
     changed.push(place)
   }

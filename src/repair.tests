@@ -169,3 +169,97 @@ test "blanks in a correct table are never called impossible" (is_implicit: Bool,
 
   expect repair.table == original or not repair.unsettled.is_empty()
 }
+
+// The one repair that's found, or each of those that the user has to choose from.
+fn offered(table: Recipe) -> List<Repair> {
+  repair = find(table) catch reason {
+    return if reason is :ambiguous(repairs) { repairs } else { [] }
+  }
+
+  [repair]
+}
+
+// Compares the tables themselves, and doesn't believe what the repair says that it changed.
+fn differences(table: Recipe, repair: Repair) -> List<Place> {
+  table.entries.keys().filter(place => repair.table.entries[place] != table.entries[place])
+}
+
+fn changes_to(mark: recipe.Mark, table: Recipe, repair: Repair) -> Int {
+  differences(table, repair).count(place => table.entries[place] is :given(_, had) and had == mark)
+}
+
+fn expect_fair(table: Recipe, repair: Repair) {
+  expect repair.table.entries.keys() == table.entries.keys()
+  expect Set.of(repair.changed) == Set.of(differences(table, repair))
+  expect repair.changed.size == differences(table, repair).size
+  expect changes_to(:trusted, table, repair) == 0 and changes_to(:unmarked, table, repair) <= 1
+  for place in repair.changed {
+    expect repair.table.entries[place] is :given(value, :unmarked) and table.value(place) != value
+  }
+
+  expect find(repair.table).changed.is_empty()
+}
+
+type StageCount = Int where 1 <= it <= 4
+type SmallOrders = List<SmallOrder> where 1 <= it.size <= 3
+
+test "repairs are fair with up to four stages and three rows of weights" (
+  stage_count: StageCount,
+  orders: SmallOrders,
+  is_explicit: Bool,
+  stages: [[Cell; 5]; 4],
+  weights: [[Cell; 4]; 3],
+) {
+  var text = "order {orders.map(order => "{order}").join(" ")}\n"
+  for stage, cells in stages[..stage_count] {
+    width = if is_explicit { stage } else { stage_count }
+    text.add("{cells[0].text} | {row_text(cells[1..1 + width])}\n")
+  }
+
+  for cells in weights[..orders.size] { text.add("| {row_text(cells[..stage_count])}\n") }
+  table = read(text)
+  for repair in offered(table) { expect_fair(table, repair) }
+}
+
+fn row_text(cells: [Cell]) -> Text { cells.map(cell => cell.text).join(" ") }
+
+type Damage = blank | marked(recipe.Mark) | mistyped(recipe.Mark)
+type Damages = List<(u8, Damage)> where it.size <= 6
+
+fn damaged(original: Recipe, damages: Damages) -> Recipe {
+  places = original.entries.keys()
+  var table = original
+  for (pick, damage) in damages {
+    place = places[Int(pick) % places.size]
+    table.entries[place] = match damage {
+      :blank => :blank
+      :marked(mark) => :given(original.value(place) else panic("no blanks"), mark)
+      :mistyped(mark) => mistyped(original, place, mark).entries[place]
+    }
+  }
+
+  table
+}
+
+test "repairs of a damaged table are fair, and keep to the marks if those explain it" (
+  damages: Damages,
+) {
+  for text in [rk4, ars, dormand_prince] {
+    original = read(text)
+    table = damaged(original, damages)
+    is_explained = table.entries.all((place, entry) => {
+      entry is :blank | :given(_, :suspect) or table.value(place) == original.value(place)
+    })
+
+    for repair in offered(table) {
+      expect_fair(table, repair)
+      if is_explained { expect changes_to(:unmarked, table, repair) == 0 }
+    }
+  }
+}
+
+test "a typo in each row of weights is one too many, unless one of them is marked" {
+  table = mistyped(read(dormand_prince), :b(0, 2), :unmarked)
+  expect find(mistyped(table, :b(1, 3), :unmarked)) fails NoRepair.impossible
+  expect find(mistyped(table, :b(1, 3), :suspect)).changed == [:b(1, 3), :b(0, 2)]
+}
