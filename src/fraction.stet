@@ -1,6 +1,7 @@
 // Exact fractions of any size.
 import big { Integer }
 import system
+import ./notation
 
 // A fraction in lowest terms, so `==` compares values.
 pub type Fraction { pub readonly numerator: Integer, pub readonly denominator: Integer }
@@ -8,6 +9,9 @@ pub type Fraction { pub readonly numerator: Integer, pub readonly denominator: I
 
 pub Fraction is Shown {
   fn text(self) -> Text {
+    // What's printed means exactly this number.
+    claim notation.is_exact(self, notation.number_value(result))
+
     if @denominator.to_int() == 1 { "{@numerator}" } else { "{@numerator}/{@denominator}" }
   }
 }
@@ -75,12 +79,19 @@ pub fn Fraction.mul(self, other: Fraction) -> Fraction {
 
 pub fn Fraction.div(self, divisor: Fraction) -> Fraction {
   require not divisor.is_zero()
+  claim result.is_ratio(
+    @numerator.value() * divisor.denominator.value(),
+    @denominator.value() * divisor.numerator.value(),
+  )
 
   Fraction.ratio(@numerator.mul(divisor.denominator), @denominator.mul(divisor.numerator))
 }
 
 // Reads forms such as 3, -7/24, 0.125 and 1./6., exactly as they're written.
 pub fn Fraction.parse(text: Str) -> Fraction? {
+  // Every number is accepted and none is rounded, and all other text is refused.
+  claim notation.is_exact(result, notation.number_value(text))
+
   // Text that's copied from a paper often has the typographic minus sign.
   if (text.strip_prefix("-") else text.strip_prefix("−")) is some(unsigned) {
     return parse_unsigned(unsigned).map(value => value.neg())
@@ -90,20 +101,40 @@ pub fn Fraction.parse(text: Str) -> Fraction? {
 }
 
 fn parse_unsigned(text: Str) -> Fraction? {
+  claim notation.is_exact(result, notation.unsigned_value(text))
+
   (top, bottom) = text.cut('/')
   dividend = try parse_decimal(top)
   divisor = try parse_decimal(bottom else "1")
-  if divisor.is_zero() { none } else { dividend.div(divisor) }
+  prove notation.decimal_value("1") is some(one) and one.top == 1 and one.bottom == 1
+  if divisor.is_zero() { return none }
+  quotient = dividend.div(divisor)
+  proof {
+    if notation.decimal_value(top) is some(x)
+        and notation.decimal_value(bottom else "1") is some(y) {
+      notation.fractions_divide(x, dividend, y, divisor, quotient)
+    }
+  }
+
+  quotient
 }
 
 fn parse_decimal(text: Str) -> Fraction? {
+  claim notation.is_exact(result, notation.decimal_value(text))
+
   (whole, after_point) = text.cut('.')
   places = after_point else ""
+  proof notation.digits_join(whole, places)
   digits = try big.Nat.parse_decimal("{whole}{places}", system.no_limit)
   Fraction.ratio(digits.to_integer(), power_of_ten(places.size))
 }
 
-fn power_of_ten(exponent: Size) -> Integer { Integer.from_int(10).pow(exponent) }
+fn power_of_ten(exponent: Size) -> Integer {
+  claim result.value() == Int(10).power(exponent)
+
+  proof notation.powers_agree(exponent)
+  Integer.from_int(10).pow(exponent)
+}
 
 // The first two digits and the exponent, as in -1.6e-3. It uses no float, so that a tiny number
 // can't turn into zero.

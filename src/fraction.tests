@@ -28,6 +28,14 @@ test "decimals and signs are read exactly" {
   expect Fraction.parse("1{"0".repeat(6000)}/3{"0".repeat(6000)}") == of(1, 3)
 }
 
+test "a decimal keeps every digit, however far from the point" (whole: u32, zeros: u8, last: u8) {
+  var tail = of(last, 1)
+  for _ in 0..Int(zeros) + 3 { tail = tail.mul(of(1, 10)) }
+  text = "{whole}.{"0".repeat(zeros)}{Int(last).zero_pad(3)}"
+  expect Fraction.parse(text) == of(whole, 1).add(tail)
+  expect Fraction.parse("-{text}/0.5") == of(whole, 1).add(tail).mul(of(-2, 1))
+}
+
 test "anything else is refused" {
   text = each("", ".", "-", "--1", "+-1", "++1", "1/0", "1/0.0", "1/", "/2", "1/2/3", "1/-2")
   expect Fraction.parse(text) is none

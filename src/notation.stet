@@ -1,0 +1,50 @@
+// What the text of a table means. Only claims use this, and it shares nothing with the reader.
+part proofs/notation
+
+import big
+import ./fraction { Fraction }
+import ./theory { Ratio }
+
+// Whether the number that was read is exactly the one that was meant, or there's neither.
+pub spec fn is_exact(read: Fraction?, meant: Ratio?) -> Bool {
+  value = meant else return read is none
+  read is some(number) and theory.equals(value, number)
+}
+
+// A number may have one sign. Text that isn't a number has no value.
+pub spec fn number_value(text: [u8]) -> Ratio? {
+  if text.starts_with("-") { return negated(try unsigned_value(text[1..])) }
+  if text.starts_with("−") { return negated(try unsigned_value(text["−".size..])) }
+  if text.starts_with("+") { unsigned_value(text[1..]) } else { unsigned_value(text) }
+}
+
+spec fn negated(x: Ratio) -> Ratio { Ratio { top: -x.top, bottom: x.bottom } }
+
+// A decimal, or one divided by another that isn't zero.
+pub spec fn unsigned_value(text: [u8]) -> Ratio? {
+  slash = text.find('/') else return decimal_value(text)
+  dividend = try decimal_value(text[..slash])
+  divisor = try decimal_value(text[slash + 1..])
+  if divisor.top == 0 { none } else { quotient(dividend, divisor) }
+}
+
+pub spec fn quotient(x: Ratio, y: Ratio) -> Ratio {
+  Ratio { top: x.top * y.bottom, bottom: x.bottom * y.top }
+}
+
+// The whole part, plus the digits after the point over a power of ten. One of them may be missing.
+pub spec fn decimal_value(text: [u8]) -> Ratio? {
+  claim if result is some(value) { value.top >= 0 and value.bottom > 0 }
+
+  (whole, after_point) = text.cut('.')
+  places = after_point else []
+  if whole.size + places.size == 0 or not (are_digits(whole) and are_digits(places)) { return none }
+  theory.plus(
+    Ratio { top: value_of_digits(whole, 10), bottom: 1 },
+    Ratio { top: value_of_digits(places, 10), bottom: Int(10).power(places.size) },
+  )
+}
+
+pub spec fn are_digits(text: [u8]) -> Bool {
+  every byte in text { '0' <= byte <= '9' }
+}
