@@ -3,7 +3,29 @@ part proofs/notation
 
 import big
 import ./fraction { Fraction }
+import ./recipe { Entry }
 import ./theory { Ratio }
+
+// Whether the word has this entry's number and mark.
+pub spec fn spells_entry(word: [u8], entry: Entry) -> Bool {
+  match entry {
+    :blank => word == "?"
+    :given(value, :unmarked) => is_exact(value, number_value(word))
+    :given(value, :suspect) => is_exact(value, marked_value(word, '?'))
+    :given(value, :trusted) => is_exact(value, marked_value(word, '!'))
+  }
+}
+
+pub spec fn is_entry(word: [u8]) -> Bool {
+  word == "?"
+    or number_value(word) is not none
+    or marked_value(word, '?') is not none
+    or marked_value(word, '!') is not none
+}
+
+spec fn marked_value(word: [u8], mark: u8) -> Ratio? {
+  if word.last() == mark { number_value(word[..word.size - 1]) } else { none }
+}
 
 // Whether the number that was read is exactly the one that was meant, or there's neither.
 pub spec fn is_exact(read: Fraction?, meant: Ratio?) -> Bool {

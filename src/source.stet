@@ -1,5 +1,6 @@
 // Reads and rewrites the text of a table, in the format that README.md describes.
 import ./fraction { Fraction }
+import ./notation
 import ./recipe { Entry, Mark, Place, Recipe }
 
 // A table, and where each of its entries was written.
@@ -135,6 +136,13 @@ fn parse_cells(line: Int, content: Str, from: Int) -> List<Cell> {
 }
 
 fn parse_entry(word: Str) -> Entry? {
+  claim (result is not none) == notation.is_entry(word)
+  claim if result is some(entry) { notation.spells_entry(word, entry) }
+
+  // Wherever a ! stands in the word, it's never overlooked.
+  claim if word.has('!') { result is none | some(:given(_, :trusted)) }
+
+  proof notation.numbers_have_no_mark(word)
   if word == "?" { return :blank }
   if word.strip_suffix("?") is some(number) { return :given(try Fraction.parse(number), :suspect) }
   if word.strip_suffix("!") is some(number) { return :given(try Fraction.parse(number), :trusted) }

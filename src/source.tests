@@ -23,6 +23,16 @@ test "each entry is read into its place, with its mark" {
   expect source.recipe.blanks() == [:a(1, 0)] and source.recipe.method(0) is none
 }
 
+test "a mark is read on any form of number, and only at its end" {
+  number = each("3", "-7/24", "−7/24", "+.5", "1./6.")
+  expect parse_entry(number) == given(number, :unmarked)
+  expect parse_entry("{number}?") == given(number, :suspect)
+  expect parse_entry("{number}!") == given(number, :trusted)
+  for word in ["!", "?!", "!?", "??", "!1", "1!/2", "1!?", "1?!", "1!!"] {
+    expect parse_entry(word) is none
+  }
+}
+
 test "entries that are left off a row are zeros" {
   expect parse("0 |\n1 | 1\n| 0 1").recipe.method(0) is some(short)
     and parse("0 | 0 0\n1 | 1 0\n| 0 1").recipe.method(0) == short

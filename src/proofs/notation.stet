@@ -1,4 +1,4 @@
-// The arithmetic of written numbers.
+// The arithmetic of written numbers, and why a mark is never taken for part of one.
 part of notation
 
 pub proof fn digits_join(whole: [u8], places: [u8]) {
@@ -36,4 +36,28 @@ pub proof fn fractions_divide(x: Ratio, a: Fraction, y: Ratio, b: Fraction, foun
 
 pub proof fn powers_agree(exponent: Int) {
   claim big.power(10, exponent) == Int(10).power(exponent)
+}
+
+spec fn has_mark(text: [u8]) -> Bool { text.has('!') or text.has('?') }
+
+proof fn decimals_have_no_mark(text: [u8]) {
+  claim if has_mark(text) { decimal_value(text) is none }
+}
+
+proof fn quotients_have_no_mark(text: [u8]) {
+  claim if has_mark(text) { unsigned_value(text) is none }
+
+  decimals_have_no_mark(text)
+  if text.find('/') is some(slash) {
+    decimals_have_no_mark(text[..slash])
+    decimals_have_no_mark(text[slash + 1..])
+  }
+}
+
+pub proof fn numbers_have_no_mark(text: [u8]) {
+  claim if has_mark(text) { number_value(text) is none }
+
+  quotients_have_no_mark(text)
+  if text.size > 0 { quotients_have_no_mark(text[1..]) }
+  if text.starts_with("−") { quotients_have_no_mark(text["−".size..]) }
 }
