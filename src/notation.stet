@@ -1,4 +1,4 @@
-// What the text of a table means. Only claims use this, and it shares nothing with the reader.
+// What the words of a table mean. Only claims use this, and it shares nothing with the reader.
 part proofs/notation
 
 import big

@@ -1,5 +1,8 @@
 // Reads and rewrites the text of a table, in the format that README.md describes.
+part proofs/source
+
 import ./fraction { Fraction }
+import ./layout
 import ./notation
 import ./recipe { Entry, Mark, Place, Recipe }
 
@@ -29,10 +32,25 @@ data Row { line: Int, cells: List<Cell> }
 data Orders { line: Int, values: List<Int> }
 
 pub fn parse(text: Str) -> Source {
+  // The numbers, marks and orders are the ones that were typed, each in its own place.
+  claim if succeeds { layout.spells_table(text, result.recipe) }
+
   lines: List<Text> = text.trim_prefix("\u{feff}").split('\n').map(line => copy line)
   var draft = Draft {}
-  for line, whole in lines { draft.add_line(line, whole.cut('#').0) }
-  draft.finish(lines)
+  spec written = layout.lines_of(text)
+  prove lines.size == written.size
+  prove every at, whole in lines { whole == written[at] }
+  for line, whole in lines {
+    invariant draft.has_read(written[..line])
+
+    spec earlier = draft
+    draft.add_line(line, whole.cut('#').0)
+    proof one_more_line(earlier, draft, written, line)
+  }
+
+  source = draft.finish(lines)
+  proof draft_spells_table(text, draft, source.recipe)
+  source
 }
 
 pub fn Source.line_number(self, place: Place) -> Int { @spans[place].line + 1 }
@@ -41,6 +59,7 @@ pub fn Source.line_number(self, place: Place) -> Int { @spans[place].line + 1 }
 pub fn Source.rewrite(self, table: Recipe) -> Text {
   // What the user takes away is the table that was checked.
   claim reads_as(result, table)
+  claim layout.spells_table(result, table)
 
   // Going from right to left keeps the remaining spans valid.
   var lines = @lines
@@ -57,6 +76,8 @@ pub fn Source.rewrite(self, table: Recipe) -> Text {
 }
 
 fn reads_as(text: Str, table: Recipe) -> Bool {
+  claim if result { layout.spells_table(text, table) }
+
   source = parse(text) catch _ { return false }
   source.recipe == table
 }
@@ -78,6 +99,8 @@ fn entry_text(entry: Entry) -> Text {
 }
 
 fn Draft.add_line(edit self, line: Int, content: Str) {
+  claim if succeeds { @follows(old self, content) }
+
   if is_decoration(content) { return }
   if content.trim().strip_prefix("order") is some(rest) {
     if @orders is not none { fail error_at(line, "the order was already given") }
@@ -105,12 +128,20 @@ fn Draft.add_line(edit self, line: Int, content: Str) {
 
 // An empty line, or a rule such as ----+----.
 fn is_decoration(content: Str) -> Bool {
+  claim result == (layout.kind_of(content) == :decoration)
+
   content.bytes.all(byte => byte.is_space() or "-+|".has(byte))
 }
 
 fn parse_orders(line: Int, text: Str) -> List<Int> {
+  claim if succeeds { layout.spells_numbers(text, result) }
+
+  spec words = text.word_list()
   var orders = List<Int>()
   for word in text.words() {
+    invariant orders.size <= words.size and _rest.remaining() == words[orders.size..]
+    invariant every at, number in orders { parsed_int(words[at]) == number }
+
     order = word.to_int() else fail error_at(line, "\"{word}\" isn't an order")
     if order < 1 { fail error_at(line, "an order has to be at least 1") }
     orders.push(order)
@@ -122,8 +153,15 @@ fn parse_orders(line: Int, text: Str) -> List<Int> {
 const spaces = ascii_set_where(byte => byte.is_space())
 
 fn parse_cells(line: Int, content: Str, from: Int) -> List<Cell> {
+  proved require 0 <= from <= content.size
+  claim if succeeds { are_cells(content.bytes[from..].word_list(), result) }
+
+  spec words = content.bytes[from..].word_list()
   var cells = List<Cell>(), end = from
   for word in content[from..].words() {
+    invariant cells.size <= words.size and _rest.remaining() == words[cells.size..]
+    invariant every at, cell in cells { notation.spells_entry(words[at], cell.entry) }
+
     start = content.skip(end, spaces)
     end = start + word.size
     entry = parse_entry(word)
@@ -150,26 +188,56 @@ fn parse_entry(word: Str) -> Entry? {
 }
 
 fn Draft.finish(self, lines: List<Text>) -> Source {
+  proved require @times.size == @matrix.size
+  claim if succeeds { @is_table(result.recipe) }
+
   @check_shape()
 
-  var cells = Map<Place, Cell>()
-  for stage, row in @matrix {
-    cells[:c(stage)] = @times[stage]
-    for column, cell in row.cells { cells[:a(stage, column)] = cell }
-  }
-
-  for index, row in @weights {
-    for stage, cell in row.cells { cells[:b(index, stage)] = cell }
-  }
-
+  cells = @cells()
   recipe = Recipe {
     stage_count: @matrix.size,
     weight_rows: @weights.size,
     orders: if @orders is some(orders) { orders.values } else { [] },
-    entries: Map.of_pairs(cells.map((place, cell) => (place, cell.entry))),
+    entries: entries_of(cells),
   }
 
   Source { recipe, lines, spans: Map.of_pairs(cells.map((place, cell) => (place, cell.span))) }
+}
+
+// The cells are in the sequence that they were written in, which `rewrite` relies on.
+fn Draft.cells(self) -> Map<Place, Cell> {
+  proved require @times.size == @matrix.size
+  claim every place: Place { result.get(place) == @cell_at(place) }
+
+  var cells = Map<Place, Cell>()
+  for stage, row in @matrix {
+    invariant @has_cells_before(:c(stage), cells)
+
+    cells[:c(stage)] = @times[stage]
+    for column, cell in row.cells {
+      invariant @has_cells_before(:a(stage, column), cells)
+
+      cells[:a(stage, column)] = cell
+    }
+  }
+
+  for index, row in @weights {
+    invariant @has_cells_before(:b(index, 0), cells)
+
+    for stage, cell in row.cells {
+      invariant @has_cells_before(:b(index, stage), cells)
+
+      cells[:b(index, stage)] = cell
+    }
+  }
+
+  cells
+}
+
+fn entries_of(cells: Map<Place, Cell>) -> Map<Place, Entry> {
+  claim every place: Place { result.get(place) == cells.get(place)?.entry }
+
+  Map.of_pairs(cells.map((place, cell) => (place, cell.entry)))
 }
 
 fn Draft.check_shape(self) {

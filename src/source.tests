@@ -72,3 +72,85 @@ test "rewriting changes only the entries that differ, and keeps the columns if i
   table = parse("0 |\n1/2 | 1/2\n| -10/3 13/3\n| 1/2! 1/2?").recipe
   expect source.rewrite(table) == "0|\r\n1/2  | 1/2 # café\r\n| -10/3 13/3 \r\n| 0.5! 2/4?\r\n"
 }
+
+type StageCount = Int where 1 <= it <= 4
+type RowCount = Int where 1 <= it <= 3
+
+table Gap | text: Str {
+  space   | " "
+  wide    | "    "
+  tab     | "\t"
+}
+
+table LineEnd | text: Str {
+  plain       | "\n"
+  windows     | " \r\n"
+  comment     | "# 1 | 2! order 3 é\n"
+  rule        | "\n\n--+--\n"
+}
+
+// A word with no mark at all is a blank.
+data Word { gap: Gap, sevenths: i8, mark: Mark? }
+data Line { words: [Word; 5], width: u8, end: LineEnd }
+data Page { stage_count: StageCount, weight_rows: RowCount, lines: [Line; 7] }
+
+fn Word.text(self) -> Text {
+  ending = match @mark {
+    none => return "{@gap.text}?"
+    some(:unmarked) => ""
+    some(:suspect) => "?"
+    some(:trusted) => "!"
+  }
+
+  "{@gap.text}{@sevenths}/7{ending}"
+}
+
+fn Word.entry(self) -> Entry {
+  mark = @mark else return :blank
+  :given(Fraction.whole(@sevenths).div(Fraction.whole(7)), mark)
+}
+
+// The page's text, and the table that it was written from.
+fn Page.write(self) -> (Text, Recipe) {
+  var text = "", entries = Map<Place, Entry>()
+  for at, line in @lines[..@stage_count + @weight_rows] {
+    is_stage = at < @stage_count
+    if is_stage {
+      text.add(line.words[4].text())
+      entries[:c(at)] = line.words[4].entry()
+    }
+
+    text.add("|")
+    width = if is_stage { Int(line.width) % (@stage_count + 1) } else { @stage_count }
+    for column, word in line.words[..width] {
+      text.add(word.text())
+      entries[if is_stage { Place.a(at, column) } else { :b(at - @stage_count, column) }] =
+        word.entry()
+    }
+
+    text.add(line.end.text)
+  }
+
+  (text, Recipe { stage_count: @stage_count, weight_rows: @weight_rows, orders: [], entries })
+}
+
+test "a table is accepted in any layout" (page: Page) {
+  (text, table) = page.write()
+  expect parse(text).recipe == table
+  expect parse(text).rewrite(table) == text
+}
+
+test "filling in the blanks of any layout leaves every other word as it was typed" (page: Page) {
+  (text, table) = page.write()
+  var filled = copy table, expected = copy page
+  for place in table.blanks() { filled.entries[place] = given("-100/7", :unmarked) }
+  for edit line in expected.lines {
+    for edit word in line.words {
+      if word.mark is none {
+        word = Word { gap: word.gap, sevenths: -100, mark: :unmarked }
+      }
+    }
+  }
+
+  expect parse(text).rewrite(filled).replace(" ", "") == expected.write().0.replace(" ", "")
+}
