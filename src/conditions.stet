@@ -90,7 +90,14 @@ spec fn are_row_failures(method: Method, failures: [RowFailure]) -> Bool {
 }
 
 // The right side of a tree's condition: one over its density.
-pub fn target(tree: Tree) -> Fraction { Fraction.ratio(Integer.from_int(1), tree.density()) }
+pub fn target(tree: Tree) -> Fraction {
+  // It's the number that a left side has to equal, for the condition that's checked to hold.
+  claim every method: Method {
+    condition_holds(method, tree) == theory.equals(weighted_sum(method, method.b, tree), result)
+  }
+
+  Fraction.ratio(Integer.from_int(1), tree.density())
+}
 
 fn find_row_failures(method: Method) -> List<RowFailure> {
   claim result.is_empty() == theory.row_sums_hold(method)

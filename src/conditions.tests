@@ -1,3 +1,6 @@
+import ./by_hand
+import ./equations
+
 fn numbers(text: Str) -> List<Fraction> {
   text.words().map(word => Fraction.parse(word) else panic("{word} isn't a number"))
 }
@@ -64,4 +67,15 @@ test "every small two-stage method gets the textbook's order and failures" {
   }
 
   expect verdict.tree_order >= 3
+}
+
+// Each sum of these whole numbers is above 1, so every condition fails and shows its left side.
+test "every equation up to order 10, worked out as it's printed, is the sum that's checked" {
+  tried = method("5 12", ["2 3", "5 7"], "11 13")
+  var weigher = Weigher.new(tried), generator = Generator.new()
+  for _ in 1..=10 {
+    for tree in generator.next() {
+      expect weigher.failure(tree)?.found == by_hand.read(equations.left_side(tree)).value(tried)
+    }
+  }
 }

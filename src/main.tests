@@ -1,5 +1,7 @@
 // These tests run the real main on a simulated machine.
 import server/scenarios { CommandResult, run_command }
+import ./by_hand
+import ./conditions { Method }
 
 const rk4: Str = embed "../tables/rk4.txt"
 const wicker_skamarock: Str = embed "../tables/wicker-skamarock.txt"
@@ -66,6 +68,49 @@ test "a false claim exits with 1" with scenarios {
     """
   with_tool(() => {
     expect run_command("check -", input: wicker_skamarock) == CommandResult { exit_code: 1, stdout }
+  })
+}
+
+// The counts and failures that someone would get by working through the listed conditions.
+fn report_by_hand(listing: Str, method: Method) -> List<Text> {
+  var lines = List<Text>()
+  for order, section in listing.split_text("order ").list() {
+    if order == 0 { continue }
+    listed = section.lines()[1..].map(line => "{line.trim()}")
+    failures = listed.filter_map(line => failure_by_hand(line, method))
+    lines.push("  order {order}: {listed.size - failures.size} of {listed.size} hold")
+    if not failures.is_empty() { return lines + failures }
+  }
+
+  panic("every listed condition holds")
+}
+
+fn failure_by_hand(line: Str, method: Method) -> Text? {
+  (tree, some(equation)) = line.cut_text("  ") else panic("{line} has no equation")
+  (left, some(right)) = equation.cut_text(" = ") else panic("{line} has no right side")
+  found = "{by_hand.read(left).value(method)}"
+  if found == right { none } else { "    {tree}  {left} should be {right}, but is {found}" }
+}
+
+test "a report has the counts and failures that the listed conditions give by hand" with scenarios {
+  input = each(
+    rk4,
+    wicker_skamarock,
+    dormand_prince,
+    dormand_prince.replace("3/40        9/40", "9/40 3/40"),
+    "0 | 0\n1/2 | 5/24 1/3 -1/24\n1 | 1/6 2/3 1/6\n| 1/6 2/3 1/6\n| 1/2 0 1/2\n| 1 1 1",
+  )
+  table = source.parse(input).recipe
+  with_tool(() => {
+    listing = run_command("conditions 6").stdout
+    var expected = List<Text>()
+    for row in 0..table.weight_rows {
+      expected.append(report_by_hand(listing, table.method(row) else panic("no blanks")))
+    }
+
+    printed = run_command("check - -n 100", input: input).stdout
+    lines = printed.lines().filter(line => line.starts_with("  order") or line.starts_with("    "))
+    expect lines.map(line => "{line.cut_text(" (off by").0}") == expected
   })
 }
 
