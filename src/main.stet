@@ -4,6 +4,7 @@ import io
 import system
 import ./audit
 import ./equations
+import ./layout
 import ./repair
 import ./report
 import ./source { Source }
@@ -31,6 +32,10 @@ const trouble: u8 = 2
 data BadInput { message: Text }
 
 fn read_table(file: cli.FileOrDash) -> Source {
+  claim if succeeds {
+    any io.Reader.read_all returned typed { layout.spells_table(typed, result.recipe) }
+  }
+
   bytes = io.reader_or_stdin(file.path()).read_all() catch e { fail BadInput { message: "{e}" } }
   text = bytes.utf8() else fail BadInput { message: "the table isn't UTF-8 text" }
   source.parse(text) catch e {
@@ -40,6 +45,11 @@ fn read_table(file: cli.FileOrDash) -> Source {
 }
 
 fn check_table(file: cli.FileOrDash, options: Check) -> u8 {
+  // A script can rely on the exit code.
+  claim if succeeds {
+    any read_table returned typed { (result == 0) == audit.has_claimed_orders(typed.recipe) }
+  }
+
   table = read_table(file)
   result = audit.audit(table.recipe) else {
     blank = table.recipe.blanks()[0]
@@ -54,6 +64,16 @@ fn check_table(file: cli.FileOrDash, options: Check) -> u8 {
 
 // Only the table goes to standard output, so that it can be saved or compared with the original.
 fn repair_table(file: cli.FileOrDash) -> u8 {
+  // The text that's printed is a sound repair of the table that was read.
+  claim before io.write_stdout(printed) {
+    last read_table returned typed
+      and last repair.find returned offered
+      and repair.is_sound(typed.recipe, offered)
+      and layout.spells_table(printed, offered.table)
+  }
+
+  claim never uses Stdout except [io.write_stdout]
+
   table = read_table(file)
   found = repair.find(table.recipe) catch reason {
     io.print_error(report.describe_no_repair(table, reason))

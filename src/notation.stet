@@ -23,6 +23,12 @@ pub spec fn is_entry(word: [u8]) -> Bool {
     or marked_value(word, '!') is not none
 }
 
+pub spec fn are_same_trusted_number(word: [u8], other: [u8]) -> Bool {
+  marked_value(word, '!') is some(x)
+    and marked_value(other, '!') is some(y)
+    and theory.is_ratio(x, y.top, y.bottom)
+}
+
 spec fn marked_value(word: [u8], mark: u8) -> Ratio? {
   if word.last() == mark { number_value(word[..word.size - 1]) } else { none }
 }

@@ -1,6 +1,8 @@
 // Finds repairs. The solver proposes values, and a proposal only leaves this module once the
 // checker has confirmed the whole table.
 import ./audit
+import ./layout
+import ./notation
 import ./recipe { Place, Recipe }
 import ./solver
 
@@ -71,6 +73,37 @@ spec fn is_unmarked(table: Recipe, place: Place) -> Bool {
 
 spec fn is_blank_or_suspect(table: Recipe, place: Place) -> Bool {
   table.entries.get(place) is some(:blank | :given(_, :suspect))
+}
+
+// What soundness means for the text: a word that was typed with a ! is printed in the same place,
+// with the same value and its !.
+pub proof fn trusted_words_survive(
+  typed: [u8],
+  table: Recipe,
+  found: Repair,
+  printed: [u8],
+  place: Place,
+) {
+  require layout.spells_table(typed, table),
+    is_sound(table, found),
+    layout.spells_table(printed, found.table)
+  claim if layout.word_at(layout.lines_of(typed), place) is some(word) and word.has('!') {
+    layout.word_at(layout.lines_of(printed), place) is some(kept)
+      and notation.are_same_trusted_number(word, kept)
+  }
+
+  prove layout.agree(layout.word_at(layout.lines_of(typed), place), table.entries.get(place))
+  prove layout.agree(
+    layout.word_at(layout.lines_of(printed), place),
+    found.table.entries.get(place),
+  )
+
+  if layout.word_at(layout.lines_of(typed), place) is some(word) and word.has('!') {
+    notation.numbers_have_no_mark(word)
+    notation.numbers_have_no_mark(word[..word.size - 1])
+    prove table.entries.get(place) is some(:given(_, :trusted))
+    prove found.table.entries.get(place) == table.entries.get(place)
+  }
 }
 
 // Solves for the blank and suspect entries. If no values for them would do, it looks for one
