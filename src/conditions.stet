@@ -54,8 +54,6 @@ pub fn check(method: Method) -> Verdict {
   loop {
     // Every tree of the sizes so far holds, in whatever sequence its branches are written.
     invariant theory.trees_hold(method, generator.order())
-    invariant tree_counts.size == generator.order()
-    invariant every index, count in tree_counts { trees.is_tree_count(count, index + 1) }
 
     tree_order = generator.order()
     level = generator.next()

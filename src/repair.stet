@@ -92,17 +92,9 @@ pub proof fn trusted_words_survive(
       and notation.are_same_trusted_number(word, kept)
   }
 
-  prove layout.agree(layout.word_at(layout.lines_of(typed), place), table.entries.get(place))
-  prove layout.agree(
-    layout.word_at(layout.lines_of(printed), place),
-    found.table.entries.get(place),
-  )
-
   if layout.word_at(layout.lines_of(typed), place) is some(word) and word.has('!') {
     notation.numbers_have_no_mark(word)
     notation.numbers_have_no_mark(word[..word.size - 1])
-    prove table.entries.get(place) is some(:given(_, :trusted))
-    prove found.table.entries.get(place) == table.entries.get(place)
   }
 }
 

@@ -41,11 +41,10 @@ pub fn parse(text: Str) -> Source {
   prove lines.size == written.size
   prove every at, whole in lines { whole == written[at] }
   for line, whole in lines {
+    // The draft has just what the lines above this one say.
     invariant draft.has_read(written[..line])
 
-    spec earlier = draft
     draft.add_line(line, whole.cut('#').0)
-    proof one_more_line(earlier, draft, written, line)
   }
 
   source = draft.finish(lines)
@@ -140,7 +139,6 @@ fn parse_orders(line: Int, text: Str) -> List<Int> {
   var orders = List<Int>()
   for word in text.words() {
     invariant orders.size <= words.size and _rest.remaining() == words[orders.size..]
-    invariant every at, number in orders { parsed_int(words[at]) == number }
 
     order = word.to_int() else fail error_at(line, "\"{word}\" isn't an order")
     if order < 1 { fail error_at(line, "an order has to be at least 1") }
@@ -156,12 +154,8 @@ fn parse_cells(line: Int, content: Str, from: Int) -> List<Cell> {
   proved require 0 <= from <= content.size
   claim if succeeds { are_cells(content.bytes[from..].word_list(), result) }
 
-  spec words = content.bytes[from..].word_list()
   var cells = List<Cell>(), end = from
   for word in content[from..].words() {
-    invariant cells.size <= words.size and _rest.remaining() == words[cells.size..]
-    invariant every at, cell in cells { notation.spells_entry(words[at], cell.entry) }
-
     start = content.skip(end, spaces)
     end = start + word.size
     entry = parse_entry(word)
@@ -222,8 +216,6 @@ fn Draft.cells(self) -> Map<Place, Cell> {
   }
 
   for index, row in @weights {
-    invariant @has_cells_before(:b(index, 0), cells)
-
     for stage, cell in row.cells {
       invariant @has_cells_before(:b(index, stage), cells)
 

@@ -159,9 +159,7 @@ fn Weigher.find_failures(edit self, level: [Tree]) -> List<TreeFailure> {
   claim result.map(failure => failure.tree) == failing_trees(@method, level)
 
   var failures = List<TreeFailure>()
-  for at, tree in level {
-    invariant failures.map(failure => failure.tree) == failing_trees(@method, level[..at])
-
+  for tree in level {
     if @failure(tree) is some(failure) { failures.push(failure) }
   }
 

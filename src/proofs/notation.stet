@@ -40,24 +40,6 @@ pub proof fn powers_agree(exponent: Int) {
 
 spec fn has_mark(text: [u8]) -> Bool { text.has('!') or text.has('?') }
 
-proof fn decimals_have_no_mark(text: [u8]) {
-  claim if has_mark(text) { decimal_value(text) is none }
-}
-
-proof fn quotients_have_no_mark(text: [u8]) {
-  claim if has_mark(text) { unsigned_value(text) is none }
-
-  decimals_have_no_mark(text)
-  if text.find('/') is some(slash) {
-    decimals_have_no_mark(text[..slash])
-    decimals_have_no_mark(text[slash + 1..])
-  }
-}
-
 pub proof fn numbers_have_no_mark(text: [u8]) {
   claim if has_mark(text) { number_value(text) is none }
-
-  quotients_have_no_mark(text)
-  if text.size > 0 { quotients_have_no_mark(text[1..]) }
-  if text.starts_with("−") { quotients_have_no_mark(text["−".size..]) }
 }

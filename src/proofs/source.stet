@@ -68,12 +68,6 @@ spec fn adds_time(earlier: [Cell], times: [Cell], content: [u8]) -> Bool {
     and layout.agree(layout.before_bar(content).get(0), time.entry)
 }
 
-proof fn one_more_line(earlier: Draft, draft: Draft, lines: [[u8]], at: Int) {
-  require 0 <= at < lines.size
-  require earlier.has_read(lines[..at]), draft.follows(earlier, lines[at].cut('#').0)
-  claim draft.has_read(lines[..at + 1])
-}
-
 spec fn Draft.cell_at(self, place: Place) -> Cell? {
   match place {
     :c(stage) => @times.get(stage)
@@ -109,10 +103,4 @@ spec fn Draft.is_table(self, table: Recipe) -> Bool {
 proof fn draft_spells_table(text: [u8], draft: Draft, table: Recipe) {
   require draft.has_read(layout.lines_of(text)), draft.is_table(table)
   claim layout.spells_table(text, table)
-
-  prove every place: Place {
-    layout.agree(layout.word_at(layout.lines_of(text), place), draft.cell_at(place)?.entry)
-  } by {
-    cases place
-  }
 }

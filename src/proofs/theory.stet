@@ -35,8 +35,10 @@ pub proof fn same_trees_have_one_condition(method: Method, a: Tree, b: Tree) {
 
   trees.same_trees_have_one_form(a, b)
   form_keeps_sum(method, method.b, a)
-  form_keeps_sum(method, method.b, b)
   trees.form_keeps_density(a)
+
+  // The other tree has the same form, and so the same two sides.
+  form_keeps_sum(method, method.b, b)
   trees.form_keeps_density(b)
 }
 
