@@ -146,6 +146,26 @@ test "both claims of an embedded pair have to hold" with scenarios {
   })
 }
 
+test "each row of weights is reported against its own claim" with scenarios {
+  with_tool(() => {
+    input = dormand_prince.replace("order 5 4", "order 4 5")
+    lines = run_command("check - -n 0", input: input).stdout.lines().map(line => "{line}")
+    expect lines.filter(line => line.starts_with("Weights") or line.contains("reached")) == [
+      "Weights b",
+      "  Order reached: 5. The claimed order 4 is confirmed.",
+      "Weights b2",
+      "  Order reached: 4. The claimed order 5 is NOT confirmed.",
+    ]
+  })
+}
+
+test "marks make no difference to a check" with scenarios {
+  with_tool(() => {
+    input = rk4.replace("1/6", "1/6?").replace("1/2", "1/2!")
+    expect run_command("check -", input: input) == run_command("check rk4")
+  })
+}
+
 test "a table needn't claim an order" with scenarios {
   with_tool(() => {
     result = run_command("check -", input: "0 |\n| 2")
@@ -164,6 +184,8 @@ test "input that can't be checked exits with 2" with scenarios {
       == refusal("line 2: the order was already given")
     expect run_command("check -", input: "0 |\n| ?")
       == refusal("line 2: b[1] is blank. To solve for it, use repair")
+    expect run_command("check -", input: "0 |")
+      == refusal(`there's no row of weights, such as "| 1/2 1/2"`)
     scenarios.write_file("binary", [u8(0xff)])
     expect run_command("check binary") == refusal("the table isn't UTF-8 text")
   })
@@ -234,5 +256,26 @@ test "when several entries could be the mistake, the user chooses" with scenario
   with_tool(() => {
     expect run_command("repair -", input: "order 1\n0 |\n1 | 1\n| 1/2 1/3")
       == CommandResult { exit_code: 1, stderr }
+  })
+}
+
+test "each choice lists all of its changes" with scenarios {
+  stderr = """
+    Each of these 2 repairs restores the order, and has been rechecked:
+      line 5: b2[1] was blank, and becomes 1; line 4: b[1] was 1/2, and becomes 2/3
+      line 5: b2[1] was blank, and becomes 1; line 4: b[2] was 1/3, and becomes 1/2
+    To choose one, mark only its entry with ?.
+
+    """
+  with_tool(() => {
+    expect run_command("repair -", input: "order 1 1\n0 |\n1 | 1\n| 1/2 1/3\n| ? 0")
+      == CommandResult { exit_code: 1, stderr }
+  })
+}
+
+test "a trusted entry is printed just as it was typed, and the others give way" with scenarios {
+  with_tool(() => {
+    result = run_command("repair -", input: "order 1\n0 |\n1 | 1\n| −0.50! 1/3\n")
+    expect result.exit_code == 0 and result.stdout == "order 1\n0 |\n1 | 1\n| −0.50! 3/2\n"
   })
 }

@@ -28,6 +28,12 @@ mv out repaired
 expect_exit 0 "$PROGRAM" check repaired
 expect_text out 'The claimed order 2 is confirmed.'
 
+# A repair that couldn't be written isn't reported as made.
+if [ -w /dev/full ]; then
+  expect_exit 2 sh -c '"$PROGRAM" repair mistyped > /dev/full'
+  expect_text err "the table wasn't written"
+fi
+
 expect_exit 2 "$PROGRAM" check missing
 expect_text err 'no such file or folder'
 
