@@ -32,6 +32,11 @@ pub data Recipe {
 
 // Returns none for a blank.
 pub fn Recipe.value(self, place: Place) -> Fraction? {
+  // The checker's claims look entries up with this too, so they wouldn't notice a slip in it.
+  claim if @entries.get(place) is some(:given(written, _)) { result == written }
+  claim if not @entries.has(place) { result is some(zero) and zero.is_ratio(0, 1) }
+  claim (result is none) == (@entries.get(place) is some(:blank))
+
   match @entries.get(place) {
     none => Fraction.whole(0)
     some(:blank) => none
