@@ -11,6 +11,8 @@
 4. A suggested repair has been rechecked against all the conditions of the claimed order.
 5. A repair never changes an entry that I marked as trusted.
 6. The numbers that are checked are the ones that I typed, with nothing rounded.
+7. Each failing row, and each failing tree of the lowest order that has one, is counted once.
+8. A repair changes at most one entry that I left unmarked, and tells me of every entry that it changes.
 
 ## Other rules
 - A repair needs an `order` line. It restores that order and no more, even if the published table has a higher one.
@@ -20,6 +22,7 @@
 - A condition counts as nonlinear if any of its terms is a product of unknowns, even if those terms would cancel.
 - An entry that a repair changes loses its mark. A suspect entry that was right keeps its mark.
 - A zero that's written out is an ordinary entry, so a repair may change it even above the diagonal.
+- A line that has only `-`, `+`, `|` and spaces is a rule, and is skipped wherever it stands.
 - `check` refuses a table that has a blank, and takes suspect entries as they're written.
 - `check` goes on past the claimed order, until a condition fails.
 - "Off by" is the value found minus the value wanted, cut to two digits and not rounded.

@@ -60,18 +60,25 @@ The table goes to standard output with its comments and layout, and what changed
 It uses the conditions that are linear in the unknown entries, and then those that the values it found have made linear. If entries are left that only multiply each other, it names them. A repair restores the order, but needn't be the published table, so it tells you when the conditions left it a choice.
 
 ## What's proved
-These hold for every table, whenever the command finishes. src/theory.stet defines what "has order p" means.
-- **The order reached is exact.** Every condition up to it holds, for every rooted tree, and the next order doesn't hold. A claimed order is confirmed exactly when the table has it.
-- **The failing trees are real.** Each one's condition is false, it belongs to the lowest order at which a tree fails, and the value found for its left side is right.
+These hold for every table that the command accepts, whenever it finishes. They rest on three definitions, which are there to be read: src/theory.stet says what "has order p" means, src/notation.stet what a word means, and src/layout.stet which word is which entry. They take the claims of Stet's own libraries as given, including its big integers.
+- **The table that's checked is the one that you typed.** Each number, mark and claimed order is read into its own place, and nothing is rounded or added. A word with a `!` is either trusted or refused.
+- **The order reached is exact.** Every condition up to it holds, for every rooted tree, and the next order doesn't hold. The claimed orders are confirmed, and `check` chooses exit code 0, exactly when the table has them all.
+- **The failing trees are real, and complete.** At the lowest order at which a tree fails, the checker lists each failing tree once, with the true value of its left side, and no other. Its total for each order is the number of rooted trees of that size.
+- **So are the failing rows.** The checker lists each stage whose time isn't its row's sum, once and from the top down, with the true sum.
 - **Each rooted tree is generated exactly once.** Two trees count as the same if they differ only in the sequence of their branches.
-- **A repair never changes a trusted entry,** a zero that was left off, or the claimed order.
+- **An equation's right side is the number that's checked against,** and a fraction's text means exactly that fraction.
+- **A repair never changes a trusted entry,** a zero that was left off, or the claimed order. A word that you typed with a `!` is printed in the same place of the table, with the same value and its `!`.
+- **A repair changes one unmarked entry at most,** and its list of changes has each entry that differs, once, and no other. That goes for each of several choices too.
 
 ## What's checked on every run
-It's proved that no repair is offered without the first of these checks, and no table's text is rewritten without the second.
+It's proved that no repair is offered without the first of these checks, and no table is printed without the second. What's said above of the printed table relies on the second.
 - A repair is rechecked against all the conditions by the proved checker, for every row of weights.
-- The repaired text is read back, and has to give the table that was rechecked.
+- The repaired text is read back by the proved reader, and has to give the table that was rechecked. If it didn't, the command would stop and print no table.
 
 ## What's only tested
-- Reading the table's numbers, marks and orders from its text, and looking an entry up by its place. The proofs start from the table as it was read.
-- The wording of reports and equations, their counts, which rows are named as failing, and the exit codes.
-- That a repair is found when there is one, so "No repair" isn't proved. Nor is it proved that a repair changes at most one unmarked entry, or that it's the only one.
+- That a well-formed table is accepted. It's proved only of each entry by itself.
+- The text of an equation's left side, and of its tree. Every equation up to order 12 is read back and compared with its tree, as are some much larger ones. Every one up to order 10 is worked out as it's printed, on one table, and compared with the checker's sum.
+- Turning the proved lists and totals into a report: its wording, the subtraction in "N of M hold", the names and line numbers of entries, "off by", and that fractions are in lowest terms. Some reports are compared with what the listed equations give by hand.
+- The command line, passing `check`'s exit code on, and the other exit codes.
+- That a repair keeps your comments, layout and spelling.
+- That a repair is found when there is one, so "No repair" isn't proved. Nor is it proved that an unmarked entry changes only when the blank and suspect ones wouldn't do, or that a repair is the only one.
