@@ -279,3 +279,52 @@ test "a trusted entry is printed just as it was typed, and the others give way" 
     expect result.exit_code == 0 and result.stdout == "order 1\n0 |\n1 | 1\n| −0.50! 3/2\n"
   })
 }
+
+// This is Kutta's method of order 3, whose last time should be 1. With these blanks, no linear
+// condition can solve for that time, but one can for a[3,1], which is right.
+test "a repair warns if another entry could still be the mistake" with scenarios {
+  stderr = """
+    line 4: a[3,2] was blank, and becomes 12
+    line 5: b[1] was blank, and becomes 1/12
+    line 5: b[2] was blank, and becomes 8/9
+    line 5: b[3] was blank, and becomes 1/36
+    line 4: a[3,1] was -1, and becomes -10
+    Rechecked: every condition up to order 3 now holds.
+    Other repairs may exist, so this may not be the published table.
+    Not solved for, but kept as written or set to 0 if blank: c[3]
+
+    """
+  with_tool(() => {
+    result = run_command("repair -", input: "order 3\n0 |\n1/2 | 1/2\n2 | -1 ?\n| ? ? ?")
+    expect result.exit_code == 0 and result.stderr == stderr
+  })
+}
+
+test "an entry that could still be the mistake is named when no repair is found" with scenarios {
+  stderr = """
+    No repair was found. No values for the blank and suspect entries restore the order.
+    One of these may be mistyped, but no linear condition settles it: c[3]
+    Fill in some blanks, or remove some marks, and try again.
+
+    """
+  with_tool(() => {
+    expect run_command("repair -", input: "order 3\n0 |\n1/2 | 1/2\n2 | -1 ?\n| 1/6 ? ?")
+      == CommandResult { exit_code: 1, stderr }
+  })
+}
+
+// Changing both weights would do too.
+test "a list of choices says so if it may not be complete" with scenarios {
+  stderr = """
+    Each of these 2 repairs restores the order, and has been rechecked:
+      line 4: b[1] was 1/2, and becomes 2/3
+      line 4: b[2] was 1/3, and becomes 1/2
+    Other repairs may exist, since no linear condition settles these entries: b[2], b[1]
+    To choose one, mark only its entry with ?.
+
+    """
+  with_tool(() => {
+    expect run_command("repair -", input: "order 1\n0 |\n1 | 1\n| 1/2? 1/3?")
+      == CommandResult { exit_code: 1, stderr }
+  })
+}
