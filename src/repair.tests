@@ -263,3 +263,45 @@ test "a typo in each row of weights is one too many, unless one of them is marke
   expect find(mistyped(table, :b(1, 3), :unmarked)) fails NoRepair.impossible
   expect find(mistyped(table, :b(1, 3), :suspect)).changed == [:b(1, 3), :b(0, 2)]
 }
+
+// These have few conditions, so a few unknowns are enough to make those nonlinear.
+const small_methods: List<Text> = [
+  "order 3\n0 |\n1/2 | 1/2\n1 | -1 2\n| 1/6 2/3 1/6",   // Kutta
+  "order 3\n0 |\n1/3 | 1/3\n2/3 | 0 2/3\n| 1/4 0 3/4",  // Heun
+  "order 3\n0 |\n1 | 1\n1/2 | 1/4 1/4\n| 1/6 1/6 2/3",  // Shu and Osher
+  "order 3\n1/3 | 5/12 -1/12\n1 | 3/4 1/4\n| 3/4 1/4",  // Radau IIA
+]
+
+type Doubt = unmarked | blank | suspect
+
+// Each entry is blank or still has its right value.
+fn doubted(original: Recipe, doubts: [Doubt]) -> Recipe {
+  var table = original
+  for at, place in original.entries.keys() {
+    value = original.value(place) else panic("a published table has no blanks")
+    table.entries[place] = match doubts[at] {
+      :unmarked => :given(value, :unmarked)
+      :blank => :blank
+      :suspect => :given(value, :suspect)
+    }
+  }
+
+  table
+}
+
+// Correcting the typo is a repair, so it would be a lie to say that there's none, or to blame
+// other entries as if that one had been ruled out.
+test "the entry that was really mistyped is never ruled out" (doubts: [Doubt; 9]) {
+  for text in small_methods {
+    table = doubted(read(text), doubts)
+    for typo in table.marked(:unmarked) {
+      typed = mistyped(table, typo, :unmarked)
+      repairs = offered(typed)
+      if repairs.any(repair => changes_to(:unmarked, typed, repair) > 0) {
+        expect repairs.any(repair => repair.changed.has(typo) or repair.unsettled.has(typo))
+      }
+
+      _ = find(typed) catch reason { expect reason is not :impossible }
+    }
+  }
+}
