@@ -13,10 +13,12 @@
 6. The numbers that are checked are the ones that I typed, with nothing rounded.
 7. Each failing row, and each failing tree of the lowest order that has one, is counted once.
 8. A repair changes at most one entry that I left unmarked, and tells me of every entry that it changes.
+9. If the mistake could be in an entry that couldn't be solved for, I'm told so.
 
 ## Other rules
 - A repair needs an `order` line. It restores that order and no more, even if the published table has a higher one.
 - If several single entries could each be the mistake, all of those repairs are listed, no table is printed, and the exit code is 1.
+- If just one repair is found, but another entry couldn't be ruled out as the mistake, the table is printed with a warning that names that entry, and the exit code is 0.
 - If the conditions can't settle all the suspect entries, a repair that changes none of them comes first, and then one that changes just one.
 - An entry that no condition settles keeps its written value, or becomes 0 if it's blank. The result is rechecked like any other, and the exit code is 0.
 - A condition counts as nonlinear if any of its terms is a product of unknowns, even if those terms would cancel.

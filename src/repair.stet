@@ -15,7 +15,8 @@ pub data Repair {
 pub type NoRepair =
   | no_order_claimed
   | too_few_stages
-  | impossible  // no values for the blank and suspect entries would do, and no typo was found
+  | impossible  // no values for the blank and suspect entries would do, even with one typo
+  | undecided(List<Place>)  // none would do without a typo, and these couldn't be tried as one
   | ambiguous(List<Repair>)  // each of these would do
   | nonlinear(List<Place>)  // these entries couldn't be solved for
 
@@ -117,8 +118,7 @@ pub fn find(table: Recipe) -> Repair {
       with_fewer_suspects(table) else repair
     }
     :nonlinear(places) => with_fewer_suspects(table) else fail NoRepair.nonlinear(places)
-    :impossible =>
-      with_one_more(table, marked, table.marked(:unmarked)) else fail NoRepair.impossible
+    :impossible => with_one_typo(table, marked)
   }
 }
 
@@ -128,32 +128,56 @@ fn with_fewer_suspects(table: Recipe) -> Repair? {
   claim if fails NoRepair.ambiguous(repairs) { all_sound(table, repairs) }
 
   (blanks, suspects) = (table.blanks(), table.marked(:suspect))
-  repair = if attempt(table, blanks) is :repaired(found) {
-    found
-  } else {
-    try with_one_more(table, blanks, suspects)
-  }
-
-  kept = suspects.filter(place => not repair.changed.has(place))
-  Repair { ..repair, unsettled: repair.unsettled + kept }
-}
-
-// Tries each candidate in turn as one more unknown. If several would do, we can't tell which of
-// them was mistyped, so it fails.
-fn with_one_more(table: Recipe, unknowns: [Place], candidates: [Place]) -> Repair? {
-  proved require every place in unknowns { is_blank_or_suspect(table, place) }
-  proved require every place in candidates { not is_trusted(table, place) }
-  claim if succeeds and result is some(repair) { is_sound(table, repair) }
-  claim if fails NoRepair.ambiguous(repairs) { all_sound(table, repairs) }
+  if attempt(table, blanks) is :repaired(repair) { return repair.leaving(suspects) }
 
   var repairs = List<Repair>()
-  for candidate in candidates {
-    :repaired(repair) = attempt(table, unknowns + [candidate]) else continue
+  for suspect in suspects {
+    :repaired(repair) = attempt(table, blanks[..] + [suspect]) else continue
     if not repairs.any(other => other.table == repair.table) { repairs.push(repair) }
   }
 
-  if repairs.size > 1 { fail NoRepair.ambiguous(repairs) }
-  repairs.pop()
+  only_repair(repairs.map(repair => repair.leaving(suspects)))
+}
+
+// Tries each unmarked entry in turn as one more unknown.
+fn with_one_typo(table: Recipe, marked: [Place]) -> Repair {
+  proved require every place in marked { is_blank_or_suspect(table, place) }
+  claim if succeeds { is_sound(table, result) }
+  claim if fails NoRepair.ambiguous(repairs) { all_sound(table, repairs) }
+
+  var repairs = List<Repair>(), undecided = List<Place>()
+  for typo in table.marked(:unmarked) {
+    invariant all_sound(table, repairs)
+
+    match attempt(table, marked + [typo]) {
+      :repaired(repair) => repairs.push(repair)
+      :impossible => {}
+      :nonlinear(_) => undecided.push(typo)  // It could still be the mistake.
+    }
+  }
+
+  only_repair(repairs.map(repair => repair.leaving(undecided)))
+    else fail if undecided.is_empty() { NoRepair.impossible } else { NoRepair.undecided(undecided) }
+}
+
+// If several would do, we can't tell which entry was mistyped, so it fails.
+fn only_repair(repairs: [Repair]) -> Repair? {
+  claim if succeeds and result is some(repair) {
+    repairs.size == 1 and identical(repair, repairs[0])
+  }
+
+  claim if fails NoRepair.ambiguous(choices) { identical(choices, repairs) }
+
+  if repairs.size > 1 { fail NoRepair.ambiguous(copy repairs) }
+  repairs.first()
+}
+
+// Records that these entries weren't solved for, apart from any that the repair changed.
+fn Repair.leaving(self, places: [Place]) -> Repair {
+  claim identical(result, Repair { ..self, unsettled: result.unsettled })
+
+  kept = places.filter(place => not @changed.has(place) and not @unsettled.has(place))
+  Repair { ..self, unsettled: @unsettled + kept }
 }
 
 type Attempt = repaired(Repair) | impossible | nonlinear(List<Place>)

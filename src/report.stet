@@ -107,6 +107,10 @@ pub fn describe_no_repair(source: Source, reason: NoRepair) -> Text {
       "No repair: no values for the blank and suspect entries restore the order, and no single "
         + "mistake was found in the unmarked ones.\n{mark_more}"
     }
+    :undecided(places) => "No repair was found. "
+      + "No values for the blank and suspect entries restore the order.\n"
+      + "One of these may be mistyped, but no linear condition settles it: {names(places)}\n"
+      + "Fill in some blanks, or remove some marks, and try again."
     :ambiguous(repairs) => describe_choices(source, repairs)
     :nonlinear(places) => "No repair was found, since no linear condition settles these entries: "
       + "{names(places)}\nFill in some of them, or remove their marks, and try again."
@@ -119,6 +123,12 @@ fn describe_choices(source: Source, repairs: [Repair]) -> Text {
   var text = "Each of these {repairs.size} repairs restores the order, and has been rechecked:\n"
   for found in repairs {
     text.add("  {found.changed.map(place => describe_change(source, found, place)).join("; ")}\n")
+  }
+
+  unsettled = Set.of(repairs.flat_map(found => found.unsettled)).keys()
+  if not unsettled.is_empty() {
+    text.add("Other repairs may exist, since no linear condition settles these entries: ")
+    text.add("{names(unsettled)}\n")
   }
 
   text + "To choose one, mark only its entry with ?."
