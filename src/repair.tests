@@ -305,3 +305,14 @@ test "the entry that was really mistyped is never ruled out" (doubts: [Doubt; 9]
     }
   }
 }
+
+test "a typo is found among suspects that are right" {
+  expect changes("order 4\n0 |\n1/2 | 1/2\n1/2 | 0 1/2\n1? | 0 0 1?\n| 1/6 1/3 1/3? 7/6")
+    == "b[4]=1/6"
+}
+
+test "a typo among suspects that are right is offered beside a repair that changes them all" {
+  table = read("order 3\n0 |\n1/2 | 1/2\n2 | -1 2?\n| 1/6? 2/3? 1/6?")
+  expect offered(table).map(repair => repair.changed)
+    == [[:c(2)], [:a(2, 1), :b(0, 0), :b(0, 1), :b(0, 2), :a(2, 0)]]
+}
