@@ -316,3 +316,27 @@ test "a typo among suspects that are right is offered beside a repair that chang
   expect offered(table).map(repair => repair.changed)
     == [[:c(2)], [:a(2, 1), :b(0, 0), :b(0, 1), :b(0, 2), :a(2, 0)]]
 }
+
+// Whether a repair is offered that has the published numbers.
+fn recovers(original: Recipe, table: Recipe) -> Bool {
+  offered(table).any(repair => repair.table.method(0) == original.method(0))
+}
+
+// An unmarked entry may only change once the blank and suspect ones are known not to do.
+fn marks_could_explain(table: Recipe) -> Bool {
+  attempt(table, table.blanks() + table.marked(:suspect)) is not :impossible
+}
+
+test "suspecting entries that are right doesn't hide a typo" (doubts: [Doubt; 9]) {
+  without_suspects = doubts.map(doubt => if doubt is :suspect { Doubt.unmarked } else { doubt })
+  for text in small_methods {
+    original = read(text)
+    table = doubted(original, doubts)
+    for typo in table.marked(:unmarked) {
+      typed = mistyped(table, typo, :unmarked)
+      if recovers(original, mistyped(doubted(original, without_suspects), typo, :unmarked)) {
+        expect recovers(original, typed) or marks_could_explain(typed)
+      }
+    }
+  }
+}
