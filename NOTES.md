@@ -19,7 +19,7 @@
 - A repair needs an `order` line. It restores that order and no more, even if the published table has a higher one.
 - If several single entries could each be the mistake, all of those repairs are listed, no table is printed, and the exit code is 1.
 - If just one repair is found, but another entry couldn't be ruled out as the mistake, the table is printed with a warning that names that entry, and the exit code is 0.
-- If the conditions can't settle all the suspect entries, a repair that changes none of them comes first, and then one that changes just one.
+- If the conditions can't settle all the suspect entries, a repair that changes none of them comes first, and then one that changes just one. If an unmarked entry has to change too, only the first of those is looked for.
 - An entry that no condition settles keeps its written value, or becomes 0 if it's blank. The result is rechecked like any other, and the exit code is 0.
 - A condition counts as nonlinear if any of its terms is a product of unknowns, even if those terms would cancel.
 - An entry that a repair changes loses its mark. A suspect entry that was right keeps its mark.

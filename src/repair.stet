@@ -145,6 +145,7 @@ fn with_one_typo(table: Recipe, marked: [Place]) -> Repair {
   claim if succeeds { is_sound(table, result) }
   claim if fails NoRepair.ambiguous(repairs) { all_sound(table, repairs) }
 
+  (blanks, suspects) = (table.blanks(), table.marked(:suspect))
   var repairs = List<Repair>(), undecided = List<Place>()
   for typo in table.marked(:unmarked) {
     invariant all_sound(table, repairs)
@@ -152,7 +153,12 @@ fn with_one_typo(table: Recipe, marked: [Place]) -> Repair {
     match attempt(table, marked + [typo]) {
       :repaired(repair) => repairs.push(repair)
       :impossible => {}
-      :nonlinear(_) => undecided.push(typo)  // It could still be the mistake.
+      // The suspects may all be right, and without them the conditions may be linear.
+      :nonlinear(_) => if attempt(table, blanks[..] + [typo]) is :repaired(repair) {
+        repairs.push(repair.leaving(suspects))
+      } else {
+        undecided.push(typo)  // It could still be the mistake.
+      }
     }
   }
 
