@@ -45,10 +45,9 @@ def write(order, matrix, weights, replaced={}):
     return "\n".join(lines + [f"| {' '.join(map(str, weights))}", ""])
 
 
-def run(command, text):
-    return subprocess.run(
-        [os.environ["PROGRAM"], command, "-"], input=text, capture_output=True, text=True
-    )
+def run(command, text, timeout=None):
+    arguments = [os.environ["PROGRAM"], command, "-"]
+    return subprocess.run(arguments, input=text, capture_output=True, text=True, timeout=timeout)
 
 
 def expect_order(order, method):
@@ -62,8 +61,14 @@ def expect_repair(order, method, replaced):
     assert result.stdout.split() == write(order, *method).split(), result.stderr
 
 
+def expect_no_repair(text, timeout):
+    result = run("repair", text, timeout)
+    assert result.returncode == 1 and result.stderr.startswith("No repair"), result.stderr
+
+
 if __name__ == "__main__":
     expect_order(14, collocation(13))
     expect_order(10, extrapolation(10))
     expect_repair(10, extrapolation(10), {(45, 44): "1/19"})
     expect_repair(12, collocation(11), {(5, j): "?" for j in range(11)})
+    expect_no_repair(write(15, *collocation(13)), timeout=45)
