@@ -1,8 +1,10 @@
 #!/usr/bin/env python3
 """Runs the built program on large tables whose orders are known from theory."""
 import os
+import re
 import subprocess
 from fractions import Fraction
+from time import monotonic
 
 
 def collocation(stages):
@@ -66,9 +68,33 @@ def expect_no_repair(text, timeout):
     assert result.returncode == 1 and result.stderr.startswith("No repair"), result.stderr
 
 
+def expect_quick_refusals(order, method):
+    """However a table is wrong or marked, finding no repair takes about as long as finding one."""
+    matrix, weights = method
+    last = len(matrix) - 1
+    start = monotonic()
+    expect_repair(order, method, {(last, 0): "1/19"})
+    timeout = 5 + 20 * (monotonic() - start)
+
+    swapped = {(last, 0): str(matrix[last][1]), (last, 1): str(matrix[last][0])}
+    for claimed, typos in [(order + 1, {}), (order, swapped)]:
+        text = write(claimed, matrix, weights, typos)
+        heading, body = text.split("\n", 1)
+        with_unused_stage = write(claimed, matrix + [[0]], weights + [0], typos)
+        for marked in [
+            text,
+            write(claimed, matrix, weights, {**typos, (2, 0): "?"}),
+            heading + "\n" + re.sub(r"(?<=\d)(?=\s)", "?", body),  # Everything is suspect.
+            with_unused_stage.replace("\n0 | 0\n|", "\n? | ?\n|"),  # Nothing settles these.
+        ]:
+            expect_no_repair(marked, timeout)
+
+
 if __name__ == "__main__":
     expect_order(14, collocation(13))
     expect_order(10, extrapolation(10))
     expect_repair(10, extrapolation(10), {(45, 44): "1/19"})
     expect_repair(12, collocation(11), {(5, j): "?" for j in range(11)})
     expect_no_repair(write(15, *collocation(13)), timeout=45)
+    expect_quick_refusals(12, collocation(11))
+    expect_quick_refusals(9, extrapolation(9))
