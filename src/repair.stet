@@ -132,7 +132,7 @@ fn with_fewer_suspects(table: Recipe) -> Repair? {
 
   var repairs = List<Repair>()
   for suspect in suspects {
-    :repaired(repair) = attempt(table, blanks[..] + [suspect]) else continue
+    :repaired(repair) = attempt(table, blanks, mistake: suspect) else continue
     if not repairs.any(other => other.table == repair.table) { repairs.push(repair) }
   }
 
@@ -150,11 +150,11 @@ fn with_one_typo(table: Recipe, marked: [Place]) -> Repair {
   for typo in table.marked(:unmarked) {
     invariant all_sound(table, repairs)
 
-    match attempt(table, marked + [typo]) {
+    match attempt(table, marked, mistake: typo) {
       :repaired(repair) => repairs.push(repair)
       :impossible => {}
       // The suspects may all be right, and without them the conditions may be linear.
-      :nonlinear(_) => if attempt(table, blanks[..] + [typo]) is :repaired(repair) {
+      :nonlinear(_) => if attempt(table, blanks, mistake: typo) is :repaired(repair) {
         repairs.push(repair.leaving(suspects))
       } else {
         undecided.push(typo)  // It could still be the mistake.
@@ -188,14 +188,15 @@ fn Repair.leaving(self, places: [Place]) -> Repair {
 
 type Attempt = repaired(Repair) | impossible | nonlinear(List<Place>)
 
-// Tries to restore the claimed orders by changing only these entries. Only the last may be
-// unmarked.
-fn attempt(table: Recipe, unknowns: [Place]) -> Attempt {
-  proved require every place in unknowns { not is_trusted(table, place) }
-  proved require every at in 0..unknowns.size - 1 { is_blank_or_suspect(table, unknowns[at]) }
+// Tries to restore the claimed orders by changing only the marked entries and the mistake. It's
+// impossible too if the mistake turns out to be right, so first try without one.
+fn attempt(table: Recipe, marked: [Place], mistake: Place? = none) -> Attempt {
+  proved require every place in marked { is_blank_or_suspect(table, place) }
+  proved require if mistake is some(place) { not is_trusted(table, place) }
   claim if result is :repaired(repair) { is_sound(table, repair) }
 
-  proposal = solver.propose(table, unknowns) else return :impossible
+  unknowns = if mistake is some(place) { marked + [place] } else { copy marked }
+  proposal = solver.propose(table, unknowns, mistake) else return :impossible
   var repaired = table, changed = List<Place>()
   for place in unknowns {
     invariant lists_changes(table, repaired, changed)

@@ -21,10 +21,13 @@ data Contradiction {}
 
 // Returns none if the linear conditions contradict each other, so that no values would do. The
 // table has to claim its orders, and every blank has to be among the unknowns.
-pub fn propose(table: Recipe, unknowns: [Place]) -> Proposal? {
+//
+// If one of the unknowns is being tried as the mistake, it also returns none as soon as that one
+// turns out to be right. The first conditions usually show that, and the later ones are costly.
+pub fn propose(table: Recipe, unknowns: [Place], mistake: Place? = none) -> Proposal? {
   require not table.orders.is_empty()
 
-  var solver = Solver.new(table, unknowns)
+  var solver = Solver.new(table, unknowns, mistake)
   solver.solve() catch Contradiction(_) { return none }
   values = solver.unknowns.map((place, value) => {
     (place, value.evaluate(free => table.value(free) else Fraction.whole(0)))
@@ -37,14 +40,16 @@ type Solver {
   table: Recipe,
   unknowns: Map<Place, Linear>,  // each unknown, in terms of those that are still free
   free: List<Place>,
+  mistake: Place?,
   factors: Map<Tree, List<Term>>,  // what each branch multiplies the stage weights by
 }
 
-fn Solver.new(table: Recipe, unknowns: [Place]) -> Solver {
+fn Solver.new(table: Recipe, unknowns: [Place], mistake: Place?) -> Solver {
   Solver {
     table,
     unknowns: Map.of(unknowns, place => (place, Linear.unknown(place))),
     free: copy unknowns,
+    mistake,
     factors: Map(),
   }
 }
@@ -99,6 +104,11 @@ fn Solver.impose(edit self, equation: Linear) {
   for _, edit value in @unknowns { value.eliminate(pivot, equation) }
   @free.retain(place => place != pivot)
   @factors.clear()
+  if @mistake is some(place) and @is_settled_as_written(place) { fail Contradiction {} }
+}
+
+fn Solver.is_settled_as_written(self, place: Place) -> Bool {
+  @unknowns[place].is_constant() and @table.value(place) == @unknowns[place].constant
 }
 
 // The condition's left side minus its right, or none if that isn't linear.

@@ -40,3 +40,12 @@ test "conditions that can't all hold are a contradiction" {
   expect solved("order 3\n0 |\n1 | 1\n| ? ?") == "b[1]=1/2 b[2]=1/2"  // left to the recheck
   expect solved("order 2\n0 |\n0 | 0\n| ? ?") == "contradiction"
 }
+
+test "an entry that's tried as the mistake is given up once it's settled as written" {
+  heun = source.parse("order 2\n0 |\n1 | 1\n| 1/2 1/2").recipe
+  expect propose(heun, [:c(1)]) is not none
+  expect propose(heun, [:c(1)], mistake: :c(1)) is none
+
+  mistyped = source.parse("order 2\n0 |\n2 | 1\n| 1/2 1/2").recipe
+  expect propose(mistyped, [:c(1)], mistake: :c(1)) is not none
+}
