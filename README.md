@@ -61,7 +61,7 @@ It uses the conditions that are linear in the unknown entries, and then those th
 
 ## What's proved
 These hold for every table that the command accepts, whenever it finishes. They rest on three definitions, which are there to be read: src/theory.stet says what "has order p" means, src/notation.stet what a word means, and src/layout.stet which word is which entry. They take the claims of Stet's own libraries as given, including its big integers.
-- **The table that's checked is the one that you typed.** Each number, mark and claimed order is read into its own place, and nothing is rounded or added. A word with a `!` is either trusted or refused.
+- **The table that's checked is the one that you typed.** Each number, mark and claimed order is read into its own place, and nothing is rounded or added. A row that's too long is refused, as is the wrong number of weights or orders. A word with a `!` is either trusted or refused.
 - **The order reached is exact.** Every condition up to it holds, for every rooted tree, and the next order doesn't hold. The claimed orders are confirmed, and `check` chooses exit code 0, exactly when the table has them all.
 - **The failing trees are real, and complete.** At the lowest order at which a tree fails, the checker lists each failing tree once, with the true value of its left side, and no other. Its total for each order is the number of rooted trees of that size.
 - **So are the failing rows.** The checker lists each stage whose time isn't its row's sum, once and from the top down, with the true sum.

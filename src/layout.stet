@@ -11,7 +11,18 @@ pub spec fn spells_table(text: [u8], table: Recipe) -> Bool {
     and table.stage_count == stage_lines(lines).size
     and table.weight_rows == weight_lines(lines).size
     and spells_orders(order_lines(lines), table.orders)
+    and has_shape(lines, table.orders)
     and every place: Place { agree(word_at(lines, place), table.entries.get(place)) }
+}
+
+// The checker would pass over an entry or an order that's one too many, take a missing weight as
+// zero, and hold a row of weights that has no order to nothing.
+pub spec fn has_shape(lines: [[u8]], orders: [Int]) -> Bool {
+  stage_count = stage_lines(lines).size
+  weight_lines(lines).size >= 1
+    and (order_lines(lines).size == 0 or orders.size == weight_lines(lines).size)
+    and (every line in stage_lines(lines) { after_bar(line).size <= stage_count })
+    and every line in weight_lines(lines) { after_bar(line).size == stage_count }
 }
 
 pub spec fn agree(written: [u8]?, read: Entry?) -> Bool {

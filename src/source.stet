@@ -183,7 +183,7 @@ fn parse_entry(word: Str) -> Entry? {
 
 fn Draft.finish(self, lines: List<Text>) -> Source {
   proved require @times.size == @matrix.size
-  claim if succeeds { @is_table(result.recipe) }
+  claim if succeeds { @has_shape() and @is_table(result.recipe) }
 
   @check_shape()
 
@@ -233,6 +233,8 @@ fn entries_of(cells: Map<Place, Cell>) -> Map<Place, Entry> {
 }
 
 fn Draft.check_shape(self) {
+  claim if succeeds { @has_shape() }
+
   if @matrix.is_empty() {
     fail SyntaxError { line_number: none, message: `there are no stages, such as "1/2 | 0 1/2"` }
   }

@@ -93,6 +93,13 @@ spec fn is_before(place: Place, next: Place) -> Bool {
   }
 }
 
+spec fn Draft.has_shape(self) -> Bool {
+  @weights.size >= 1
+    and (if @orders is some(orders) { orders.values.size == @weights.size })
+    and (every row in @matrix { row.cells.size <= @matrix.size })
+    and every row in @weights { row.cells.size == @matrix.size }
+}
+
 spec fn Draft.is_table(self, table: Recipe) -> Bool {
   table.stage_count == @matrix.size
     and table.weight_rows == @weights.size
@@ -101,6 +108,6 @@ spec fn Draft.is_table(self, table: Recipe) -> Bool {
 }
 
 proof fn draft_spells_table(text: [u8], draft: Draft, table: Recipe) {
-  require draft.has_read(layout.lines_of(text)), draft.is_table(table)
+  require draft.has_read(layout.lines_of(text)), draft.has_shape(), draft.is_table(table)
   claim layout.spells_table(text, table)
 }
