@@ -57,7 +57,7 @@ The table goes to standard output with its comments and layout, and what changed
     line 8: a[5,3] was 64484/6561, and becomes 64448/6561
     Rechecked: every condition up to order 5 and 4 now holds.
 
-It uses the conditions that are linear in the unknown entries, and then those that the values it found have made linear. If entries are left that only multiply each other, it names them. A repair restores the order, but needn't be the published table, so it tells you when the conditions left it a choice.
+It uses the conditions that are linear in the unknown entries, and then those that the values it found have made linear. If entries are left that only multiply each other, it names them. A repair restores the order, but needn't be the published table, so it tells you when the conditions left it a choice, or when the mistake could be in an entry that it couldn't solve for. Blank and suspect entries are solved for first, and if they can make up for a typo elsewhere, that typo goes unnoticed.
 
 ## What's proved
 These hold for every table that the command accepts, whenever it finishes. They rest on three definitions, which are there to be read: src/theory.stet says what "has order p" means, src/notation.stet what a word means, and src/layout.stet which word is which entry. They take the claims of Stet's own libraries as given, including its big integers.
@@ -81,4 +81,4 @@ It's proved that no repair is offered without the first of these checks, and no 
 - Turning the proved lists and totals into a report: its wording, the subtraction in "N of M hold", the names and line numbers of entries, "off by", and that fractions are in lowest terms. Some reports are compared with what the listed equations give by hand.
 - The command line, passing `check`'s exit code on, and the other exit codes.
 - That a repair keeps your comments, layout and spelling.
-- That a repair is found when there is one, so "No repair" isn't proved. Nor is it proved that an unmarked entry changes only when the blank and suspect ones wouldn't do, or that a repair is the only one.
+- That a repair is found when there is one, so "No repair" isn't proved. Nor is it proved that an unmarked entry changes only when the blank and suspect ones wouldn't do, or that a repair is the only one or else comes with a warning.
