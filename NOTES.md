@@ -1,12 +1,7 @@
 # Notes
 
 ## Open questions about the spec
-- **May a repair change an entry that has no mark?** The spec has blank, suspect and trusted entries, and also speaks of finding a mistyped one. Here one unmarked entry may change, but only when no values for the blank and suspect entries would do.
-- **What if a stage time `c` isn't the sum of its row?** One equation for each tree is enough only when it is. So the row sums count as conditions of order 2, and a table that breaks one is confirmed to order 1 at most. This refuses the few published methods that break them on purpose.
-- **Should a repair be printed when another entry could still be the mistake?** Here it is, with a warning and exit code 0, so a script that reads only the code may take a table that isn't the published one. The alternative is to print no table and exit with 1.
 - **May a repair make an explicit table implicit?** Here it may, if the zeros on and above the diagonal are written out with no `!`. It lists the change, but doesn't say that the method is now implicit. The alternative is to trust those zeros whenever all of them are zero.
-- **Should `check` pass a table that has no `order` line?** Here it exits with 0, even at order 0, so a script won't notice that the line was lost. The alternative is exit code 2, as `repair` gives.
-- **Should `check` stop one order past the claim?** Here it goes on until a condition fails, and so does a repair's recheck. A table of order 18 that claims order 4 didn't finish in 100 seconds. Stopping would be quick, but could only say "at least order 5".
 
 ## Rules that must always hold
 1. An order is confirmed only if every condition up to it holds exactly.
@@ -20,9 +15,11 @@
 9. If the mistake could be in an entry that couldn't be solved for, I'm told so.
 
 ## Other rules
+- One unmarked entry may change, as a last resort: only when no values for the blank and suspect entries would do.
+- The row sums are conditions of order 2, so a table whose stage time `c` isn't the sum of its row is confirmed to order 1 at most.
 - A repair needs an `order` line. It restores that order and no more, even if the published table has a higher one.
 - If several single entries could each be the mistake, all of those repairs are listed, no table is printed, and the exit code is 1.
-- If just one repair is found, but another entry couldn't be ruled out as the mistake, the table is printed with a warning that names that entry, and the exit code is 0.
+- If just one repair is found, but another entry couldn't be ruled out as the mistake, a warning names that entry. A repair that carries a warning prints its table and exits with 0.
 - If the conditions can't settle all the suspect entries, a repair that changes none of them comes first, and then one that changes just one. If an unmarked entry has to change too, only the first of those is looked for.
 - An entry that no condition settles keeps its written value, or becomes 0 if it's blank. The result is rechecked like any other, and the exit code is 0.
 - A condition counts as nonlinear if any of its terms is a product of unknowns, even if those terms would cancel.
@@ -30,7 +27,8 @@
 - A zero that's written out is an ordinary entry, so a repair may change it even above the diagonal.
 - A line that has only `-`, `+`, `|` and spaces is a rule, and is skipped wherever it stands.
 - `check` refuses a table that has a blank, and takes suspect entries as they're written.
-- `check` goes on past the claimed order, until a condition fails.
+- `check` exits with 0 for a table that has no `order` line, even at order 0.
+- `check` and a repair's recheck go on past the claimed order, until a condition fails.
 - "Off by" is the value found minus the value wanted, cut to two digits and not rounded.
 - A table that already has its order is printed unchanged, with no word on whether the conditions settle its suspect entries.
 - A repair drops a byte-order mark.
