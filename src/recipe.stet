@@ -87,3 +87,27 @@ spec fn Recipe.is_matrix_row(self, stage: Int, values: [Fraction]) -> Bool {
   values.size == @stage_count
     and every column in 0..@stage_count { @value(:a(stage, column)) == values[column] }
 }
+
+// Whether this is one of the zeros that make the table explicit or diagonally implicit.
+pub spec fn Recipe.is_shape_zero(self, place: Place) -> Bool {
+  :a(stage, column) = place else return false
+  (column > stage and @is_zero_above_diagonal()) or (column == stage and @is_explicit())
+}
+
+pub spec fn Recipe.is_explicit(self) -> Bool {
+  every place: Place {
+    if place is :a(stage, column) and column >= stage { @is_zero_at(place) }
+  }
+}
+
+spec fn Recipe.is_zero_above_diagonal(self) -> Bool {
+  every place: Place {
+    if place is :a(stage, column) and column > stage { @is_zero_at(place) }
+  }
+}
+
+// An entry that was left off is zero, and a blank isn't.
+pub spec fn Recipe.is_zero_at(self, place: Place) -> Bool {
+  entry = @entries.get(place) else return true
+  entry is :given(value, _) and value.is_ratio(0, 1)
+}

@@ -27,8 +27,7 @@ pub spec fn is_sound(original: Recipe, repair: Repair) -> Bool {
     and lists_changes(original, repair.table, repair.changed)
 }
 
-// The table has the orders that the user claimed, and what they trusted is as they wrote it. A zero
-// that they left off a row is trusted too.
+// The table has the orders that the user claimed, and what counts as trusted is as they wrote it.
 spec fn restores(original: Recipe, repaired: Recipe) -> Bool {
   audit.has_claimed_orders(repaired)
     and repaired.orders == original.orders
@@ -64,8 +63,10 @@ pub spec fn all_sound(original: Recipe, repairs: [Repair]) -> Bool {
   every repair in repairs { is_sound(original, repair) }
 }
 
+// A zero that was left off a row counts too, as does an unmarked one that gives `a` its shape.
 spec fn is_trusted(table: Recipe, place: Place) -> Bool {
   table.entries.get(place) is none | some(:given(_, :trusted))
+    or (is_unmarked(table, place) and table.is_shape_zero(place))
 }
 
 spec fn is_unmarked(table: Recipe, place: Place) -> Bool {
@@ -97,6 +98,14 @@ pub proof fn trusted_words_survive(
     notation.numbers_have_no_mark(word)
     notation.numbers_have_no_mark(word[..word.size - 1])
   }
+}
+
+// What soundness means for the shape: code that steps an explicit method reads nothing on or above
+// the diagonal, so a repair puts nothing there, unless the user marked that zero as suspect.
+pub proof fn explicit_stays_explicit(table: Recipe, found: Repair, stage: Int, column: Int) {
+  require is_sound(table, found), table.is_explicit(), column >= stage
+  claim found.table.is_zero_at(:a(stage, column))
+    or table.entries.get(:a(stage, column)) is some(:given(_, :suspect))
 }
 
 // Solves for the blank and suspect entries. If no values for them would do, it looks for one

@@ -1,4 +1,5 @@
 import ./fraction { Fraction }
+import ./report
 import ./source
 
 const rk4: Str = embed "../tables/rk4.txt"
@@ -132,6 +133,7 @@ table Cell     | text: Str {
   half         | "1/2"
   one          | "1"
   blank        | "?"
+  suspect_zero | "0?"
   suspect_half | "1/2?"
   suspect_one  | "1?"
   trusted_zero | "0!"
@@ -339,4 +341,71 @@ test "suspecting entries that are right doesn't hide a typo" (doubts: [Doubt; 9]
       }
     }
   }
+}
+
+// The same table with no zero left off.
+fn squared(original: Recipe) -> Recipe {
+  var table = original
+  for stage in 0..table.stage_count {
+    for column in 0..table.stage_count {
+      _ = table.entries.get_or_insert(:a(stage, column), :given(Fraction.whole(0), :unmarked))
+    }
+  }
+
+  table
+}
+
+// Puts a ! on each unmarked zero that counts as trusted, by the rule in README.md.
+fn with_zeros_trusted(typed: Recipe) -> Recipe {
+  places = typed.entries.keys()
+  above = places.filter(place => place is :a(stage, column) and column > stage)
+  diagonal = places.filter(place => place is :a(stage, column) and column == stage)
+  var table = typed
+  for part in [above, diagonal] {
+    if part.any(place => typed.value(place) != Fraction.whole(0)) { break }
+    for place in part {
+      if typed.entries[place] is :given(zero, :unmarked) {
+        table.entries[place] = :given(zero, :trusted)
+      }
+    }
+  }
+
+  table
+}
+
+// What the user is told, which includes each change, choice and warning.
+fn outcome(square: source.Source, table: Recipe) -> Text {
+  typed = source.parse(square.rewrite(table))
+  repair = find(typed.recipe) catch reason { return report.describe_no_repair(typed, reason) }
+  report.describe_repair(typed, repair)
+}
+
+const small_squares: List<Text> = [
+  "order 2\n0 | 0 0\n1 | 1 0\n| 1/2 1/2",  // Heun
+  "order 3\n0 | 0 0 0\n1/2 | 1/2 0 0\n1 | -1 2 0\n| 1/6 2/3 1/6",  // Kutta
+  "order 2\n0 | 0 0\n1 | 1/2 1/2\n| 1/2 1/2",  // the trapezoidal rule
+  "order 4\n0 | 0 0 0\n1/2 | 1/4 1/4 0\n1 | 0 1 0\n| 1/6 2/3 1/6",  // Lobatto IIIC*
+  "order 4\n0 | 0 0 0\n1/2 | 5/24 1/3 -1/24\n1 | 1/6 2/3 1/6\n| 1/6 2/3 1/6",  // Lobatto IIIA
+]
+
+test "a damaged square is repaired as if the zeros of its shape had a !" (damages: Damages) {
+  for text in small_squares {
+    square = source.parse(text)
+    table = damaged(square.recipe, damages)
+    expect outcome(square, table) == outcome(square, with_zeros_trusted(table))
+    for repair in offered(table) { expect_fair(table, repair) }
+  }
+}
+
+test "a typo gets the same repairs whether or not the zeros are written out" {
+  original = read(each(rk4, ars, dormand_prince))
+  table = mistyped(original, each(original.entries.keys()), :unmarked)
+  expect offered(squared(table)).map(repair => repair.table)
+    == offered(table).map(repair => squared(repair.table))
+}
+
+test "a zero of the shape that was mistyped as a number is found" {
+  original = squared(read(each(rk4, ars)))
+  place = each(original.entries.keys().filter(place => original.value(place) == Fraction.whole(0)))
+  expect recovers(original, mistyped(original, place, :unmarked))
 }
