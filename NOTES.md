@@ -1,7 +1,7 @@
 # Notes
 
 ## Open questions about the spec
-- **May a repair make an explicit table implicit?** Here it may, if the zeros on and above the diagonal are written out with no `!`. It lists the change, but doesn't say that the method is now implicit. The alternative is to trust those zeros whenever all of them are zero.
+- **Should a repaired entry that's shorter be padded on a line whose words are one space apart?** Here it is, as on any line, so that the next column stays where it was: `3/10 0` becomes `1/5  0`, with two spaces. The owner's example of Dormand and Prince's table as a square has one space there. The alternative is to pad only a line that already has a wider gap, which would shift the columns of some aligned tables.
 
 ## Rules that must always hold
 1. An order is confirmed only if every condition up to it holds exactly.
@@ -13,6 +13,8 @@
 7. Each failing row, and each failing tree of the lowest order that has one, is counted once.
 8. A repair changes at most one entry that I left unmarked, and tells me of every entry that it changes.
 9. If the mistake could be in an entry that couldn't be solved for, I'm told so.
+10. A repair, whether printed or listed as a choice, never makes my explicit table implicit, except by changing a zero that I marked as suspect.
+11. If all the entries above the diagonal are zero, a repair changes none of them that I left unmarked.
 
 ## Other rules
 - One unmarked entry may change, as a last resort: only when no values for the blank and suspect entries would do.
@@ -24,7 +26,6 @@
 - An entry that no condition settles keeps its written value, or becomes 0 if it's blank. The result is rechecked like any other, and the exit code is 0.
 - A condition counts as nonlinear if any of its terms is a product of unknowns, even if those terms would cancel.
 - An entry that a repair changes loses its mark. A suspect entry that was right keeps its mark.
-- A zero that's written out is an ordinary entry, so a repair may change it even above the diagonal.
 - A line that has only `-`, `+`, `|` and spaces is a rule, and is skipped wherever it stands.
 - `check` refuses a table that has a blank, and takes suspect entries as they're written.
 - `check` exits with 0 for a table that has no `order` line, even at order 0.

@@ -31,6 +31,7 @@ Each stage has its time `c`, a bar and its row of `a`. The weights `b` have noth
 | `1/8?` | suspect | yes |
 | `1/3` | unmarked | one such entry, if the blank and suspect ones can't restore the order |
 | `1/6!` | trusted | never |
+| an unmarked `0` that keeps `a` explicit or diagonally implicit | counts as trusted, [as below](#zeros-that-are-written-out) | never |
 | left off the end of a row of `a` | zero | never |
 
 Numbers may be whole, fractions or decimals of any length. A decimal means exactly what it says, so `0.3333` isn't `1/3`, and a table that was rounded fails. Square roots can't be written.
@@ -59,6 +60,15 @@ The table goes to standard output with its comments and layout, and what changed
 
 It uses the conditions that are linear in the unknown entries, and then those that the values it found have made linear. If entries are left that only multiply each other, it names them. A repair restores the order, but needn't be the published table, so it tells you when the conditions left it a choice, or when the mistake could be in an entry that it couldn't solve for. Blank and suspect entries are solved for first, and if they can make up for a typo elsewhere, that typo goes unnoticed.
 
+### Zeros that are written out
+You can write `a` as a square, and an explicit table stays explicit. `repair` judges the shape of `a` as you typed it. An entry counts as zero if it's left off, or if its number is zero, whatever its spelling or mark. A blank doesn't count as zero.
+- If every entry above the diagonal is zero, the unmarked ones among them count as trusted. So a diagonally implicit table stays that way too.
+- If every entry on the diagonal is zero as well, the unmarked ones there count as trusted too.
+
+You get the same changes, choices, warnings and exit code as if each of those zeros had a `!`, but they're printed as you typed them. Every other zero is an ordinary entry, and a suspect one, `0?`, may change wherever it is.
+
+**If the mistake is one of those zeros, it's found only when you mark it,** as `0?`. Until then you get "No repair", or a repair of some other entry, and no warning names that zero.
+
 ## What's proved
 These hold for every table that the command accepts, whenever it finishes. They rest on three definitions, which are there to be read: src/theory.stet says what "has order p" means, src/notation.stet what a word means, and src/layout.stet which word is which entry. They take the claims of Stet's own libraries as given, including its big integers.
 - **The table that's checked is the one that you typed.** Each number, mark and claimed order is read into its own place, and nothing is rounded or added. A row that's too long is refused, as is the wrong number of weights or orders. A word with a `!` is either trusted or refused.
@@ -68,6 +78,7 @@ These hold for every table that the command accepts, whenever it finishes. They 
 - **Each rooted tree is generated exactly once.** Two trees count as the same if they differ only in the sequence of their branches.
 - **An equation's right side is the number that's checked against,** and a fraction's text means exactly that fraction.
 - **A repair never changes a trusted entry,** a zero that was left off, or the claimed order. A word that you typed with a `!` is printed in the same place of the table, with the same value and its `!`.
+- **An explicit table stays explicit,** unless a zero that you marked as suspect changes. And if every entry above the diagonal is zero, none of the unmarked ones there changes. Both hold for each of several choices too.
 - **A repair changes one unmarked entry at most,** and its list of changes has each entry that differs, once, and no other. That goes for each of several choices too.
 
 ## What's checked on every run
@@ -80,5 +91,6 @@ It's proved that no repair is offered without the first of these checks, and no 
 - The text of an equation's left side, and of its tree. Every equation up to order 12 is read back and compared with its tree, as are some much larger ones. Every one up to order 10 is worked out as it's printed, on one table, and compared with the checker's sum.
 - Turning the proved lists and totals into a report: its wording, the subtraction in "N of M hold", the names and line numbers of entries, "off by", and that fractions are in lowest terms. Some reports are compared with what the listed equations give by hand.
 - The command line, passing `check`'s exit code on, and the other exit codes.
+- That the zeros which count as trusted give the same changes, choices and warnings as with a `!`.
 - That a repair keeps your comments, layout and spelling.
 - That a repair is found when there is one, so "No repair" isn't proved. Nor is it proved that an unmarked entry changes only when the blank and suspect ones wouldn't do, or that a repair is the only one or else comes with a warning.

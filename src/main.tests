@@ -363,8 +363,9 @@ fn expect_undone(table: Str, right: Str, wrong: Str, change: Str) {
 }
 
 test "an explicit table that's written as a square gets its one repair" with scenarios {
-  change = "line 3: a[2,1] was 3/10, and becomes 1/5"
-  expect_undone(square_dormand_prince, "1/5 | 1/5", "1/5 | 3/10", change)
+  // A shorter entry is padded, so that the next column stays where it was.
+  repaired = square_dormand_prince.replace("1/5 | 1/5", "1/5 | 1/5 ")
+  expect_undone(repaired, "| 1/5 ", "| 3/10", "line 3: a[2,1] was 3/10, and becomes 1/5")
 }
 
 test "a diagonally implicit table that's written as a square gets its one repair" with scenarios {

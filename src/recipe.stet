@@ -52,6 +52,23 @@ pub fn Recipe.marked(self, mark: Mark) -> List<Place> {
   @entries.keys().filter(place => @entries[place] is :given(_, given) and given == mark)
 }
 
+// The written entries that make the table explicit or diagonally implicit: those above the diagonal
+// if they're all zero, and then those on it, if they're all zero as well.
+pub fn Recipe.shape_zeros(self) -> Set<Place> {
+  claim every place: Place {
+    result.has(place) == (@entries.has(place) and @is_shape_zero(place))
+  }
+
+  above = @entries.keys().filter(place => place is :a(stage, column) and column > stage)
+  diagonal = @entries.keys().filter(place => place is :a(stage, column) and column == stage)
+  if not @are_zero(above) { return Set() }
+  Set.of(if @are_zero(diagonal) { above + diagonal } else { above })
+}
+
+fn Recipe.are_zero(self, places: [Place]) -> Bool {
+  places.all(place => @value(place) is some(value) and value.is_zero())
+}
+
 // The method that uses this row of weights, or none if one of its entries is blank.
 pub fn Recipe.method(self, row: Int) -> Method? {
   claim if result is some(method) { @is_method(row, method) }

@@ -148,7 +148,7 @@ fn with_fewer_suspects(table: Recipe) -> Repair? {
   only_repair(repairs.map(repair => repair.leaving(suspects)))
 }
 
-// Tries each unmarked entry in turn as one more unknown.
+// Tries each possible typo in turn as one more unknown.
 fn with_one_typo(table: Recipe, marked: [Place]) -> Repair {
   proved require every place in marked { is_blank_or_suspect(table, place) }
   claim if succeeds { is_sound(table, result) }
@@ -156,7 +156,7 @@ fn with_one_typo(table: Recipe, marked: [Place]) -> Repair {
 
   (blanks, suspects) = (table.blanks(), table.marked(:suspect))
   var repairs = List<Repair>(), undecided = List<Place>()
-  for typo in table.marked(:unmarked) {
+  for typo in possible_typos(table) {
     invariant all_sound(table, repairs)
 
     match attempt(table, marked, mistake: typo) {
@@ -173,6 +173,17 @@ fn with_one_typo(table: Recipe, marked: [Place]) -> Repair {
 
   only_repair(repairs.map(repair => repair.leaving(undecided)))
     else fail if undecided.is_empty() { NoRepair.impossible } else { NoRepair.undecided(undecided) }
+}
+
+// Code that steps an explicit or diagonally implicit method never reads the zeros that make it so,
+// and a repair that changed one would be of no use to it.
+fn possible_typos(table: Recipe) -> List<Place> {
+  claim every place: Place {
+    result.has(place) == (is_unmarked(table, place) and not is_trusted(table, place))
+  }
+
+  shape_zeros = table.shape_zeros()
+  table.marked(:unmarked).filter(place => not shape_zeros.has(place))
 }
 
 // If several would do, we can't tell which entry was mistyped, so it fails.

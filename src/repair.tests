@@ -112,9 +112,10 @@ test "a mistyped entry is found beside a blank" {
     == "a[6,4]=49/176 a[4,3]=32/9"
 }
 
-test "a zero that was left off isn't filled in" {
+test "a zero on an explicit table's diagonal is filled in only if it's suspect" {
   expect find(read("order 2\n1/2 |\n| 1")) fails NoRepair.impossible
-  expect changes("order 2\n1/2 | 0\n| 1") == "a[1,1]=1/2"
+  expect find(read("order 2\n1/2 | 0\n| 1")) fails NoRepair.impossible
+  expect changes("order 2\n1/2 | 0?\n| 1") == "a[1,1]=1/2"
 }
 
 test "if everything is suspect, the one wrong entry is still found" {
@@ -402,6 +403,15 @@ test "a typo gets the same repairs whether or not the zeros are written out" {
   table = mistyped(original, each(original.entries.keys()), :unmarked)
   expect offered(squared(table)).map(repair => repair.table)
     == offered(table).map(repair => squared(repair.table))
+}
+
+test "a blank isn't a zero, so the zeros beside it are ordinary entries" {
+  expect changes("order 2\n0 | ? 0\n1 | 1/2! 0\n| 1/2! 1/2!") == "a[1,1]=0 a[2,2]=1/2"
+  expect changes("order 2\n0 | 0 ?\n1 | 1/2! 0\n| 1/2! 1/2!") == "a[1,2]=0 a[2,2]=1/2"
+}
+
+test "a suspect zero is still a zero, so the others count as trusted" {
+  expect find(read("order 2\n0 | 0? 0?\n1 | 1/2! 0\n| 1/2! 1/2!")) fails NoRepair.impossible
 }
 
 test "a zero of the shape that was mistyped as a number is found" {

@@ -39,6 +39,11 @@ def extrapolation(order):
     return matrix, weights
 
 
+def squared(matrix, weights):
+    """The same method, with every zero written out."""
+    return [row + [0] * (len(matrix) - len(row)) for row in matrix], weights
+
+
 def write(order, matrix, weights, replaced={}):
     lines = [f"order {order}"]
     for i, row in enumerate(matrix):
@@ -94,6 +99,7 @@ if __name__ == "__main__":
     expect_order(14, collocation(13))
     expect_order(10, extrapolation(10))
     expect_repair(10, extrapolation(10), {(45, 44): "1/19"})
+    expect_repair(10, squared(*extrapolation(10)), {(1, 0): "1/19"})
     expect_repair(12, collocation(11), {(5, j): "?" for j in range(11)})
     expect_no_repair(write(15, *collocation(13)), timeout=45)
     expect_quick_refusals(12, collocation(11))
