@@ -34,7 +34,7 @@ Each stage has its time `c`, a bar and its row of `a`. The weights `b` have noth
 | an unmarked `0` that keeps `a` explicit or diagonally implicit | counts as trusted, [as below](#zeros-that-are-written-out) | never |
 | left off the end of a row of `a` | zero | never |
 
-Numbers may be whole, fractions or decimals of any length. A decimal means exactly what it says, so `0.3333` isn't `1/3`, and a table that was rounded fails. Square roots can't be written.
+Numbers may be whole, fractions or decimals of any length. A decimal may have an exponent: `e`, `E`, `d` or `D`, an optional sign, and one to three digits, as in `5e-1` or `1.d0/3.d0`. A decimal means exactly what it says, so `0.3333` isn't `1/3`, and a table that was rounded fails. Square roots can't be written.
 
 ## Checking
     $ rkcheck check tables/wicker-skamarock.txt

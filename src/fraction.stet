@@ -87,18 +87,20 @@ pub fn Fraction.div(self, divisor: Fraction) -> Fraction {
   Fraction.ratio(@numerator.mul(divisor.denominator), @denominator.mul(divisor.numerator))
 }
 
-// Reads forms such as 3, -7/24, 0.125 and 1./6., exactly as they're written.
+// Reads forms such as 3, -7/24, 0.125, 5e-1 and 1.d0/6.d0, exactly as they're written.
 pub fn Fraction.parse(text: Str) -> Fraction? {
   // Every number is accepted and none is rounded, and all other text is refused.
   claim notation.is_exact(result, notation.number_value(text))
 
-  // Text that's copied from a paper often has the typographic minus sign.
-  if (text.strip_prefix("-") else text.strip_prefix("−")) is some(unsigned) {
+  if strip_minus(text) is some(unsigned) {
     return parse_unsigned(unsigned).map(value => value.neg())
   }
 
   parse_unsigned(text.trim_prefix("+"))
 }
+
+// Text that's copied from a paper often has the typographic minus sign.
+fn strip_minus(text: Str) -> Str? { text.strip_prefix("-") else text.strip_prefix("−") }
 
 fn parse_unsigned(text: Str) -> Fraction? {
   claim notation.is_exact(result, notation.unsigned_value(text))
@@ -121,6 +123,42 @@ fn parse_unsigned(text: Str) -> Fraction? {
 
 fn parse_decimal(text: Str) -> Fraction? {
   claim notation.is_exact(result, notation.decimal_value(text))
+
+  letter =
+    text.bytes.find_where(byte => byte is 'e' | 'E' | 'd' | 'D') else return parse_plain(text)
+  plain = try parse_plain(text[..letter])
+  scale = try parse_scale(text[letter + 1..])
+  product = plain.mul(scale)
+  proof {
+    if notation.plain_value(text[..letter]) is some(x)
+        and notation.scale_value(text[letter + 1..]) is some(y) {
+      notation.fractions_multiply(x, plain, y, scale, product)
+    }
+  }
+
+  product
+}
+
+fn parse_scale(exponent: Str) -> Fraction? {
+  claim notation.is_exact(result, notation.scale_value(exponent))
+
+  one = Integer.from_int(1)
+  if strip_minus(exponent) is some(digits) {
+    return Fraction { numerator: one, denominator: try parse_power(digits) }
+  }
+
+  Fraction { numerator: try parse_power(exponent.trim_prefix("+")), denominator: one }
+}
+
+fn parse_power(digits: Str) -> Integer? {
+  claim result?.value() == notation.ten_to(digits)
+
+  if digits.size > 3 { return none }
+  power_of_ten(try digits.parse_digits(10))
+}
+
+fn parse_plain(text: Str) -> Fraction? {
+  claim notation.is_exact(result, notation.plain_value(text))
 
   (whole, after_point) = text.cut('.')
   places = after_point else ""

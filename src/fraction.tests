@@ -36,10 +36,25 @@ test "a decimal keeps every digit, however far from the point" (whole: u32, zero
   expect Fraction.parse("-{text}/0.5") == of(whole, 1).add(tail).mul(of(-2, 1))
 }
 
+test "any decimal may have an exponent" {
+  expect Fraction.parse("5{each("e", "E", "d", "D")}{each("-1", "−1", "-001")}") == of(1, 2)
+  expect Fraction.parse("1.d0/3.d0") == of(1, 3)
+  expect Fraction.parse("-0.075D+1") == of(-3, 4)
+  expect Fraction.parse("1e3") == of(1000, 1)
+  expect Fraction.parse(".1e-2/2e-0") == of(1, 2000)
+  expect Fraction.parse("7e999") == Fraction.parse("7{"0".repeat(999)}")
+  expect Fraction.parse("7e-999") == Fraction.parse("0.{"0".repeat(998)}7")
+}
+
+test "an exponent needs a decimal before it, and one to three digits" {
+  expect Fraction.parse(each("e1", ".e1", "1/e1", "1e", "1e+", "1e1000", "1e-0001")) is none
+  expect Fraction.parse(each("1e+-1", "1e-+1", "1e1.0", "1e1e1", "1ed1", "1f1", "1/0e1")) is none
+}
+
 test "anything else is refused" {
   text = each("", ".", "-", "--1", "+-1", "++1", "1/0", "1/0.0", "1/", "/2", "1/2/3", "1/-2")
   expect Fraction.parse(text) is none
-  expect Fraction.parse(each("1.2.3", "1.-2", "1e3", "1,5", "l/2", " 1")) is none
+  expect Fraction.parse(each("1.2.3", "1.-2", "1,5", "l/2", " 1")) is none
 }
 
 test "the scientific form has two digits at any size" {

@@ -60,8 +60,33 @@ pub spec fn quotient(x: Ratio, y: Ratio) -> Ratio {
   Ratio { top: x.top * y.bottom, bottom: x.bottom * y.top }
 }
 
-// The whole part, plus the digits after the point over a power of ten. One of them may be missing.
+// A plain decimal, which a letter and an exponent may follow.
 pub spec fn decimal_value(text: [u8]) -> Ratio? {
+  claim if result is some(value) { value.top >= 0 and value.bottom > 0 }
+
+  letter = text.find_where(byte => byte is 'e' | 'E' | 'd' | 'D') else return plain_value(text)
+  theory.times(try plain_value(text[..letter]), try scale_value(text[letter + 1..]))
+}
+
+// The power of ten that an exponent stands for. It may have one sign.
+pub spec fn scale_value(text: [u8]) -> Ratio? {
+  claim if result is some(value) { value.top > 0 and value.bottom > 0 }
+
+  if text.starts_with("-") { return Ratio { top: 1, bottom: try ten_to(text[1..]) } }
+  if text.starts_with("−") {
+    return Ratio { top: 1, bottom: try ten_to(text["−".size..]) }
+  }
+
+  Ratio { top: try ten_to(if text.starts_with("+") { text[1..] } else { text }), bottom: 1 }
+}
+
+pub spec fn ten_to(digits: [u8]) -> Int? {
+  if not (1 <= digits.size <= 3 and are_digits(digits)) { return none }
+  Int(10).power(value_of_digits(digits, 10))
+}
+
+// The whole part, plus the digits after the point over a power of ten. One of them may be missing.
+pub spec fn plain_value(text: [u8]) -> Ratio? {
   claim if result is some(value) { value.top >= 0 and value.bottom > 0 }
 
   (whole, after_point) = text.cut('.')

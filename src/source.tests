@@ -24,7 +24,7 @@ test "each entry is read into its place, with its mark" {
 }
 
 test "a mark is read on any form of number, and only at its end" {
-  number = each("3", "-7/24", "−7/24", "+.5", "1./6.")
+  number = each("3", "-7/24", "−7/24", "+.5", "1./6.", "5e-1", "1.d0/3.d0")
   expect parse_entry(number) == given(number, :unmarked)
   expect parse_entry("{number}?") == given(number, :suspect)
   expect parse_entry("{number}!") == given(number, :trusted)

@@ -9,6 +9,31 @@ pub proof fn digits_join(whole: [u8], places: [u8]) {
   if places.size > 0 { digits_join(whole, places[..places.size - 1]) }
 }
 
+pub proof fn fractions_multiply(x: Ratio, a: Fraction, y: Ratio, b: Fraction, found: Fraction) {
+  spec top = a.numerator.value() * b.numerator.value()
+  spec bottom = a.denominator.value() * b.denominator.value()
+
+  require theory.equals(x, a), theory.equals(y, b), found.is_ratio(top, bottom)
+
+  claim theory.equals(theory.times(x, y), found)
+
+  theory.ratios_multiply(
+    x,
+    a.numerator.value(),
+    a.denominator.value(),
+    y,
+    b.numerator.value(),
+    b.denominator.value(),
+  )
+  theory.ratios_compare(
+    theory.times(x, y),
+    top,
+    bottom,
+    found.numerator.value(),
+    found.denominator.value(),
+  )
+}
+
 pub proof fn fractions_divide(x: Ratio, a: Fraction, y: Ratio, b: Fraction, found: Fraction) {
   require theory.equals(x, a), theory.equals(y, b), y.top > 0
   require found.is_ratio(
