@@ -1,5 +1,5 @@
 // Tests a Runge-Kutta method against its order conditions.
-part weigher, proofs/weigher
+part measure, weigher, proofs/measure, proofs/weigher
 
 import big { Integer }
 import ./fraction { Fraction, exact_quotient }

@@ -79,3 +79,29 @@ test "every equation up to order 10, worked out as it's printed, is the sum that
     }
   }
 }
+
+test "an error is within a bound of just its size, on either side" {
+  tried = method("0", ["0"], each("0.999", "1.001"))
+  expect measure(tried, 1, numbers("0.001")[0]).outcome == :met
+  expect measure(tried, 1, numbers("0.000{"9".repeat(40)}")[0]).outcome == :not_met
+}
+
+test "the row sums are held to a bound from order 2" {
+  (times, claimed, outcome) = each(
+    ("0 1/2 1/2 1", 4, Outcome.confirmed),
+    ("0 1/2 0.5001 1", 2, Outcome.met),
+    ("0 1/2 0.51 1", 2, Outcome.not_met),
+    ("0 1/2 0.51 1", 1, Outcome.confirmed),
+  )
+  tried = method(times, rk4, "1/6 1/3 1/3 1/6")
+  expect measure(tried, claimed, numbers("1e-3")[0]).outcome == outcome
+}
+
+test "measuring stops at the claimed order, or at the first that has a failing tree" {
+  tried = method("0 1/2 1/2 1", rk4, "0.16666667 1/3 1/3 1/6")
+  claimed = each(1..8)
+  found = measure(tried, claimed, numbers("1e-8")[0])
+  expect found.levels.map(level => level.size) == [1, 1, 2, 4, 9].first_items(claimed)
+  expect found.outcome == if claimed <= 4 { Outcome.met } else { :not_met }
+  expect found.levels[0] == [TreeError { tree: :root, error: numbers("1/3e8")[0] }]
+}

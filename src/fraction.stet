@@ -2,6 +2,7 @@
 import big { Integer }
 import system
 import ./notation
+import ./theory
 
 // A fraction in lowest terms, so `==` compares values.
 pub type Fraction { pub readonly numerator: Integer, pub readonly denominator: Integer }
@@ -53,6 +54,13 @@ pub fn Fraction.is_zero(self) -> Bool { @numerator.is_zero() }
 // The same as `==`, but proofs about it needn't know that a fraction is in lowest terms.
 pub fn Fraction.equals(self, other: Fraction) -> Bool {
   @numerator.mul(other.denominator).compare(other.numerator.mul(@denominator)) == 0
+}
+
+// Whether this number's size is at most the bound.
+pub fn Fraction.is_within(self, bound: Fraction) -> Bool {
+  claim result == theory.is_within(theory.exactly(self), bound)
+
+  @numerator.abs().mul(bound.denominator).compare(bound.numerator.mul(@denominator)) <= 0
 }
 
 pub fn Fraction.neg(self) -> Fraction {

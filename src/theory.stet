@@ -78,3 +78,37 @@ pub spec fn trees_hold(method: Method, order: Int) -> Bool {
 pub spec fn has_order(method: Method, order: Int) -> Bool {
   trees_hold(method, order) and (order < 2 or row_sums_hold(method))
 }
+
+pub spec fn minus(x: Ratio, y: Ratio) -> Ratio { plus(x, Ratio { top: -y.top, bottom: y.bottom }) }
+
+pub spec fn right_side(tree: Tree) -> Ratio { Ratio { top: 1, bottom: trees.density_of(tree) } }
+
+pub spec fn tree_error(method: Method, tree: Tree) -> Ratio {
+  minus(weighted_sum(method, method.b, tree), right_side(tree))
+}
+
+pub spec fn row_error(row: [Fraction], time: Fraction) -> Ratio {
+  minus(row_sum(row), exactly(time))
+}
+
+// Whether the error's size is at most the bound.
+pub spec fn is_within(error: Ratio, bound: Fraction) -> Bool {
+  limit = exactly(bound)
+  error.bottom > 0 and max(error.top, -error.top) * limit.bottom <= limit.top * error.bottom
+}
+
+pub spec fn row_sums_are_within(method: Method, bound: Fraction) -> Bool {
+  every stage in 0..method.a.size {
+    is_within(row_error(method.a[stage], method.c[stage]), bound)
+  }
+}
+
+pub spec fn trees_are_within(method: Method, order: Int, bound: Fraction) -> Bool {
+  every tree: Tree {
+    if node_count(tree) <= order { is_within(tree_error(method, tree), bound) }
+  }
+}
+
+pub spec fn meets_order(method: Method, order: Int, bound: Fraction) -> Bool {
+  trees_are_within(method, order, bound) and (order < 2 or row_sums_are_within(method, bound))
+}

@@ -57,6 +57,21 @@ pub proof fn level_is_enough(method: Method, level: [Tree], order: Int) {
   }
 }
 
+pub proof fn level_is_enough_within(method: Method, level: [Tree], order: Int, bound: Fraction) {
+  require trees.is_level(level, order), trees_are_within(method, order - 1, bound)
+  require every tree in level { is_within(tree_error(method, tree), bound) }
+  claim trees_are_within(method, order, bound)
+
+  prove every tree: Tree {
+    if node_count(tree) == order { is_within(tree_error(method, tree), bound) }
+  } by {
+    trees.level_has_each_once(level, order, tree)
+    prove is_within(tree_error(method, trees.canonical(tree)), bound)
+    form_keeps_sum(method, method.b, tree)
+    trees.form_keeps_density(tree)
+  }
+}
+
 pub proof fn ratios_multiply(x: Ratio, p: Int, q: Int, y: Ratio, r: Int, s: Int) {
   require is_ratio(x, p, q), is_ratio(y, r, s)
   claim is_ratio(times(x, y), p * r, q * s)
@@ -79,4 +94,23 @@ pub proof fn fractions_add(x: Ratio, a: Fraction, b: Fraction, sum: Fraction) {
   require equals(x, a), sum.is_ratio(top, bottom)
 
   claim equals(plus(x, exactly(b)), sum)
+}
+
+pub proof fn fractions_subtract(x: Ratio, a: Fraction, y: Ratio, b: Fraction, found: Fraction) {
+  spec exact = minus(exactly(a), exactly(b))
+
+  require equals(x, a), equals(y, b), found.is_ratio(exact.top, exact.bottom)
+
+  claim equals(minus(x, y), found)
+
+  ratios_compare(minus(x, y), exact.top, exact.bottom, exactly(found).top, exactly(found).bottom)
+}
+
+pub spec fn errors_agree(x: Ratio, error: Fraction, bound: Fraction) -> Bool {
+  is_within(x, bound) == is_within(exactly(error), bound) and (x.top == 0) == error.is_ratio(0, 1)
+}
+
+pub proof fn equal_errors_agree(x: Ratio, error: Fraction, bound: Fraction) {
+  require equals(x, error)
+  claim errors_agree(x, error, bound)
 }
