@@ -12,6 +12,7 @@ test "the published tables have their published orders" {
   expect found == [
     "dormand-prince.txt [5, 4] true",
     "fehlberg-8.txt [7, 8] true",
+    "imex-ars343.txt [0] false",  // It's rounded.
     "imex-ars443.txt [3] true",
     "rk4.txt [4] true",
     "wicker-skamarock.txt [2] false",

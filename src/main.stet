@@ -3,11 +3,13 @@ import cli
 import io
 import system
 import ./audit
+import ./conditions { Outcome }
 import ./equations
 import ./layout
 import ./repair
 import ./report
 import ./source { Source }
+import ./tolerance { Tolerance }
 
 // Checks the order of a Runge-Kutta table in exact fractions, and repairs its entries.
 data Options { command: Command }
@@ -19,15 +21,23 @@ type Command =
 
 data Check {
   failures: Size = 5,  // how many failures to show
+  tolerance: Text?,    // accept errors up to this size, in a rounded table
 }
 
 type Order = Int where it >= 1, "has to be at least 1"
 
 Options is cli.Cli { command as "COMMAND" }
-Check is cli.Cli { failures as "-n --failures N" }
+Check is cli.Cli { failures as "-n --failures N", tolerance as "--tolerance T" }
 
 const order_not_reached: u8 = 1
 const trouble: u8 = 2
+const order_only_met: u8 = 3
+
+table exit_code(outcome: Outcome) -> u8 {
+  :confirmed => 0
+  :met       => order_only_met
+  :not_met   => order_not_reached
+}
 
 data BadInput { message: Text }
 
@@ -44,6 +54,26 @@ fn read_table(file: cli.FileOrDash) -> Source {
   }
 }
 
+fn read_tolerance(text: Str, table: Source) -> Tolerance {
+  Tolerance.parse(text, table.recipe.orders) catch refusal {
+    message: Text = match refusal {
+      :not_a_number => "the tolerance \"{text}\" isn't a number such as 1e-8"
+      :no_order_claimed => `a tolerance needs an order to meet. Add a line such as "order 4"`
+      :out_of_range(order) => "the tolerance has to be above 0 and below 1/{order}!, "
+        + "the smallest right side of order {order}"
+    }
+
+    fail BadInput { message }
+  }
+}
+
+fn blank_entry(table: Source) -> BadInput {
+  blank = table.recipe.blanks()[0]
+  BadInput {
+    message: "line {table.line_number(blank)}: {blank} is blank. To solve for it, use repair",
+  }
+}
+
 fn check_table(file: cli.FileOrDash, options: Check) -> u8 {
   // A script can rely on the exit code.
   claim if succeeds {
@@ -51,15 +81,24 @@ fn check_table(file: cli.FileOrDash, options: Check) -> u8 {
   }
 
   table = read_table(file)
-  result = audit.audit(table.recipe) else {
-    blank = table.recipe.blanks()[0]
-    fail BadInput {
-      message: "line {table.line_number(blank)}: {blank} is blank. To solve for it, use repair",
-    }
+  if options.tolerance is some(text) {
+    return check_rounded(table, read_tolerance(text, table), options.failures)
   }
 
+  result = audit.audit(table.recipe) else fail blank_entry(table)
   Console.print(report.describe(table, result, options.failures).trim_end())
   if result.is_confirmed { 0 } else { order_not_reached }
+}
+
+fn check_rounded(table: Source, tolerance: Tolerance, max_failures: Size) -> u8 {
+  claim if succeeds {
+    (result == 0) == audit.has_claimed_orders(table.recipe)
+      and (result is 0 | 3) == audit.meets_claimed_orders(table.recipe, tolerance)
+  }
+
+  result = audit.audit_within(table.recipe, tolerance) else fail blank_entry(table)
+  Console.print(report.describe_rounded(table, result, tolerance, max_failures).trim_end())
+  exit_code(result.outcome)
 }
 
 // Only the table goes to standard output, so that it can be saved or compared with the original.

@@ -403,3 +403,98 @@ test "a zero that isn't part of the table's shape is an ordinary entry" with sce
   )
   expect_undone(table, right, wrong, change)
 }
+
+const rounded_ars = """
+  order 3
+  0.4358665215 | 0.4358665215
+  0.7179332608 | 0.2820667392 0.4358665215
+  1 | 1.208496649 -0.644363171 0.4358665215
+  | 1.208496649 -0.644363171 0.4358665215
+
+  """
+
+test "a rounded table is met within a tolerance, but not confirmed" with scenarios {
+  stdout = """
+    Row sums: 3 of 3 within 1e-8 (largest error 5.0e-10)
+
+    Weights b
+      order 1: 1 of 1 within 1e-8 (largest error 5.0e-10)
+      order 2: 1 of 1 within 1e-8 (largest error 5.0e-10)
+      order 3: 2 of 2 within 1e-8 (largest error 5.9e-10)
+      The claimed order 3 is met within 1e-8, but NOT confirmed.
+
+    """
+  with_tool(() => {
+    expect run_command("check - --tolerance 1e-8", input: rounded_ars)
+      == CommandResult { exit_code: 3, stdout }
+    expect run_command("check - --tolerance 5.9e-10", input: rounded_ars).exit_code == 1
+    expect run_command("check -", input: rounded_ars).exit_code == 1
+  })
+}
+
+test "a typo in a rounded table stands out from the rounding" with scenarios {
+  input = rounded_ars.replace("0.28206", "0.28260")
+  stdout = """
+    Row sums: 2 of 3 within 1e-8 (largest error 5.3e-4)
+        line 3: the row should sum to c[2], but is off by 5.3e-4
+      Order 2 needs them all. Below, each c_i stands for the sum of its row.
+
+    Weights b
+      order 1: 1 of 1 within 1e-8 (largest error 5.0e-10)
+      order 2: 0 of 1 within 1e-8 (largest error 3.4e-4)
+        [t]  sum b_i c_i should be 1/2, but is off by -3.4e-4
+      The claimed order 3 is NOT met within 1e-8.
+
+    """
+  with_tool(() => {
+    expect run_command("check - --tolerance 1e-8", input: input)
+      == CommandResult { exit_code: 1, stdout }
+    brief = run_command("check - --tolerance 1e-8 -n 0", input: input).stdout
+    expect brief.count("\n    (1 more)\n") == 2 and not brief.contains("off by")
+  })
+}
+
+test "each row of weights gets its own verdict, and the worst is the exit code" with scenarios {
+  input = "order 2 1\n0 |\n2.d0/3.d0 | 2/3\n| 2.5e-1 0.075D+1\n| 999E-3 0\n"
+  stdout = """
+    Row sums: 2 of 2 within 0.001 (largest error 0)
+
+    Weights b
+      order 1: 1 of 1 within 0.001 (largest error 0)
+      order 2: 1 of 1 within 0.001 (largest error 0)
+      The claimed order 2 is confirmed.
+
+    Weights b2
+      order 1: 1 of 1 within 0.001 (largest error 1.0e-3)
+      The claimed order 1 is met within 0.001, but NOT confirmed.
+
+    """
+  with_tool(() => {
+    command = "check - --tolerance 0.001"
+    expect run_command(command, input: input) == CommandResult { exit_code: 3, stdout }
+    for (b, b2, code) in [("1", "1", 0), ("0.999", "1", 3), ("2", "0.999", 1), ("0.999", "2", 1)] {
+      expect run_command(command, input: "order 1 1\n0 |\n| {b}\n| {b2}").exit_code == code
+    }
+  })
+}
+
+test "a tolerance that can't be used exits with 2" with scenarios {
+  heun = "order 2\n0 |\n1 | 1\n| 1/2 1/2\n"
+  range = "the tolerance has to be above 0 and below 1/2!, the smallest right side of order 2"
+  (text, input, message) = each(
+    ("0.5", heun, range),
+    ("-1e-8", heun, range),
+    ("tiny", heun, `the tolerance "tiny" isn't a number such as 1e-8`),
+    ("1e-8", "0 |\n| 1", `a tolerance needs an order to meet. Add a line such as "order 4"`),
+  )
+  with_tool(() => {
+    expect run_command("check - --tolerance {text}", input: input) == refusal(message)
+  })
+}
+
+test "a table with a blank can't be checked within a tolerance either" with scenarios {
+  with_tool(() => {
+    expect run_command("check - --tolerance 1e-8", input: "order 1\n0 |\n| ?")
+      == refusal("line 3: b[1] is blank. To solve for it, use repair")
+  })
+}
