@@ -191,10 +191,41 @@ fn power_of_ten(exponent: Size) -> Integer {
 pub fn Fraction.scientific(self) -> Text {
   if @is_zero() { return "0" }
 
+  (digits, exponent) = @leading_digits()
+  "{@sign_text()}{digits[..1]}.{digits[1..2]}e{exponent}"
+}
+
+// At least two digits, from the first that isn't zero, and the power of ten that it stands for.
+pub fn Fraction.leading_digits(self) -> (Text, Int) {
+  require not @is_zero()
+
   shift = @denominator.decimal().size + 1
   scaled = @numerator.abs().mul(power_of_ten(shift)).div_rem_truncated(@denominator)
     else panic("a denominator isn't zero")
   digits = scaled.quotient.decimal()
-  sign = if @numerator.negative { "-" } else { "" }
-  "{sign}{digits[..1]}.{digits[1..2]}e{digits.size - 1 - shift}"
+  (digits, digits.size - 1 - shift)
+}
+
+fn Fraction.sign_text(self) -> Str {
+  if @numerator.negative { "-" } else { "" }
+}
+
+// Halves go away from zero.
+pub fn Fraction.rounded(self, places: Size) -> Fraction {
+  Fraction.ratio(@rounded_units(places), power_of_ten(places))
+}
+
+fn Fraction.rounded_units(self, places: Size) -> Integer {
+  @numerator.mul(power_of_ten(places)).div_rounded(@denominator, :half_up)
+    else panic("a denominator isn't zero")
+}
+
+// A fraction, or else a plain decimal with no trailing zeros, if it's been rounded to some places.
+pub fn Fraction.written(self, rounded_to: Size?) -> Text {
+  places = rounded_to else return "{self}"
+  digits = @rounded_units(places).abs().decimal().pad_start(places + 1, '0')
+  point = digits.size - places
+  last = digits.bytes[point..].find_last_where(digit => digit != '0')
+    else return "{@sign_text()}{digits[..point]}"
+  "{@sign_text()}{digits[..point]}.{digits[point..point + last + 1]}"
 }

@@ -64,3 +64,28 @@ test "the scientific form has two digits at any size" {
   expect of(12345, 1).scientific() == "1.2e4"
   expect Fraction.parse("0.{"0".repeat(499)}25").map(tiny => tiny.scientific()) == "2.5e-500"
 }
+
+test "halves are rounded away from zero, and written with no trailing zeros or point" {
+  (thousandths, text) = each(
+    (125, "0.13"),
+    (-125, "-0.13"),
+    (124, "0.12"),
+    (-5, "-0.01"),
+    (-4, "0"),
+    (500, "0.5"),
+    (9995, "10"),
+    (-100_000, "-100"),
+  )
+  expect of(thousandths, 1000).rounded(2).written(2) == text
+}
+
+test "a rounded number is close, and reads back from its text" (
+  top: Int,
+  bottom: Divisor,
+  places: u8,
+) {
+  rounded = of(top, bottom).rounded(places)
+  half_unit = Fraction.parse("0.5e-{places}") else panic("a number")
+  expect rounded.sub(of(top, bottom)).is_within(half_unit)
+  expect Fraction.parse(rounded.written(places)) == rounded
+}

@@ -54,8 +54,15 @@ pub fn parse(text: Str) -> Source {
 
 pub fn Source.line_number(self, place: Place) -> Int { @spans[place].line + 1 }
 
+// The entry as it was typed, without its mark.
+pub fn Source.typed_number(self, place: Place) -> Str {
+  span = @spans[place]
+  @lines[span.line][span.start..span.end].trim_suffix("?").trim_suffix("!")
+}
+
 // The same text with the entries that differ in `table` replaced. Comments and layout are kept.
-pub fn Source.rewrite(self, table: Recipe) -> Text {
+// The new numbers are written as fractions, or as decimals if they've been rounded.
+pub fn Source.rewrite(self, table: Recipe, rounded_to: Size? = none) -> Text {
   // What the user takes away is the table that was checked.
   claim reads_as(result, table)
   claim layout.spells_table(result, table)
@@ -66,7 +73,7 @@ pub fn Source.rewrite(self, table: Recipe) -> Text {
     entry = table.entries[place]
     if entry == @recipe.entries[place] { continue }
     span = @spans[place]
-    lines[span.line] = replace_cell(lines[span.line], span, entry_text(entry))
+    lines[span.line] = replace_cell(lines[span.line], span, entry_text(entry, rounded_to))
   }
 
   text = lines.join("\n")
@@ -88,12 +95,12 @@ fn replace_cell(line: Str, span: Span, cell: Str) -> Text {
   "{line[..span.start]}{cell}{" ".repeat(gap)}{line[next..]}"
 }
 
-fn entry_text(entry: Entry) -> Text {
+fn entry_text(entry: Entry, rounded_to: Size?) -> Text {
   match entry {
     :blank => "?"
-    :given(value, :unmarked) => "{value}"
-    :given(value, :suspect) => "{value}?"
-    :given(value, :trusted) => "{value}!"
+    :given(value, :unmarked) => value.written(rounded_to)
+    :given(value, :suspect) => "{value.written(rounded_to)}?"
+    :given(value, :trusted) => "{value.written(rounded_to)}!"
   }
 }
 

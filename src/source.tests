@@ -73,6 +73,13 @@ test "rewriting changes only the entries that differ, and keeps the columns if i
   expect source.rewrite(table) == "0|\r\n1/2  | 1/2 # café\r\n| -10/3 13/3 \r\n| 0.5! 2/4?\r\n"
 }
 
+test "rounded numbers are rewritten as decimals, and the old ones are known as they were typed" {
+  source = parse("5d-1 | 4/10?\n| 1.0!")
+  expect source.rewrite(parse("1/2 | 1/2\n| 1!").recipe, 18) == "5d-1 | 0.5\n| 1.0!"
+  expect source.recipe.entries.keys().map(place => "{source.typed_number(place)}")
+    == ["5d-1", "4/10", "1.0"]
+}
+
 type StageCount = Int where 1 <= it <= 4
 type RowCount = Int where 1 <= it <= 3
 

@@ -26,6 +26,13 @@ pub fn Tolerance.parse(text: Str, orders: [Int]) -> Tolerance {
   Tolerance { typed: text, bound }
 }
 
+// How many decimal places a solved value gets: ten past the tolerance's first digit that isn't
+// zero.
+pub fn Tolerance.places(self) -> Size {
+  (_, exponent) = @bound.leading_digits()
+  10 - exponent
+}
+
 // The smallest right side is 1/order!, and a left side of 0 would be within a bound as large as
 // that. This stops early, since a mistyped order could have a factorial that's too large to work
 // out.

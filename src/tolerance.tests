@@ -10,3 +10,8 @@ test "any other tolerance is refused" {
   expect Tolerance.parse("1e-999", [Int.max_value()]) fails Refusal.out_of_range(_)
   expect Tolerance.parse("1e-8", []) fails Refusal.no_order_claimed
 }
+
+test "a solved value gets ten places past the tolerance's first digit" {
+  (text, places) = each(("1e-8", 18), ("2.5e-8", 18), ("99e-10", 19), ("0.5", 11), ("1/300", 13))
+  expect Tolerance.parse(text, [1]).places() == places
+}
