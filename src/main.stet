@@ -16,7 +16,8 @@ data Options { command: Command }
 
 type Command =
   | check(file: cli.FileOrDash, Check)  // report a table's order and its first failures
-  | repair(file: cli.FileOrDash)  // print the table with its blank or wrong entries solved for
+  // print the table with its blank or wrong entries solved for
+  | repair(file: cli.FileOrDash, Repair)
   | conditions(order: Order)  // list the conditions up to an order
 
 data Check {
@@ -24,10 +25,15 @@ data Check {
   tolerance: Text?,    // accept errors up to this size, in a rounded table
 }
 
+data Repair {
+  tolerance: Text?,  // accept errors up to this size, in a rounded table
+}
+
 type Order = Int where it >= 1, "has to be at least 1"
 
 Options is cli.Cli { command as "COMMAND" }
 Check is cli.Cli { failures as "-n --failures N", tolerance as "--tolerance T" }
+Repair is cli.Cli { tolerance as "--tolerance T" }
 
 const order_not_reached: u8 = 1
 const trouble: u8 = 2
@@ -102,35 +108,50 @@ fn check_rounded(table: Source, tolerance: Tolerance, max_failures: Size) -> u8 
 }
 
 // Only the table goes to standard output, so that it can be saved or compared with the original.
-fn repair_table(file: cli.FileOrDash) -> u8 {
+fn repair_table(file: cli.FileOrDash, options: Repair) -> u8 {
   // The text that's printed is a sound repair of the table that was read.
   claim before io.write_stdout(printed) {
     last read_table returned typed
       and last repair.find returned offered
-      and repair.is_sound(typed.recipe, offered)
       and layout.spells_table(printed, offered.table)
+      and if options.tolerance is none {
+        repair.is_sound(typed.recipe, offered, none)
+      } else {
+        last read_tolerance returned given and repair.is_sound(typed.recipe, offered, given)
+      }
+  }
+
+  // Whatever the tolerance, only a table that's exact gets exit code 0.
+  claim if succeeds and result == 0 {
+    any repair.find returned offered { audit.has_claimed_orders(offered.table) }
   }
 
   claim never uses Stdout except [io.write_stdout]
 
   table = read_table(file)
-  found = repair.find(table.recipe) catch reason {
-    io.print_error(report.describe_no_repair(table, reason))
+  tolerance: Tolerance? = if options.tolerance is some(text) {
+    read_tolerance(text, table)
+  } else {
+    none
+  }
+
+  found = repair.find(table.recipe, tolerance) catch reason {
+    io.print_error(report.describe_no_repair(table, reason, tolerance))
     return if reason is :no_order_claimed { trouble } else { order_not_reached }
   }
 
-  io.write_stdout(table.rewrite(found.table)) catch e {
+  io.write_stdout(table.rewrite(found.table, found.rounded_to())) catch e {
     return io.report(trouble, "rkcheck: the table wasn't written: {e}")
   }
 
-  io.print_error(report.describe_repair(table, found))
-  0
+  io.print_error(report.describe_repair(table, found, tolerance))
+  if found.only_within is none { 0 } else { order_only_met }
 }
 
 fn run(command: Command) -> u8 {
   match command {
     :check(file, options) => check_table(file, options)
-    :repair(file) => repair_table(file)
+    :repair(file, options) => repair_table(file, options)
     :conditions(order) => {
       equations.list(order, line => Console.print(line))
       0

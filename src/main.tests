@@ -489,6 +489,7 @@ test "a tolerance that can't be used exits with 2" with scenarios {
   )
   with_tool(() => {
     expect run_command("check - --tolerance {text}", input: input) == refusal(message)
+    expect run_command("repair - --tolerance {text}", input: input) == refusal(message)
   })
 }
 
@@ -496,5 +497,98 @@ test "a table with a blank can't be checked within a tolerance either" with scen
   with_tool(() => {
     expect run_command("check - --tolerance 1e-8", input: "order 1\n0 |\n| ?")
       == refusal("line 3: b[1] is blank. To solve for it, use repair")
+  })
+}
+
+fn repair_within(tolerance: Str, input: Str) -> CommandResult {
+  run_command("repair - --tolerance {tolerance}", input: input)
+}
+
+test "a table that already meets its order is printed unchanged" with scenarios {
+  input = each(rounded_ars, rounded_ars.replace("5215", "5215?"))
+  stderr = "Order 3 is already met within 1e-8, but NOT confirmed. Nothing changed.\n"
+  with_tool(() => {
+    expect repair_within("1e-8", input) == CommandResult { exit_code: 3, stdout: input, stderr }
+    expect repair_within("1e-8", rk4) == run_command("repair rk4")
+  })
+}
+
+test "a typo in a rounded table gets the value that makes its row's sum exact" with scenarios {
+  stdout = rounded_ars.replace("0.2820667392", "0.2820667393")
+  stderr = """
+    line 3: a[2,1] was 0.2826067392, and becomes 0.2820667393
+    Rechecked: order 3 is now met within 1e-8, but NOT confirmed.
+
+    """
+  with_tool(() => {
+    expect repair_within("1e-8", rounded_ars.replace("0.28206", "0.28260"))
+      == CommandResult { exit_code: 3, stdout, stderr }
+  })
+}
+
+test "of five rounded suspects, only the wrong one changes" with scenarios {
+  input = """
+    order 4
+    0 |
+    0.39175222700392 | 0.39175222700392
+    0.58607968896779 | 0.21766909633821 0.36841059262959
+    0.47454236302687 | 0.08269208670950 0.13995850206999 0.25189177424738
+    0.93501063100924 | 0.06796628370320 0.11503469844438 0.20703489864929 0.54497475021237
+    | 0.14681187618661? 0.24848290924556? 0.10425883036650? 0.27443890091960? 0.22600784319395?
+
+    """
+  stdout = input.replace("0.22600784319395?", "0.22600748328173")
+  stderr = """
+    line 7: b[5] was 0.22600784319395, and becomes 0.22600748328173
+    Rechecked: order 4 is now met within 1e-9, but NOT confirmed.
+
+    """
+  with_tool(() => {
+    expect repair_within("1e-9", input) == CommandResult { exit_code: 3, stdout, stderr }
+  })
+}
+
+test "a value that isn't exact is rounded ten places past the tolerance" with scenarios {
+  diagonal = "1767732205903/4055673282236"
+  weights = "1471266399579/7840856788654 -4482444167858/7529755066697 "
+    + "11266239266428/11593286722821 {diagonal}"
+  input = """
+    order 3 2
+    0 |
+    1767732205903/2027836641118 | {diagonal} {diagonal}
+    3/5 | 2746238789719/10658868560708 -640167445237/6845629431997 {diagonal}
+    1 | {weights}
+    | {weights}
+    | 2756255671327/12835298489170 -10771552573575/22201958757719 9247589265047/10645013368117 ?
+
+    """
+  with_tool(() => {
+    result = repair_within("1e-20", input)
+    expect result.stdout == input.replace("?", "0.401696975141162401168454332842")
+    expect result.exit_code == 3 and result.stderr.starts_with("line 7: b2[4] was blank")
+  })
+}
+
+test "an exact repair is written as a fraction and exits with 0, whatever the tolerance"
+    with scenarios {
+  input = "order 4\n0 |\n0.5d0 | 0.5d0\n0.5d0 | 0 0.5d0\n1 | 0 0 1\n| 1/6! 1/8 1/3 1/6\n"
+  with_tool(() => {
+    result = repair_within("1e-8", input)
+    expect result.exit_code == 0 and result.stdout == input.replace("1/8", "1/3")
+    expect result == run_command("repair -", input: input)
+  })
+}
+
+test "each choice that's only met says so" with scenarios {
+  stderr = """
+    Each of these 2 repairs restores the order, and has been rechecked:
+      line 4: b[1] was 5e-1, and becomes 1
+      line 4: b[2] was 0.0, and becomes 0.5 (met within 1e-8, but NOT confirmed)
+    To choose one, mark only its entry with ?.
+
+    """
+  with_tool(() => {
+    expect repair_within("1e-8", "order 2\n1/2 | 1/2\n0.500000001 | 0.500000001\n| 5e-1 0.0")
+      == CommandResult { exit_code: 1, stderr }
   })
 }

@@ -1,16 +1,24 @@
 // Finds repairs. The solver proposes values, and a proposal only leaves this module once the
-// checker has confirmed the whole table.
+// checker has passed the whole table.
+import big { Integer }
 import ./audit
+import ./conditions { Outcome }
+import ./fraction { Fraction }
 import ./layout
 import ./notation
 import ./recipe { Place, Recipe }
 import ./solver
+import ./tolerance { Tolerance }
 
 pub data Repair {
   table: Recipe,
   changed: List<Place>,
-  unsettled: List<Place>,  // entries that weren't solved for, so other repairs may exist
+  unsettled: List<Place>,          // entries that weren't solved for, so other repairs may exist
+  only_within: Tolerance? = none,  // the tolerance, if the orders are met but don't hold exactly
 }
+
+// How many places the new numbers were rounded to, unless they're exact.
+pub fn Repair.rounded_to(self) -> Size? { @only_within?.places() }
 
 pub type NoRepair =
   | no_order_claimed
@@ -21,16 +29,24 @@ pub type NoRepair =
   | nonlinear(List<Place>)  // these entries couldn't be solved for
 
 // What a user can rely on in a repair.
-pub spec fn is_sound(original: Recipe, repair: Repair) -> Bool {
-  restores(original, repair.table)
+pub spec fn is_sound(original: Recipe, repair: Repair, tolerance: Tolerance?) -> Bool {
+  restores_orders(repair, tolerance)
+    and keeps_trusted(original, repair.table)
     and changes_one_unmarked_at_most(original, repair.table)
     and lists_changes(original, repair.table, repair.changed)
 }
 
-// The table has the orders that the user claimed, and what counts as trusted is as they wrote it.
-spec fn restores(original: Recipe, repaired: Recipe) -> Bool {
-  audit.has_claimed_orders(repaired)
-    and repaired.orders == original.orders
+// The orders hold exactly, or else the repair says that they don't, and meets the user's tolerance.
+spec fn restores_orders(repair: Repair, tolerance: Tolerance?) -> Bool {
+  within = repair.only_within else return audit.has_claimed_orders(repair.table)
+  tolerance == within
+    and audit.meets_claimed_orders(repair.table, within)
+    and not audit.has_claimed_orders(repair.table)
+}
+
+// The claimed orders, and what counts as trusted, are as the user wrote them.
+spec fn keeps_trusted(original: Recipe, repaired: Recipe) -> Bool {
+  repaired.orders == original.orders
     and repaired.stage_count == original.stage_count
     and repaired.weight_rows == original.weight_rows
     and every place: Place {
@@ -59,8 +75,8 @@ spec fn differs(original: Recipe, repaired: Recipe, place: Place) -> Bool {
   repaired.entries.get(place) != original.entries.get(place)
 }
 
-pub spec fn all_sound(original: Recipe, repairs: [Repair]) -> Bool {
-  every repair in repairs { is_sound(original, repair) }
+pub spec fn all_sound(original: Recipe, repairs: [Repair], tolerance: Tolerance?) -> Bool {
+  every repair in repairs { is_sound(original, repair, tolerance) }
 }
 
 // A zero that was left off a row counts too, as does an unmarked one that gives `a` its shape.
@@ -83,11 +99,12 @@ pub proof fn trusted_words_survive(
   typed: [u8],
   table: Recipe,
   found: Repair,
+  tolerance: Tolerance?,
   printed: [u8],
   place: Place,
 ) {
   require layout.spells_table(typed, table),
-    is_sound(table, found),
+    is_sound(table, found, tolerance),
     layout.spells_table(printed, found.table)
   claim if layout.word_at(layout.lines_of(typed), place) is some(word) and word.has('!') {
     layout.word_at(layout.lines_of(printed), place) is some(kept)
@@ -102,72 +119,131 @@ pub proof fn trusted_words_survive(
 
 // What soundness means for the shape: code that steps an explicit method reads nothing on or above
 // the diagonal, so a repair puts nothing there, unless the user marked that zero as suspect.
-pub proof fn explicit_stays_explicit(table: Recipe, found: Repair, stage: Int, column: Int) {
-  require is_sound(table, found), table.is_explicit(), column >= stage
+pub proof fn explicit_stays_explicit(
+  table: Recipe,
+  found: Repair,
+  tolerance: Tolerance?,
+  stage: Int,
+  column: Int,
+) {
+  require is_sound(table, found, tolerance), table.is_explicit(), column >= stage
   claim found.table.is_zero_at(:a(stage, column))
     or table.entries.get(:a(stage, column)) is some(:given(_, :suspect))
 }
 
 // Solves for the blank and suspect entries. If no values for them would do, it looks for one
 // mistyped entry among those that have no mark.
-pub fn find(table: Recipe) -> Repair {
-  claim if succeeds { is_sound(table, result) }
-  claim if fails NoRepair.ambiguous(repairs) { all_sound(table, repairs) }
+pub fn find(table: Recipe, tolerance: Tolerance? = none) -> Repair {
+  claim if succeeds { is_sound(table, result, tolerance) }
+  claim if fails NoRepair.ambiguous(repairs) { all_sound(table, repairs, tolerance) }
 
   if table.orders.is_empty() { fail NoRepair.no_order_claimed }
+  if has_too_few_stages(table, tolerance) { fail NoRepair.too_few_stages }
+  if tolerance is some(given) { return find_within(table, given) }
 
-  // This is Butcher's bound. Without it, a mistyped order could have us list trees for ever.
-  if table.orders.any(order => order > 2 * table.stage_count) { fail NoRepair.too_few_stages }
-
-  marked = table.blanks() + table.marked(:suspect)
-  match attempt(table, marked) {
+  match attempt(table, table.blanks() + table.marked(:suspect)) {
     :repaired(repair) => if repair.unsettled.is_empty() {
       repair
     } else {
       with_fewer_suspects(table) else repair
     }
     :nonlinear(places) => with_fewer_suspects(table) else fail NoRepair.nonlinear(places)
-    :impossible => with_one_typo(table, marked)
+    :impossible => with_one_typo(table, none)
+  }
+}
+
+// This is Butcher's bound. Without it, a mistyped order could have us list trees for ever.
+//
+// A very loose tolerance can get past it. With s stages, one of the sums of b c^k up to k = 2s is
+// off by at least the smallest eigenvalue of Hilbert's matrix of size s + 1, divided by s + 1,
+// and that's more than 1/40^s.
+fn has_too_few_stages(table: Recipe, tolerance: Tolerance?) -> Bool {
+  if table.orders.all(order => order <= 2 * table.stage_count) { return false }
+  given = tolerance else return true
+  least_error = Fraction.ratio(Integer.from_int(1), Integer.from_int(40).pow(table.stage_count))
+  given.bound.is_within(least_error)
+}
+
+// Solving for a rounded suspect changes its last digits even if it's right, so this starts with
+// none of them. What it learns from solving for them all is whether other repairs may exist.
+fn find_within(table: Recipe, tolerance: Tolerance) -> Repair {
+  claim if succeeds { is_sound(table, result, tolerance) }
+  claim if fails NoRepair.ambiguous(repairs) { all_sound(table, repairs, tolerance) }
+
+  (blanks, suspects) = (table.blanks(), table.marked(:suspect))
+  with_none = attempt(table, blanks, tolerance)
+  if blanks.is_empty() and with_none is :repaired(unchanged) { return unchanged }
+
+  with_all = if suspects.is_empty() {
+    with_none
+  } else {
+    attempt(table, blanks + suspects, tolerance)
+  }
+
+  doubtful: List<Place> = if with_all.unsettled().is_empty() { [] } else { suspects }
+  if with_none is :repaired(repair) { return repair.leaving(doubtful) }
+  with_one_suspect(table, doubtful, tolerance) else match with_all {
+    :repaired(repair) => repair
+    :nonlinear(places) => fail NoRepair.nonlinear(places)
+    :impossible => with_one_typo(table, tolerance)
   }
 }
 
 // When there are more suspects than the conditions can settle, it's likely that most are right.
 fn with_fewer_suspects(table: Recipe) -> Repair? {
-  claim if succeeds and result is some(repair) { is_sound(table, repair) }
-  claim if fails NoRepair.ambiguous(repairs) { all_sound(table, repairs) }
+  claim if succeeds and result is some(repair) { is_sound(table, repair, none) }
+  claim if fails NoRepair.ambiguous(repairs) { all_sound(table, repairs, none) }
 
-  (blanks, suspects) = (table.blanks(), table.marked(:suspect))
-  if attempt(table, blanks) is :repaired(repair) { return repair.leaving(suspects) }
+  suspects = table.marked(:suspect)
+  if attempt(table, table.blanks()) is :repaired(repair) { return repair.leaving(suspects) }
+  with_one_suspect(table, suspects, none)
+}
 
+// The repair warns that the doubtful entries weren't solved for.
+fn with_one_suspect(table: Recipe, doubtful: [Place], tolerance: Tolerance?) -> Repair? {
+  claim if succeeds and result is some(repair) { is_sound(table, repair, tolerance) }
+  claim if fails NoRepair.ambiguous(repairs) { all_sound(table, repairs, tolerance) }
+
+  blanks = table.blanks()
   var repairs = List<Repair>()
-  for suspect in suspects {
-    :repaired(repair) = attempt(table, blanks, mistake: suspect) else continue
+  for suspect in table.marked(:suspect) {
+    invariant all_sound(table, repairs, tolerance)
+
+    :repaired(repair) = attempt(table, blanks, tolerance, mistake: suspect) else continue
     if not repairs.any(other => other.table == repair.table) { repairs.push(repair) }
   }
 
-  only_repair(repairs.map(repair => repair.leaving(suspects)))
+  only_repair(repairs.map(repair => repair.leaving(doubtful)))
 }
 
 // Tries each possible typo in turn as one more unknown.
-fn with_one_typo(table: Recipe, marked: [Place]) -> Repair {
-  proved require every place in marked { is_blank_or_suspect(table, place) }
-  claim if succeeds { is_sound(table, result) }
-  claim if fails NoRepair.ambiguous(repairs) { all_sound(table, repairs) }
+fn with_one_typo(table: Recipe, tolerance: Tolerance?) -> Repair {
+  claim if succeeds { is_sound(table, result, tolerance) }
+  claim if fails NoRepair.ambiguous(repairs) { all_sound(table, repairs, tolerance) }
 
   (blanks, suspects) = (table.blanks(), table.marked(:suspect))
+  marked = blanks + suspects
   var repairs = List<Repair>(), undecided = List<Place>()
   for typo in possible_typos(table) {
-    invariant all_sound(table, repairs)
+    invariant all_sound(table, repairs, tolerance)
 
-    match attempt(table, marked, mistake: typo) {
+    with_all = attempt(table, marked, tolerance, mistake: typo)
+
+    // The suspects may all be right. Without them the conditions may be linear, and rounded ones
+    // keep their last digits.
+    if not suspects.is_empty()
+        and (with_all is :nonlinear(_) or tolerance is not none)
+        and attempt(table, blanks, tolerance, mistake: typo) is :repaired(repair) {
+      repairs.push(
+        repair.leaving(if with_all is :nonlinear(_) { suspects } else { with_all.unsettled() })
+      )
+      continue
+    }
+
+    match with_all {
       :repaired(repair) => repairs.push(repair)
       :impossible => {}
-      // The suspects may all be right, and without them the conditions may be linear.
-      :nonlinear(_) => if attempt(table, blanks, mistake: typo) is :repaired(repair) {
-        repairs.push(repair.leaving(suspects))
-      } else {
-        undecided.push(typo)  // It could still be the mistake.
-      }
+      :nonlinear(_) => undecided.push(typo)  // It could still be the mistake.
     }
   }
 
@@ -208,15 +284,33 @@ fn Repair.leaving(self, places: [Place]) -> Repair {
 
 type Attempt = repaired(Repair) | impossible | nonlinear(List<Place>)
 
+fn Attempt.unsettled(self) -> List<Place> {
+  match self {
+    :repaired(repair) => repair.unsettled
+    :impossible => []
+    :nonlinear(places) => places
+  }
+}
+
 // Tries to restore the claimed orders by changing only the marked entries and the mistake. It's
 // impossible too if the mistake turns out to be right, so first try without one.
-fn attempt(table: Recipe, marked: [Place], mistake: Place? = none) -> Attempt {
+fn attempt(
+  table: Recipe,
+  marked: [Place],
+  tolerance: Tolerance? = none,
+  mistake: Place? = none,
+) -> Attempt {
   proved require every place in marked { is_blank_or_suspect(table, place) }
   proved require if mistake is some(place) { not is_trusted(table, place) }
-  claim if result is :repaired(repair) { is_sound(table, repair) }
+  claim if result is :repaired(repair) { is_sound(table, repair, tolerance) }
 
   unknowns = if mistake is some(place) { marked + [place] } else { copy marked }
-  proposal = solver.propose(table, unknowns, mistake) else return :impossible
+  proposed = match tolerance {
+    none => solver.propose(table, unknowns, mistake)
+    some(given) => solver.propose_within(table, unknowns, mistake, given)
+  }
+
+  proposal = proposed else return :impossible
   var repaired = table, changed = List<Place>()
   for place in unknowns {
     invariant lists_changes(table, repaired, changed)
@@ -232,11 +326,23 @@ fn attempt(table: Recipe, marked: [Place], mistake: Place? = none) -> Attempt {
     changed.push(place)
   }
 
-  recheck = audit.audit(repaired) else panic("every blank is an unknown")
-  if recheck.is_confirmed {
-    return :repaired(Repair { table: repaired, changed, unsettled: proposal.unsettled })
+  outcome = recheck(repaired, tolerance) else panic("every blank is an unknown")
+  if outcome != :not_met {
+    only_within = if outcome == :met { tolerance } else { none }
+    return :repaired(Repair {
+      table: repaired,
+      changed,
+      unsettled: proposal.unsettled,
+      only_within,
+    })
   }
 
   // If every value was forced, there are no others to try.
   if proposal.unsettled.is_empty() { :impossible } else { :nonlinear(proposal.unsettled) }
+}
+
+// Returns none if the table has a blank.
+fn recheck(table: Recipe, tolerance: Tolerance?) -> Outcome? {
+  if tolerance is some(given) { return audit.audit_within(table, given)?.outcome }
+  if (try audit.audit(table)).is_confirmed { :confirmed } else { :not_met }
 }

@@ -1,4 +1,3 @@
-import ./fraction { Fraction }
 import ./report
 import ./source
 
@@ -418,4 +417,47 @@ test "a zero of the shape that was mistyped as a number is found" {
   original = squared(read(each(rk4, ars)))
   place = each(original.entries.keys().filter(place => original.value(place) == Fraction.whole(0)))
   expect recovers(original, mistyped(original, place, :unmarked))
+}
+
+fn within(text: Str) -> Tolerance { Tolerance.parse(text, [1]) }
+
+// The table as a paper would print it, to this many places.
+fn rounded(text: Str, places: Size = 10) -> Recipe {
+  var table = read(text)
+  for _, edit entry in table.entries {
+    if entry is :given(value, mark) { entry = :given(value.rounded(places), mark) }
+  }
+
+  table
+}
+
+fn is_close(table: Recipe, other: Recipe) -> Bool {
+  table.entries.keys().all(place => {
+    table.value(place) is some(x)
+      and other.value(place) is some(y)
+      and x.sub(y).rounded(4).is_zero()
+  })
+}
+
+test "one wrong entry of a rounded table is found, unless it's trusted" {
+  original = rounded(each(rk4, dormand_prince))
+  place = each(original.entries.keys())
+  repair = find(mistyped(original, place, :unmarked), within("1e-8"))
+  expect repair.changed == [place]
+    and repair.unsettled.is_empty()
+    and is_close(repair.table, original)
+  expect find(mistyped(original, place, :trusted), within("1e-8")) fails NoRepair.impossible
+}
+
+test "a value that would do until it's rounded isn't offered" {
+  // The weight 2/3 is just the tolerance off at order 2, and it's rounded up.
+  table = read("order 2\n0! |\n0.765! | 0.765!\n| 1/3! ?")
+  expect find(table, within("0.01")) fails NoRepair.impossible
+  expect find(table, within("0.0101")).table.value(:b(0, 1)) == Fraction.parse("0.666666666667")
+}
+
+test "only a very loose tolerance gets past twice the number of stages" {
+  midpoint = read("order 3\n1/2 | 1/2\n| ?")
+  expect find(midpoint, within("0.1")).changed == [:b(0, 0)]
+  expect find(midpoint, within("0.01")) fails NoRepair.too_few_stages
 }

@@ -144,14 +144,22 @@ fn describe_outcome(outcome: Outcome, tolerance: Tolerance) -> Text {
   }
 }
 
-pub fn describe_repair(source: Source, found: Repair) -> Text {
+pub fn describe_repair(source: Source, found: Repair, tolerance: Tolerance? = none) -> Text {
   orders = found.table.orders.map(order => "{order}").join(" and ")
+  only_met = found.only_within.map(within => describe_outcome(:met, within))
   if found.changed.is_empty() {
-    return "The table already has order {orders}. Nothing changed."
+    return match only_met {
+      none => "The table already has order {orders}. Nothing changed."
+      some(met) => "Order {orders} is already {met}. Nothing changed."
+    }
   }
 
-  var lines = found.changed.map(place => describe_change(source, found, place))
-  lines.push("Rechecked: every condition up to order {orders} now holds.")
+  var lines = found.changed.map(place => describe_change(source, found, place, tolerance))
+  lines.push(match only_met {
+    none => "Rechecked: every condition up to order {orders} now holds."
+    some(met) => "Rechecked: order {orders} is now {met}."
+  })
+
   if not found.unsettled.is_empty() {
     lines.push("Other repairs may exist, so this may not be the published table.")
     lines.push("Not solved for, but kept as written or set to 0 if blank: {names(found.unsettled)}")
@@ -160,13 +168,18 @@ pub fn describe_repair(source: Source, found: Repair) -> Text {
   lines.join("\n")
 }
 
-fn describe_change(source: Source, found: Repair, place: Place) -> Text {
-  before = if source.recipe.value(place) is some(value) { "{value}" } else { "blank" }
+fn describe_change(source: Source, found: Repair, place: Place, tolerance: Tolerance?) -> Text {
+  before: Text = match source.recipe.value(place) {
+    none => "blank"
+    some(value) if tolerance is none => "{value}"
+    some(_) => source.typed_number(place)
+  }
+
   after = found.table.value(place) else panic("a repair has no blanks")
-  "line {source.line_number(place)}: {place} was {before}, and becomes {after}"
+  "line {source.line_number(place)}: {place} was {before}, and becomes {after.written(found.rounded_to())}"
 }
 
-pub fn describe_no_repair(source: Source, reason: NoRepair) -> Text {
+pub fn describe_no_repair(source: Source, reason: NoRepair, tolerance: Tolerance? = none) -> Text {
   match reason {
     :no_order_claimed => `No order to restore. Add a line such as "order 4" to the table.`
     :too_few_stages => "No repair: a method's order can't be more than twice its number of stages."
@@ -181,7 +194,7 @@ pub fn describe_no_repair(source: Source, reason: NoRepair) -> Text {
       + "No values for the blank and suspect entries restore the order.\n"
       + "One of these may be mistyped, but no linear condition settles it: {names(places)}\n"
       + "Fill in some blanks, or remove some marks, and try again."
-    :ambiguous(repairs) => describe_choices(source, repairs)
+    :ambiguous(repairs) => describe_choices(source, repairs, tolerance)
     :nonlinear(places) => "No repair was found, since no linear condition settles these entries: "
       + "{names(places)}\nFill in some of them, or remove their marks, and try again."
   }
@@ -189,10 +202,13 @@ pub fn describe_no_repair(source: Source, reason: NoRepair) -> Text {
 
 const mark_more = "If several entries may be wrong, mark each of them with ?."
 
-fn describe_choices(source: Source, repairs: [Repair]) -> Text {
+fn describe_choices(source: Source, repairs: [Repair], tolerance: Tolerance?) -> Text {
   var text = "Each of these {repairs.size} repairs restores the order, and has been rechecked:\n"
   for found in repairs {
-    text.add("  {found.changed.map(place => describe_change(source, found, place)).join("; ")}\n")
+    changes = found.changed.map(place => describe_change(source, found, place, tolerance))
+    text.add("  {changes.join("; ")}")
+    if found.only_within is some(within) { text.add(" ({describe_outcome(:met, within)})") }
+    text.add("\n")
   }
 
   unsettled = Set.of(repairs.flat_map(found => found.unsettled)).keys()

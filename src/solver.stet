@@ -3,10 +3,14 @@
 //
 // Each condition that's linear in the unknowns eliminates one of them. That can make other
 // conditions linear, so those are put aside and tried again.
+part rounded
+
+import ./audit
 import ./conditions
 import ./fraction { Fraction }
 import ./linear { Linear, Term }
 import ./recipe { Place, Recipe }
+import ./tolerance { Tolerance }
 import ./trees { Generator, Tree }
 
 pub data Proposal {
@@ -29,11 +33,7 @@ pub fn propose(table: Recipe, unknowns: [Place], mistake: Place? = none) -> Prop
 
   var solver = Solver.new(table, unknowns, mistake)
   solver.solve() catch Contradiction(_) { return none }
-  values = solver.unknowns.map((place, value) => {
-    (place, value.evaluate(free => table.value(free) else Fraction.whole(0)))
-  })
-
-  Proposal { values: Map.of_pairs(values), unsettled: solver.free }
+  solver.proposal()
 }
 
 type Solver {
@@ -52,6 +52,14 @@ fn Solver.new(table: Recipe, unknowns: [Place], mistake: Place?) -> Solver {
     mistake,
     factors: Map(),
   }
+}
+
+fn Solver.proposal(self) -> Proposal {
+  values = @unknowns.map((place, value) => {
+    (place, value.evaluate(free => @table.value(free) else Fraction.whole(0)))
+  })
+
+  Proposal { values: Map.of_pairs(values), unsettled: @free }
 }
 
 fn Solver.solve(edit self) {
@@ -101,10 +109,14 @@ fn Solver.impose(edit self, equation: Linear) {
   // Blanks go first, so that what stays free is a suspect entry, which keeps its written value.
   candidates = equation.unknowns()
   pivot = candidates.first_where(place => @table.value(place) is none) else candidates[0]
+  @eliminate(pivot, equation)
+  if @mistake is some(place) and @is_settled_as_written(place) { fail Contradiction {} }
+}
+
+fn Solver.eliminate(edit self, pivot: Place, equation: Linear) {
   for _, edit value in @unknowns { value.eliminate(pivot, equation) }
   @free.retain(place => place != pivot)
   @factors.clear()
-  if @mistake is some(place) and @is_settled_as_written(place) { fail Contradiction {} }
 }
 
 fn Solver.is_settled_as_written(self, place: Place) -> Bool {
