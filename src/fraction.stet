@@ -210,6 +210,11 @@ fn Fraction.sign_text(self) -> Str {
   if @numerator.negative { "-" } else { "" }
 }
 
+// A 1 in this decimal place.
+pub fn Fraction.unit(places: Size) -> Fraction {
+  Fraction.ratio(Integer.from_int(1), power_of_ten(places))
+}
+
 // Halves go away from zero.
 pub fn Fraction.rounded(self, places: Size) -> Fraction {
   Fraction.ratio(@rounded_units(places), power_of_ten(places))

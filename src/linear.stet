@@ -3,7 +3,7 @@ import ./fraction { Fraction }
 import ./recipe { Place }
 
 // A constant plus multiples of unknowns. No coefficient is zero, so terms that cancel are gone.
-pub type Linear { pub readonly constant: Fraction, coefficients: Map<Place, Fraction> }
+pub type Linear { pub readonly constant: Fraction, pub readonly coefficients: Map<Place, Fraction> }
 
 pub fn Linear.of(constant: Fraction) -> Linear { Linear { constant, coefficients: Map() } }
 
@@ -41,6 +41,49 @@ pub fn Linear.evaluate(self, value_of: fn(Place) -> Fraction) -> Fraction {
   var sum = @constant
   for place, coefficient in @coefficients { sum = sum.add(coefficient.mul(value_of(place))) }
   sum
+}
+
+pub fn Linear.rounded(take self, places: Size) -> Linear {
+  @constant = @constant.rounded(places)
+  for _, edit coefficient in @coefficients { coefficient = coefficient.rounded(places) }
+  @coefficients.retain((_, coefficient) => not coefficient.is_zero())
+  self
+}
+
+// Takes each coefficient that's no larger than the noise to be zero.
+pub fn Linear.drop_noise(edit self, noise: Fraction) {
+  @coefficients.retain((_, coefficient) => not coefficient.is_within(noise))
+}
+
+// The values, to this many places, that make the sum of the expressions' squares least. An unknown
+// that isn't needed for that is zero.
+pub fn least_squares(
+  expressions: [Linear],
+  unknowns: [Place],
+  places: Size,
+) -> Map<Place, Fraction> {
+  var values = Map.of(unknowns, place => (place, Linear.unknown(place)))
+  for unknown in unknowns {
+    var derivative = Linear.of(Fraction.whole(0))
+    for expression in expressions {
+      if expression.coefficients.get(unknown) is some(slope) {
+        derivative.add_multiple(slope, expression)
+      }
+    }
+
+    var equation = Linear.of(derivative.constant)
+    for place, coefficient in derivative.coefficients {
+      equation.add_multiple(coefficient, values[place])
+    }
+
+    if not equation.coefficients.has(unknown) { continue }
+    for _, edit value in values {
+      value.eliminate(unknown, equation)
+      value = value.rounded(places)
+    }
+  }
+
+  Map.of(unknowns, place => (place, values[place].constant))
 }
 
 // An expression that may have stopped being linear. Nothing more is kept about one that has.

@@ -24,3 +24,11 @@ test "a product is linear if either side is constant" {
   expect Term.nonlinear.times(Term.whole(3)) == :nonlinear
   expect dot([Term.whole(0), Term.whole(2)], [:nonlinear, unknown]) == :linear(line(2, 4, 0))
 }
+
+test "least squares shares out a disagreement, and leaves an unknown that it doesn't need at zero" {
+  unknowns: List<Place> = [:c(0), :c(1)]
+  best = least_squares([line(-1, 1, 0), line(-2, 0, 1), line(-6, 1, 1)], unknowns, 10)
+  expect best.values() == [Fraction.whole(2), Fraction.whole(3)]
+  expect least_squares([line(-4, 1, 1)], unknowns, 10).values()
+    == [Fraction.whole(4), Fraction.whole(0)]
+}

@@ -592,3 +592,15 @@ test "each choice that's only met says so" with scenarios {
       == CommandResult { exit_code: 1, stderr }
   })
 }
+
+test "conditions that disagree only by rounding don't prevent a repair" with scenarios {
+  input = rounded_ars.replace("\n| 1.208496649 -0.644363171 0.4358665215", "\n| ? ? ?")
+  with_tool(() => {
+    result = repair_within("1e-8", input)
+    expect result.exit_code == 3
+      and result.stderr.ends_with("met within 1e-8, but NOT confirmed.\n")
+    expect result.stdout.lines()[4].words().map(word => word.first_bytes(9)).join(" ")
+      == "| 1.2084966 -0.644363 0.4358665"
+    expect run_command("check - --tolerance 1e-8", input: result.stdout).exit_code == 3
+  })
+}

@@ -461,3 +461,60 @@ test "only a very loose tolerance gets past twice the number of stages" {
   expect find(midpoint, within("0.1")).changed == [:b(0, 0)]
   expect find(midpoint, within("0.01")) fails NoRepair.too_few_stages
 }
+
+// Dense tables have products of unknowns that are linear only because their terms cancel.
+const collocation = """
+  order 6
+  0 | 0 0 0 0 0
+  1/4 | 251/2880 323/1440 -11/120 53/1440 -19/2880
+  1/2 | 29/360 31/90 1/15 1/90 -1/360
+  3/4 | 27/320 51/160 9/40 21/160 -3/320
+  1 | 7/90 16/45 2/15 16/45 7/90
+  | 7/90 16/45 2/15 16/45 7/90
+  """
+
+fn blanked(take table: Recipe, places: [Place]) -> Recipe {
+  for place in places { table.entries[place] = :blank }
+  table
+}
+
+fn expect_recovered_if_exact_is(text: Str, blanks: [Place]) {
+  exact = find(blanked(read(text), blanks)) catch _ { return }
+  if not exact.unsettled.is_empty() { return }
+  repair = find(blanked(rounded(text), blanks), within("1e-8"))
+  expect repair.changed == exact.changed and repair.unsettled.is_empty()
+  expect is_close(repair.table, exact.table)
+}
+
+type Picks = List<u8> where it.size <= 8
+
+test "rounding a table doesn't keep its blanks from being recovered" (picks: Picks) {
+  for text in [ars, dormand_prince] {
+    places = read(text).entries.keys()
+    expect_recovered_if_exact_is(text, picks.map(pick => places[Int(pick) % places.size]))
+  }
+}
+
+test "rounding a table doesn't keep a whole row from being recovered" {
+  (text, stage) = (each(ars, dormand_prince, collocation), each(0..7))
+  row = read(text).entries.keys().filter(place => place is :a(at, _) | :b(at, _) and at == stage)
+  expect_recovered_if_exact_is(text, row.filter(place => place is :a(_, _)))
+  expect_recovered_if_exact_is(text, row.filter(place => place is :b(_, _)))
+}
+
+test "the rounding is shared out if no condition can take it all" {
+  // Weights that sum to 1 leave an error of 1.2e-8 at order 2.
+  table = read("order 2\n0.500000012! | 0.500000012!\n0.500000012! | 0.500000012!\n| ? ?")
+  expect find(table, within("1e-8")).unsettled == [:b(0, 1)]
+  expect find(table, within("7e-9")) fails NoRepair.impossible
+}
+
+test "a small coefficient isn't taken for rounding if the orders need it" {
+  repair = find(read("order 2\n0! |\n1e-6! | 1.0001e-6!\n| ? ?"), within("1e-8"))
+  expect repair.changed == [:b(0, 0), :b(0, 1)] and repair.unsettled.is_empty()
+}
+
+test "rounded suspects that can't be solved for aren't ruled out" {
+  table = rounded("order 3\n0 |\n1/3? | 1/3?\n2/3 | 0.2? 41/30?\n| 1/4 0 3/4")
+  expect find(table, within("1e-8")) fails NoRepair.nonlinear(_)
+}

@@ -11,12 +11,21 @@ pub fn propose_within(
   var proposal = match unknowns {
     [] => return Proposal { values: Map(), unsettled: [] }
     [place] => try propose_alone(table, place, tolerance.bound)
-    else => try propose(table, unknowns, mistake)
+    else => {
+      if propose(table, unknowns, mistake) is some(exact) and is_exact(table, exact.values) {
+        return exact
+      }
+
+      try propose_fitted(table, unknowns, mistake, tolerance)
+    }
   }
 
+  // Even among several unknowns, one may be all that changes.
+  changed = unknowns.filter(place => table.value(place) != proposal.values[place])
+  if changed is [place] { proposal.values[place] = value_alone(table, place) }
   if is_exact(table, proposal.values) { return proposal }
-  for place, edit value in proposal.values {
-    if table.value(place) != value { value = value.rounded(tolerance.places()) }
+  for place in changed {
+    proposal.values[place] = proposal.values[place].rounded(tolerance.places())
   }
 
   proposal
@@ -32,30 +41,32 @@ fn filled(take table: Recipe, values: Map<Place, Fraction>) -> Recipe {
 }
 
 // An entry that changes alone makes its row's sum exact, or its weights sum to 1.
-fn propose_alone(table: Recipe, place: Place, bound: Fraction) -> Proposal? {
+fn value_alone(table: Recipe, place: Place) -> Fraction {
   sum: Condition = match place {
     :c(stage) | :a(stage, _) => :row_sum(stage)
     :b(row, _) => :tree(row, :root)
   }
 
-  var solver = Solver.new(table, [place], none)
+  var solver = Solver.new(table, [place])
   solver.eliminate(place, solver.residual(sum) else panic("a sum is linear"))
-  for condition in spot_checks(table) {
+  solver.unknowns[place].constant
+}
+
+fn propose_alone(table: Recipe, place: Place, bound: Fraction) -> Proposal? {
+  values = Map.of_pairs([(place, value_alone(table, place))])
+  var solver = Solver.new(filled(table, values), [])
+  for condition in solver.spot_checks() {
     if not solver.error(condition).is_within(bound) { return none }
   }
 
-  solver.proposal()
+  Proposal { values, unsettled: [] }
 }
 
 // The conditions that a wrong guess most often fails. Without these, a claimed order that's too
 // high would cost a recheck of all the lower orders for each entry of the table.
-fn spot_checks(table: Recipe) -> List<Condition> {
-  var checks = List<Condition>()
-  if table.orders.any(order => order > 1) {
-    for stage in 0..table.stage_count { checks.push(:row_sum(stage)) }
-  }
-
-  for row, order in table.orders {
+fn Solver.spot_checks(self) -> List<Condition> {
+  var checks = @row_sums()
+  for row, order in @table.orders {
     var bushy = Tree.root, tall = Tree.root
     for _ in 1..order {
       bushy = trees.graft(bushy, :root)

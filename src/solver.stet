@@ -3,7 +3,7 @@
 //
 // Each condition that's linear in the unknowns eliminates one of them. That can make other
 // conditions linear, so those are put aside and tried again.
-part rounded
+part fitting, rounded
 
 import ./audit
 import ./conditions
@@ -42,49 +42,69 @@ type Solver {
   free: List<Place>,
   mistake: Place?,
   factors: Map<Tree, List<Term>>,  // what each branch multiplies the stage weights by
+  noise: Fraction,                 // a coefficient that's no larger is taken for a rounded zero
 }
 
-fn Solver.new(table: Recipe, unknowns: [Place], mistake: Place?) -> Solver {
+fn Solver.new(
+  table: Recipe,
+  unknowns: [Place],
+  mistake: Place? = none,
+  noise: Fraction = Fraction.whole(0),
+) -> Solver {
   Solver {
     table,
     unknowns: Map.of(unknowns, place => (place, Linear.unknown(place))),
     free: copy unknowns,
     mistake,
     factors: Map(),
+    noise,
   }
 }
 
 fn Solver.proposal(self) -> Proposal {
-  values = @unknowns.map((place, value) => {
-    (place, value.evaluate(free => @table.value(free) else Fraction.whole(0)))
-  })
-
+  values = @unknowns.map((place, value) => (place, @evaluate(value)))
   Proposal { values: Map.of_pairs(values), unsettled: @free }
 }
 
+fn Solver.evaluate(self, expression: Linear) -> Fraction {
+  expression.evaluate(free => @table.value(free) else Fraction.whole(0))
+}
+
 fn Solver.solve(edit self) {
-  max_order = @table.orders.max() else panic("the table claims an order")
-
-  // Order 1 doesn't need the row sums, but they're still the best value for a blank time.
-  var pending = List<Condition>(), generator = Generator.new()
-  for stage in 0..@table.stage_count {
-    if max_order > 1 or @table.value(:c(stage)) is none { pending.push(:row_sum(stage)) }
-  }
-
-  while generator.order() < max_order and not @free.is_empty() {
-    level = generator.next()
-    for row, claimed in @table.orders {
-      if generator.order() <= claimed {
-        pending.extend(level.map(tree => Condition.tree(row, tree)))
-      }
-    }
-
+  var pending = @row_sums(), generator = Generator.new()
+  while @next_conditions(edit generator) is some(next) {
+    pending.extend(next)
     loop {
       free_count = @free.size
       pending = @impose_linear(pending)
       if @free.size == free_count { break }
     }
   }
+}
+
+// Order 1 doesn't need the row sums, but they're still the best value for a blank time.
+fn Solver.row_sums(self) -> List<Condition> {
+  var sums = List<Condition>()
+  for stage in 0..@table.stage_count {
+    if @max_order() > 1 or @table.value(:c(stage)) is none { sums.push(:row_sum(stage)) }
+  }
+
+  sums
+}
+
+fn Solver.max_order(self) -> Int { @table.orders.max() else panic("the table claims an order") }
+
+// The conditions of the next order, or none if it isn't claimed or nothing is left to solve for.
+fn Solver.next_conditions(self, edit generator: Generator) -> List<Condition>? {
+  if generator.order() >= @max_order() or @free.is_empty() { return none }
+
+  level = generator.next()
+  var next = List<Condition>()
+  for row, claimed in @table.orders {
+    if generator.order() <= claimed { next.extend(level.map(tree => Condition.tree(row, tree))) }
+  }
+
+  next
 }
 
 // Imposes the conditions that are linear, and returns the rest.
@@ -142,7 +162,9 @@ fn Solver.stage_weights(edit self, tree: Tree) -> List<Term> {
   if not @factors.has(branch.value) {
     branch_weights = @stage_weights(branch)
     @factors[branch.value] = List.filled_by(@table.stage_count, stage => {
-      linear.dot(@matrix_row(stage), branch_weights)
+      var sum = linear.dot(@matrix_row(stage), branch_weights)
+      if not @noise.is_zero() and edit sum is :linear(value) { value.drop_noise(@noise) }
+      sum
     })
   }
 

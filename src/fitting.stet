@@ -1,0 +1,227 @@
+// Solves for several entries of a rounded table, whose conditions disagree a little.
+//
+// Eliminating as for an exact table gives a first guess, which meets a few conditions and leaves
+// all the rounding to the rest. Least squares then shares it out with any that are too far off.
+part of solver
+
+// Most fits need one step or none. More only help if the tolerance is close to the table's error.
+const max_steps = 20
+
+type Fitter {
+  solver: Solver,
+  tolerance: Tolerance,
+  fitted: List<Condition> = [],  // the conditions that least squares is applied to
+}
+
+data Fit { proposal: Proposal, is_met: Bool }
+
+// A coefficient that should be zero comes out as magnified rounding, and dividing by it would
+// settle an unknown at random. So small ones are ignored, unless the orders can't be met without
+// them.
+fn propose_fitted(
+  table: Recipe,
+  unknowns: [Place],
+  mistake: Place?,
+  tolerance: Tolerance,
+) -> Proposal? {
+  first = fit(Solver.new(table, unknowns, mistake, likely_noise(tolerance.bound)), tolerance)
+  if first?.is_met != true
+      and fit(Solver.new(table, unknowns, mistake, tolerance.bound), tolerance) is some(second)
+      and second.is_met {
+    return second.proposal
+  }
+
+  first?.proposal
+}
+
+// In trials on published tables, elimination magnified the rounding up to a thousand times, and
+// few real coefficients were below 1e-5.
+fn likely_noise(bound: Fraction) -> Fraction {
+  (magnified, limit) = (bound.mul(Fraction.whole(1000)), Fraction.unit(5))
+  if magnified.is_within(limit) {
+    magnified
+  } else if bound.is_within(limit) {
+    limit
+  } else {
+    bound
+  }
+}
+
+// Returns none if the linear conditions disagree by more than rounding, or the mistake is right.
+fn fit(take solver: Solver, tolerance: Tolerance) -> Fit? {
+  var fitter = Fitter { solver, tolerance }
+  fitter.guess() catch Contradiction(_) { return none }
+  fitter.refine()
+}
+
+// Numbers are kept to this many places, or each step would multiply their lengths.
+fn Fitter.places(self) -> Size { 2 * @tolerance.places() }
+
+fn Fitter.guess(edit self) {
+  var pending = @solver.row_sums(), generator = Generator.new()
+  while @solver.next_conditions(edit generator) is some(next) {
+    pending.extend(next)
+    loop {
+      free_count = @solver.free.size
+      pending = @impose_linear(pending)
+      if @solver.free.size == free_count { break }
+    }
+  }
+}
+
+// Imposes the conditions that are linear, and returns the rest.
+fn Fitter.impose_linear(edit self, pending: [Condition]) -> List<Condition> {
+  var equations = Map<Condition, Linear>(), nonlinear = List<Condition>()
+  for condition in pending {
+    if @solver.residual(condition) is some(equation) {
+      equations[condition] = equation.rounded(@places())
+    } else {
+      nonlinear.push(condition)
+    }
+  }
+
+  @eliminate(edit equations)
+  if @solver.mistake is some(place) and @is_settled_as_written(place) { fail Contradiction {} }
+
+  // The equations that are left over only have to agree with those that were used.
+  errors = equations.map((condition, equation) => (condition, @solver.evaluate(equation)))
+  if @worst(errors) is some(condition) {
+    @fitted.push(condition)
+    if @improved(@solver.proposal()) is none { fail Contradiction {} }
+  }
+
+  nonlinear
+}
+
+// Takes out one equation for each unknown that they can eliminate.
+fn Fitter.eliminate(edit self, edit equations: Map<Condition, Linear>) {
+  places = @places()
+  while @best_pivot(equations) is some((condition, pivot)) {
+    chosen = equations.swap_remove(condition) else panic("a pivot is in one of the equations")
+    for _, edit equation in equations {
+      equation.eliminate(pivot, chosen)
+      equation = equation.rounded(places)
+    }
+
+    @solver.eliminate(pivot, chosen)
+    for _, edit value in @solver.unknowns { value = value.rounded(places) }
+    @fitted.push(condition)
+  }
+
+  // A value that's zero but for rounding has to wipe out the nonlinear terms that it multiplies.
+  for _, edit value in @solver.unknowns {
+    value.drop_noise(@solver.noise)
+    if value.is_constant() and value.constant.is_within(@solver.noise) {
+      value = Linear.of(Fraction.whole(0))
+    }
+  }
+}
+
+// Dividing by the largest coefficient magnifies the rounding least. Blanks still go first.
+fn Fitter.best_pivot(self, equations: Map<Condition, Linear>) -> (Condition, Place)? {
+  for is_blank in [true, false] {
+    var best: (Condition, Place)? = none, largest = @solver.noise
+    for condition, equation in equations {
+      for place, coefficient in equation.coefficients {
+        if (@solver.table.entries[place] is :blank) == is_blank
+            and not coefficient.is_within(largest) {
+          best = (condition, place)
+          largest = coefficient.abs()
+        }
+      }
+    }
+
+    if best is not none { return best }
+  }
+
+  none
+}
+
+fn Fitter.is_settled_as_written(self, place: Place) -> Bool {
+  value = @solver.unknowns[place]
+  value.is_constant()
+    and @solver.table.value(place) is some(written)
+    and value.constant.sub(written).is_within(@tolerance.bound)
+}
+
+// The condition that's furthest beyond the tolerance, if any is.
+fn Fitter.worst(self, errors: [(Condition, Fraction)]) -> Condition? {
+  var worst: Condition? = none, largest = @tolerance.bound
+  for (condition, error) in errors {
+    if not error.is_within(largest) {
+      worst = condition
+      largest = error.abs()
+    }
+  }
+
+  worst
+}
+
+// Fits the worst condition too, until all are met. One that's added again counts for more.
+fn Fitter.refine(edit self) -> Fit {
+  var proposal = @solver.proposal()
+  for _ in 0..max_steps {
+    condition = @worst(@errors(proposal)) else return Fit { proposal, is_met: true }
+    @fitted.push(condition)
+    proposal = @improved(proposal) else break
+  }
+
+  Fit { proposal, is_met: false }
+}
+
+fn Fitter.errors(self, proposal: Proposal) -> List<(Condition, Fraction)> {
+  result = audit.audit_within(filled(@solver.table, proposal.values), @tolerance)
+    else panic("every blank is an unknown")
+  var errors = List<(Condition, Fraction)>()
+  for row, found in result.measurements {
+    if @solver.table.orders[row] > 1 {
+      for stage, error in found.row_errors { errors.push((:row_sum(stage), error)) }
+    }
+
+    for level in found.levels {
+      for measured in level { errors.push((:tree(row, measured.tree), measured.error)) }
+    }
+  }
+
+  errors
+}
+
+// One step of Gauss and Newton's method. Returns none if the best values still leave errors whose
+// root mean square is beyond the tolerance, since then one of them always is.
+fn Fitter.improved(self, take proposal: Proposal) -> Proposal? {
+  settled = proposal.values.keys().filter(place => not proposal.unsettled.has(place))
+  tangents = @tangents(filled(@solver.table, proposal.values), settled)
+  changes = linear.least_squares(tangents, settled, @places())
+
+  var excess = Fraction.whole(0)
+  for tangent in tangents {
+    error = tangent.evaluate(place => changes[place])
+    excess = excess.add(error.mul(error)).sub(@tolerance.bound.mul(@tolerance.bound))
+  }
+
+  if excess.numerator.sign() > 0 { return none }
+
+  for place, change in changes { proposal.values[place] = proposal.values[place].add(change) }
+  proposal
+}
+
+// The error of each fitted condition, as it depends on small changes to these entries.
+fn Fitter.tangents(self, table: Recipe, entries: [Place]) -> List<Linear> {
+  var tangents = errors_of(table, @fitted).map(error => Linear.of(error))
+  nudge = Fraction.unit(@places())
+  for place in entries {
+    value = table.value(place) else panic("the blanks have been filled")
+    nudged = filled(copy table, Map.of_pairs([(place, value.add(nudge))]))
+    for at, error in errors_of(nudged, @fitted) {
+      slope = error.sub(tangents[at].constant).div(nudge)
+      tangents[at].add_multiple(slope, Linear.unknown(place))
+    }
+  }
+
+  tangents.map(tangent => tangent.rounded(@places()))
+}
+
+fn errors_of(table: Recipe, wanted: [Condition]) -> List<Fraction> {
+  var solver = Solver.new(table, [])
+  wanted.map(condition => solver.error(condition))
+}
