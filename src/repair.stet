@@ -183,7 +183,7 @@ fn find_within(table: Recipe, tolerance: Tolerance) -> Repair {
   doubtful: List<Place> = if with_all.unsettled().is_empty() { [] } else { suspects }
   if with_none is :repaired(repair) { return repair.leaving(doubtful) }
   with_one_suspect(table, doubtful, tolerance) else match with_all {
-    :repaired(repair) => repair
+    :repaired(repair) => sparing_suspects(table, repair, tolerance)
     :nonlinear(places) => fail NoRepair.nonlinear(places)
     :impossible => with_one_typo(table, tolerance)
   }
@@ -241,7 +241,7 @@ fn with_one_typo(table: Recipe, tolerance: Tolerance?) -> Repair {
     }
 
     match with_all {
-      :repaired(repair) => repairs.push(repair)
+      :repaired(repair) => repairs.push(sparing_suspects(table, repair, tolerance, typo))
       :impossible => {}
       :nonlinear(_) => undecided.push(typo)  // It could still be the mistake.
     }
@@ -249,6 +249,33 @@ fn with_one_typo(table: Recipe, tolerance: Tolerance?) -> Repair {
 
   only_repair(repairs.map(repair => repair.leaving(undecided)))
     else fail if undecided.is_empty() { NoRepair.impossible } else { NoRepair.undecided(undecided) }
+}
+
+// A repair that isn't exact moves every suspect a little. This puts back each that it can do
+// without.
+fn sparing_suspects(
+  table: Recipe,
+  take repair: Repair,
+  tolerance: Tolerance?,
+  typo: Place? = none,
+) -> Repair {
+  proved require is_sound(table, repair, tolerance)
+  proved require if typo is some(place) { not is_trusted(table, place) }
+  claim is_sound(table, result, tolerance)
+
+  suspects = table.marked(:suspect)
+  marked = table.blanks() + suspects
+  for suspect in suspects {
+    invariant is_sound(table, repair, tolerance)
+
+    if repair.only_within is none or not repair.changed.has(suspect) { continue }
+    others = marked.filter(place => place != suspect and repair.changed.has(place))
+    if attempt(table, others, tolerance, mistake: typo) is :repaired(smaller) {
+      repair = smaller.leaving(repair.unsettled)
+    }
+  }
+
+  repair
 }
 
 // Code that steps an explicit or diagonally implicit method never reads the zeros that make it so,

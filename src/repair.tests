@@ -173,8 +173,8 @@ test "blanks in a correct table are never called impossible" (is_implicit: Bool,
 }
 
 // The one repair that's found, or each of those that the user has to choose from.
-fn offered(table: Recipe) -> List<Repair> {
-  repair = find(table) catch reason {
+fn offered(table: Recipe, tolerance: Tolerance? = none) -> List<Repair> {
+  repair = find(table, tolerance) catch reason {
     return if reason is :ambiguous(repairs) { repairs } else { [] }
   }
 
@@ -190,7 +190,7 @@ fn changes_to(mark: recipe.Mark, table: Recipe, repair: Repair) -> Int {
   differences(table, repair).count(place => table.entries[place] is :given(_, had) and had == mark)
 }
 
-fn expect_fair(table: Recipe, repair: Repair) {
+fn expect_fair(table: Recipe, repair: Repair, tolerance: Tolerance? = none) {
   expect repair.table.entries.keys() == table.entries.keys()
   expect Set.of(repair.changed) == Set.of(differences(table, repair))
   expect repair.changed.size == differences(table, repair).size
@@ -199,7 +199,7 @@ fn expect_fair(table: Recipe, repair: Repair) {
     expect repair.table.entries[place] is :given(value, :unmarked) and table.value(place) != value
   }
 
-  expect find(repair.table).changed.is_empty()
+  expect find(repair.table, tolerance).changed.is_empty()
 }
 
 type StageCount = Int where 1 <= it <= 4
@@ -243,19 +243,21 @@ fn damaged(original: Recipe, damages: Damages) -> Recipe {
   table
 }
 
+fn marks_explain(original: Recipe, table: Recipe) -> Bool {
+  table.entries.all((place, entry) => {
+    entry is :blank | :given(_, :suspect) or table.value(place) == original.value(place)
+  })
+}
+
 test "repairs of a damaged table are fair, and keep to the marks if those explain it" (
   damages: Damages,
 ) {
   for text in [rk4, ars, dormand_prince] {
     original = read(text)
     table = damaged(original, damages)
-    is_explained = table.entries.all((place, entry) => {
-      entry is :blank | :given(_, :suspect) or table.value(place) == original.value(place)
-    })
-
     for repair in offered(table) {
       expect_fair(table, repair)
-      if is_explained { expect changes_to(:unmarked, table, repair) == 0 }
+      if marks_explain(original, table) { expect changes_to(:unmarked, table, repair) == 0 }
     }
   }
 }
@@ -293,19 +295,20 @@ fn doubted(original: Recipe, doubts: [Doubt]) -> Recipe {
 
 // Correcting the typo is a repair, so it would be a lie to say that there's none, or to blame
 // other entries as if that one had been ruled out.
-test "the entry that was really mistyped is never ruled out" (doubts: [Doubt; 9]) {
-  for text in small_methods {
-    table = doubted(read(text), doubts)
-    for typo in table.marked(:unmarked) {
-      typed = mistyped(table, typo, :unmarked)
-      repairs = offered(typed)
-      if repairs.any(repair => changes_to(:unmarked, typed, repair) > 0) {
-        expect repairs.any(repair => repair.changed.has(typo) or repair.unsettled.has(typo))
-      }
-
-      _ = find(typed) catch reason { expect reason is not :impossible }
+fn expect_never_ruled_out(table: Recipe, tolerance: Tolerance? = none) {
+  for typo in table.marked(:unmarked) {
+    typed = mistyped(table, typo, :unmarked)
+    repairs = offered(typed, tolerance)
+    if repairs.any(repair => changes_to(:unmarked, typed, repair) > 0) {
+      expect repairs.any(repair => repair.changed.has(typo) or repair.unsettled.has(typo))
     }
+
+    _ = find(typed, tolerance) catch reason { expect reason is not :impossible }
   }
+}
+
+test "the entry that was really mistyped is never ruled out" (doubts: [Doubt; 9]) {
+  for text in small_methods { expect_never_ruled_out(doubted(read(text), doubts)) }
 }
 
 test "a typo is found among suspects that are right" {
@@ -517,4 +520,54 @@ test "a small coefficient isn't taken for rounding if the orders need it" {
 test "rounded suspects that can't be solved for aren't ruled out" {
   table = rounded("order 3\n0 |\n1/3? | 1/3?\n2/3 | 0.2? 41/30?\n| 1/4 0 3/4")
   expect find(table, within("1e-8")) fails NoRepair.nonlinear(_)
+}
+
+test "rounded suspects that are right keep their digits, beside two that are wrong" {
+  original = rounded(dormand_prince)
+  var table = copy original
+  for stage in 0..7 {
+    table.entries[:b(0, stage)] =
+      :given(original.value(:b(0, stage)) else panic("no blanks"), :suspect)
+  }
+
+  (other, mark) = each((Place.b(0, 4), recipe.Mark.suspect), (Place.c(4), recipe.Mark.unmarked))
+  repair = find(mistyped(mistyped(table, :b(0, 2), :suspect), other, mark), within("1e-8"))
+  expect repair.changed == [:b(0, 2), other] and is_close(repair.table, original)
+}
+
+test "a suspect that's close enough stays, though changing it would be exact" {
+  table = read("order 2\n0 |\n1 | 1\n| 0.500000001? ?")
+  expect find(table, within("1e-8")).changed == [:b(0, 1)]
+  expect find(table, within("1e-10")).changed == [:b(0, 1), :b(0, 0)]
+}
+
+test "repairs of a damaged rounded table are fair, and keep to the marks if those explain it" (
+  damages: Damages,
+) {
+  tolerance = within("1e-8")
+  for text in [rk4, ars, dormand_prince] {
+    original = rounded(text)
+    table = damaged(original, damages)
+    for repair in offered(table, tolerance) {
+      expect_fair(table, repair, tolerance)
+      if marks_explain(original, table) { expect changes_to(:unmarked, table, repair) == 0 }
+      for place in repair.changed {
+        value = repair.table.value(place) else panic("a repair has no blanks")
+        expect repair.only_within is none or value.rounded(18) == value
+      }
+    }
+  }
+}
+
+test "the entry that was really mistyped in a rounded table is never ruled out" (
+  doubts: [Doubt; 9],
+) {
+  for text in small_methods {
+    expect_never_ruled_out(doubted(rounded(text), doubts), within("1e-8"))
+  }
+}
+
+test "a rounded table that's explicit stays so" {
+  table = read("order 2\n0 | 0 0\n1 | 0.5! 0\n| 0.5 0.500000001")
+  expect find(table, within("1e-8")) fails NoRepair.impossible
 }
