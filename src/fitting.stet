@@ -87,7 +87,8 @@ fn Fitter.impose_linear(edit self, pending: [Condition]) -> List<Condition> {
   errors = equations.map((condition, equation) => (condition, @solver.evaluate(equation)))
   if @worst(errors) is some(condition) {
     @fitted.push(condition)
-    if @improved(@solver.proposal()) is none { fail Contradiction {} }
+    var trial = @solver.proposal()
+    @improve(edit trial)
   }
 
   nonlinear
@@ -163,7 +164,7 @@ fn Fitter.refine(edit self) -> Fit {
   for _ in 0..max_steps {
     condition = @worst(@errors(proposal)) else return Fit { proposal, is_met: true }
     @fitted.push(condition)
-    proposal = @improved(proposal) else break
+    @improve(edit proposal) catch Contradiction(_) { break }
   }
 
   Fit { proposal, is_met: false }
@@ -186,9 +187,9 @@ fn Fitter.errors(self, proposal: Proposal) -> List<(Condition, Fraction)> {
   errors
 }
 
-// One step of Gauss and Newton's method. Returns none if the best values still leave errors whose
+// One step of Gauss and Newton's method. It fails if the best values still leave errors whose
 // root mean square is beyond the tolerance, since then one of them always is.
-fn Fitter.improved(self, take proposal: Proposal) -> Proposal? {
+fn Fitter.improve(self, edit proposal: Proposal) {
   settled = proposal.values.keys().filter(place => not proposal.unsettled.has(place))
   tangents = @tangents(filled(@solver.table, proposal.values), settled)
   changes = linear.least_squares(tangents, settled, @places())
@@ -199,10 +200,9 @@ fn Fitter.improved(self, take proposal: Proposal) -> Proposal? {
     excess = excess.add(error.mul(error)).sub(@tolerance.bound.mul(@tolerance.bound))
   }
 
-  if excess.numerator.sign() > 0 { return none }
+  if excess.numerator.sign() > 0 { fail Contradiction {} }
 
   for place, change in changes { proposal.values[place] = proposal.values[place].add(change) }
-  proposal
 }
 
 // The error of each fitted condition, as it depends on small changes to these entries.
