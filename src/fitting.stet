@@ -10,6 +10,7 @@ const max_steps = 20
 type Fitter {
   solver: Solver,
   tolerance: Tolerance,
+  precision: Precision,
   fitted: List<Condition> = [],  // the conditions that least squares is applied to
 }
 
@@ -24,9 +25,10 @@ fn propose_fitted(
   mistake: Place?,
   tolerance: Tolerance,
 ) -> Proposal? {
-  first = fit(Solver.new(table, unknowns, mistake, likely_noise(tolerance.bound)), tolerance)
+  solver = Solver.new(table, unknowns, mistake)
+  first = fit(solver, tolerance, likely_noise(tolerance.bound))
   if first?.is_met != true
-      and fit(Solver.new(table, unknowns, mistake, tolerance.bound), tolerance) is some(second)
+      and fit(solver, tolerance, tolerance.bound) is some(second)
       and second.is_met {
     return second.proposal
   }
@@ -48,8 +50,10 @@ fn likely_noise(bound: Fraction) -> Fraction {
 }
 
 // Returns none if the linear conditions disagree by more than rounding, or the mistake is right.
-fn fit(take solver: Solver, tolerance: Tolerance) -> Fit? {
-  var fitter = Fitter { solver, tolerance }
+fn fit(take solver: Solver, tolerance: Tolerance, noise: Fraction) -> Fit? {
+  precision = Precision { places: tolerance.places(), noise }
+  solver.precision = precision
+  var fitter = Fitter { solver, tolerance, precision }
   fitter.guess() catch Contradiction(_) { return none }
   fitter.refine()
 }
@@ -111,8 +115,8 @@ fn Fitter.eliminate(edit self, edit equations: Map<Condition, Linear>) {
 
   // A value that's zero but for rounding has to wipe out the nonlinear terms that it multiplies.
   for _, edit value in @solver.unknowns {
-    value.drop_noise(@solver.noise)
-    if value.is_constant() and value.constant.is_within(@solver.noise) {
+    value.trim(@precision)
+    if value.is_constant() and value.constant.is_within(@precision.noise) {
       value = Linear.of(Fraction.whole(0))
     }
   }
@@ -121,7 +125,7 @@ fn Fitter.eliminate(edit self, edit equations: Map<Condition, Linear>) {
 // Dividing by the largest coefficient magnifies the rounding least. Blanks still go first.
 fn Fitter.best_pivot(self, equations: Map<Condition, Linear>) -> (Condition, Place)? {
   for is_blank in [true, false] {
-    var best: (Condition, Place)? = none, largest = @solver.noise
+    var best: (Condition, Place)? = none, largest = @precision.noise
     for condition, equation in equations {
       for place, coefficient in equation.coefficients {
         if (@solver.table.entries[place] is :blank) == is_blank

@@ -50,9 +50,15 @@ pub fn Linear.rounded(take self, places: Size) -> Linear {
   self
 }
 
-// Takes each coefficient that's no larger than the noise to be zero.
-pub fn Linear.drop_noise(edit self, noise: Fraction) {
-  @coefficients.retain((_, coefficient) => not coefficient.is_within(noise))
+// How much of an expression is worth keeping, if the table is rounded.
+pub data Precision {
+  places: Size,
+  noise: Fraction,  // a coefficient that's no larger is taken to be zero
+}
+
+pub fn Linear.trim(edit self, precision: Precision) {
+  @coefficients.retain((_, coefficient) => not coefficient.is_within(precision.noise))
+  self = @rounded(precision.places)
 }
 
 // The values, to this many places, that make the sum of the expressions' squares least. An unknown

@@ -8,7 +8,7 @@ part fitting, rounded
 import ./audit
 import ./conditions
 import ./fraction { Fraction }
-import ./linear { Linear, Term }
+import ./linear { Linear, Precision, Term }
 import ./recipe { Place, Recipe }
 import ./tolerance { Tolerance }
 import ./trees { Generator, Tree }
@@ -42,22 +42,16 @@ type Solver {
   free: List<Place>,
   mistake: Place?,
   factors: Map<Tree, List<Term>>,  // what each branch multiplies the stage weights by
-  noise: Fraction,                 // a coefficient that's no larger is taken for a rounded zero
+  precision: Precision? = none,    // none if the table is taken as exact
 }
 
-fn Solver.new(
-  table: Recipe,
-  unknowns: [Place],
-  mistake: Place? = none,
-  noise: Fraction = Fraction.whole(0),
-) -> Solver {
+fn Solver.new(table: Recipe, unknowns: [Place], mistake: Place? = none) -> Solver {
   Solver {
     table,
     unknowns: Map.of(unknowns, place => (place, Linear.unknown(place))),
     free: copy unknowns,
     mistake,
     factors: Map(),
-    noise,
   }
 }
 
@@ -163,7 +157,7 @@ fn Solver.stage_weights(edit self, tree: Tree) -> List<Term> {
     branch_weights = @stage_weights(branch)
     @factors[branch.value] = List.filled_by(@table.stage_count, stage => {
       var sum = linear.dot(@matrix_row(stage), branch_weights)
-      if not @noise.is_zero() and edit sum is :linear(value) { value.drop_noise(@noise) }
+      if @precision is some(precision) and edit sum is :linear(value) { value.trim(precision) }
       sum
     })
   }
