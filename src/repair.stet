@@ -251,8 +251,8 @@ fn with_one_typo(table: Recipe, tolerance: Tolerance?) -> Repair {
     else fail if undecided.is_empty() { NoRepair.impossible } else { NoRepair.undecided(undecided) }
 }
 
-// A repair that isn't exact moves every suspect a little. This puts back each that it can do
-// without.
+// A repair that isn't exact moves every suspect a little. This looks for one that changes just
+// those that moved furthest.
 fn sparing_suspects(
   table: Recipe,
   take repair: Repair,
@@ -263,19 +263,25 @@ fn sparing_suspects(
   proved require if typo is some(place) { not is_trusted(table, place) }
   claim is_sound(table, result, tolerance)
 
-  suspects = table.marked(:suspect)
-  marked = table.blanks() + suspects
-  for suspect in suspects {
-    invariant is_sound(table, repair, tolerance)
+  if repair.only_within is none { return repair }
 
-    if repair.only_within is none or not repair.changed.has(suspect) { continue }
-    others = marked.filter(place => place != suspect and repair.changed.has(place))
-    if attempt(table, others, tolerance, mistake: typo) is :repaired(smaller) {
-      repair = smaller.leaving(repair.unsettled)
+  var moved = table.marked(:suspect).filter(place => repair.changed.has(place))
+  moved.sort_with((x, y) => not repair.distance(table, x).is_within(repair.distance(table, y)))
+  marked = table.blanks() + table.marked(:suspect)
+  for count in 1..moved.size {
+    fewer = marked.filter(place => table.value(place) is none or moved[..count].has(place))
+    if attempt(table, fewer, tolerance, mistake: typo) is :repaired(smaller) {
+      return smaller.leaving(repair.unsettled)
     }
   }
 
   repair
+}
+
+fn Repair.distance(self, original: Recipe, suspect: Place) -> Fraction {
+  (some(before), some(after)) =
+    (original.value(suspect), @table.value(suspect)) else panic("a suspect has a value")
+  after.sub(before).abs()
 }
 
 // Code that steps an explicit or diagonally implicit method never reads the zeros that make it so,

@@ -53,7 +53,7 @@ def write(order, matrix, weights, replaced={}):
 
 
 def run(command, text, timeout=None):
-    arguments = [os.environ["PROGRAM"], command, "-"]
+    arguments = [os.environ["PROGRAM"], *command.split(), "-"]
     return subprocess.run(arguments, input=text, capture_output=True, text=True, timeout=timeout)
 
 
@@ -95,6 +95,20 @@ def expect_quick_refusals(order, method):
             expect_no_repair(marked, timeout)
 
 
+def rounded(text):
+    """The table with each fraction rounded to 30 places."""
+    return re.sub(r"\d+/\d+", lambda match: f"{round(Fraction(match[0]) * 10**30)}e-30", text)
+
+
+def expect_rounded_repair(order, method, replaced):
+    result = run("repair --tolerance 1e-24", rounded(write(order, *method, replaced)))
+    assert result.returncode == 3, result.stderr
+    assert result.stderr.count("becomes") == len(replaced), result.stderr
+    for found, wanted in zip(result.stdout.split(), write(order, *method).split(), strict=True):
+        assert found == wanted or abs(Fraction(found) - Fraction(wanted)) < 1e-20, (found, wanted)
+    assert run("check --tolerance 1e-24", result.stdout).returncode == 3
+
+
 if __name__ == "__main__":
     expect_order(14, collocation(13))
     expect_order(10, extrapolation(10))
@@ -104,3 +118,8 @@ if __name__ == "__main__":
     expect_no_repair(write(15, *collocation(13)), timeout=45)
     expect_quick_refusals(12, collocation(11))
     expect_quick_refusals(9, extrapolation(9))
+    expect_rounded_repair(14, collocation(13), {(12, 0): "0.05"})
+    expect_rounded_repair(10, extrapolation(10), {(2, 0): "?", (45, 44): "0.05"})
+    expect_rounded_repair(12, collocation(11), {(5, j): "?" for j in range(11)})
+    too_high = run("repair --tolerance 1e-24", rounded(write(15, *collocation(13))), timeout=45)
+    assert too_high.returncode == 1 and too_high.stderr.startswith("No repair"), too_high.stderr
