@@ -51,7 +51,8 @@ fn likely_noise(bound: Fraction) -> Fraction {
 
 // Returns none if the linear conditions disagree by more than rounding, or the mistake is right.
 fn fit(take solver: Solver, tolerance: Tolerance, noise: Fraction) -> Fit? {
-  precision = Precision { places: tolerance.places(), noise }
+  // The extra places keep our own rounding out of the digits that are written.
+  precision = Precision { places: tolerance.places() + 10, noise }
   solver.precision = precision
   var fitter = Fitter { solver, tolerance, precision }
   fitter.guess() catch Contradiction(_) { return none }

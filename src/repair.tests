@@ -571,3 +571,10 @@ test "a rounded table that's explicit stays so" {
   table = read("order 2\n0 | 0 0\n1 | 0.5! 0\n| 0.5 0.500000001")
   expect find(table, within("1e-8")) fails NoRepair.impossible
 }
+
+test "a fit's own rounding doesn't show in the last digit" {
+  table = read("order 3\n0 |\n? | 1/3\n? | 1? 2/3\n| 1/4? ? 25/28")
+  repaired = find(table, within("1e-12")).table
+  expect repaired.value(:b(0, 1)) == Fraction.whole(0)
+  expect repaired.value(:b(0, 2)) == Fraction.parse("0.75")
+}
