@@ -6,6 +6,7 @@ import ./audit
 import ./conditions { Outcome }
 import ./equations
 import ./layout
+import ./notation
 import ./repair
 import ./report
 import ./source { Source }
@@ -86,6 +87,15 @@ fn check_table(file: cli.FileOrDash, options: Check) -> u8 {
     any read_table returned typed { (result == 0) == audit.has_claimed_orders(typed.recipe) }
   }
 
+  claim if succeeds and options.tolerance is some(text) {
+    any read_table returned typed {
+      any read_tolerance returned given {
+        notation.is_exact(given.bound, notation.number_value(text))
+          and (result is 0 | 3) == audit.meets_claimed_orders(typed.recipe, given)
+      }
+    }
+  }
+
   table = read_table(file)
   if options.tolerance is some(text) {
     return check_rounded(table, read_tolerance(text, table), options.failures)
@@ -114,10 +124,12 @@ fn repair_table(file: cli.FileOrDash, options: Repair) -> u8 {
     last read_table returned typed
       and last repair.find returned offered
       and layout.spells_table(printed, offered.table)
-      and if options.tolerance is none {
-        repair.is_sound(typed.recipe, offered, none)
+      and if options.tolerance is some(text) {
+        last read_tolerance returned given
+          and notation.is_exact(given.bound, notation.number_value(text))
+          and repair.is_sound(typed.recipe, offered, given)
       } else {
-        last read_tolerance returned given and repair.is_sound(typed.recipe, offered, given)
+        repair.is_sound(typed.recipe, offered, none)
       }
   }
 
