@@ -17,14 +17,6 @@ pub proof fn fractions_multiply(x: Ratio, a: Fraction, y: Ratio, b: Fraction, fo
 
   claim theory.equals(theory.times(x, y), found)
 
-  theory.ratios_multiply(
-    x,
-    a.numerator.value(),
-    a.denominator.value(),
-    y,
-    b.numerator.value(),
-    b.denominator.value(),
-  )
   theory.ratios_compare(
     theory.times(x, y),
     top,
