@@ -1,7 +1,7 @@
 # Notes
 
 ## Open questions about the spec
-None.
+- **With a tolerance, what should a lone blank in `a` become if only order 1 is claimed?** No condition settles it, so without a tolerance it becomes 0, with a warning. With one, it's taken as an entry that changes alone: it makes its row's sum exact, with no warning, as a blank `c` does.
 
 ## Rules that must always hold
 1. An order is confirmed only if every condition up to it holds exactly. No tolerance gets an order confirmed, or exit code 0, unless it does.
@@ -43,6 +43,8 @@ None.
 - T is written like any number in a table, so it may be a fraction. It has to be above 0 and below 1/p! for the highest claimed order p, and the table needs an `order` line.
 - The exit code is 0 if every claimed order holds exactly, else 3 if all are met, else 1.
 - A table that already meets its orders is printed unchanged. Otherwise a repair fills the blanks, and prefers to change no suspect entry, then one, then several, and last an unmarked entry.
-- An entry that changes alone makes its row's sum exact, or its weights sum to 1. That goes for a lone blank in `a` at order 1 too. If that value doesn't meet the orders, no other is tried.
+- An entry that changes alone makes its row's sum exact, or its weights sum to 1. If that value doesn't meet the orders, no other is tried.
 - Unless a repair gives every claimed order exactly, each number that it changes is a plain decimal, rounded ten places past T's first nonzero digit, with halves away from zero.
 - A change gives the old number as it was typed, without its mark.
+- When several suspects have to change and the result isn't exact, those that are furthest off change first, and the rest keep their digits and marks once the orders are met.
+- An order above twice the number of stages s is refused at once if T is at most 1/40^s. A looser T might meet it, so a repair is looked for.

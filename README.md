@@ -8,10 +8,10 @@ Build it with `stet release -o out/rkcheck`, and put out/ on your PATH.
     rkcheck repair FILE         print the table with its blank or wrong entries solved for
     rkcheck conditions ORDER    list each rooted tree and its condition, up to an order
 
-FILE may be `-`, for standard input. The exit code is 0 if the claimed order holds or was restored, 1 if not, and 2 for input that can't be used. It never writes to a file.
+FILE may be `-`, for standard input. The exit code is 0 if the claimed order holds or was restored, 1 if not, and 2 for input that can't be used. `check` and `repair` take `--tolerance T` for [a rounded table](#rounded-tables), and then 3 means that the order is only met within T. It never writes to a file.
 
 ## Writing a table
-Write it as a paper prints it. tables/ has five published ones.
+Write it as a paper prints it. tables/ has six published ones.
 
     # Comments start with a hash.
     order 4
@@ -34,7 +34,7 @@ Each stage has its time `c`, a bar and its row of `a`. The weights `b` have noth
 | an unmarked `0` that keeps `a` explicit or diagonally implicit | counts as trusted, [as below](#zeros-that-are-written-out) | never |
 | left off the end of a row of `a` | zero | never |
 
-Numbers may be whole, fractions or decimals of any length. A decimal may have an exponent: `e`, `E`, `d` or `D`, an optional sign, and one to three digits, as in `5e-1` or `1.d0/3.d0`. A decimal means exactly what it says, so `0.3333` isn't `1/3`, and a table that was rounded fails. Square roots can't be written.
+Numbers may be whole, fractions or decimals of any length. A decimal may have an exponent: `e`, `E`, `d` or `D`, an optional sign, and one to three digits, as in `5e-1` or `1.d0/3.d0`. A decimal means exactly what it says, so `0.3333` isn't `1/3`, and a table that was rounded needs a tolerance. Square roots can't be written.
 
 ## Checking
     $ rkcheck check tables/wicker-skamarock.txt
@@ -69,10 +69,40 @@ You get the same changes, choices, warnings and exit code as if each of those ze
 
 **If the mistake is one of those zeros, it's found only when you mark it,** as `0?`. Until then you get "No repair", or a repair of some other entry, and no warning names that zero.
 
+## Rounded tables
+With `--tolerance T`, a condition or row sum is *within* T if the size of its exact error is at most T. A claimed order is *met* if every condition up to it is within T, including the row sums from order 2. It's still *confirmed* only if they hold exactly.
+
+    $ rkcheck check tables/imex-ars343.txt --tolerance 1e-8
+    Row sums: 3 of 3 within 1e-8 (largest error 5.0e-10)
+
+    Weights b
+      order 1: 1 of 1 within 1e-8 (largest error 5.0e-10)
+      order 2: 1 of 1 within 1e-8 (largest error 5.0e-10)
+      order 3: 2 of 2 within 1e-8 (largest error 5.9e-10)
+      The claimed order 3 is met within 1e-8, but NOT confirmed.
+
+Each row of weights stops at its claimed order, or at the first order with a failing tree. The table needs an `order` line, and T has to be above 0 and below 1/p!, the smallest right side of the highest claimed order p. The exit code is 0 if every claimed order holds exactly, else 3 if all are met, else 1. For `repair`, 0 and 3 describe the printed table.
+
+    $ sed s/0.28206/0.28260/ tables/imex-ars343.txt | rkcheck repair - --tolerance 1e-8 > repaired.txt
+    line 6: a[2,1] was 0.2826067392, and becomes 0.2820667393
+    Rechecked: order 3 is now met within 1e-8, but NOT confirmed.
+
+A table that already meets its orders is printed unchanged. Otherwise `repair` fills the blanks, and prefers to change no suspect entry, then just one, then several, and last an unmarked entry. The rules above on marks, zeros, choices and warnings still apply.
+- An entry that changes alone makes its row's sum exact, or its weights sum to 1. Several entries get any values that meet the orders.
+- Values that give the orders exactly are written as fractions. Otherwise each is a plain decimal, rounded ten places past T's first nonzero digit, which is 18 places for 1e-8.
+
+A tolerance has limits:
+- **A typo smaller than T may go unseen.**
+- **A solved value carries the other entries' rounding,** so its last digits needn't be the published ones. Above, those are ...392. Solving for several entries can magnify that rounding, and in rare cases it settles an entry that the exact table leaves free, so that you get no warning.
+- **A T close to the table's own error can hide a repair.** One that's far larger makes weak conditions look like rounding, which can hide one too. Ten to a hundred times the table's error works well.
+- Solving for many rounded entries at once is slower. A row of a dense table takes about 5 seconds at order 12, and 45 at order 14.
+
 ## What's proved
-These hold for every table that the command accepts, whenever it finishes. They rest on three definitions, which are there to be read: src/theory.stet says what "has order p" means, src/notation.stet what a word means, and src/layout.stet which word is which entry. They take the claims of Stet's own libraries as given, including its big integers.
+These hold for every table that the command accepts, whenever it finishes. They rest on three definitions, which are there to be read: src/theory.stet says what "has order p" and "meets order p" mean, src/notation.stet what a word means, and src/layout.stet which word is which entry. They take the claims of Stet's own libraries as given, including its big integers.
 - **The table that's checked is the one that you typed.** Each number, mark and claimed order is read into its own place, and nothing is rounded or added. A row that's too long is refused, as is the wrong number of weights or orders. A word with a `!` is either trusted or refused.
 - **The order reached is exact.** Every condition up to it holds, for every rooted tree, and the next order doesn't hold. The claimed orders are confirmed, and `check` chooses exit code 0, exactly when the table has them all.
+- **An order is met exactly when every condition up to it is within the T that you typed,** and `check` chooses exit code 0 or 3 exactly when all the claimed orders are met. Each error that's measured is the true one, for every row, and once for each tree of an order that's listed.
+- **No tolerance gets an order confirmed, or exit code 0, unless it holds exactly.** That goes for `check` and for `repair`.
 - **The failing trees are real, and complete.** At the lowest order at which a tree fails, the checker lists each failing tree once, with the true value of its left side, and no other. Its total for each order is the number of rooted trees of that size.
 - **So are the failing rows.** The checker lists each stage whose time isn't its row's sum, once and from the top down, with the true sum.
 - **Each rooted tree is generated exactly once.** Two trees count as the same if they differ only in the sequence of their branches.
@@ -83,13 +113,14 @@ These hold for every table that the command accepts, whenever it finishes. They 
 
 ## What's checked on every run
 It's proved that no repair is offered without the first of these checks, and no table is printed without the second. What's said above of the printed table relies on the second.
-- A repair is rechecked against all the conditions by the proved checker, for every row of weights.
+- A repair is rechecked against all the conditions by the proved checker, for every row of weights. With a tolerance, that's done after rounding, and it decides whether the repair is exact or only met.
 - The repaired text is read back by the proved reader, and has to give the table that was rechecked. If it didn't, the command would stop and print no table.
 
 ## What's only tested
 - That a well-formed table is accepted. It's proved only of each entry by itself.
 - The text of an equation's left side, and of its tree. Every equation up to order 12 is read back and compared with its tree, as are some much larger ones. Every one up to order 10 is worked out as it's printed, on one table, and compared with the checker's sum.
 - Turning the proved lists and totals into a report: its wording, the subtraction in "N of M hold", the names and line numbers of entries, "off by", and that fractions are in lowest terms. Some reports are compared with what the listed equations give by hand.
+- With a tolerance: which T is refused, where a report stops, and picking its counts, failures and largest errors from the proved errors. Also which repair is preferred, the values that it gets and how they're rounded, and that a decimal in a list of changes or choices means the number that was rechecked.
 - The command line, passing `check`'s exit code on, and the other exit codes.
 - That the zeros which count as trusted give the same changes, choices and warnings as with a `!`.
 - That a repair keeps your comments, layout and spelling.
