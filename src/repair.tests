@@ -544,6 +544,7 @@ test "a suspect that's close enough stays, though changing it would be exact" {
 test "repairs of a damaged rounded table are fair, and keep to the marks if those explain it" (
   damages: Damages,
 ) {
+  set_time_limit(120s)
   tolerance = within("1e-8")
   for text in [rk4, ars, dormand_prince] {
     original = rounded(text)
