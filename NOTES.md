@@ -1,7 +1,7 @@
 # Notes
 
 ## Open questions about the spec
-- **With a tolerance, what should a lone blank in `a` become if only order 1 is claimed?** No condition settles it, so without a tolerance it becomes 0, with a warning. With one, it's taken as an entry that changes alone: it makes its row's sum exact, with no warning, as a blank `c` does.
+- **What should `--places N` do when rounding loses the order?** The ticket has every new number rounded, but rules 4 and 13 forbid offering a table that then fails, as 0.3333 for 1/3 does without a tolerance. So that repair isn't printed or listed, its entries are named, and the exit code is 1. The other way would be to print its fractions, or more places than were asked for.
 
 ## Rules that must always hold
 1. An order is confirmed only if every condition up to it holds exactly. No tolerance gets an order confirmed, or exit code 0, unless it does.
@@ -17,6 +17,8 @@
 11. If all the entries above the diagonal are zero, a repair changes none of them that I left unmarked.
 12. I'm told that an order is met within a tolerance T exactly when every condition up to it is within T.
 13. Every repair that's printed or listed meets the claimed orders with its numbers as they're written, after rounding.
+14. A new number in the list of changes is the one in the printed table, digit for digit.
+15. An entry that the repair doesn't change is printed as I typed it.
 
 ## Other rules
 - One unmarked entry may change, as a last resort: only when no values for the blank and suspect entries would do.
@@ -44,7 +46,17 @@
 - The exit code is 0 if every claimed order holds exactly, else 3 if all are met, else 1.
 - A table that already meets its orders is printed unchanged. Otherwise a repair fills the blanks, and prefers to change no suspect entry, then one, then several, and last an unmarked entry.
 - An entry that changes alone makes its row's sum exact, or its weights sum to 1. If that value doesn't meet the orders, no other is tried.
-- Unless a repair gives every claimed order exactly, each number that it changes is a plain decimal, rounded ten places past T's first nonzero digit, with halves away from zero.
+- That goes for a lone blank in `a` even if only order 1 is claimed, and there's no warning. Without a tolerance it becomes 0, with a warning.
+- Unless a repair gives every claimed order exactly, or `--places` is given, each number that it changes is a plain decimal, rounded ten places past T's first nonzero digit, with halves away from zero.
 - A change gives the old number as it was typed, without its mark.
 - When several suspects have to change and the result isn't exact, those that are furthest off change first, and the rest keep their digits and marks once the orders are met.
 - An order above twice the number of stages s is refused at once if T is at most 1/40^s. A looser T might meet it, so a repair is looked for.
+
+### With `--places N`
+- Only `repair` takes it. N is a whole number from 1 to 100, and anything else exits with 2.
+- Each number that a repair changes is a plain decimal, rounded once from the solved value to N places, with halves away from zero and no trailing zeros or point.
+- A change gives the old number as it was typed, without its mark.
+- The repair is chosen by its solved values, and then rounded and rechecked. The exit code describes the rounded table, so an exact repair may be only met within a tolerance.
+- If rounding loses the order, no other entry is changed instead.
+- If rounding loses the order for some of several choices, their entries are named and the rest are listed. No table is printed, even if just one is left.
+- An entry that rounds back to the value that was typed isn't changed, so it keeps its spelling and mark. Choices that round to the same table count as one.
