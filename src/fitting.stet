@@ -11,6 +11,7 @@ type Fitter {
   solver: Solver,
   tolerance: Tolerance,
   precision: Precision,
+  places: Size,  // numbers are kept to this many, or each step would multiply their lengths
   fitted: List<Condition> = [],  // the conditions that least squares is applied to
 }
 
@@ -24,11 +25,13 @@ fn propose_fitted(
   unknowns: [Place],
   mistake: Place?,
   tolerance: Tolerance,
+  chosen_places: Size?,
 ) -> Proposal? {
   solver = Solver.new(table, unknowns, mistake)
-  first = fit(solver, tolerance, likely_noise(tolerance.bound))
+  wanted = max(tolerance.places(), chosen_places else 0)
+  first = fit(solver, tolerance, wanted, likely_noise(tolerance.bound))
   if first?.is_met != true
-      and fit(solver, tolerance, tolerance.bound) is some(second)
+      and fit(solver, tolerance, wanted, tolerance.bound) is some(second)
       and second.is_met {
     return second.proposal
   }
@@ -50,17 +53,14 @@ fn likely_noise(bound: Fraction) -> Fraction {
 }
 
 // Returns none if the linear conditions disagree by more than rounding, or the mistake is right.
-fn fit(take solver: Solver, tolerance: Tolerance, noise: Fraction) -> Fit? {
+fn fit(take solver: Solver, tolerance: Tolerance, wanted_places: Size, noise: Fraction) -> Fit? {
   // The extra places keep our own rounding out of the digits that are written.
-  precision = Precision { places: tolerance.places() + 10, noise }
+  precision = Precision { places: wanted_places + 10, noise }
   solver.precision = precision
-  var fitter = Fitter { solver, tolerance, precision }
+  var fitter = Fitter { solver, tolerance, precision, places: wanted_places + tolerance.places() }
   fitter.guess() catch Contradiction(_) { return none }
   fitter.refine()
 }
-
-// Numbers are kept to this many places, or each step would multiply their lengths.
-fn Fitter.places(self) -> Size { 2 * @tolerance.places() }
 
 fn Fitter.guess(edit self) {
   var pending = @solver.row_sums(), generator = Generator.new()
@@ -79,7 +79,7 @@ fn Fitter.impose_linear(edit self, pending: [Condition]) -> List<Condition> {
   var equations = Map<Condition, Linear>(), nonlinear = List<Condition>()
   for condition in pending {
     if @solver.residual(condition) is some(equation) {
-      equations[condition] = equation.rounded(@places())
+      equations[condition] = equation.rounded(@places)
     } else {
       nonlinear.push(condition)
     }
@@ -101,7 +101,7 @@ fn Fitter.impose_linear(edit self, pending: [Condition]) -> List<Condition> {
 
 // Takes out one equation for each unknown that they can eliminate.
 fn Fitter.eliminate(edit self, edit equations: Map<Condition, Linear>) {
-  places = @places()
+  places = @places
   while @best_pivot(equations) is some((condition, pivot)) {
     chosen = equations.swap_remove(condition) else panic("a pivot is in one of the equations")
     for _, edit equation in equations {
@@ -197,7 +197,7 @@ fn Fitter.errors(self, proposal: Proposal) -> List<(Condition, Fraction)> {
 fn Fitter.improve(self, edit proposal: Proposal) {
   settled = proposal.values.keys().filter(place => not proposal.unsettled.has(place))
   tangents = @tangents(filled(@solver.table, proposal.values), settled)
-  changes = linear.least_squares(tangents, settled, @places())
+  changes = linear.least_squares(tangents, settled, @places)
 
   var excess = Fraction.whole(0)
   for tangent in tangents {
@@ -213,7 +213,7 @@ fn Fitter.improve(self, edit proposal: Proposal) {
 // The error of each fitted condition, as it depends on small changes to these entries.
 fn Fitter.tangents(self, table: Recipe, entries: [Place]) -> List<Linear> {
   var tangents = errors_of(table, @fitted).map(error => Linear.of(error))
-  nudge = Fraction.unit(@places())
+  nudge = Fraction.unit(@places)
   for place in entries {
     value = table.value(place) else panic("the blanks have been filled")
     nudged = filled(copy table, Map.of_pairs([(place, value.add(nudge))]))
@@ -223,7 +223,7 @@ fn Fitter.tangents(self, table: Recipe, entries: [Place]) -> List<Linear> {
     }
   }
 
-  tangents.map(tangent => tangent.rounded(@places()))
+  tangents.map(tangent => tangent.rounded(@places))
 }
 
 fn errors_of(table: Recipe, wanted: [Condition]) -> List<Fraction> {

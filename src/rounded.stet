@@ -2,11 +2,13 @@
 part of solver
 
 // The values are as they'll be written, so they're rounded unless they give the orders exactly.
+// But if the user chose the places, they're left as they were solved, to be rounded just once.
 pub fn propose_within(
   table: Recipe,
   unknowns: [Place],
   mistake: Place?,
   tolerance: Tolerance,
+  places: Size? = none,
 ) -> Proposal? {
   var proposal = match unknowns {
     [] => return Proposal { values: Map(), unsettled: [] }
@@ -16,14 +18,14 @@ pub fn propose_within(
         return exact
       }
 
-      try propose_fitted(table, unknowns, mistake, tolerance)
+      try propose_fitted(table, unknowns, mistake, tolerance, places)
     }
   }
 
   // Even among several unknowns, one may be all that changes.
   changed = unknowns.filter(place => table.value(place) != proposal.values[place])
   if changed is [place] { proposal.values[place] = value_alone(table, place) }
-  if is_exact(table, proposal.values) { return proposal }
+  if places is not none or is_exact(table, proposal.values) { return proposal }
   for place in changed {
     proposal.values[place] = proposal.values[place].rounded(tolerance.places())
   }

@@ -49,3 +49,23 @@ test "an entry that's tried as the mistake is given up once it's settled as writ
   mistyped = source.parse("order 2\n0 |\n2 | 1\n| 1/2 1/2").recipe
   expect propose(mistyped, [:c(1)], mistake: :c(1)) is not none
 }
+
+// Solves for the blanks within 1e-8, which by itself gives 18 places.
+fn solved_within(text: Str, places: Size?) -> List<Fraction> {
+  table = source.parse(text).recipe
+  tolerance = Tolerance.parse("1e-8", table.orders)
+  propose_within(table, table.blanks(), none, tolerance, places)?.values.values() else []
+}
+
+test "a value is left as it was solved if the user chose the places" {
+  text = "order 2\n0 |\n0.750000001 | 0.750000001\n| 1/3 ?"
+  expect solved_within(text, none).map(value => value.written(100)) == ["0.{"6".repeat(17)}7"]
+  expect solved_within(text, each(1, 18, 100)).map(value => "{value}") == ["2/3"]
+}
+
+test "a fit has as many true places as the user chose" {
+  text = "order 2\n0.000000001 |\n7/9 | 7/9\n| ? ?"
+  places = each(1, 18, 37, 100)
+  expect solved_within(text, places).map(value => value.written(places))
+    == ["5/14", "9/14"].filter_map(exact => Fraction.parse(exact)?.written(places))
+}
