@@ -25,13 +25,12 @@ fn propose_fitted(
   unknowns: [Place],
   mistake: Place?,
   tolerance: Tolerance,
-  chosen_places: Size?,
+  places: Size,
 ) -> Proposal? {
   solver = Solver.new(table, unknowns, mistake)
-  wanted = max(tolerance.places(), chosen_places else 0)
-  first = fit(solver, tolerance, wanted, likely_noise(tolerance.bound))
+  first = fit(solver, tolerance, places, likely_noise(tolerance.bound))
   if first?.is_met != true
-      and fit(solver, tolerance, wanted, tolerance.bound) is some(second)
+      and fit(solver, tolerance, places, tolerance.bound) is some(second)
       and second.is_met {
     return second.proposal
   }

@@ -3,13 +3,19 @@ part of solver
 
 // The values are as they'll be written, so they're rounded unless they give the orders exactly.
 // But if the user chose the places, they're left as they were solved, to be rounded just once.
+// A fit is only good to so many places, and its own error past those mustn't tip an exact half.
 pub fn propose_within(
   table: Recipe,
   unknowns: [Place],
   mistake: Place?,
   tolerance: Tolerance,
-  places: Size? = none,
+  chosen_places: Size? = none,
 ) -> Proposal? {
+  places = match chosen_places {
+    none => tolerance.places()
+    some(chosen) => max(tolerance.places(), chosen) + 10
+  }
+
   var proposal = match unknowns {
     [] => return Proposal { values: Map(), unsettled: [] }
     [place] => try propose_alone(table, place, tolerance.bound)
@@ -25,9 +31,10 @@ pub fn propose_within(
   // Even among several unknowns, one may be all that changes.
   changed = unknowns.filter(place => table.value(place) != proposal.values[place])
   if changed is [place] { proposal.values[place] = value_alone(table, place) }
-  if places is not none or is_exact(table, proposal.values) { return proposal }
+  if chosen_places is not none and changed.size == 1 { return proposal }
+  if is_exact(table, proposal.values) { return proposal }
   for place in changed {
-    proposal.values[place] = proposal.values[place].rounded(tolerance.places())
+    proposal.values[place] = proposal.values[place].rounded(places)
   }
 
   proposal

@@ -69,3 +69,10 @@ test "a fit has as many true places as the user chose" {
   expect solved_within(text, places).map(value => value.written(places))
     == ["5/14", "9/14"].filter_map(exact => Fraction.parse(exact)?.written(places))
 }
+
+test "a fit's own error doesn't tip an exact half" {
+  // The weights are 3/16 and 13/16.
+  text = "order 2\n0.000000001 |\n8/13 | 8/13\n| ? ?"
+  expect solved_within(text, 3).map(value => value.written(3)) == ["0.188", "0.813"]
+  expect solved_within(text, 3).map(value => "{value}") == ["3/16", "13/16"]
+}
