@@ -28,13 +28,15 @@ data Check {
 
 data Repair {
   tolerance: Text?,  // accept errors up to this size, in a rounded table
+  places: Places?,   // write each new number as a decimal, rounded to N places, as in --places 10
 }
 
+type Places = Int where 1 <= it <= 100, "has to be a whole number from 1 to 100"
 type Order = Int where it >= 1, "has to be at least 1"
 
 Options is cli.Cli { command as "COMMAND" }
 Check is cli.Cli { failures as "-n --failures N", tolerance as "--tolerance T" }
-Repair is cli.Cli { tolerance as "--tolerance T" }
+Repair is cli.Cli { tolerance as "--tolerance T", places as "--places N" }
 
 const order_not_reached: u8 = 1
 const trouble: u8 = 2
@@ -147,7 +149,7 @@ fn repair_table(file: cli.FileOrDash, options: Repair) -> u8 {
     none
   }
 
-  found = repair.find(table.recipe, tolerance) catch reason {
+  found = repair.find(table.recipe, tolerance, options.places) catch reason {
     io.print_error(report.describe_no_repair(table, reason, tolerance))
     return if reason is :no_order_claimed { trouble } else { order_not_reached }
   }

@@ -548,23 +548,24 @@ test "of five rounded suspects, only the wrong one changes" with scenarios {
   })
 }
 
-test "a value that isn't exact is rounded ten places past the tolerance" with scenarios {
-  diagonal = "1767732205903/4055673282236"
-  weights = "1471266399579/7840856788654 -4482444167858/7529755066697 "
-    + "11266239266428/11593286722821 {diagonal}"
-  input = """
-    order 3 2
-    0 |
-    1767732205903/2027836641118 | {diagonal} {diagonal}
-    3/5 | 2746238789719/10658868560708 -640167445237/6845629431997 {diagonal}
-    1 | {weights}
-    | {weights}
-    | 2756255671327/12835298489170 -10771552573575/22201958757719 9247589265047/10645013368117 ?
+const kennedy_carpenter = """
+  order 3 2
+  0 |
+  1767732205903/2027836641118 | 1767732205903/4055673282236 1767732205903/4055673282236
+  3/5 | 2746238789719/10658868560708 -640167445237/6845629431997 1767732205903/4055673282236
+  1 | {kennedy_carpenter_weights}
+  | {kennedy_carpenter_weights}
+  | 2756255671327/12835298489170 -10771552573575/22201958757719 9247589265047/10645013368117 ?
 
-    """
+  """
+
+const kennedy_carpenter_weights = "1471266399579/7840856788654 -4482444167858/7529755066697 "
+  + "11266239266428/11593286722821 1767732205903/4055673282236"
+
+test "a value that isn't exact is rounded ten places past the tolerance" with scenarios {
   with_tool(() => {
-    result = repair_within("1e-20", input)
-    expect result.stdout == input.replace("?", "0.401696975141162401168454332842")
+    result = repair_within("1e-20", kennedy_carpenter)
+    expect result.stdout == kennedy_carpenter.replace("?", "0.401696975141162401168454332842")
     expect result.exit_code == 3 and result.stderr.starts_with("line 7: b2[4] was blank")
   })
 }
@@ -602,5 +603,188 @@ test "conditions that disagree only by rounding don't prevent a repair" with sce
     expect result.stdout.lines()[4].words().map(word => word.first_bytes(9)).join(" ")
       == "| 1.2084966 -0.644363 0.4358665"
     expect run_command("check - --tolerance 1e-8", input: result.stdout).exit_code == 3
+  })
+}
+
+fn repair_to(places: Int, input: Str, tolerance: Str? = none) -> CommandResult {
+  option: Text = if tolerance is some(text) { " --tolerance {text}" } else { "" }
+  run_command("repair -{option} --places {places}", input: input)
+}
+
+test "a new number gets the places that were chosen, and is padded as ever" with scenarios {
+  stdout = rounded_ars.replace("0.2820667392", "0.282066739 ")
+  stderr = """
+    line 3: a[2,1] was 0.2826067392, and becomes 0.282066739
+    Rechecked: order 3 is now met within 1e-8, but NOT confirmed.
+
+    """
+  with_tool(() => {
+    expect repair_to(9, rounded_ars.replace("0.28206", "0.28260"), "1e-8")
+      == CommandResult { exit_code: 3, stdout, stderr }
+  })
+}
+
+test "a rounded table's blank weights get the places that were chosen" with scenarios {
+  (places, blanks, filled) = each(
+    (9, "1.208496649 ? 0.4358665215", "1.208496649 -0.644363171 0.4358665215"),
+    (10, "? ? ?", "1.2084966483 -0.6443631697 0.4358665214"),
+  )
+  weights = "\n| 1.208496649 -0.644363171 0.4358665215"
+  with_tool(() => {
+    result = repair_to(places, rounded_ars.replace(weights, "\n| {blanks}"), "1e-8")
+    expect result.exit_code == 3 and result.stdout == rounded_ars.replace(weights, "\n| {filled}")
+    expect result.stderr.ends_with("met within 1e-8, but NOT confirmed.\n")
+  })
+}
+
+test "an exact repair is written as a decimal, and the other fractions stay" with scenarios {
+  (places, input, old_word, new_word, change) = each(
+    (
+      6,
+      "order 4\n0 |\n0.5 | 0.5\n0.5 | 0 0.050\n1 | 0 0 1\n| 1/6! 1/3 1/3 1/6\n",
+      "0.050",
+      "0.5",
+      "line 4: a[3,2] was 0.050, and becomes 0.5\n",
+    ),
+    (
+      16,
+      "order 3\n0 |\n0.5 | 0.5\n1 | -1 ?\n| 1/6 2/3 1/6\n",
+      "?",
+      "2",
+      "line 4: a[3,2] was blank, and becomes 2\n",
+    ),
+  )
+  with_tool(() => {
+    result = repair_to(places, input, each(none, "1e-8"))
+    expect result.exit_code == 0 and result.stdout == input.replace(old_word, new_word)
+    expect result.stderr.starts_with("{change}Rechecked: every condition")
+  })
+}
+
+test "more places may be chosen than the tolerance gives" with scenarios {
+  with_tool(() => {
+    result = repair_to(24, kennedy_carpenter, "1e-8")
+    expect result.stdout == kennedy_carpenter.replace("?", "0.401696975141162401168454")
+    expect result.exit_code == 3 and result.stderr.starts_with("line 7: b2[4] was blank")
+  })
+}
+
+test "a number is rounded once, with halves away from zero" with scenarios {
+  // The last two would be halves at the tolerance's 18 places.
+  (other, weight) = each(
+    ("0.8765432105", "0.12345679"),
+    ("1.1234567895", "-0.12345679"),
+    ("1.0000000004", "0"),
+    ("0.8765432105000000000000000000000000000000000000001", "0.123456789"),
+    ("1.1234567894999999999999999", "-0.123456789"),
+  )
+
+  // With a wrong time as well, the table can't be exact.
+  (order, time) = each((1, "0"), (2, "0.500000001"))
+  input = "order {order}\n{time} | 0.5\n0.5 | 0.5\n| {other} ?\n"
+  with_tool(() => {
+    result = repair_to(9, input, "1e-8")
+    expect result.exit_code == 3 and result.stdout == input.replace("?", weight)
+  })
+}
+
+test "choices give the old numbers as typed, and the new ones as decimals" with scenarios {
+  stderr = """
+    Each of these 2 repairs restores the order, and has been rechecked:
+      line 4: a[3,1] was 0.25, and becomes -0.02
+      line 4: a[3,2] was 0.52, and becomes 0.25
+    To choose one, mark only its entry with ?.
+
+    """
+  with_tool(() => {
+    expect repair_to(4, "order 2\n0 |\n0.5 | 0.5\n0.5 | 0.25 0.52\n| 0 0.5 0.5\n")
+      == CommandResult { exit_code: 1, stderr }
+  })
+}
+
+const suspect_rk4 = "order 4\n0 |\n1/2 | 1/2\n1/2 | 0 1/2\n1 | 0 0 1\n| 1/6 1/3? 1/3 1/6\n"
+
+test "a suspect that's right isn't rounded" with scenarios {
+  stderr = "The table already has order 4. Nothing changed.\n"
+  with_tool(() => {
+    expect repair_to(each(1, 3, 100), suspect_rk4) == CommandResult { stdout: suspect_rk4, stderr }
+  })
+}
+
+test "places that can't be used exit with 2, and check takes none" with scenarios {
+  with_tool(() => {
+    command = each("0", "101", "-3", "2.5", "1e1", "ten", "99999999999999999999", "")
+    for result in [
+      run_command("repair - --places {command}".trim(), input: suspect_rk4),
+      run_command("check rk4 --places 3"),
+    ] {
+      expect result.exit_code == 2 and result.stdout == "" and result.stderr.contains("--places")
+    }
+  })
+}
+
+test "the help has the option" with scenarios {
+  with_tool(() => {
+    expect run_command("repair --help").stdout.contains("--places N")
+  })
+}
+
+test "a repair that rounding spoils isn't printed" with scenarios {
+  (tolerance, advice) = each((none, "a tolerance"), (some("1e-8"), "a looser tolerance"))
+  stderr = """
+    No repair can be offered.
+    A repair of b[2] was found, but rounding it to 4 places loses the order.
+    Try more places or {advice}, or leave out --places.
+
+    """
+  with_tool(() => {
+    input = suspect_rk4.replace("1/3?", each("?", "1/8?", "1/8", "0.3333"))
+    expect repair_to(4, input, tolerance) == CommandResult { exit_code: 1, stderr }
+  })
+}
+
+test "an exact repair is only met once it's rounded" with scenarios {
+  stderr = """
+    line 6: b[2] was 1/8, and becomes 0.3333333333
+    Rechecked: order 4 is now met within 1e-8, but NOT confirmed.
+
+    """
+  stdout = suspect_rk4.replace("1/3?", "0.3333333333")
+  with_tool(() => {
+    expect repair_to(10, suspect_rk4.replace("1/3?", "1/8?"), "1e-8")
+      == CommandResult { exit_code: 3, stdout, stderr }
+  })
+}
+
+test "rounding doesn't choose which entry was the mistake" with scenarios {
+  stderr = """
+    This repair restores the order, and has been rechecked:
+      line 4: b[2] was 1/3, and becomes 0.5
+    A repair of b[1] was found, but rounding it to 1 place loses the order.
+    Try more places or a tolerance, or leave out --places.
+    To choose one, mark only its entry with ?.
+
+    """
+  with_tool(() => {
+    expect repair_to(1, "order 1\n0 |\n1 | 1\n| 1/2 1/3") == CommandResult { exit_code: 1, stderr }
+  })
+}
+
+test "a repair that rounding spoils keeps its warning" with scenarios {
+  with_tool(() => {
+    result = repair_to(9, "order 3\n0 |\n1/2 | 1/2\n2 | -1 ?\n| ? ? ?")
+    expect result.exit_code == 1 and result.stdout == ""
+    expect result.stderr.contains("no linear condition settles these entries: c[3]\n")
+  })
+}
+
+// Either suspect could move a little, with the blank, to make this exact.
+test "entries that round back stay as typed, and choices that then agree are one" with scenarios {
+  input = "order 2\n1 | 1\n0.25 | 0.25\n0.25 | 0.25\n0.43 | 0.43\n| ? 0.30? 3e-1? 0.109\n"
+  with_tool(() => {
+    expect repair_within("0.01", input).stderr.starts_with("Each of these 2 repairs")
+    result = repair_to(1, input, "0.01")
+    expect result.exit_code == 3 and result.stdout == input.replace("| ?", "| 0.3")
+    expect result.stderr.starts_with("line 6: b[1] was blank, and becomes 0.3\nRechecked: ")
   })
 }

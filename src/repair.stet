@@ -7,7 +7,7 @@ import ./fraction { Fraction }
 import ./layout
 import ./notation
 import ./recipe { Place, Recipe }
-import ./solver
+import ./solver { Proposal }
 import ./tolerance { Tolerance }
 
 pub data Repair {
@@ -15,10 +15,11 @@ pub data Repair {
   changed: List<Place>,
   unsettled: List<Place>,          // entries that weren't solved for, so other repairs may exist
   only_within: Tolerance? = none,  // the tolerance, if the orders are met but don't hold exactly
+  chosen_places: Size? = none,     // how many decimal places the user asked for
 }
 
-// How many places the new numbers were rounded to, unless they're exact.
-pub fn Repair.rounded_to(self) -> Size? { @only_within?.places() }
+// How many places the new numbers were rounded to, unless they're to be written as fractions.
+pub fn Repair.rounded_to(self) -> Size? { @chosen_places else @only_within?.places() }
 
 pub type NoRepair =
   | no_order_claimed
@@ -27,6 +28,13 @@ pub type NoRepair =
   | undecided(List<Place>)  // none would do without a typo, and these couldn't be tried as one
   | ambiguous(List<Repair>)  // each of these would do
   | nonlinear(List<Place>)  // these entries couldn't be solved for
+  | too_few_places(Rounding)  // rounding spoils the repair, or one of several choices
+
+pub data Rounding {
+  places: Size,
+  kept: List<Repair>,  // the choices that still do, with their numbers rounded
+  lost: List<Repair>,  // the others, with their numbers as they were solved
+}
 
 // What a user can rely on in a repair.
 pub spec fn is_sound(original: Recipe, repair: Repair, tolerance: Tolerance?) -> Bool {
@@ -131,15 +139,55 @@ pub proof fn explicit_stays_explicit(
     or table.entries.get(:a(stage, column)) is some(:given(_, :suspect))
 }
 
+// Finds a repair, and rounds its new numbers if the user chose their places. The rounding comes
+// last, or too few places would rule out the real mistake and put the blame on another entry.
+pub fn find(table: Recipe, tolerance: Tolerance? = none, places: Size? = none) -> Repair {
+  claim if succeeds { is_sound(table, result, tolerance) }
+  claim if fails NoRepair.ambiguous(repairs) { all_sound(table, repairs, tolerance) }
+  claim if fails NoRepair.too_few_places(rounding) { all_sound(table, rounding.kept, tolerance) }
+
+  chosen = places else return search(table, tolerance, none)
+  solved: List<Repair> = [search(table, tolerance, chosen)] catch :ambiguous(repairs) { repairs }
+  var kept = List<Repair>(), lost = List<Repair>()
+  for repair in solved {
+    invariant all_sound(table, kept, tolerance)
+
+    if repair.rounded(table, tolerance, chosen) is some(rounded) {
+      if not kept.any(other => other.table == rounded.table) { kept.push(rounded) }
+    } else {
+      lost.push(repair)
+    }
+  }
+
+  if not lost.is_empty() {
+    fail NoRepair.too_few_places(Rounding { places: chosen, kept, lost })
+  }
+
+  only_repair(kept) else panic("a search finds a repair or fails")
+}
+
+// Returns none if the rounding loses an order.
+fn Repair.rounded(self, original: Recipe, tolerance: Tolerance?, places: Size) -> Repair? {
+  proved require is_sound(original, self, tolerance)
+  claim if result is some(repair) { is_sound(original, repair, tolerance) }
+
+  values = Map.of(@changed, place => {
+    (place, (@table.value(place) else panic("a repair has no blanks")).rounded(places))
+  })
+
+  repair = try apply(original, @changed, Proposal { values, unsettled: @unsettled }, tolerance)
+  Repair { ..repair, chosen_places: places }
+}
+
 // Solves for the blank and suspect entries. If no values for them would do, it looks for one
-// mistyped entry among those that have no mark.
-pub fn find(table: Recipe, tolerance: Tolerance? = none) -> Repair {
+// mistyped entry among those that have no mark. If there are chosen places, it rounds nothing.
+fn search(table: Recipe, tolerance: Tolerance?, places: Size?) -> Repair {
   claim if succeeds { is_sound(table, result, tolerance) }
   claim if fails NoRepair.ambiguous(repairs) { all_sound(table, repairs, tolerance) }
 
   if table.orders.is_empty() { fail NoRepair.no_order_claimed }
   if has_too_few_stages(table, tolerance) { fail NoRepair.too_few_stages }
-  if tolerance is some(given) { return find_within(table, given) }
+  if tolerance is some(given) { return search_within(table, given, places) }
 
   match attempt(table, table.blanks() + table.marked(:suspect)) {
     :repaired(repair) => if repair.unsettled.is_empty() {
@@ -147,8 +195,8 @@ pub fn find(table: Recipe, tolerance: Tolerance? = none) -> Repair {
     } else {
       with_fewer_suspects(table) else repair
     }
-    :nonlinear(places) => with_fewer_suspects(table) else fail NoRepair.nonlinear(places)
-    :impossible => with_one_typo(table, none)
+    :nonlinear(entries) => with_fewer_suspects(table) else fail NoRepair.nonlinear(entries)
+    :impossible => with_one_typo(table, none, none)
   }
 }
 
@@ -166,26 +214,26 @@ fn has_too_few_stages(table: Recipe, tolerance: Tolerance?) -> Bool {
 
 // Solving for a rounded suspect changes its last digits even if it's right, so this starts with
 // none of them. What it learns from solving for them all is whether other repairs may exist.
-fn find_within(table: Recipe, tolerance: Tolerance) -> Repair {
+fn search_within(table: Recipe, tolerance: Tolerance, places: Size?) -> Repair {
   claim if succeeds { is_sound(table, result, tolerance) }
   claim if fails NoRepair.ambiguous(repairs) { all_sound(table, repairs, tolerance) }
 
   (blanks, suspects) = (table.blanks(), table.marked(:suspect))
-  with_none = attempt(table, blanks, tolerance)
+  with_none = attempt(table, blanks, tolerance, places)
   if blanks.is_empty() and with_none is :repaired(unchanged) { return unchanged }
 
   with_all = if suspects.is_empty() {
     with_none
   } else {
-    attempt(table, blanks + suspects, tolerance)
+    attempt(table, blanks + suspects, tolerance, places)
   }
 
   doubtful: List<Place> = if with_all.unsettled().is_empty() { [] } else { suspects }
   if with_none is :repaired(repair) { return repair.leaving(doubtful) }
-  with_one_suspect(table, doubtful, tolerance) else match with_all {
-    :repaired(repair) => sparing_suspects(table, repair, tolerance)
-    :nonlinear(places) => fail NoRepair.nonlinear(places)
-    :impossible => with_one_typo(table, tolerance)
+  with_one_suspect(table, doubtful, tolerance, places) else match with_all {
+    :repaired(repair) => sparing_suspects(table, repair, tolerance, places)
+    :nonlinear(entries) => fail NoRepair.nonlinear(entries)
+    :impossible => with_one_typo(table, tolerance, places)
   }
 }
 
@@ -196,11 +244,16 @@ fn with_fewer_suspects(table: Recipe) -> Repair? {
 
   suspects = table.marked(:suspect)
   if attempt(table, table.blanks()) is :repaired(repair) { return repair.leaving(suspects) }
-  with_one_suspect(table, suspects, none)
+  with_one_suspect(table, suspects, none, none)
 }
 
 // The repair warns that the doubtful entries weren't solved for.
-fn with_one_suspect(table: Recipe, doubtful: [Place], tolerance: Tolerance?) -> Repair? {
+fn with_one_suspect(
+  table: Recipe,
+  doubtful: [Place],
+  tolerance: Tolerance?,
+  places: Size?,
+) -> Repair? {
   claim if succeeds and result is some(repair) { is_sound(table, repair, tolerance) }
   claim if fails NoRepair.ambiguous(repairs) { all_sound(table, repairs, tolerance) }
 
@@ -209,7 +262,7 @@ fn with_one_suspect(table: Recipe, doubtful: [Place], tolerance: Tolerance?) -> 
   for suspect in table.marked(:suspect) {
     invariant all_sound(table, repairs, tolerance)
 
-    :repaired(repair) = attempt(table, blanks, tolerance, mistake: suspect) else continue
+    :repaired(repair) = attempt(table, blanks, tolerance, places, mistake: suspect) else continue
     if not repairs.any(other => other.table == repair.table) { repairs.push(repair) }
   }
 
@@ -217,7 +270,7 @@ fn with_one_suspect(table: Recipe, doubtful: [Place], tolerance: Tolerance?) -> 
 }
 
 // Tries each possible typo in turn as one more unknown.
-fn with_one_typo(table: Recipe, tolerance: Tolerance?) -> Repair {
+fn with_one_typo(table: Recipe, tolerance: Tolerance?, places: Size?) -> Repair {
   claim if succeeds { is_sound(table, result, tolerance) }
   claim if fails NoRepair.ambiguous(repairs) { all_sound(table, repairs, tolerance) }
 
@@ -227,13 +280,13 @@ fn with_one_typo(table: Recipe, tolerance: Tolerance?) -> Repair {
   for typo in possible_typos(table) {
     invariant all_sound(table, repairs, tolerance)
 
-    with_all = attempt(table, marked, tolerance, mistake: typo)
+    with_all = attempt(table, marked, tolerance, places, mistake: typo)
 
     // The suspects may all be right. Without them the conditions may be linear, and rounded ones
     // keep their last digits.
     if not suspects.is_empty()
         and (with_all is :nonlinear(_) or tolerance is not none)
-        and attempt(table, blanks, tolerance, mistake: typo) is :repaired(repair) {
+        and attempt(table, blanks, tolerance, places, mistake: typo) is :repaired(repair) {
       repairs.push(
         repair.leaving(if with_all is :nonlinear(_) { suspects } else { with_all.unsettled() })
       )
@@ -241,7 +294,7 @@ fn with_one_typo(table: Recipe, tolerance: Tolerance?) -> Repair {
     }
 
     match with_all {
-      :repaired(repair) => repairs.push(sparing_suspects(table, repair, tolerance, typo))
+      :repaired(repair) => repairs.push(sparing_suspects(table, repair, tolerance, places, typo))
       :impossible => {}
       :nonlinear(_) => undecided.push(typo)  // It could still be the mistake.
     }
@@ -257,6 +310,7 @@ fn sparing_suspects(
   table: Recipe,
   take repair: Repair,
   tolerance: Tolerance?,
+  places: Size?,
   typo: Place? = none,
 ) -> Repair {
   proved require is_sound(table, repair, tolerance)
@@ -270,7 +324,7 @@ fn sparing_suspects(
   marked = table.blanks() + table.marked(:suspect)
   for count in 1..moved.size {
     fewer = marked.filter(place => table.value(place) is none or moved[..count].has(place))
-    if attempt(table, fewer, tolerance, mistake: typo) is :repaired(smaller) {
+    if attempt(table, fewer, tolerance, places, mistake: typo) is :repaired(smaller) {
       return smaller.leaving(repair.unsettled)
     }
   }
@@ -331,6 +385,7 @@ fn attempt(
   table: Recipe,
   marked: [Place],
   tolerance: Tolerance? = none,
+  places: Size? = none,
   mistake: Place? = none,
 ) -> Attempt {
   proved require every place in marked { is_blank_or_suspect(table, place) }
@@ -340,10 +395,27 @@ fn attempt(
   unknowns = if mistake is some(place) { marked + [place] } else { copy marked }
   proposed = match tolerance {
     none => solver.propose(table, unknowns, mistake)
-    some(given) => solver.propose_within(table, unknowns, mistake, given)
+    some(given) => solver.propose_within(table, unknowns, mistake, given, places)
   }
 
   proposal = proposed else return :impossible
+  if apply(table, unknowns, proposal, tolerance) is some(repair) { return :repaired(repair) }
+
+  // If every value was forced, there are no others to try.
+  if proposal.unsettled.is_empty() { :impossible } else { :nonlinear(proposal.unsettled) }
+}
+
+// Puts the values in the table and rechecks it. Returns none if they don't restore its orders.
+fn apply(table: Recipe, unknowns: [Place], proposal: Proposal, tolerance: Tolerance?) -> Repair? {
+  proved require every place in unknowns { not is_trusted(table, place) }
+  proved require every first in unknowns {
+    every second in unknowns {
+      if is_unmarked(table, first) and is_unmarked(table, second) { first == second }
+    }
+  }
+
+  claim if result is some(repair) { is_sound(table, repair, tolerance) }
+
   var repaired = table, changed = List<Place>()
   for place in unknowns {
     invariant lists_changes(table, repaired, changed)
@@ -360,18 +432,9 @@ fn attempt(
   }
 
   outcome = recheck(repaired, tolerance) else panic("every blank is an unknown")
-  if outcome != :not_met {
-    only_within = if outcome == :met { tolerance } else { none }
-    return :repaired(Repair {
-      table: repaired,
-      changed,
-      unsettled: proposal.unsettled,
-      only_within,
-    })
-  }
-
-  // If every value was forced, there are no others to try.
-  if proposal.unsettled.is_empty() { :impossible } else { :nonlinear(proposal.unsettled) }
+  if outcome == :not_met { return none }
+  only_within = if outcome == :met { tolerance } else { none }
+  Repair { table: repaired, changed, unsettled: proposal.unsettled, only_within }
 }
 
 // Returns none if the table has a blank.

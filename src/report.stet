@@ -4,7 +4,7 @@ import ./conditions { Outcome, RowFailure, TreeError, TreeFailure, Verdict }
 import ./equations
 import ./fraction { Fraction }
 import ./recipe { Place }
-import ./repair { NoRepair, Repair }
+import ./repair { NoRepair, Repair, Rounding }
 import ./source { Source }
 import ./tolerance { Tolerance }
 import ./trees { Tree }
@@ -171,7 +171,7 @@ pub fn describe_repair(source: Source, found: Repair, tolerance: Tolerance? = no
 fn describe_change(source: Source, found: Repair, place: Place, tolerance: Tolerance?) -> Text {
   before: Text = match source.recipe.value(place) {
     none => "blank"
-    some(value) if tolerance is none => "{value}"
+    some(value) if tolerance is none and found.chosen_places is none => "{value}"
     some(_) => source.typed_number(place)
   }
 
@@ -197,13 +197,47 @@ pub fn describe_no_repair(source: Source, reason: NoRepair, tolerance: Tolerance
     :ambiguous(repairs) => describe_choices(source, repairs, tolerance)
     :nonlinear(places) => "No repair was found, since no linear condition settles these entries: "
       + "{names(places)}\nFill in some of them, or remove their marks, and try again."
+    :too_few_places(rounding) => describe_rounding(source, rounding, tolerance)
   }
 }
 
 const mark_more = "If several entries may be wrong, mark each of them with ?."
 
 fn describe_choices(source: Source, repairs: [Repair], tolerance: Tolerance?) -> Text {
-  var text = "Each of these {repairs.size} repairs restores the order, and has been rechecked:\n"
+  list_choices(source, repairs, tolerance) + warn_of_unsettled(repairs) + choose_one
+}
+
+const choose_one = "To choose one, mark only its entry with ?."
+
+// A repair that rounding spoils isn't listed, but its entries could still be the mistake.
+fn describe_rounding(source: Source, rounding: Rounding, tolerance: Tolerance?) -> Text {
+  (kept, lost) = (rounding.kept, rounding.lost)
+  places = rounding.places.with_noun("place", "places")
+  var text: Text = if kept.is_empty() {
+    "No repair can be offered.\n"
+  } else {
+    list_choices(source, kept, tolerance)
+  }
+
+  for found in lost {
+    text.add("A repair of {names(found.changed)} was found, ")
+    text.add("but rounding it to {places} loses the order.\n")
+  }
+
+  text.add(warn_of_unsettled(kept + lost))
+  looser = if tolerance is none { "a tolerance" } else { "a looser tolerance" }
+  text.add("Try more places or {looser}, or leave out --places.")
+  if kept.is_empty() { text } else { "{text}\n{choose_one}" }
+}
+
+fn list_choices(source: Source, repairs: [Repair], tolerance: Tolerance?) -> Text {
+  subject: Text = if repairs.size == 1 {
+    "This repair"
+  } else {
+    "Each of these {repairs.size} repairs"
+  }
+
+  var text = "{subject} restores the order, and has been rechecked:\n"
   for found in repairs {
     changes = found.changed.map(place => describe_change(source, found, place, tolerance))
     text.add("  {changes.join("; ")}")
@@ -211,13 +245,13 @@ fn describe_choices(source: Source, repairs: [Repair], tolerance: Tolerance?) ->
     text.add("\n")
   }
 
-  unsettled = Set.of(repairs.flat_map(found => found.unsettled)).keys()
-  if not unsettled.is_empty() {
-    text.add("Other repairs may exist, since no linear condition settles these entries: ")
-    text.add("{names(unsettled)}\n")
-  }
+  text
+}
 
-  text + "To choose one, mark only its entry with ?."
+fn warn_of_unsettled(repairs: [Repair]) -> Text {
+  unsettled = Set.of(repairs.flat_map(found => found.unsettled)).keys()
+  if unsettled.is_empty() { return "" }
+  "Other repairs may exist, since no linear condition settles these entries: {names(unsettled)}\n"
 }
 
 fn names(places: [Place]) -> Text { places.map(place => "{place}").join(", ") }
