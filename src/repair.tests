@@ -579,3 +579,126 @@ test "a fit's own rounding doesn't show in the last digit" {
   expect repaired.value(:b(0, 1)) == Fraction.whole(0)
   expect repaired.value(:b(0, 2)) == Fraction.parse("0.75")
 }
+
+type Places = Int where 1 <= it <= 100
+
+// Every repair that was solved for, whether or not it survived rounding.
+fn kept_and_lost(
+  table: Recipe,
+  tolerance: Tolerance?,
+  places: Size,
+) -> (List<Repair>, List<Repair>) {
+  repair = find(table, tolerance, places) catch reason {
+    return match reason {
+      :ambiguous(repairs) => (repairs, [])
+      :too_few_places(rounding) => (rounding.kept, rounding.lost)
+      else => ([], [])
+    }
+  }
+
+  ([repair], [])
+}
+
+// The ticket's rule, as someone would apply it by hand to a repair in fractions.
+fn rounded_by_hand(table: Recipe, exact: Repair, places: Size) -> Recipe {
+  var result = table
+  for place in exact.changed {
+    value = (exact.table.value(place) else panic("a repair has no blanks")).rounded(places)
+    if table.value(place) != value { result.entries[place] = :given(value, :unmarked) }
+  }
+
+  result
+}
+
+test "with no tolerance, a repair is kept just if its rounded numbers are exact" (
+  damages: Damages,
+  places: Places,
+) {
+  for text in [rk4, ars, dormand_prince] {
+    table = damaged(read(text), damages)
+    by_hand = offered(table).map(exact => rounded_by_hand(table, exact, places))
+    (kept, lost) = kept_and_lost(table, none, places)
+    expect kept.map(repair => repair.table)
+      == by_hand.filter(found => audit.audit(found)?.is_confirmed == true)
+    expect kept.size + lost.size == by_hand.size
+  }
+}
+
+fn words_of(text: Str) -> List<Text> {
+  text.lines().flat_map(line => line.words().map(word => "{word}"))
+}
+
+fn is_plain_decimal(word: Str, places: Size) -> Bool {
+  (whole, after_point) = word.trim_prefix("-").cut('.')
+  if word == "-0" or whole.is_empty() or not whole.bytes.all(byte => byte.is_digit()) {
+    return false
+  }
+
+  digits = after_point else return true
+  1 <= digits.size <= places
+    and digits.bytes.all(byte => byte.is_digit())
+    and not digits.ends_with("0")
+}
+
+// Compares the printed words with the typed ones, and with the list of changes.
+fn expect_told_as_printed(typed: Str, repair: Repair, tolerance: Tolerance?, places: Size) {
+  input = source.parse(typed)
+  printed = input.rewrite(repair.table, repair.rounded_to())
+  (before, after) = (words_of(typed), words_of(printed))
+  expect before.size == after.size
+
+  var seen = List<Text>()
+  for at, word in after {
+    if word == before[at] { continue }
+    expect is_plain_decimal(word, places)
+    was: Str = if before[at] == "?" { "blank" } else { before[at].trim_suffix("?") }
+    seen.push("{was}, and becomes {word}")
+  }
+
+  told = report.describe_repair(input, repair, tolerance)
+  expect told.lines()
+      .filter_map(line => line.cut_text(" was ").1)
+      .map(change => "{change}")
+      .sorted()
+    == seen.sorted()
+}
+
+test "each new number is listed as it's printed, and every other word is as typed" (
+  damages: Damages,
+  places: Places,
+) {
+  set_time_limit(120s)
+  for text in [rk4, ars, dormand_prince] {
+    // An exponent gives the entries a spelling that the program never writes.
+    typed = source.parse(text).rewrite(damaged(read(text), damages)).replace("/", "e0/")
+    table = read(typed)
+    for tolerance in [none, some(within("1e-8"))] {
+      for repair in kept_and_lost(table, tolerance, places).0 {
+        expect_fair(table, repair, tolerance)
+        expect_told_as_printed(typed, repair, tolerance, places)
+      }
+    }
+  }
+}
+
+test "a rounded table's repair is the same one, whatever the places" {
+  text = each(rk4, dormand_prince)
+  original = rounded(text)
+  table =
+    blanked(mistyped(original, each(original.marked(:unmarked)), :unmarked), [:b(0, 0), :c(1)])
+  usual = offered(table, within("1e-8"))
+  places = each(12, 100)
+  (kept, lost) = kept_and_lost(table, within("1e-8"), places)
+  expect lost.is_empty() and kept.size == usual.size
+  for at, repair in kept {
+    expect is_close(repair.table, usual[at].table) and repair.unsettled == usual[at].unsettled
+    expect_told_as_printed(source.parse(text).rewrite(table, 10), repair, within("1e-8"), places)
+  }
+}
+
+test "too few places never put the blame on another entry" {
+  // With the blank as 0.3, a change of b[2] to 0.7 would be exact.
+  expect find(read("order 1\n0 |\n1 | 1\n| ? 2/3"), none, 1) fails NoRepair.too_few_places(rounding)
+    and rounding.kept.is_empty()
+    and rounding.lost.map(repair => repair.changed) == [[:b(0, 0)]]
+}

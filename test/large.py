@@ -100,8 +100,8 @@ def rounded(text):
     return re.sub(r"\d+/\d+", lambda match: f"{round(Fraction(match[0]) * 10**30)}e-30", text)
 
 
-def expect_rounded_repair(order, method, replaced):
-    result = run("repair --tolerance 1e-24", rounded(write(order, *method, replaced)))
+def expect_rounded_repair(order, method, replaced, options=""):
+    result = run(f"repair --tolerance 1e-24 {options}", rounded(write(order, *method, replaced)))
     assert result.returncode == 3, result.stderr
     assert result.stderr.count("becomes") == len(replaced), result.stderr
     for found, wanted in zip(result.stdout.split(), write(order, *method).split(), strict=True):
@@ -121,5 +121,7 @@ if __name__ == "__main__":
     expect_rounded_repair(14, collocation(13), {(12, 0): "0.05"})
     expect_rounded_repair(10, extrapolation(10), {(2, 0): "?", (45, 44): "0.05"})
     expect_rounded_repair(12, collocation(11), {(5, j): "?" for j in range(11)})
+    expect_rounded_repair(14, collocation(13), {(12, 0): "0.05"}, "--places 100")
+    expect_rounded_repair(10, collocation(9), {(5, j): "?" for j in range(9)}, "--places 100")
     too_high = run("repair --tolerance 1e-24", rounded(write(15, *collocation(13))), timeout=45)
     assert too_high.returncode == 1 and too_high.stderr.startswith("No repair"), too_high.stderr
