@@ -87,6 +87,15 @@ pub spec fn all_sound(original: Recipe, repairs: [Repair], tolerance: Tolerance?
   every repair in repairs { is_sound(original, repair, tolerance) }
 }
 
+// Each repair that's listed for the user to choose from.
+spec fn has_sound_choices(original: Recipe, reason: NoRepair, tolerance: Tolerance?) -> Bool {
+  match reason {
+    :ambiguous(repairs) => all_sound(original, repairs, tolerance)
+    :too_few_places(rounding) => all_sound(original, rounding.kept, tolerance)
+    else => true
+  }
+}
+
 // A zero that was left off a row counts too, as does an unmarked one that gives `a` its shape.
 spec fn is_trusted(table: Recipe, place: Place) -> Bool {
   table.entries.get(place) is none | some(:given(_, :trusted))
@@ -143,8 +152,7 @@ pub proof fn explicit_stays_explicit(
 // last, or too few places would rule out the real mistake and put the blame on another entry.
 pub fn find(table: Recipe, tolerance: Tolerance? = none, places: Size? = none) -> Repair {
   claim if succeeds { is_sound(table, result, tolerance) }
-  claim if fails NoRepair.ambiguous(repairs) { all_sound(table, repairs, tolerance) }
-  claim if fails NoRepair.too_few_places(rounding) { all_sound(table, rounding.kept, tolerance) }
+  claim if fails NoRepair(reason) { has_sound_choices(table, reason, tolerance) }
 
   chosen = places else return search(table, tolerance, none)
   solved: List<Repair> = [search(table, tolerance, chosen)] catch :ambiguous(repairs) { repairs }
@@ -183,7 +191,7 @@ fn Repair.rounded(self, original: Recipe, tolerance: Tolerance?, places: Size) -
 // mistyped entry among those that have no mark. If there are chosen places, it rounds nothing.
 fn search(table: Recipe, tolerance: Tolerance?, places: Size?) -> Repair {
   claim if succeeds { is_sound(table, result, tolerance) }
-  claim if fails NoRepair.ambiguous(repairs) { all_sound(table, repairs, tolerance) }
+  claim if fails NoRepair(reason) { has_sound_choices(table, reason, tolerance) }
 
   if table.orders.is_empty() { fail NoRepair.no_order_claimed }
   if has_too_few_stages(table, tolerance) { fail NoRepair.too_few_stages }
@@ -216,7 +224,7 @@ fn has_too_few_stages(table: Recipe, tolerance: Tolerance?) -> Bool {
 // none of them. What it learns from solving for them all is whether other repairs may exist.
 fn search_within(table: Recipe, tolerance: Tolerance, places: Size?) -> Repair {
   claim if succeeds { is_sound(table, result, tolerance) }
-  claim if fails NoRepair.ambiguous(repairs) { all_sound(table, repairs, tolerance) }
+  claim if fails NoRepair(reason) { has_sound_choices(table, reason, tolerance) }
 
   (blanks, suspects) = (table.blanks(), table.marked(:suspect))
   with_none = attempt(table, blanks, tolerance, places)
@@ -240,7 +248,7 @@ fn search_within(table: Recipe, tolerance: Tolerance, places: Size?) -> Repair {
 // When there are more suspects than the conditions can settle, it's likely that most are right.
 fn with_fewer_suspects(table: Recipe) -> Repair? {
   claim if succeeds and result is some(repair) { is_sound(table, repair, none) }
-  claim if fails NoRepair.ambiguous(repairs) { all_sound(table, repairs, none) }
+  claim if fails NoRepair(reason) { has_sound_choices(table, reason, none) }
 
   suspects = table.marked(:suspect)
   if attempt(table, table.blanks()) is :repaired(repair) { return repair.leaving(suspects) }
@@ -255,7 +263,7 @@ fn with_one_suspect(
   places: Size?,
 ) -> Repair? {
   claim if succeeds and result is some(repair) { is_sound(table, repair, tolerance) }
-  claim if fails NoRepair.ambiguous(repairs) { all_sound(table, repairs, tolerance) }
+  claim if fails NoRepair(reason) { has_sound_choices(table, reason, tolerance) }
 
   blanks = table.blanks()
   var repairs = List<Repair>()
@@ -272,7 +280,7 @@ fn with_one_suspect(
 // Tries each possible typo in turn as one more unknown.
 fn with_one_typo(table: Recipe, tolerance: Tolerance?, places: Size?) -> Repair {
   claim if succeeds { is_sound(table, result, tolerance) }
-  claim if fails NoRepair.ambiguous(repairs) { all_sound(table, repairs, tolerance) }
+  claim if fails NoRepair(reason) { has_sound_choices(table, reason, tolerance) }
 
   (blanks, suspects) = (table.blanks(), table.marked(:suspect))
   marked = blanks + suspects
