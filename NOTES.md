@@ -55,6 +55,7 @@
 ### With `--places N`
 - Only `repair` takes it. N is a whole number from 1 to 100, and anything else exits with 2.
 - Each number that a repair changes is a plain decimal, rounded once from the solved value to N places, with halves away from zero and no trailing zeros or point.
+- When several entries of a rounded table are fitted together, their solved values have ten more places than N, or than the tolerance would give if that's more.
 - A change gives the old number as it was typed, without its mark.
 - The repair is chosen by its solved values, and then rounded and rechecked. The exit code describes the rounded table, so an exact repair may be only met within a tolerance.
 - If rounding loses the order, no other entry is changed instead.

@@ -8,7 +8,7 @@ Build it with `stet release -o out/rkcheck`, and put out/ on your PATH.
     rkcheck repair FILE         print the table with its blank or wrong entries solved for
     rkcheck conditions ORDER    list each rooted tree and its condition, up to an order
 
-FILE may be `-`, for standard input. The exit code is 0 if the claimed order holds or was restored, 1 if not, and 2 for input that can't be used. `check` and `repair` take `--tolerance T` for [a rounded table](#rounded-tables), and then 3 means that the order is only met within T. It never writes to a file.
+FILE may be `-`, for standard input. The exit code is 0 if the claimed order holds or was restored, 1 if not, and 2 for input that can't be used. `check` and `repair` take `--tolerance T` for [a rounded table](#rounded-tables), and then 3 means that the order is only met within T. `repair` takes `--places N` to write its new numbers as [decimals](#choosing-the-decimal-places). It never writes to a file.
 
 ## Writing a table
 Write it as a paper prints it. tables/ has six published ones.
@@ -89,13 +89,33 @@ Each row of weights stops at its claimed order, or at the first order with a fai
 
 A table that already meets its orders is printed unchanged. Otherwise `repair` fills the blanks, and prefers to change no suspect entry, then just one, then several, and last an unmarked entry. The rules above on marks, zeros, choices and warnings still apply.
 - An entry that changes alone makes its row's sum exact, or its weights sum to 1. Several entries get any values that meet the orders.
-- Values that give the orders exactly are written as fractions. Otherwise each is a plain decimal, rounded ten places past T's first nonzero digit, which is 18 places for 1e-8.
+- Values that give the orders exactly are written as fractions. Otherwise each is a plain decimal, rounded ten places past T's first nonzero digit, which is 18 places for 1e-8. `--places` overrides both.
 
 A tolerance has limits:
 - **A typo smaller than T may go unseen.**
 - **A solved value carries the other entries' rounding,** so its last digits needn't be the published ones. Above, those are ...392. Solving for several entries can magnify that rounding, and in rare cases it settles an entry that the exact table leaves free, so that you get no warning.
 - **A T close to the table's own error can hide a repair.** One that's far larger makes weak conditions look like rounding, which can hide one too. Ten to a hundred times the table's error works well.
 - Solving for many rounded entries at once is slower. A row of a dense table takes about 5 seconds at order 12, and 45 at order 14.
+
+## Choosing the decimal places
+With `repair --places N`, each number that changes is written as a plain decimal. It's rounded once from the solved value to N places, with halves away from zero and no trailing zeros or point. N is a whole number from 1 to 100, and it works with or without a tolerance.
+
+    $ sed '$s/|.*/| ? ? ?/' tables/imex-ars343.txt | rkcheck repair - --tolerance 1e-8 --places 10 > repaired.txt
+    line 9: b[1] was blank, and becomes 1.2084966483
+    line 9: b[2] was blank, and becomes -0.6443631697
+    line 9: b[3] was blank, and becomes 0.4358665214
+    Rechecked: order 3 is now met within 1e-8, but NOT confirmed.
+
+Changes and choices give the old number as you typed it, and the new one as it's written. Every other entry is printed as you typed it, fractions too, and so is one that rounds back to the value that you typed.
+
+**The table is rechecked after rounding,** and the exit code describes the rounded table. So 1/2 becomes 0.5 and is still exact, but 1/3 needs a tolerance, and enough places to meet it. If rounding loses the order, no table is printed and the exit code is 1:
+
+    $ sed 's,1/3 ,? ,' tables/rk4.txt | rkcheck repair - --places 4
+    No repair can be offered.
+    A repair of b[2] was found, but rounding it to 4 places loses the order.
+    Try more places or a tolerance, or leave out --places.
+
+If that happens to some of several choices, their entries are named and the rest are listed. You still have to choose, even if just one is left, since the mistake could be in any of them.
 
 ## What's proved
 These hold for every table that the command accepts, whenever it finishes. They rest on three definitions, which are there to be read: src/theory.stet says what "has order p" and "meets order p" mean, src/notation.stet what a word means, and src/layout.stet which word is which entry. They take the claims of Stet's own libraries as given, including its big integers.
@@ -113,7 +133,7 @@ These hold for every table that the command accepts, whenever it finishes. They 
 
 ## What's checked on every run
 It's proved that no repair is offered without the first of these checks, and no table is printed without the second. What's said above of the printed table relies on the second.
-- A repair is rechecked against all the conditions by the proved checker, for every row of weights. With a tolerance, that's done after rounding, and it decides whether the repair is exact or only met.
+- A repair is rechecked against all the conditions by the proved checker, for every row of weights. With a tolerance or `--places`, that's done after rounding, for each listed choice too, and it decides whether the repair is exact or only met.
 - The repaired text is read back by the proved reader, and has to give the table that was rechecked. If it didn't, the command would stop and print no table.
 
 ## What's only tested
@@ -121,7 +141,8 @@ It's proved that no repair is offered without the first of these checks, and no 
 - The text of an equation's left side, and of its tree. Every equation up to order 12 is read back and compared with its tree, as are some much larger ones. Every one up to order 10 is worked out as it's printed, on one table, and compared with the checker's sum.
 - Turning the proved lists and totals into a report: its wording, the subtraction in "N of M hold", the names and line numbers of entries, "off by", and that fractions are in lowest terms. Some reports are compared with what the listed equations give by hand.
 - With a tolerance: which T is refused, where a report stops, and picking its counts, failures and largest errors from the proved errors. Also which repair is preferred, the values that it gets and how they're rounded, and that a decimal in a list of changes or choices means the number that was rechecked.
+- With `--places`: which N is refused, that the repair is chosen before rounding, and how its numbers are rounded and spelled. Also that a new number has the same digits in the list of changes as in the table.
 - The command line, passing `check`'s exit code on, and the other exit codes.
 - That the zeros which count as trusted give the same changes, choices and warnings as with a `!`.
-- That a repair keeps your comments, layout and spelling.
+- That a repair keeps your comments and layout, and the spelling of each entry that it doesn't change.
 - That a repair is found when there is one, so "No repair" isn't proved. Nor is it proved that an unmarked entry changes only when the blank and suspect ones wouldn't do, or that a repair is the only one or else comes with a warning.

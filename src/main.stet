@@ -28,7 +28,7 @@ data Check {
 
 data Repair {
   tolerance: Text?,  // accept errors up to this size, in a rounded table
-  places: Places?,   // write each new number as a decimal, rounded to N places, as in --places 10
+  places: Places?,   // round new numbers to N decimals, 1 to 100: --places 4 writes 1/8 as 0.125
 }
 
 type Places = Int where 1 <= it <= 100, "has to be a whole number from 1 to 100"
