@@ -95,7 +95,7 @@ A tolerance has limits:
 - **A typo smaller than T may go unseen.**
 - **A solved value carries the other entries' rounding,** so its last digits needn't be the published ones. Above, those are ...392. Solving for several entries can magnify that rounding, and in rare cases it settles an entry that the exact table leaves free, so that you get no warning.
 - **A T close to the table's own error can hide a repair.** One that's far larger makes weak conditions look like rounding, which can hide one too. Ten to a hundred times the table's error works well.
-- Solving for many rounded entries at once is slower. A row of a dense table takes about 5 seconds at order 12, and 45 at order 14.
+- Solving for many rounded entries at once is slower. A row of a dense table takes about 5 seconds at order 12, and 45 at order 14. With `--places 100` it takes two or three times as long.
 
 ## Choosing the decimal places
 With `repair --places N`, each number that changes is written as a plain decimal. It's rounded once from the solved value to N places, with halves away from zero and no trailing zeros or point. N is a whole number from 1 to 100, and it works with or without a tolerance.

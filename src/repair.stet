@@ -188,7 +188,7 @@ fn Repair.rounded(self, original: Recipe, tolerance: Tolerance?, places: Size) -
 }
 
 // Solves for the blank and suspect entries. If no values for them would do, it looks for one
-// mistyped entry among those that have no mark. If there are chosen places, it rounds nothing.
+// mistyped entry among those that have no mark. With chosen places, the values stay as solved.
 fn search(table: Recipe, tolerance: Tolerance?, places: Size?) -> Repair {
   claim if succeeds { is_sound(table, result, tolerance) }
   claim if fails NoRepair(reason) { has_sound_choices(table, reason, tolerance) }
