@@ -118,31 +118,37 @@ Changes and choices give the old number as you typed it, and the new one as it's
 If that happens to some of several choices, their entries are named and the rest are listed. You still have to choose, even if just one is left, since the mistake could be in any of them.
 
 ## What's proved
-These hold for every table that the command accepts, whenever it finishes. They rest on three definitions, which are there to be read: src/theory.stet says what "has order p" and "meets order p" mean, src/notation.stet what a word means, and src/layout.stet which word is which entry. They take the claims of Stet's own libraries as given, including its big integers.
-- **The table that's checked is the one that you typed.** Each number, mark and claimed order is read into its own place, and nothing is rounded or added. A row that's too long is refused, as is the wrong number of weights or orders. A word with a `!` is either trusted or refused.
-- **The order reached is exact.** Every condition up to it holds, for every rooted tree, and the next order doesn't hold. The claimed orders are confirmed, and `check` chooses exit code 0, exactly when the table has them all.
-- **An order is met exactly when every condition up to it is within the T that you typed,** and `check` chooses exit code 0 or 3 exactly when all the claimed orders are met. Each error that's measured is the true one, for every row, and once for each tree of an order that's listed.
-- **No tolerance gets an order confirmed, or exit code 0, unless it holds exactly.** That goes for `check` and for `repair`.
-- **The failing trees are real, and complete.** At the lowest order at which a tree fails, the checker lists each failing tree once, with the true value of its left side, and no other. Its total for each order is the number of rooted trees of that size.
-- **So are the failing rows.** The checker lists each stage whose time isn't its row's sum, once and from the top down, with the true sum.
-- **Each rooted tree is generated exactly once.** Two trees count as the same if they differ only in the sequence of their branches.
+These hold for every table that the command accepts, whenever it finishes. They're about the results that it works out, and the table that `repair` prints. **Turning those results into reports and messages is only tested.** That includes the order and the verdict that a report shows, and the numbers in a list of changes or choices.
+
+Checking:
+- **The table that's checked is the one that you typed.** Each number, mark and claimed order is read into its own place, and nothing is rounded or added. A row that's too long is refused, as is the wrong number of weights or orders. An entry with a `!` is either trusted or refused.
+- **The order reached is exact.** Every condition up to it holds, for every rooted tree, and the next order doesn't hold.
+- **`check` chooses exit code 0 exactly when every claimed order holds exactly,** with or without a tolerance. A table with no `order` line claims nothing, so it gets 0 whatever its order.
+- **An order is met exactly when every condition up to it is within the T that you typed.** `check` chooses exit code 0 or 3 exactly when all the claimed orders are met. Each error that it measures is the true one, and each row, and each tree of an order that it measures, counts once.
+- **The failures are real, and none is missed.** Without a tolerance, the checker finds each stage whose time isn't its row's sum, from the top down, and each failing tree of the lowest order that has one. Each is found once, with its true sum.
+- **Each rooted tree is generated exactly once,** so the total for each order is the number of rooted trees of that size. Two trees count as the same if they differ only in the sequence of their branches.
 - **An equation's right side is the number that's checked against,** and a fraction's text means exactly that fraction.
-- **A repair never changes a trusted entry,** a zero that was left off, or the claimed order. A word that you typed with a `!` is printed in the same place of the table, with the same value and its `!`.
-- **An explicit table stays explicit,** unless a zero that you marked as suspect changes. And if every entry above the diagonal is zero, none of the unmarked ones there changes. Both hold for each of several choices too.
-- **A repair changes one unmarked entry at most,** and its list of changes has each entry that differs, once, and no other. That goes for each of several choices too.
+
+Repairing, where the last three also hold for each of several choices:
+- **`repair` chooses exit code 0 only if the repaired table has its claimed orders exactly,** whatever the tolerance or the places.
+- **A repair never changes a trusted entry,** a zero that was left off, or the claimed order. An entry that you typed with a `!` is printed in the same place of the table, with the same value and its `!`.
+- **An explicit table stays explicit,** unless a zero that you marked as suspect changes. And if every entry above the diagonal is zero, none of the unmarked ones there changes. A blank isn't a zero, so a table with a `?` on the diagonal doesn't count as explicit, and one with a `?` above it gets neither promise.
+- **A repair changes one unmarked entry at most.** It records each entry that it changes, once, and no other.
+
+The proofs rest on definitions, which are there to be read. src/theory.stet and src/trees.stet say what "has order p" and "meets order p" mean, src/notation.stet what a word means, src/layout.stet which word is which entry, and `is_sound` in src/repair.stet what a repair may do. They take the claims of Stet's own libraries as given, including its big integers.
 
 ## What's checked on every run
-It's proved that no repair is offered without the first of these checks, and no table is printed without the second. What's said above of the printed table relies on the second.
+It's proved that neither of these checks can be skipped. What's said above of the printed table relies on the second.
 - A repair is rechecked against all the conditions by the proved checker, for every row of weights. With a tolerance or `--places`, that's done after rounding, for each listed choice too, and it decides whether the repair is exact or only met.
 - The repaired text is read back by the proved reader, and has to give the table that was rechecked. If it didn't, the command would stop and print no table.
 
 ## What's only tested
 - That a well-formed table is accepted. It's proved only of each entry by itself.
 - The text of an equation's left side, and of its tree. Every equation up to order 12 is read back and compared with its tree, as are some much larger ones. Every one up to order 10 is worked out as it's printed, on one table, and compared with the checker's sum.
-- Turning the proved lists and totals into a report: its wording, the subtraction in "N of M hold", the names and line numbers of entries, "off by", and that fractions are in lowest terms. Some reports are compared with what the listed equations give by hand.
-- With a tolerance: which T is refused, where a report stops, and picking its counts, failures and largest errors from the proved errors. Also which repair is preferred, the values that it gets and how they're rounded, and that a decimal in a list of changes or choices means the number that was rechecked.
+- Reports and messages: their wording, that they show the results that were worked out, the subtraction in "N of M hold", the names and line numbers of entries, "off by", and that fractions are in lowest terms. Some reports are compared with what the listed equations give by hand.
+- With a tolerance: which T is refused, where a report stops, and picking its counts, failures and largest errors from the proved errors. Also which repair is preferred, the values that it gets and how they're rounded.
 - With `--places`: which N is refused, that the repair is chosen before rounding, and how its numbers are rounded and spelled. Also that a new number has the same digits in the list of changes as in the table.
-- The command line, passing `check`'s exit code on, and the other exit codes.
+- The command line, passing the chosen exit code on, and the exit codes that aren't named above.
 - That the zeros which count as trusted give the same changes, choices and warnings as with a `!`.
 - That a repair keeps your comments and layout, and the spelling of each entry that it doesn't change.
 - That a repair is found when there is one, so "No repair" isn't proved. Nor is it proved that an unmarked entry changes only when the blank and suspect ones wouldn't do, or that a repair is the only one or else comes with a warning.
