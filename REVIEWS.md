@@ -39,3 +39,43 @@ README.md or NOTES.md names each of these gaps, so I don't count them as bugs. E
 3. **`check` exits with 0 for any table that has no `order` line.** RK4 with that line commented out and b[1] as 1/7 reaches order 0, and a script sees success. Should that be another code?
 4. **A blank or suspect entry can absorb a typo elsewhere, with no warning.** The lines `order 2`, `0 |`, `? | ?` and `| 0.56 ?` are Heun's method with 0.56 for 0.5. `repair` gives c[2] = 25/22 and exit code 0. About 1 in 150 of the 20,000 drawn repairs ended like this. Should a repair say when no condition was left over to test it?
 5. **Without a tolerance, `check` and `repair` go on past the claimed order.** A 15-stage table of order 16 that claims `order 4` takes 11 s and 0.9 GB, and each further order has about three times as many conditions. Should there be a way to stop at the claim?
+
+## 2027-01-08, at 0c28893
+Two more bugs: a slow repair of a small table, and another slip in padding. I found no wrong order or report, no repair that fails its orders, and no panic. The code hasn't changed since the review above, so its bugs are still open.
+
+### What I tried
+That review asked whether a printed repair is sound. I mostly asked whether the known answer is found, and whether the messages are true.
+- About 33,000 repairs of some 30 known tables, with blanks, marks and a planted typo, and T from 10 to 100 times the table's error. Among them were Gauss, Radau, Lobatto, Cash-Karp, Verner and SSP methods. No unmarked entry was blamed without the real typo being named too. The one "No repair:" was for a typo that made a zero above the diagonal, as README.md describes.
+- 20,000 more, to see that a repaired table comes back unchanged, that marking a listed choice gets that choice, that an entry said to be kept is kept, and that `--places 45` changes no outcome.
+- 20,000 sets of blanks in an exact table and its rounded copy, 6,000 with a T far too loose, and 60,000 tiny degenerate tables.
+- The counts, failures, "off by" and verdicts of about 4,000 `check` reports, and the trees and right sides of `conditions 13`, against a separate checker in Python.
+- For time, typos in the last digits, a wholly blank `a`, and tables of up to 100 stages. One typo in 100 stages takes 10 s if the table is exact, and up to 43 s if it's rounded.
+
+### Bugs
+**1. With a typo in a late digit, four marks on correct entries turn a 3 s repair of a 7-stage table into over two minutes.** The table has order 8 and 30 places, and its error is 2e-30, so T is in the range that README.md advises. Row 4 is blank, and the 28th place of a[6,6] is wrong. In test/:
+
+    python3 -B -c "from large import *; print(rounded(write(8, *collocation(7), {(3, j): '?' for j in range(7)})), end='')" | sed '7s/640212e/640312e/' > late.txt
+    sed '2s/0 0$/0? 0/; 4s/211640e-30/&?/; 6s/$/?/; 9s/142857143e-30/&?/2' late.txt > marked.txt
+    rkcheck repair late.txt --tolerance 1e-28
+    rkcheck repair marked.txt --tolerance 1e-28
+
+- The right answer to both is eight choices, one for c[6] and one for each entry of row 6, in seconds. The first takes 2.6 s.
+- The second lists those eight entries after **131 s** in a release build, and prints nothing until then. With the same marks and the typo in the 6th place, it takes 0.8 s.
+- It needs no blanks. `collocation(11)` with row 4 suspect and the 27th place of a[6,6] wrong takes 88 s, and 7 s if it's the 3rd place.
+- It may share a cause with bug 1 above, but that took a large table. A cure should be tried on both.
+
+**2. A shorter stage time isn't padded if it touches the bar.** This only affects the layout.
+
+    order 3
+    0   |
+    1/22| 1/2
+    1   | -1   2
+        | 1/6  2/3  1/6
+
+- `repair` should print line 3 as `1/2 | 1/2`. NOTES.md says that a shorter entry "is padded so that the next column stays where it was".
+- It prints `1/2| 1/2`, so the bar and the row move left. An entry that's followed by a tab isn't padded either, though that may be wanted.
+
+### For the owner to decide
+README.md names both gaps, so I don't count them as bugs.
+1. **A lost diagonal entry can turn an implicit method into an explicit one, with no warning.** The lines `order 2`, `0 | 0 0`, `1 | 1/2 0` and `| 1/2 1/2` are the trapezoidal rule with 0 for its last 1/2. `repair` makes a[2,1] 1 and exits with 0. That's Heun's method, which is unstable on the stiff problems that the rule is chosen for. Leaving the entry off does the same. Should a repair warn when changing such a zero would have restored the order too?
+2. **Rounding hides the warning on a small table too, and there the exit code is 0.** This adds to item 1 of the review above. Take Bogacki-Shampine as `order 3`, `0 |`, `0.5 | 0.5`, `0.75 | 0 0.75`, `1 | ? 0.33333333 ?` and `| ? ? 0.44444444 ?`. With `--tolerance 1e-7`, a[4,1] becomes about -0.444 and a[4,3] about 1.111, where 2/9 and 4/9 are published. It says that every condition now holds, and gives no warning. With 1/3 and 4/9 for the decimals and no tolerance, it warns of a[4,3].
