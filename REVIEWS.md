@@ -41,18 +41,37 @@ README.md or NOTES.md names each of these gaps, so I don't count them as bugs. E
 5. **Without a tolerance, `check` and `repair` go on past the claimed order.** A 15-stage table of order 16 that claims `order 4` takes 11 s and 0.9 GB, and each further order has about three times as many conditions. Should there be a way to stop at the claim?
 
 ## 2027-01-08, at 0c28893
-Two more bugs: a slow repair of a small table, and another slip in padding. I found no wrong order or report, no repair that fails its orders, and no panic. The code hasn't changed since the review above, so its bugs are still open.
+Three more bugs: a typo about the size of T that's missed or blamed on a correct entry, a slow repair of a small table, and another slip in padding. I found no wrong order or report, no repair that fails its orders, and no panic. The code hasn't changed since the review above, so its bugs are still open.
 
 ### What I tried
 That review asked whether a printed repair is sound. I mostly asked whether the known answer is found, and whether the messages are true.
 - About 33,000 repairs of some 30 known tables, with blanks, marks and a planted typo, and T from 10 to 100 times the table's error. Among them were Gauss, Radau, Lobatto, Cash-Karp, Verner and SSP methods. No unmarked entry was blamed without the real typo being named too. The one "No repair:" was for a typo that made a zero above the diagonal, as README.md describes.
-- 20,000 more, to see that a repaired table comes back unchanged, that marking a listed choice gets that choice, that an entry said to be kept is kept, and that `--places 45` changes no outcome.
+- 20,000 more, to see that a repaired table comes back unchanged, that marking a listed choice gets that choice, that an entry said to be kept is kept, and that `--places 45` changes no outcome. One of these met bug 1, so I drew 10,000 with blanks and a typo of 0.5 to 9 times T.
 - 20,000 sets of blanks in an exact table and its rounded copy, 6,000 with a T far too loose, and 60,000 tiny degenerate tables.
 - The counts, failures, "off by" and verdicts of about 4,000 `check` reports, and the trees and right sides of `conditions 13`, against a separate checker in Python.
 - For time, typos in the last digits, a wholly blank `a`, and tables of up to 100 stages. One typo in 100 stages takes 10 s if the table is exact, and up to 43 s if it's rounded.
 
 ### Bugs
-**1. With a typo in a late digit, four marks on correct entries turn a 3 s repair of a 7-stage table into over two minutes.** The table has order 8 and 30 places, and its error is 2e-30, so T is in the range that README.md advises. Row 4 is blank, and the 28th place of a[6,6] is wrong. In test/:
+**1. If a table has a blank, a typo about the size of T is blamed on a correct entry with no warning, or gets a false "No repair".** A digit that's off by one in T's own place is enough. This is the 2-stage Radau IIA method to ten places, with -0.0833333343 for -0.0833333333:
+
+    order 3
+    0.3333333333 | 0.4166666667 -0.0833333343
+    1 | 0.75 0.25
+    | 0.75 ?
+
+- `repair --tolerance 1e-9` should offer a[1,2], since changing it alone and filling the blank meets the order, as marking it with `?` shows. NOTES.md says that if several single entries could each be the mistake, all are listed, and its rule 9 asks for a warning if one couldn't be solved for.
+- It changes the correct b[1] from 0.75 to 0.7499999989500000015, keeps the typo, gives no warning, and exits with 3.
+
+Here c[1] is blank, and a[2,2] has ...5315 for ...5215:
+
+    sed 's/0.2820667392  0.4358665215/0.2820667392  0.4358665315/; 5s/^[0-9.]*/?/' tables/imex-ars343.txt | rkcheck repair - --tolerance 1e-8
+
+- It should offer a[2,2], as it does without the blank, or with the larger typo ...5415.
+- It says "No repair: ... no single mistake was found in the unmarked ones", and exits with 1.
+
+About 100 of the 10,000 draws went one of these ways, or listed only choices that change a correct entry. All had a typo of T or T/2. README.md says that a typo smaller than T may go unseen, but in both examples it's seen: `check` fails the table with its blank filled in as published. T is at least ten times the error of the table without its typo, as advised. The numbers move only by a few T, but the user is pointed at the wrong entry or at none.
+
+**2. With a typo in a late digit, four marks on correct entries turn a 3 s repair of a 7-stage table into over two minutes.** The table has order 8 and 30 places, and its error is 2e-30, so T is in the range that README.md advises. Row 4 is blank, and the 28th place of a[6,6] is wrong. In test/:
 
     python3 -B -c "from large import *; print(rounded(write(8, *collocation(7), {(3, j): '?' for j in range(7)})), end='')" | sed '7s/640212e/640312e/' > late.txt
     sed '2s/0 0$/0? 0/; 4s/211640e-30/&?/; 6s/$/?/; 9s/142857143e-30/&?/2' late.txt > marked.txt
@@ -62,9 +81,9 @@ That review asked whether a printed repair is sound. I mostly asked whether the 
 - The right answer to both is eight choices, one for c[6] and one for each entry of row 6, in seconds. The first takes 2.6 s.
 - The second lists those eight entries after **131 s** in a release build, and prints nothing until then. With the same marks and the typo in the 6th place, it takes 0.8 s.
 - It needs no blanks. `collocation(11)` with row 4 suspect and the 27th place of a[6,6] wrong takes 88 s, and 7 s if it's the 3rd place.
-- It may share a cause with bug 1 above, but that took a large table. A cure should be tried on both.
+- It may share a cause with the earlier review's bug 1, but that took a large table. A cure should be tried on both.
 
-**2. A shorter stage time isn't padded if it touches the bar.** This only affects the layout.
+**3. A shorter stage time isn't padded if it touches the bar.** This only affects the layout.
 
     order 3
     0   |
