@@ -788,3 +788,20 @@ test "entries that round back stay as typed, and choices that then agree are one
     expect result.stderr.starts_with("line 6: b[1] was blank, and becomes 0.3\nRechecked: ")
   })
 }
+
+const kutta = """
+  order 3
+  0   |
+  1/2 | 1/2
+  1   | -1     2
+      | 1/6    2/3  1/6
+
+  """
+
+test "the next column stays put when a number with a typographic minus is replaced" with scenarios {
+  expect_undone(kutta, "-1   ", "−1/2?", "line 4: a[3,1] was -1/2, and becomes -1")
+}
+
+test "the bar stays put when a stage time that touches it gets shorter" with scenarios {
+  expect_undone(kutta, "1/2 |", "1/22|", "line 3: c[2] was 1/22, and becomes 1/2")
+}
