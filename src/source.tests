@@ -161,3 +161,43 @@ test "filling in the blanks of any layout leaves every other word as it was type
 
   expect parse(text).rewrite(filled).replace(" ", "") == expected.write().0.replace(" ", "")
 }
+
+table Spelling | text: Str {
+  blank        | "?"
+  fraction     | "1/22"
+  negative     | "−1/2?"
+  small        | "−5e−1"
+}
+
+data Slot { spelling: Spelling, is_replaced: Bool, gap: Gap?, end: LineEnd }
+
+// The slot and what follows it, as typed and as it should be once the entry is replaced by 7.
+fn Slot.write(self, after: Str) -> (Text, Text) {
+  word = @spelling.text
+  if not @is_replaced { return (word + after, word + after) }
+  width = if after.starts_with("\t") or after.starts_with("\n") { 0 } else { word.char_count() }
+  (word + after, "7".pad_end(width) + after)
+}
+
+test "a shorter entry never moves the rest of its line, tabs aside" (slots: [Slot; 6]) {
+  var typed = "", wanted = ""
+  for at, slot in slots {
+    after: Text = match at {
+      0 | 2 => "{slot.gap?.text else ""}|"
+      1 | 3 => "{slot.gap?.text else ""}{slot.end.text}{if at == 3 { "|" } else { "" }}"
+      4 => slot.gap?.text else " "
+      else => "\n"
+    }
+
+    (before, now) = slot.write(after)
+    typed.add(before)
+    wanted.add(now)
+  }
+
+  expect parse(typed).rewrite(parse(wanted).recipe) == wanted
+}
+
+test "a shorter entry at the end of a line gets no trailing spaces" {
+  end = each("", "\n", "\r\n")
+  expect parse("0 |\n| −1/2{end}").rewrite(parse("0 |\n| 1").recipe) == "0 |\n| 1{end}"
+}
