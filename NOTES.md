@@ -1,7 +1,7 @@
 # Notes
 
 ## Open questions about the spec
-- **What should `--places N` do when rounding loses the order?** The ticket has every new number rounded, but rules 4 and 13 forbid offering a table that then fails, as 0.3333 for 1/3 does without a tolerance. So that repair isn't printed or listed, its entries are named, and the exit code is 1. The other way would be to print its fractions, or more places than were asked for.
+None.
 
 ## Rules that must always hold
 1. An order is confirmed only if every condition up to it holds exactly. No tolerance gets an order confirmed, or exit code 0, unless it does.
@@ -19,6 +19,7 @@
 13. Every repair that's printed or listed meets the claimed orders with its numbers as they're written, after rounding.
 14. A new number in the list of changes is the one in the printed table, digit for digit.
 15. An entry that the repair doesn't change is printed as I typed it.
+16. A shorter entry never moves the rest of its line, tabs aside.
 
 ## Other rules
 - One unmarked entry may change, as a last resort: only when no values for the blank and suspect entries would do.
@@ -30,7 +31,7 @@
 - An entry that no condition settles keeps its written value, or becomes 0 if it's blank. The result is rechecked like any other.
 - A condition counts as nonlinear if any of its terms is a product of unknowns, even if those terms would cancel.
 - An entry that a repair changes loses its mark. A suspect entry that was right keeps its mark.
-- A repaired entry that's shorter is padded so that the next column stays where it was, even on a line whose words are one space apart.
+- A repaired entry that's shorter is padded, counting characters, even on a line whose words are one space apart, or if it touches a bar or a comment. One that's followed by a tab or the end of its line isn't.
 - A line that has only `-`, `+`, `|` and spaces is a rule, and is skipped wherever it stands.
 - `check` refuses a table that has a blank, and takes suspect entries as they're written.
 - `check` exits with 0 for a table that has no `order` line, even at order 0.
@@ -58,6 +59,6 @@
 - When several entries of a rounded table are fitted together, their solved values have ten more places than N, or than the tolerance would give if that's more.
 - A change gives the old number as it was typed, without its mark.
 - The repair is chosen by its solved values, and then rounded and rechecked. The exit code describes the rounded table, so an exact repair may be only met within a tolerance.
-- If rounding loses the order, no other entry is changed instead.
+- If rounding loses the order, the repair is refused, and no other entry is changed instead.
 - If rounding loses the order for some of several choices, their entries are named and the rest are listed. No table is printed, even if just one is left.
 - An entry that rounds back to the value that was typed isn't changed, so it keeps its spelling and mark. Choices that round to the same table count as one.

@@ -88,10 +88,14 @@ fn reads_as(text: Str, table: Recipe) -> Bool {
   source.recipe == table
 }
 
-// Keeps the next column where it was, if there's room.
+// Keeps the rest of the line where it was, if there's room. A tab finds its own column.
 fn replace_cell(line: Str, span: Span, cell: Str) -> Text {
+  rest = line[span.end..]
+  if rest is "" | "\r" or rest.starts_with("\t") { return "{line[..span.start]}{cell}{rest}" }
+
   next = line.skip(span.end, " ")
-  gap = if next == span.end { 0 } else { max(next - span.start - cell.size, 1) }
+  room = line[span.start..next].char_count() - cell.char_count()
+  gap = max(room, if next == span.end { 0 } else { 1 })
   "{line[..span.start]}{cell}{" ".repeat(gap)}{line[next..]}"
 }
 
