@@ -805,3 +805,50 @@ test "the next column stays put when a number with a typographic minus is replac
 test "the bar stays put when a stage time that touches it gets shorter" with scenarios {
   expect_undone(kutta, "1/2 |", "1/22|", "line 3: c[2] was 1/22, and becomes 1/2")
 }
+
+// It meets its order within 1e-12.
+const rounded_dormand_prince = """
+  order 5
+  0 |
+  0.2 | 0.2
+  0.3 | 0.075 0.225
+  0.8 | 0.977777777778 -3.733333333333 3.555555555556
+  0.888888888889 | 2.952598689224 -11.595793324188 9.822892851699 -0.290809327846
+  1 | 2.846275252525 -10.757575757576 8.906422717743 0.278409090909 -0.273531303602
+  1 | 0.091145833333 0 0.449236298293 0.651041666667 -0.322376179245 0.130952380952
+  | 0.091145833333 0 0.449236298293 0.651041666667 -0.322376179245 0.130952380952 0
+
+  """
+
+test "a repair that's missed within a tolerance isn't said not to exist" with scenarios {
+  (tolerance, repaired, right, wrong) = each(
+    ("1e-12", rounded_dormand_prince, "-10.757575757576", "-10.757575577576"),
+    ("1e-3", "order 2\n0 |\n3e12! | 3000000000000.0001!\n| 1 1.667e-13", "1 1.667e-13", "? ?"),
+  )
+  with_tool(() => {
+    expect run_command("check - --tolerance {tolerance}", input: repaired).exit_code == 3
+    result = repair_within(tolerance, repaired.replace(right, wrong))
+    expect result.exit_code == 1 and result.stdout == ""
+    expect result.stderr.starts_with("No repair was found")
+    expect result.stderr.contains("looser tolerance")
+  })
+}
+
+test "choices that may be only rounding say so, once" with scenarios {
+  input = rounded_dormand_prince.replace("-10.757575757576", "?")
+  with_tool(() => {
+    result = repair_within("1e-12", input)
+    expect result.exit_code == 1 and result.stdout == ""
+    expect result.stderr.count("may be only rounding") == 1
+    expect result.stderr.count("looser tolerance") == 1
+    expect repair_within("1e-11", input).stderr.count("becomes") == 1
+  })
+}
+
+test "more places aren't suggested when 100 is the most" with scenarios {
+  with_tool(() => {
+    result = repair_to(100, suspect_rk4.replace("1/3?", "?"))
+    expect result.exit_code == 1 and result.stdout == ""
+    expect result.stderr.ends_with("\nTry a tolerance, or leave out --places.\n")
+  })
+}
