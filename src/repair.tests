@@ -702,3 +702,71 @@ test "too few places never put the blame on another entry" {
     and rounding.kept.is_empty()
     and rounding.lost.map(repair => repair.changed) == [[:b(0, 0)]]
 }
+
+// All that the user is told of a table that has this one's layout.
+fn told(layout: Str, table: Recipe, tolerance: Tolerance?, places: Size? = none) -> Text {
+  typed = source.parse(source.parse(layout).rewrite(table))
+  repair = find(typed.recipe, tolerance, places) catch reason {
+    return report.describe_no_repair(typed, reason, tolerance)
+  }
+
+  report.describe_repair(typed, repair, tolerance)
+}
+
+// Only a few values are tried for each entry, so finding nothing never shows that there's nothing.
+test "a search within a tolerance says only that it found no repair" (damages: Damages) {
+  for text in small_methods {
+    table = damaged(rounded(text), damages)
+    tolerance = within("1e-10")
+    if not offered(table, tolerance).is_empty() { continue }
+    message = told(text, table, tolerance)
+    expect message.starts_with("No repair was found") and message.contains("looser tolerance")
+    expect not message.contains("can't") and not message.lower_ascii().contains("no values")
+  }
+}
+
+type Steps = Int where -120 <= it <= 120
+
+fn nudged(original: Recipe, place: Place, amount: Fraction, mark: recipe.Mark) -> Recipe {
+  var table = original
+  value = original.value(place) else panic("a published table has no blanks")
+  table.entries[place] = :given(value.add(amount), mark)
+  table
+}
+
+test "rounding is suspected just if an unmarked entry moves by 100 T or less" (
+  pick: u8,
+  drawn: Steps,
+  is_suspect: Bool,
+) {
+  tolerance = within("1e-8")
+  for text in [rk4, ars] {
+    original = read(text)
+    place = original.entries.keys()[Int(pick) % original.entries.size]
+    for steps in [drawn, -100, 101] {
+      amount = tolerance.bound.mul(Fraction.whole(steps))
+      table = nudged(original, place, amount, if is_suspect { :suspect } else { :unmarked })
+      wanted = Int(not is_suspect and 1 < steps.abs() <= 100)
+      if steps.abs() == 1 { continue }  // That may still meet the order.
+      for places in [none, some(1), some(20)] {
+        expect told(text, table, tolerance, places).count("may be only rounding") == wanted
+      }
+
+      expect not told(text, table, none).contains("rounding")
+    }
+  }
+}
+
+type FewPlaces = Int where 1 <= it <= 3
+
+test "with no tolerance, more places are suggested just if they'd save a repair" (
+  damages: Damages,
+  places: FewPlaces,
+) {
+  for text in [rk4, ars, "order 1\n0 |\n1 | 1\n| 1/16 15/16"] {
+    table = damaged(read(text), damages)
+    would_help = kept_and_lost(table, none, 100).1.size < kept_and_lost(table, none, places).1.size
+    expect told(text, table, none, places).contains("more places") == would_help
+    expect not told(text, table, none, 100).contains("more places")
+  }
+}
