@@ -20,6 +20,7 @@ None.
 14. A new number in the list of changes is the one in the printed table, digit for digit.
 15. An entry that the repair doesn't change is printed as I typed it.
 16. A shorter entry never moves the rest of its line, tabs aside.
+17. With a tolerance, I'm never told that no repair exists when one does.
 
 ## Other rules
 - One unmarked entry may change, as a last resort: only when no values for the blank and suspect entries would do.
@@ -52,6 +53,8 @@ None.
 - A change gives the old number as it was typed, without its mark.
 - When several suspects have to change and the result isn't exact, those that are furthest off change first, and the rest keep their digits and marks once the orders are met.
 - An order above twice the number of stages s is refused at once if T is at most 1/40^s. A looser T might meet it, so a repair is looked for.
+- A search that finds nothing says "No repair was found", and suggests a looser tolerance.
+- If a repair or a choice moves an unmarked entry by at most 100 T, one line says that this may be only rounding, and suggests a looser tolerance. With `--places`, that goes by the written number, or by the solved one if rounding loses the repair.
 
 ### With `--places N`
 - Only `repair` takes it. N is a whole number from 1 to 100, and anything else exits with 2.
@@ -61,4 +64,5 @@ None.
 - The repair is chosen by its solved values, and then rounded and rechecked. The exit code describes the rounded table, so an exact repair may be only met within a tolerance.
 - If rounding loses the order, the repair is refused, and no other entry is changed instead.
 - If rounding loses the order for some of several choices, their entries are named and the rest are listed. No table is printed, even if just one is left.
+- More places are never suggested at 100. Without a tolerance, they're suggested only if some lost repair can be written exactly in 100 places.
 - An entry that rounds back to the value that was typed isn't changed, so it keeps its spelling and mark. Choices that round to the same table count as one.

@@ -94,7 +94,7 @@ A table that already meets its orders is printed unchanged. Otherwise `repair` f
 A tolerance has limits:
 - **A typo smaller than T may go unseen.**
 - **A solved value carries the other entries' rounding,** so its last digits needn't be the published ones. Above, those are ...392. Solving for several entries can magnify that rounding, and in rare cases it settles an entry that the exact table leaves free, so that you get no warning.
-- **A T close to the table's own error can hide a repair.** One that's far larger makes weak conditions look like rounding, which can hide one too. Ten to a hundred times the table's error works well.
+- **A T close to the table's own error can hide a repair, or blame a correct entry.** So a search that finds nothing says only "No repair was found", and if an unmarked entry moves by 100 T or less, you're told that this may be only rounding. A T that's far larger makes weak conditions look like rounding, which can hide one too. Ten to a hundred times the table's error works well.
 - Solving for many rounded entries at once is slower. A row of a dense table takes about 5 seconds at order 12, and 45 at order 14. With `--places 100` it takes two or three times as long.
 
 ## Choosing the decimal places
@@ -113,9 +113,9 @@ Changes and choices give the old number as you typed it, and the new one as it's
     $ sed 's,1/3 ,? ,' tables/rk4.txt | rkcheck repair - --places 4
     No repair can be offered.
     A repair of b[2] was found, but rounding it to 4 places loses the order.
-    Try more places or a tolerance, or leave out --places.
+    Try a tolerance, or leave out --places.
 
-If that happens to some of several choices, their entries are named and the rest are listed. You still have to choose, even if just one is left, since the mistake could be in any of them.
+It suggests more places too, if they could help. If rounding spoils some of several choices, their entries are named and the rest are listed. You still have to choose, even if just one is left, since the mistake could be in any of them.
 
 ## What's proved
 These hold for every table that the command accepts, whenever it finishes. They're about the results that it works out, and the table that `repair` prints. **Turning those results into reports and messages is only tested.** That includes the order and the verdict that a report shows, and the numbers in a list of changes or choices.

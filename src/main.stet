@@ -31,7 +31,7 @@ data Repair {
   places: Places?,   // round new numbers to N decimals, 1 to 100: --places 4 writes 1/8 as 0.125
 }
 
-type Places = Int where 1 <= it <= 100, "has to be a whole number from 1 to 100"
+type Places = Int where 1 <= it <= repair.max_places, "has to be a whole number from 1 to 100"
 type Order = Int where it >= 1, "has to be at least 1"
 
 Options is cli.Cli { command as "COMMAND" }

@@ -730,11 +730,12 @@ test "the help has the option" with scenarios {
 }
 
 test "a repair that rounding spoils isn't printed" with scenarios {
-  (tolerance, advice) = each((none, "a tolerance"), (some("1e-8"), "a looser tolerance"))
+  (tolerance, advice) =
+    each((none, "a tolerance"), (some("1e-8"), "more places or a looser tolerance"))
   stderr = """
     No repair can be offered.
     A repair of b[2] was found, but rounding it to 4 places loses the order.
-    Try more places or {advice}, or leave out --places.
+    Try {advice}, or leave out --places.
 
     """
   with_tool(() => {
@@ -761,7 +762,7 @@ test "rounding doesn't choose which entry was the mistake" with scenarios {
     This repair restores the order, and has been rechecked:
       line 4: b[2] was 1/3, and becomes 0.5
     A repair of b[1] was found, but rounding it to 1 place loses the order.
-    Try more places or a tolerance, or leave out --places.
+    Try a tolerance, or leave out --places.
     To choose one, mark only its entry with ?.
 
     """
@@ -847,8 +848,9 @@ test "choices that may be only rounding say so, once" with scenarios {
 
 test "more places aren't suggested when 100 is the most" with scenarios {
   with_tool(() => {
-    result = repair_to(100, suspect_rk4.replace("1/3?", "?"))
+    (tolerance, advice) = each((none, "a tolerance"), (some("1e-200"), "a looser tolerance"))
+    result = repair_to(100, suspect_rk4.replace("1/3?", "?"), tolerance)
     expect result.exit_code == 1 and result.stdout == ""
-    expect result.stderr.ends_with("\nTry a tolerance, or leave out --places.\n")
+    expect result.stderr.ends_with("\nTry {advice}, or leave out --places.\n")
   })
 }

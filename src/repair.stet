@@ -21,6 +21,18 @@ pub data Repair {
 // How many places the new numbers were rounded to, unless they're to be written as fractions.
 pub fn Repair.rounded_to(self) -> Size? { @chosen_places else @only_within?.places() }
 
+fn Repair.value(self, place: Place) -> Fraction {
+  @table.value(place) else panic("a repair has no blanks")
+}
+
+// Whether an unmarked entry moves so little that it may be right, and the tolerance too tight.
+pub fn Repair.may_be_rounding(self, original: Recipe, tolerance: Tolerance?) -> Bool {
+  limit = (tolerance else return false).bound.mul(Fraction.whole(100))
+  @changed.any(place => {
+    original.entries[place] is :given(_, :unmarked) and @distance(original, place).is_within(limit)
+  })
+}
+
 pub type NoRepair =
   | no_order_claimed
   | too_few_stages
@@ -34,6 +46,18 @@ pub data Rounding {
   places: Size,
   kept: List<Repair>,  // the choices that still do, with their numbers rounded
   lost: List<Repair>,  // the others, with their numbers as they were solved
+}
+
+pub const max_places = 100
+
+// Without a tolerance, a repair only survives if its numbers can be written exactly.
+pub fn Rounding.could_use_more_places(self, tolerance: Tolerance?) -> Bool {
+  if @places >= max_places { return false }
+  tolerance is not none or @lost.any(repair => {
+    repair.changed
+      .map(place => repair.value(place))
+      .all(value => value.rounded(max_places) == value)
+  })
 }
 
 // What a user can rely on in a repair.
@@ -179,10 +203,7 @@ fn Repair.rounded(self, original: Recipe, tolerance: Tolerance?, places: Size) -
   proved require is_sound(original, self, tolerance)
   claim if result is some(repair) { is_sound(original, repair, tolerance) }
 
-  values = Map.of(@changed, place => {
-    (place, (@table.value(place) else panic("a repair has no blanks")).rounded(places))
-  })
-
+  values = Map.of(@changed, place => (place, @value(place).rounded(places)))
   repair = try apply(original, @changed, Proposal { values, unsettled: @unsettled }, tolerance)
   Repair { ..repair, chosen_places: places }
 }
@@ -340,10 +361,8 @@ fn sparing_suspects(
   repair
 }
 
-fn Repair.distance(self, original: Recipe, suspect: Place) -> Fraction {
-  (some(before), some(after)) =
-    (original.value(suspect), @table.value(suspect)) else panic("a suspect has a value")
-  after.sub(before).abs()
+fn Repair.distance(self, original: Recipe, place: Place) -> Fraction {
+  @value(place).sub(original.value(place) else panic("a blank has no distance")).abs()
 }
 
 // Code that steps an explicit or diagonally implicit method never reads the zeros that make it so,

@@ -165,8 +165,12 @@ pub fn describe_repair(source: Source, found: Repair, tolerance: Tolerance? = no
     lines.push("Not solved for, but kept as written or set to 0 if blank: {names(found.unsettled)}")
   }
 
+  if found.may_be_rounding(source.recipe, tolerance) { lines.push(only_rounding) }
   lines.join("\n")
 }
+
+const only_rounding =
+  "An unmarked entry moves so little that this may be only rounding. " + "Try a looser tolerance."
 
 fn describe_change(source: Source, found: Repair, place: Place, tolerance: Tolerance?) -> Text {
   before: Text = match source.recipe.value(place) {
@@ -180,31 +184,47 @@ fn describe_change(source: Source, found: Repair, place: Place, tolerance: Toler
 }
 
 pub fn describe_no_repair(source: Source, reason: NoRepair, tolerance: Tolerance? = none) -> Text {
+  or_loosen: Str = if tolerance is none { "" } else { "\nOr try a looser tolerance." }
   match reason {
     :no_order_claimed => `No order to restore. Add a line such as "order 4" to the table.`
     :too_few_stages => "No repair: a method's order can't be more than twice its number of stages."
-    :impossible => if source.recipe.blanks().is_empty()
-        and source.recipe.marked(:suspect).is_empty() {
-      "No repair: the order can't be restored by changing one entry that isn't trusted.\n{mark_more}"
-    } else {
-      "No repair: no values for the blank and suspect entries restore the order, and no single "
-        + "mistake was found in the unmarked ones.\n{mark_more}"
-    }
-    :undecided(places) => "No repair was found. "
-      + "No values for the blank and suspect entries restore the order.\n"
+    :impossible => "{describe_dead_end(source, tolerance)}\n{mark_more}{or_loosen}"
+    :undecided(places) => "{no_marked_values(tolerance)}\n"
       + "One of these may be mistyped, but no linear condition settles it: {names(places)}\n"
-      + "Fill in some blanks, or remove some marks, and try again."
+      + "Fill in some blanks, or remove some marks, and try again.{or_loosen}"
     :ambiguous(repairs) => describe_choices(source, repairs, tolerance)
     :nonlinear(places) => "No repair was found, since no linear condition settles these entries: "
-      + "{names(places)}\nFill in some of them, or remove their marks, and try again."
+      + "{names(places)}\nFill in some of them, or remove their marks, and try again.{or_loosen}"
     :too_few_places(rounding) => describe_rounding(source, rounding, tolerance)
+  }
+}
+
+// Within a tolerance, only a few of the values that might do are tried, so none is ruled out.
+fn describe_dead_end(source: Source, tolerance: Tolerance?) -> Text {
+  has_marks = not source.recipe.blanks().is_empty() or not source.recipe.marked(:suspect).is_empty()
+  match (tolerance, has_marks) {
+    (none, false) =>
+      "No repair: the order can't be restored by changing one entry that isn't trusted."
+    (none, true) => "No repair: no values for the blank and suspect entries restore the order, "
+      + "and no single mistake was found in the unmarked ones."
+    (some(_), false) => "No repair was found by changing one entry that isn't trusted."
+    (some(_), true) => "No repair was found by solving for the blank and suspect entries, "
+      + "and no single mistake was found in the unmarked ones."
+  }
+}
+
+fn no_marked_values(tolerance: Tolerance?) -> Str {
+  if tolerance is none {
+    "No repair was found. No values for the blank and suspect entries restore the order."
+  } else {
+    "No repair was found by solving for the blank and suspect entries."
   }
 }
 
 const mark_more = "If several entries may be wrong, mark each of them with ?."
 
 fn describe_choices(source: Source, repairs: [Repair], tolerance: Tolerance?) -> Text {
-  list_choices(source, repairs, tolerance) + warn_of_unsettled(repairs) + choose_one
+  list_choices(source, repairs, tolerance) + warnings(source, repairs, tolerance) + choose_one
 }
 
 const choose_one = "To choose one, mark only its entry with ?."
@@ -224,9 +244,10 @@ fn describe_rounding(source: Source, rounding: Rounding, tolerance: Tolerance?) 
     text.add("but rounding it to {places} loses the order.\n")
   }
 
-  text.add(warn_of_unsettled(kept + lost))
+  text.add(warnings(source, kept + lost, tolerance))
+  more: Str = if rounding.could_use_more_places(tolerance) { "more places or " } else { "" }
   looser = if tolerance is none { "a tolerance" } else { "a looser tolerance" }
-  text.add("Try more places or {looser}, or leave out --places.")
+  text.add("Try {more}{looser}, or leave out --places.")
   if kept.is_empty() { text } else { "{text}\n{choose_one}" }
 }
 
@@ -246,6 +267,12 @@ fn list_choices(source: Source, repairs: [Repair], tolerance: Tolerance?) -> Tex
   }
 
   text
+}
+
+fn warnings(source: Source, repairs: [Repair], tolerance: Tolerance?) -> Text {
+  text = warn_of_unsettled(repairs)
+  may_be_rounding = repairs.any(found => found.may_be_rounding(source.recipe, tolerance))
+  if may_be_rounding { "{text}{only_rounding}\n" } else { text }
 }
 
 fn warn_of_unsettled(repairs: [Repair]) -> Text {
