@@ -109,6 +109,49 @@ def expect_rounded_repair(order, method, replaced, options=""):
     assert run("check --tolerance 1e-24", result.stdout).returncode == 3
 
 
+def suspecting(text, is_suspect):
+    """The text with a ? on each number that's chosen by its row and column. The times are column
+    0, and the weights are the last row."""
+    heading, *rows = text.splitlines()
+    for i, row in enumerate(rows):
+        time, cells = row.split("|")
+        words = [time.strip(), *cells.split()]
+        for j, word in enumerate(words):
+            if word not in ["", "?"] and is_suspect(i, j):
+                words[j] += "?"
+        rows[i] = f"{words[0]} | {' '.join(words[1:])}"
+    return "\n".join([heading, *rows, ""])
+
+
+def expect_blamed(text, tolerance, code, entries):
+    """Within 30 seconds, the repair or its choices name just these entries, and the blanks."""
+    result = run(f"repair --tolerance {tolerance}", text, timeout=30)
+    named = re.findall(r"\b[abc]\[[\d,]+\](?! was blank)", result.stderr)
+    assert (result.returncode, named) == (code, entries), result.stderr
+
+
+def with_late_typo(text, wrong_digit):
+    """Changes the digit that's this far from the end of a[6,6]."""
+    lines = text.split("\n")
+    words = lines[6].split()
+    words[7] = f"{int(words[7].removesuffix('e-30')) + 10 ** wrong_digit}e-30"
+    lines[6] = " ".join(words)
+    return "\n".join(lines)
+
+
+def row_six(stages):
+    return ["c[6]"] + [f"a[6,{j + 1}]" for j in range(stages)]
+
+
+def expect_marks_to_cost_little():
+    typo = rounded(write(10, *extrapolation(10), {(45, 0): "0.05"}))
+    expect_blamed(suspecting(typo, lambda i, j: i == 46), "1e-24", 3, ["a[46,1]"])
+
+    late = with_late_typo(rounded(write(8, *collocation(7), {(3, j): "?" for j in range(7)})), 2)
+    marks = [(0, 6), (2, 6), (4, 7), (7, 3)]
+    expect_blamed(suspecting(late, lambda i, j: (i, j) in marks), "1e-28", 1, row_six(7))
+
+
 if __name__ == "__main__":
     expect_order(14, collocation(13))
     expect_order(10, extrapolation(10))
@@ -125,3 +168,4 @@ if __name__ == "__main__":
     expect_rounded_repair(10, collocation(9), {(5, j): "?" for j in range(9)}, "--places 100")
     too_high = run("repair --tolerance 1e-24", rounded(write(15, *collocation(13))), timeout=45)
     assert too_high.returncode == 1 and too_high.stderr.startswith("No repair"), too_high.stderr
+    expect_marks_to_cost_little()
