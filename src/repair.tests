@@ -746,9 +746,13 @@ test "rounding is suspected just if an unmarked entry moves by 100 T or less" (
     for steps in [drawn, -100, 101] {
       amount = tolerance.bound.mul(Fraction.whole(steps))
       table = nudged(original, place, amount, if is_suspect { :suspect } else { :unmarked })
-      wanted = Int(not is_suspect and 1 < steps.abs() <= 100)
       if steps.abs() == 1 { continue }  // That may still meet the order.
+      (some(right), some(typed)) = (original.value(place), table.value(place)) else panic("filled")
       for places in [none, some(1), some(20)] {
+        // One place either loses the repair, or leaves its number as it is.
+        written = if places == 20 { right.rounded(20) } else { right }
+        is_small = written.sub(typed).is_within(tolerance.bound.mul(Fraction.whole(100)))
+        wanted = Int(not is_suspect and steps != 0 and is_small)
         expect told(text, table, tolerance, places).count("may be only rounding") == wanted
       }
 
