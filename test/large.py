@@ -130,7 +130,7 @@ def expect_blamed(text, tolerance, code, entries):
     assert (result.returncode, named) == (code, entries), result.stderr
 
 
-def with_late_typo(text, wrong_digit):
+def with_typo(text, wrong_digit):
     """Changes the digit that's this far from the end of a[6,6]."""
     lines = text.split("\n")
     words = lines[6].split()
@@ -147,9 +147,28 @@ def expect_marks_to_cost_little():
     typo = rounded(write(10, *extrapolation(10), {(45, 0): "0.05"}))
     expect_blamed(suspecting(typo, lambda i, j: i == 46), "1e-24", 3, ["a[46,1]"])
 
-    late = with_late_typo(rounded(write(8, *collocation(7), {(3, j): "?" for j in range(7)})), 2)
+    late = with_typo(rounded(write(8, *collocation(7), {(3, j): "?" for j in range(7)})), 2)
     marks = [(0, 6), (2, 6), (4, 7), (7, 3)]
     expect_blamed(suspecting(late, lambda i, j: (i, j) in marks), "1e-28", 1, row_six(7))
+
+
+def expect_any_marks_to_cost_little(order, method):
+    """Wherever correct entries are marked, a typo in a[6,6] is still found, and soon."""
+    text = rounded(write(order, *method))
+    weights = len(method[0])
+    for wrong_digit in [3, 27]:
+        typed = with_typo(text, wrong_digit)
+        start = monotonic()
+        run("repair --tolerance 1e-28", typed)
+        timeout = 5 + 20 * (monotonic() - start)
+        for is_suspect in [
+            lambda i, j: i == weights,
+            lambda i, j: i == 3,
+            lambda i, j: i != 5 and j == 2,
+            lambda i, j: i != 5 and (i + 3 * j) % 11 == 0,
+        ]:
+            result = run("repair --tolerance 1e-28", suspecting(typed, is_suspect), timeout)
+            assert "a[6,6] was" in result.stderr, result.stderr
 
 
 if __name__ == "__main__":
@@ -169,3 +188,4 @@ if __name__ == "__main__":
     too_high = run("repair --tolerance 1e-24", rounded(write(15, *collocation(13))), timeout=45)
     assert too_high.returncode == 1 and too_high.stderr.startswith("No repair"), too_high.stderr
     expect_marks_to_cost_little()
+    expect_any_marks_to_cost_little(10, collocation(9))
