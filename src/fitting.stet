@@ -11,7 +11,7 @@ type Fitter {
   solver: Solver,
   tolerance: Tolerance,
   precision: Precision,
-  places: Size,  // numbers are kept to this many, or each step would multiply their lengths
+  scale: Integer,  // numbers are kept to multiples of 1/scale, or each step would lengthen them
   fitted: List<Condition> = [],  // the conditions that least squares is applied to
 }
 
@@ -54,9 +54,10 @@ fn likely_noise(bound: Fraction) -> Fraction {
 // Returns none if the linear conditions disagree by more than rounding, or the mistake is right.
 fn fit(take solver: Solver, tolerance: Tolerance, wanted_places: Size, noise: Fraction) -> Fit? {
   // The extra places keep our own rounding out of the digits that are written.
-  precision = Precision { places: wanted_places + 10, noise }
+  precision = Precision { scale: fraction.power_of_ten(wanted_places + 10), noise }
   solver.precision = precision
-  var fitter = Fitter { solver, tolerance, precision, places: wanted_places + tolerance.places() }
+  scale = fraction.power_of_ten(wanted_places + tolerance.places())
+  var fitter = Fitter { solver, tolerance, precision, scale }
   fitter.guess() catch Contradiction(_) { return none }
   fitter.refine()
 }
@@ -78,7 +79,8 @@ fn Fitter.impose_linear(edit self, pending: [Condition]) -> List<Condition> {
   var equations = Map<Condition, Linear>(), nonlinear = List<Condition>()
   for condition in pending {
     if @solver.residual(condition) is some(equation) {
-      equations[condition] = equation.rounded(@places)
+      equations[condition] = equation
+      equations[condition].round(@scale)
     } else {
       nonlinear.push(condition)
     }
@@ -100,24 +102,24 @@ fn Fitter.impose_linear(edit self, pending: [Condition]) -> List<Condition> {
 
 // Takes out one equation for each unknown that they can eliminate.
 fn Fitter.eliminate(edit self, edit equations: Map<Condition, Linear>) {
-  places = @places
+  scale = @scale
   while @best_pivot(equations) is some((condition, pivot)) {
     chosen = equations.swap_remove(condition) else panic("a pivot is in one of the equations")
     for _, edit equation in equations {
       equation.eliminate(pivot, chosen)
-      equation = equation.rounded(places)
+      equation.round(scale)
     }
 
     @solver.eliminate(pivot, chosen)
-    for _, edit value in @solver.unknowns { value = value.rounded(places) }
+    for _, edit value in @solver.unknowns { value.round(scale) }
     @fitted.push(condition)
   }
 
   // A value that's zero but for rounding has to wipe out the nonlinear terms that it multiplies.
   for _, edit value in @solver.unknowns {
     value.trim(@precision)
-    if value.is_constant() and value.constant.is_within(@precision.noise) {
-      value = Linear.of(Fraction.whole(0))
+    if value.is_constant() and value.constant().is_within(@precision.noise) {
+      value = Linear.zero()
     }
   }
 }
@@ -125,14 +127,12 @@ fn Fitter.eliminate(edit self, edit equations: Map<Condition, Linear>) {
 // Dividing by the largest coefficient magnifies the rounding least. Blanks still go first.
 fn Fitter.best_pivot(self, equations: Map<Condition, Linear>) -> (Condition, Place)? {
   for is_blank in [true, false] {
+    among = Set.of(@solver.free.filter(place => (@solver.table.value(place) is none) == is_blank))
     var best: (Condition, Place)? = none, largest = @precision.noise
     for condition, equation in equations {
-      for place, coefficient in equation.coefficients {
-        if (@solver.table.entries[place] is :blank) == is_blank
-            and not coefficient.is_within(largest) {
-          best = (condition, place)
-          largest = coefficient.abs()
-        }
+      if equation.steepest(among) is some((place, size)) and not size.is_within(largest) {
+        best = (condition, place)
+        largest = size
       }
     }
 
@@ -146,7 +146,7 @@ fn Fitter.is_settled_as_written(self, place: Place) -> Bool {
   value = @solver.unknowns[place]
   value.is_constant()
     and @solver.table.value(place) is some(written)
-    and value.constant.sub(written).is_within(@tolerance.bound)
+    and value.constant().sub(written).is_within(@tolerance.bound)
 }
 
 // The condition that's furthest beyond the tolerance, if any is.
@@ -195,8 +195,10 @@ fn Fitter.errors(self, proposal: Proposal) -> List<(Condition, Fraction)> {
 // root mean square is beyond the tolerance, since then one of them always is.
 fn Fitter.improve(self, edit proposal: Proposal) {
   settled = proposal.values.keys().filter(place => not proposal.unsettled.has(place))
-  tangents = @tangents(filled(@solver.table, proposal.values), settled)
-  changes = linear.least_squares(tangents, settled, @places)
+  var near = Solver.near(filled(@solver.table, proposal.values), settled, @scale)
+  var tangents = @fitted.map(condition => near.tangent(condition))
+  for edit tangent in tangents { tangent.round(@scale) }
+  changes = linear.least_squares(tangents, settled, @scale)
 
   var excess = Fraction.whole(0)
   for tangent in tangents {
@@ -209,23 +211,20 @@ fn Fitter.improve(self, edit proposal: Proposal) {
   for place, change in changes { proposal.values[place] = proposal.values[place].add(change) }
 }
 
-// The error of each fitted condition, as it depends on small changes to these entries.
-fn Fitter.tangents(self, table: Recipe, entries: [Place]) -> List<Linear> {
-  var tangents = errors_of(table, @fitted).map(error => Linear.of(error))
-  nudge = Fraction.unit(@places)
-  for place in entries {
-    value = table.value(place) else panic("the blanks have been filled")
-    nudged = filled(copy table, Map.of_pairs([(place, value.add(nudge))]))
-    for at, error in errors_of(nudged, @fitted) {
-      slope = error.sub(tangents[at].constant).div(nudge)
-      tangents[at].add_multiple(slope, Linear.unknown(place))
-    }
+// A solver whose unknowns are small changes to these entries of a table that has no blanks.
+fn Solver.near(table: Recipe, entries: [Place], scale: Integer) -> Solver {
+  var solver = Solver.new(table, entries)
+  solver.precision = Precision { scale, noise: Fraction.whole(0) }
+  solver.products = :negligible
+  for place, edit entry in solver.unknowns {
+    written = table.value(place) else panic("the blanks have been filled")
+    entry.add_multiple(Fraction.whole(1), Linear.of(written))
   }
 
-  tangents.map(tangent => tangent.rounded(@places))
+  solver
 }
 
-fn errors_of(table: Recipe, wanted: [Condition]) -> List<Fraction> {
-  var solver = Solver.new(table, [])
-  wanted.map(condition => solver.error(condition))
+// The condition's error, as it depends on those changes.
+fn Solver.tangent(edit self, condition: Condition) -> Linear {
+  @residual(condition) else panic("products of small changes are left out")
 }

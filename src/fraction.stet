@@ -179,7 +179,7 @@ fn parse_plain(text: Str) -> Fraction? {
   Fraction.ratio(digits.to_integer(), power_of_ten(places.size))
 }
 
-fn power_of_ten(exponent: Size) -> Integer {
+pub fn power_of_ten(exponent: Size) -> Integer {
   claim result.value() == Int(10).power(exponent)
 
   proof notation.powers_agree(exponent)

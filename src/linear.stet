@@ -1,95 +1,154 @@
 // Linear expressions in a table's unknown entries.
-import ./fraction { Fraction }
+import big { Integer }
+import ./fraction { Fraction, exact_quotient }
 import ./recipe { Place }
 
 // A constant plus multiples of unknowns. No coefficient is zero, so terms that cancel are gone.
-pub type Linear { pub readonly constant: Fraction, pub readonly coefficients: Map<Place, Fraction> }
+//
+// The numbers share one denominator, since greatest common divisors would take most of the time.
+// Arithmetic lets it grow, so a result that's kept should be reduced or rounded.
+pub type Linear { top: Integer, tops: Map<Place, Integer>, bottom: Integer }
 
-pub fn Linear.of(constant: Fraction) -> Linear { Linear { constant, coefficients: Map() } }
+pub fn Linear.of(constant: Fraction) -> Linear {
+  Linear { top: constant.numerator, tops: Map(), bottom: constant.denominator }
+}
+
+pub fn Linear.zero() -> Linear { Linear.of(Fraction.whole(0)) }
 
 pub fn Linear.unknown(place: Place) -> Linear {
-  Linear { constant: Fraction.whole(0), coefficients: Map.of_pairs([(place, Fraction.whole(1))]) }
+  Linear { ..Linear.zero(), tops: Map.of_pairs([(place, Integer.from_int(1))]) }
 }
 
-pub fn Linear.unknowns(self) -> List<Place> { @coefficients.keys() }
-pub fn Linear.is_constant(self) -> Bool { @coefficients.is_empty() }
-pub fn Linear.is_zero(self) -> Bool { @is_constant() and @constant.is_zero() }
+pub fn Linear.constant(self) -> Fraction { Fraction.ratio(@top, @bottom) }
+pub fn Linear.unknowns(self) -> List<Place> { @tops.keys() }
+pub fn Linear.is_constant(self) -> Bool { @tops.is_empty() }
+pub fn Linear.is_zero(self) -> Bool { @is_constant() and @top.is_zero() }
 
-pub fn Linear.add_multiple(edit self, factor: Fraction, other: Linear) {
-  @constant = @constant.add(factor.mul(other.constant))
-  for place, coefficient in other.coefficients {
-    edit sum = @coefficients.get_or_insert(place, Fraction.whole(0))
-    sum = sum.add(factor.mul(coefficient))
+// The first of these unknowns that has the largest coefficient, and that coefficient's size.
+pub fn Linear.steepest(self, among: Set<Place>) -> (Place, Fraction)? {
+  var steepest: Place? = none, largest = Integer.from_int(0)
+  for place, top in @tops {
+    if top.magnitude.compare(largest.magnitude) > 0 and among.has(place) {
+      steepest = place
+      largest = top.abs()
+    }
   }
 
-  @coefficients.retain((_, coefficient) => not coefficient.is_zero())
+  (try steepest, Fraction.ratio(largest, @bottom))
 }
 
-fn Linear.scaled(self, factor: Fraction) -> Linear {
-  var product = Linear.of(Fraction.whole(0))
-  product.add_multiple(factor, self)
-  product
+pub fn Linear.add_multiple(edit self, factor: Fraction, other: Linear) {
+  @add_ratio(factor.numerator, factor.denominator, other)
+}
+
+// Adds the other expression times top/bottom.
+fn Linear.add_ratio(edit self, top: Integer, bottom: Integer, other: Linear) {
+  wanted = bottom.mul(other.bottom)
+  if @is_zero() { @bottom = wanted }
+  if wanted == @bottom { return @add_tops(top, other) }
+
+  ratio = Fraction.ratio(wanted, @bottom)
+  @expand(ratio.numerator)
+  @add_tops(top.mul(ratio.denominator), other)
+}
+
+fn Linear.add_tops(edit self, factor: Integer, other: Linear) {
+  @top = @top.add(factor.mul(other.top))
+  var has_zero = false
+  for place, top in other.tops {
+    edit sum = @tops.get_or_insert_by(place, () => Integer.from_int(0))
+    sum = sum.add(factor.mul(top))
+    has_zero = has_zero or sum.is_zero()
+  }
+
+  if has_zero { @tops.retain((_, top) => not top.is_zero()) }
+}
+
+// Multiplies the numerators and the denominator by a positive number.
+fn Linear.expand(edit self, factor: Integer) {
+  if factor.to_int() == 1 { return }
+  @replace_tops(@bottom.mul(factor), top => top.mul(factor))
+}
+
+fn Linear.replace_tops(edit self, bottom: Integer, new_top: fn(Integer) -> Integer) {
+  @top = new_top(@top)
+  for _, edit top in @tops { top = new_top(top) }
+  @tops.retain((_, top) => not top.is_zero())
+  @bottom = bottom
 }
 
 // Uses `equation = 0`, which has to mention the unknown, to take that unknown out of this.
 pub fn Linear.eliminate(edit self, unknown: Place, equation: Linear) {
-  coefficient = @coefficients.get(unknown) else return
-  @add_multiple(coefficient.div(equation.coefficients[unknown]).neg(), equation)
+  top = copy (@tops.get(unknown) else return)
+  pivot = equation.tops[unknown]
+  @expand(pivot.abs())
+  @add_tops(if pivot.negative { top } else { top.neg() }, equation)
 }
 
 pub fn Linear.evaluate(self, value_of: fn(Place) -> Fraction) -> Fraction {
-  var sum = @constant
-  for place, coefficient in @coefficients { sum = sum.add(coefficient.mul(value_of(place))) }
-  sum
+  var sum = Linear { top: @top, tops: Map(), bottom: @bottom }
+  for place, top in @tops { sum.add_ratio(top, @bottom, Linear.of(value_of(place))) }
+  sum.constant()
 }
 
-pub fn Linear.rounded(take self, places: Size) -> Linear {
-  @constant = @constant.rounded(places)
-  for _, edit coefficient in @coefficients { coefficient = coefficient.rounded(places) }
-  @coefficients.retain((_, coefficient) => not coefficient.is_zero())
-  self
+pub fn Linear.reduce(edit self) {
+  var common = @bottom.magnitude.gcd(@top.magnitude)
+  for _, top in @tops { common = common.gcd(top.magnitude) }
+  factor = common.to_integer()
+  if factor.to_int() == 1 { return }
+  @replace_tops(exact_quotient(@bottom, factor), top => exact_quotient(top, factor))
+}
+
+// Rounds each number to a multiple of 1/scale.
+pub fn Linear.round(edit self, scale: Integer) {
+  if @bottom == scale or @is_zero() { return }
+  ratio = Fraction.ratio(scale, @bottom)
+  @replace_tops(scale, top => {
+    top.mul(ratio.numerator).div_rounded(ratio.denominator, :half_up)
+      else panic("a denominator isn't zero")
+  })
 }
 
 // How much of an expression is worth keeping, if the table is rounded.
 pub data Precision {
-  places: Size,
+  scale: Integer,   // numbers are rounded to multiples of 1/scale
   noise: Fraction,  // a coefficient that's no larger is taken to be zero
 }
 
 pub fn Linear.trim(edit self, precision: Precision) {
-  @coefficients.retain((_, coefficient) => not coefficient.is_within(precision.noise))
-  self = @rounded(precision.places)
+  (noise, limit) = (precision.noise, precision.noise.numerator.mul(@bottom))
+  @tops.retain((_, top) => top.abs().mul(noise.denominator).compare(limit) > 0)
+  @round(precision.scale)
 }
 
-// The values, to this many places, that make the sum of the expressions' squares least. An unknown
-// that isn't needed for that is zero.
+// The multiples of 1/scale that make the sum of the expressions' squares least. An unknown that
+// isn't needed for that is zero.
 pub fn least_squares(
   expressions: [Linear],
   unknowns: [Place],
-  places: Size,
+  scale: Integer,
 ) -> Map<Place, Fraction> {
   var values = Map.of(unknowns, place => (place, Linear.unknown(place)))
+  for _, edit value in values { value.round(scale) }
   for unknown in unknowns {
-    var derivative = Linear.of(Fraction.whole(0))
+    var derivative = Linear.zero()
     for expression in expressions {
-      if expression.coefficients.get(unknown) is some(slope) {
-        derivative.add_multiple(slope, expression)
+      if expression.tops.get(unknown) is some(slope) {
+        derivative.add_ratio(slope, expression.bottom, expression)
       }
     }
 
-    var equation = Linear.of(derivative.constant)
-    for place, coefficient in derivative.coefficients {
-      equation.add_multiple(coefficient, values[place])
-    }
+    var equation = Linear { top: derivative.top, tops: Map(), bottom: derivative.bottom }
+    for place, top in derivative.tops { equation.add_ratio(top, derivative.bottom, values[place]) }
 
-    if not equation.coefficients.has(unknown) { continue }
+    if not equation.tops.has(unknown) { continue }
     for _, edit value in values {
       value.eliminate(unknown, equation)
-      value = value.rounded(places)
+      value.round(scale)
     }
   }
 
-  Map.of(unknowns, place => (place, values[place].constant))
+  Map.of(unknowns, place => (place, values[place].constant()))
 }
 
 // An expression that may have stopped being linear. Nothing more is kept about one that has.
@@ -99,21 +158,39 @@ pub fn Term.whole(number: Int) -> Term { :linear(Linear.of(Fraction.whole(number
 
 fn Term.is_zero(self) -> Bool { self is :linear(value) and value.is_zero() }
 
-pub fn Term.times(self, other: Term) -> Term {
-  // Zero wipes out even a nonlinear term, and tables are full of zeros.
-  if @is_zero() or other.is_zero() { return Term.whole(0) }
-  (:linear(x), :linear(y)) = (self, other) else return :nonlinear
-  if x.is_constant() { return :linear(y.scaled(x.constant)) }
-  if y.is_constant() { return :linear(x.scaled(y.constant)) }
-  :nonlinear
+// If the unknowns stand for small changes, a product of two is too small to matter.
+pub type Products = nonlinear | negligible
+
+pub fn Term.times(self, other: Term, products: Products = :nonlinear) -> Term {
+  var product = Linear.zero()
+  if product.add_product(self, other, products) { :linear(product) } else { :nonlinear }
 }
 
-pub fn dot(row: [Term], weights: [Term]) -> Term {
-  var sum = Linear.of(Fraction.whole(0))
+pub fn dot(row: [Term], weights: [Term], products: Products = :nonlinear) -> Term {
+  var sum = Linear.zero()
   for at, entry in row {
-    :linear(product) = entry.times(weights[at]) else return :nonlinear
-    if not product.is_zero() { sum.add_multiple(Fraction.whole(1), product) }
+    if not sum.add_product(entry, weights[at], products) { return :nonlinear }
   }
 
   :linear(sum)
+}
+
+// Returns false if the product isn't linear.
+fn Linear.add_product(edit self, first: Term, second: Term, products: Products) -> Bool {
+  // Zero wipes out even a nonlinear term, and tables are full of zeros.
+  if first.is_zero() or second.is_zero() { return true }
+  :linear(x) = first else return false
+  :linear(y) = second else return false
+  if x.is_constant() {
+    @add_ratio(x.top, x.bottom, y)
+  } else if y.is_constant() {
+    @add_ratio(y.top, y.bottom, x)
+  } else if products == :negligible {
+    @add_ratio(x.top, x.bottom, y)
+    @add_ratio(y.top, y.bottom, Linear { ..x, top: Integer.from_int(0) })
+  } else {
+    return false
+  }
+
+  true
 }

@@ -20,6 +20,7 @@ pub fn propose_within(
     [] => return Proposal { values: Map(), unsettled: [] }
     [place] => try propose_alone(table, place, tolerance.bound)
     else => {
+      if has_wrong_row(table, unknowns, tolerance.bound) { return none }
       if propose(table, unknowns, mistake) is some(exact) and is_exact(table, exact.values) {
         return exact
       }
@@ -40,6 +41,17 @@ pub fn propose_within(
   proposal
 }
 
+// Whether a row that has no unknown is too far from its sum. Most guesses at a mistake leave one,
+// and a fit would take long to give them up.
+fn has_wrong_row(table: Recipe, unknowns: [Place], bound: Fraction) -> Bool {
+  var solver = Solver.new(table, unknowns)
+  solver.row_sums().any(sum => {
+    solver.residual(sum) is some(error)
+      and error.is_constant()
+      and not error.constant().is_within(bound)
+  })
+}
+
 fn is_exact(table: Recipe, values: Map<Place, Fraction>) -> Bool {
   (audit.audit(filled(table, values)) else panic("every blank is an unknown")).is_confirmed
 }
@@ -58,7 +70,7 @@ fn value_alone(table: Recipe, place: Place) -> Fraction {
 
   var solver = Solver.new(table, [place])
   solver.eliminate(place, solver.residual(sum) else panic("a sum is linear"))
-  solver.unknowns[place].constant
+  solver.unknowns[place].constant()
 }
 
 fn propose_alone(table: Recipe, place: Place, bound: Fraction) -> Proposal? {
@@ -91,5 +103,5 @@ fn Solver.spot_checks(self) -> List<Condition> {
 fn Solver.error(edit self, condition: Condition) -> Fraction {
   require @free.is_empty()
 
-  (@residual(condition) else panic("a condition with no unknowns is linear")).constant
+  (@residual(condition) else panic("a condition with no unknowns is linear")).constant()
 }

@@ -5,10 +5,11 @@
 // conditions linear, so those are put aside and tried again.
 part fitting, rounded
 
+import big { Integer }
 import ./audit
 import ./conditions
 import ./fraction { Fraction }
-import ./linear { Linear, Precision, Term }
+import ./linear { Linear, Precision, Products, Term }
 import ./recipe { Place, Recipe }
 import ./tolerance { Tolerance }
 import ./trees { Generator, Tree }
@@ -20,6 +21,8 @@ pub data Proposal {
 }
 
 type Condition = row_sum(stage: Int) | tree(row: Int, tree: Tree)
+
+type Row = a(stage: Int) | b(row: Int)
 
 data Contradiction {}
 
@@ -41,8 +44,12 @@ type Solver {
   unknowns: Map<Place, Linear>,  // each unknown, in terms of those that are still free
   free: List<Place>,
   mistake: Place?,
-  factors: Map<Tree, List<Term>>,  // what each branch multiplies the stage weights by
-  precision: Precision? = none,    // none if the table is taken as exact
+  precision: Precision? = none,  // none if the table is taken as exact
+  products: Products = :nonlinear,
+
+  // These are worked out when they're first needed, and forgotten when they change.
+  rows: Map<Row, List<Term>> = Map(),
+  factors: Map<Tree, List<Term>> = Map(),  // what each branch multiplies the stage weights by
 }
 
 fn Solver.new(table: Recipe, unknowns: [Place], mistake: Place? = none) -> Solver {
@@ -51,7 +58,6 @@ fn Solver.new(table: Recipe, unknowns: [Place], mistake: Place? = none) -> Solve
     unknowns: Map.of(unknowns, place => (place, Linear.unknown(place))),
     free: copy unknowns,
     mistake,
-    factors: Map(),
   }
 }
 
@@ -124,27 +130,31 @@ fn Solver.impose(edit self, equation: Linear) {
   candidates = equation.unknowns()
   pivot = candidates.first_where(place => @table.value(place) is none) else candidates[0]
   @eliminate(pivot, equation)
+  for _, edit value in @unknowns { value.reduce() }
   if @mistake is some(place) and @is_settled_as_written(place) { fail Contradiction {} }
 }
 
 fn Solver.eliminate(edit self, pivot: Place, equation: Linear) {
+  changes_matrix =
+    @unknowns.any((place, value) => place is :a(_, _) and value.unknowns().has(pivot))
   for _, edit value in @unknowns { value.eliminate(pivot, equation) }
   @free.retain(place => place != pivot)
-  @factors.clear()
+  @rows.clear()
+  if changes_matrix { @factors.clear() }
 }
 
 fn Solver.is_settled_as_written(self, place: Place) -> Bool {
-  @unknowns[place].is_constant() and @table.value(place) == @unknowns[place].constant
+  @unknowns[place].is_constant() and @table.value(place) == @unknowns[place].constant()
 }
 
 // The condition's left side minus its right, or none if that isn't linear.
 fn Solver.residual(edit self, condition: Condition) -> Linear? {
   (row, tree, right) = match condition {
-    :row_sum(stage) => (@matrix_row(stage), Tree.root, @entry(:c(stage)))
-    :tree(row, tree) => (@weights(row), tree, Linear.of(conditions.target(tree)))
+    :row_sum(stage) => (Row.a(stage), Tree.root, @entry(:c(stage)))
+    :tree(row, tree) => (Row.b(row), tree, Linear.of(conditions.target(tree)))
   }
 
-  :linear(left) = linear.dot(row, @stage_weights(tree)) else return none
+  :linear(left) = @dot(row, @stage_weights(tree)) else return none
   var difference = left
   difference.add_multiple(Fraction.whole(-1), right)
   difference
@@ -156,22 +166,35 @@ fn Solver.stage_weights(edit self, tree: Tree) -> List<Term> {
   if not @factors.has(branch.value) {
     branch_weights = @stage_weights(branch)
     @factors[branch.value] = List.filled_by(@table.stage_count, stage => {
-      var sum = linear.dot(@matrix_row(stage), branch_weights)
+      var sum = @dot(:a(stage), branch_weights)
       if @precision is some(precision) and edit sum is :linear(value) { value.trim(precision) }
-      sum
+      @shortened(sum)
     })
   }
 
   factor = @factors[branch.value]
-  List.filled_by(@table.stage_count, stage => stem_weights[stage].times(factor[stage]))
+  List.filled_by(@table.stage_count, stage => stem_weights[stage].times(factor[stage], @products))
 }
 
-fn Solver.matrix_row(self, stage: Int) -> List<Term> {
-  List.filled_by(@table.stage_count, column => Term.linear(@entry(:a(stage, column))))
+fn Solver.dot(edit self, row: Row, weights: [Term]) -> Term {
+  if not @rows.has(row) {
+    @rows[row] = List.filled_by(@table.stage_count, at => {
+      @shortened(:linear(@entry(match row {
+        :a(stage) => Place.a(stage, at)
+        :b(index) => Place.b(index, at)
+      })))
+    })
+  }
+
+  linear.dot(@rows[row], weights, @products)
 }
 
-fn Solver.weights(self, row: Int) -> List<Term> {
-  List.filled_by(@table.stage_count, stage => Term.linear(@entry(:b(row, stage))))
+fn Solver.shortened(self, take term: Term) -> Term {
+  if edit term is :linear(value) {
+    if @precision is some(precision) { value.round(precision.scale) } else { value.reduce() }
+  }
+
+  term
 }
 
 fn Solver.entry(self, place: Place) -> Linear {
