@@ -854,3 +854,25 @@ test "more places aren't suggested when 100 is the most" with scenarios {
     expect result.stderr.ends_with("\nTry {advice}, or leave out --places.\n")
   })
 }
+
+test "beside a blank, a typo about the size of the tolerance is among the choices" with scenarios {
+  radau = "order 3\n0.3333333333 | 0.4166666667 -0.0833333343\n1 | 0.75 0.25\n| 0.75 ?\n"
+  ars = rounded_ars.replace("\n0.4358665215", "\n?").replace("392 0.4358665215", "392 0.4358665315")
+  (tolerance, input, typo) = each(("1e-9", radau, "a[1,2]"), ("1e-8", ars, "a[2,2]"))
+  with_tool(() => {
+    result = repair_within(tolerance, input)
+    expect result.exit_code == 1 and result.stdout == ""
+    expect result.stderr.starts_with("Each of these") and result.stderr.contains("{typo} was")
+  })
+}
+
+// This is Kutta's method of order 3, whose a[3,1] should be -1.
+test "a typo that a mark would get repaired is named, though the suspects can't be solved for"
+    with scenarios {
+  input = "order 3\n0 |\n1/2? | ?\n1? | -1.1 2?\n| 1/6? ? 1/6?\n"
+  with_tool(() => {
+    expect run_command("repair -", input: input.replace("-1.1", "-1.1?")).exit_code == 0
+    result = run_command("repair -", input: input)
+    expect result.exit_code == 1 and result.stdout == "" and result.stderr.contains("a[3,1]")
+  })
+}
