@@ -774,3 +774,61 @@ test "with no tolerance, more places are suggested just if they'd save a repair"
     expect not told(text, table, none, 100).contains("more places")
   }
 }
+
+// The unmarked entries that the repair changes.
+fn blamed(table: Recipe, repair: Repair) -> List<Place> {
+  differences(table, repair).filter(place => table.entries[place] is :given(_, :unmarked))
+}
+
+// Tries a ? on each unmarked entry in turn, as a user who had all day would.
+fn expect_told_of_each_cure(layout: Str, table: Recipe, tolerance: Tolerance?) {
+  repairs = offered(table, tolerance)
+  if repairs.any(repair => blamed(table, repair).is_empty()) { return }
+  message = told(layout, table, tolerance)
+  for place in table.marked(:unmarked) {
+    marked = nudged(table, place, Fraction.whole(0), :suspect)
+    if offered(marked, tolerance).any(repair => blamed(table, repair) == [place]) {
+      expect message.contains("{place}")
+      expect repairs.is_empty() or repairs.any(repair => repair.changed.has(place))
+    }
+  }
+}
+
+// How far off a typo is, in halves of the tolerance.
+table Slip | halves: Int {
+  half     | 1
+  one      | 2
+  double   | 4
+  tenfold  | 20
+  huge     | 20_000_000
+}
+
+test "I'm told of each entry that a mark would get repaired, however little it's off" (
+  doubts: [Doubt; 9],
+  pick: u8,
+  slip: Slip,
+  is_low: Bool,
+) {
+  set_time_limit(120s)
+  tolerance = within("1e-9")
+  amount = tolerance.bound.mul(Fraction.whole(slip.halves)).div(Fraction.whole(2))
+  for text in small_methods {
+    for given in [none, some(tolerance)] {
+      original = if given is none { read(text) } else { rounded(text) }
+      typo = original.entries.keys()[Int(pick) % original.entries.size]
+      var table = doubted(original, doubts)
+      table.entries[typo] = original.entries[typo]
+      typed = nudged(table, typo, if is_low { amount.neg() } else { amount }, :unmarked)
+      expect_told_of_each_cure(text, typed, given)
+    }
+  }
+}
+
+test "I'm told of each entry that a mark would get repaired, wherever one blank is" {
+  text = small_methods[3]
+  original = rounded(text)
+  tolerance = within("1e-9")
+  amount = each(tolerance.bound, tolerance.bound.neg())
+  typed = nudged(original, each(original.entries.keys()), amount, :unmarked)
+  expect_told_of_each_cure(text, blanked(typed, [each(original.entries.keys())]), tolerance)
+}
