@@ -21,12 +21,14 @@ None.
 15. An entry that the repair doesn't change is printed as I typed it.
 16. A shorter entry never moves the rest of its line, tabs aside.
 17. With a tolerance, I'm never told that no repair exists when one does.
+18. If an unmarked entry has to change, and marking one would get it repaired, I'm told of that entry. The zeros that count as trusted are left out, as README.md says, and so is a repair that needs a second unmarked entry to change.
 
 ## Other rules
 - One unmarked entry may change, as a last resort: only when no values for the blank and suspect entries would do.
 - The row sums are conditions of order 2, so a table whose stage time `c` isn't the sum of its row is confirmed to order 1 at most.
 - A repair needs an `order` line. It restores that order and no more, even if the published table has a higher one.
 - If several single entries could each be the mistake, all of those repairs are listed, no table is printed, and the exit code is 1.
+- If the blank and suspect entries can't be solved for, no unmarked entry changes, since they might still do. The refusal names each one that a mark would get repaired.
 - If just one repair is found, but another entry couldn't be ruled out as the mistake, a warning names that entry. A repair that carries a warning prints its table, and has the exit code that it would have without the warning.
 - If the conditions can't settle all the suspect entries, a repair that changes none of them comes first, and then one that changes just one. If an unmarked entry has to change too, only the first of those is looked for.
 - An entry that no condition settles keeps its written value, or becomes 0 if it's blank. The result is rechecked like any other.
@@ -53,6 +55,7 @@ None.
 - A change gives the old number as it was typed, without its mark.
 - When several suspects have to change and the result isn't exact, those that are furthest off change first, and the rest keep their digits and marks once the orders are met.
 - An order above twice the number of stages s is refused at once if T is at most 1/40^s. A looser T might meet it, so a repair is looked for.
+- When an unmarked entry has to change, each one that a `?` on it would get repaired is offered, however little it moves. One whose fit neither meets the orders nor rules them out is named in a warning.
 - A search that finds nothing says "No repair was found", and suggests a looser tolerance.
 - If a repair or a choice moves an unmarked entry by at most 100 T, one line says that this may be only rounding, and suggests a looser tolerance. With `--places`, that goes by the written number, or by the solved one if rounding loses the repair.
 

@@ -58,7 +58,7 @@ The table goes to standard output with its comments and layout, and what changed
     line 8: a[5,3] was 64484/6561, and becomes 64448/6561
     Rechecked: every condition up to order 5 and 4 now holds.
 
-It uses the conditions that are linear in the unknown entries, and then those that the values it found have made linear. If entries are left that only multiply each other, it names them. A repair restores the order, but needn't be the published table, so it tells you when the conditions left it a choice, or when the mistake could be in an entry that it couldn't solve for. Blank and suspect entries are solved for first, and if they can make up for a typo elsewhere, that typo goes unnoticed.
+It uses the conditions that are linear in the unknown entries, and then those that the values it found have made linear. If entries are left that only multiply each other, it names them, and any unmarked entry that a `?` would get repaired. A repair restores the order, but needn't be the published table, so it tells you when the conditions left it a choice, or when the mistake could be in an entry that it couldn't solve for. Blank and suspect entries are solved for first, and if they can make up for a typo elsewhere, that typo goes unnoticed.
 
 ### Zeros that are written out
 You can write `a` as a square, and an explicit table stays explicit. `repair` judges the shape of `a` as you typed it. An entry counts as zero if it's left off, or if its number is zero, whatever its spelling or mark. A blank doesn't count as zero.
@@ -89,6 +89,7 @@ Each row of weights stops at its claimed order, or at the first order with a fai
 
 A table that already meets its orders is printed unchanged. Otherwise `repair` fills the blanks, and prefers to change no suspect entry, then just one, then several, and last an unmarked entry. The rules above on marks, zeros, choices and warnings still apply.
 - An entry that changes alone makes its row's sum exact, or its weights sum to 1. Several entries get any values that meet the orders.
+- If an unmarked entry has to change, you're offered each one that a `?` on it would get repaired, however little it moves. A typo about the size of T can give many choices.
 - Values that give the orders exactly are written as fractions. Otherwise each is a plain decimal, rounded ten places past T's first nonzero digit, which is 18 places for 1e-8. `--places` overrides both.
 
 A tolerance has limits:

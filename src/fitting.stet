@@ -9,33 +9,37 @@ const max_steps = 20
 
 type Fitter {
   solver: Solver,
-  tolerance: Tolerance,
+  bound: Fraction,  // the largest error that will do
   precision: Precision,
   scale: Integer,  // numbers are kept to multiples of 1/scale, or each step would lengthen them
   fitted: List<Condition> = [],  // the conditions that least squares is applied to
-}
+} where bound.numerator.sign() > 0
 
 data Fit { proposal: Proposal, is_met: Bool }
 
-// A coefficient that should be zero comes out as magnified rounding, and dividing by it would
-// settle an unknown at random. So small ones are ignored, unless the orders can't be met without
-// them.
-fn propose_fitted(
-  table: Recipe,
-  unknowns: [Place],
-  mistake: Place?,
-  tolerance: Tolerance,
-  places: Size,
-) -> Proposal? {
-  solver = Solver.new(table, unknowns, mistake)
-  first = fit(solver, tolerance, places, likely_noise(tolerance.bound))
-  if first?.is_met != true
-      and fit(solver, tolerance, places, tolerance.bound) is some(second)
-      and second.is_met {
-    return second.proposal
-  }
+// Whether the unknowns can bring the table so near its orders that one more entry might do the
+// rest by moving as little as the tolerance. That changes an error by the tolerance times a slope,
+// and the steepest in trials were some ten thousand.
+pub fn is_near_miss(table: Recipe, unknowns: [Place], tolerance: Tolerance) -> Bool {
+  bound = tolerance.bound.mul(Fraction.whole(1_000_000))
+  if unknowns is [place] and propose_alone(table, place, bound) is none { return false }
+  fit = best_fit(Solver.new(table, unknowns), tolerance, tolerance.places(), bound)
+    else return false
+  fit.is_met or fit.proposal.shortfall == :unfinished
+}
 
-  first?.proposal
+// A coefficient that should be zero comes out as magnified rounding, and dividing by it would
+// settle an unknown at random. So small ones are ignored, unless the bound can't be met without
+// them.
+fn best_fit(solver: Solver, tolerance: Tolerance, places: Size, bound: Fraction) -> Fit? {
+  first = Fitter.new(solver, tolerance, places, bound, likely_noise(tolerance.bound)).fit()
+  if first?.is_met == true { return first }
+  second = Fitter.new(solver, tolerance, places, bound, tolerance.bound).fit()
+  if second is some(fit) and (fit.is_met or fit.proposal.shortfall == :unfinished) {
+    second
+  } else {
+    first
+  }
 }
 
 // In trials on published tables, elimination magnified the rounding up to a thousand times, and
@@ -51,18 +55,27 @@ fn likely_noise(bound: Fraction) -> Fraction {
   }
 }
 
-// Returns none if the linear conditions disagree by more than rounding, or the mistake is right.
-fn fit(take solver: Solver, tolerance: Tolerance, wanted_places: Size, noise: Fraction) -> Fit? {
+fn Fitter.new(
+  take solver: Solver,
+  tolerance: Tolerance,
+  wanted_places: Size,
+  bound: Fraction,
+  noise: Fraction,
+) -> Fitter {
   // The extra places keep our own rounding out of the digits that are written.
   precision = Precision { scale: fraction.power_of_ten(wanted_places + 10), noise }
   solver.precision = precision
   scale = fraction.power_of_ten(wanted_places + tolerance.places())
-  var fitter = Fitter { solver, tolerance, precision, scale }
-  fitter.guess() catch Contradiction(_) { return none }
-  fitter.refine()
+  Fitter { solver, bound, precision, scale }
 }
 
-fn Fitter.guess(edit self) {
+// Returns none if the linear conditions disagree by more than rounding, or the mistake is right.
+fn Fitter.fit(take self) -> Fit? {
+  proposal = @guess() catch Contradiction(_) { return none }
+  @refine(proposal)
+}
+
+fn Fitter.guess(edit self) -> Proposal {
   var pending = @solver.row_sums(), generator = Generator.new()
   while @solver.next_conditions(edit generator) is some(next) {
     pending.extend(next)
@@ -72,6 +85,11 @@ fn Fitter.guess(edit self) {
       if @solver.free.size == free_count { break }
     }
   }
+
+  // If every condition was linear, the unknowns that are still free make no difference.
+  var proposal = @solver.proposal()
+  if pending.is_empty() { proposal.shortfall = :forced }
+  proposal
 }
 
 // Imposes the conditions that are linear, and returns the rest.
@@ -146,12 +164,12 @@ fn Fitter.is_settled_as_written(self, place: Place) -> Bool {
   value = @solver.unknowns[place]
   value.is_constant()
     and @solver.table.value(place) is some(written)
-    and value.constant().sub(written).is_within(@tolerance.bound)
+    and value.constant().sub(written).is_within(@bound)
 }
 
-// The condition that's furthest beyond the tolerance, if any is.
+// The condition that's furthest beyond the bound, if any is.
 fn Fitter.worst(self, errors: [(Condition, Fraction)]) -> Condition? {
-  var worst: Condition? = none, largest = @tolerance.bound
+  var worst: Condition? = none, largest = @bound
   for (condition, error) in errors {
     if not error.is_within(largest) {
       worst = condition
@@ -163,23 +181,24 @@ fn Fitter.worst(self, errors: [(Condition, Fraction)]) -> Condition? {
 }
 
 // Fits the worst condition too, until all are met. One that's added again counts for more.
-fn Fitter.refine(edit self) -> Fit {
-  var proposal = @solver.proposal()
+fn Fitter.refine(edit self, take proposal: Proposal) -> Fit {
   for _ in 0..max_steps {
     condition = @worst(@errors(proposal)) else return Fit { proposal, is_met: true }
     @fitted.push(condition)
-    @improve(edit proposal) catch Contradiction(_) { break }
+    @improve(edit proposal) catch Contradiction(_) { return Fit { proposal, is_met: false } }
   }
 
+  if proposal.shortfall == :forced { proposal.shortfall = :unfinished }
   Fit { proposal, is_met: false }
 }
 
 fn Fitter.errors(self, proposal: Proposal) -> List<(Condition, Fraction)> {
-  result = audit.audit_within(filled(@solver.table, proposal.values), @tolerance)
-    else panic("every blank is an unknown")
+  table = filled(@solver.table, proposal.values)
   var errors = List<(Condition, Fraction)>()
-  for row, found in result.measurements {
-    if @solver.table.orders[row] > 1 {
+  for row, claimed in table.orders {
+    method = table.method(row) else panic("every blank is an unknown")
+    found = conditions.measure(method, claimed, @bound)
+    if claimed > 1 {
       for stage, error in found.row_errors { errors.push((:row_sum(stage), error)) }
     }
 
@@ -192,7 +211,7 @@ fn Fitter.errors(self, proposal: Proposal) -> List<(Condition, Fraction)> {
 }
 
 // One step of Gauss and Newton's method. It fails if the best values still leave errors whose
-// root mean square is beyond the tolerance, since then one of them always is.
+// root mean square is beyond the bound, since then one of them always is.
 fn Fitter.improve(self, edit proposal: Proposal) {
   settled = proposal.values.keys().filter(place => not proposal.unsettled.has(place))
   var near = Solver.near(filled(@solver.table, proposal.values), settled, @scale)
@@ -203,7 +222,7 @@ fn Fitter.improve(self, edit proposal: Proposal) {
   var excess = Fraction.whole(0)
   for tangent in tangents {
     error = tangent.evaluate(place => changes[place])
-    excess = excess.add(error.mul(error)).sub(@tolerance.bound.mul(@tolerance.bound))
+    excess = excess.add(error.mul(error)).sub(@bound.mul(@bound))
   }
 
   if excess.numerator.sign() > 0 { fail Contradiction {} }

@@ -39,8 +39,13 @@ pub type NoRepair =
   | impossible  // no values for the blank and suspect entries would do, even with one typo
   | undecided(List<Place>)  // none would do without a typo, and these couldn't be tried as one
   | ambiguous(List<Repair>)  // each of these would do
-  | nonlinear(List<Place>)  // these entries couldn't be solved for
+  | nonlinear(Impasse)
   | too_few_places(Rounding)  // rounding spoils the repair, or one of several choices
+
+pub data Impasse {
+  unsolved: List<Place>,  // the blank and suspect entries that couldn't be solved for
+  typos: List<Place>,     // the unmarked entries that a mark would get repaired
+}
 
 pub data Rounding {
   places: Size,
@@ -224,8 +229,8 @@ fn search(table: Recipe, tolerance: Tolerance?, places: Size?) -> Repair {
     } else {
       with_fewer_suspects(table) else repair
     }
-    :nonlinear(entries) => with_fewer_suspects(table) else fail NoRepair.nonlinear(entries)
-    :impossible => with_one_typo(table, none, none)
+    :nonlinear(entries) => with_fewer_suspects(table) else fail impasse(table, entries, none, none)
+    :impossible | :unfinished => with_one_typo(table, none, none)
   }
 }
 
@@ -261,8 +266,8 @@ fn search_within(table: Recipe, tolerance: Tolerance, places: Size?) -> Repair {
   if with_none is :repaired(repair) { return repair.leaving(doubtful) }
   with_one_suspect(table, doubtful, tolerance, places) else match with_all {
     :repaired(repair) => sparing_suspects(table, repair, tolerance, places)
-    :nonlinear(entries) => fail NoRepair.nonlinear(entries)
-    :impossible => with_one_typo(table, tolerance, places)
+    :nonlinear(entries) => fail impasse(table, entries, tolerance, places)
+    :impossible | :unfinished => with_one_typo(table, tolerance, places)
   }
 }
 
@@ -287,35 +292,64 @@ fn with_one_suspect(
   claim if fails NoRepair(reason) { has_sound_choices(table, reason, tolerance) }
 
   blanks = table.blanks()
+  suspects = table.marked(:suspect)
+  is_near = not suspects.is_empty() and is_near_miss(table, blanks, tolerance)
   var repairs = List<Repair>()
-  for suspect in table.marked(:suspect) {
+  for suspect in suspects {
     invariant all_sound(table, repairs, tolerance)
 
-    :repaired(repair) = attempt(table, blanks, tolerance, places, mistake: suspect) else continue
+    :repaired(repair) = attempt(table, blanks, tolerance, places, suspect, is_near) else continue
     if not repairs.any(other => other.table == repair.table) { repairs.push(repair) }
   }
 
   only_repair(repairs.map(repair => repair.leaving(doubtful)))
 }
 
-// Tries each possible typo in turn as one more unknown.
 fn with_one_typo(table: Recipe, tolerance: Tolerance?, places: Size?) -> Repair {
   claim if succeeds { is_sound(table, result, tolerance) }
   claim if fails NoRepair(reason) { has_sound_choices(table, reason, tolerance) }
 
+  (repairs, undecided) = try_typos(table, tolerance, places)
+
+  // One more unknown can lead a fit to values that it had missed, and then not be needed.
+  unmarked = table.marked(:unmarked)
+  for repair in repairs {
+    if not repair.changed.any(place => unmarked.has(place)) { return repair }
+  }
+
+  only_repair(repairs.map(repair => repair.leaving(undecided)))
+    else fail if undecided.is_empty() { NoRepair.impossible } else { NoRepair.undecided(undecided) }
+}
+
+// The blank and suspect entries might still do, so no unmarked one may change. But one may have to.
+fn impasse(table: Recipe, unsolved: [Place], tolerance: Tolerance?, places: Size?) -> NoRepair {
+  claim result is :nonlinear(_)
+
+  changed = try_typos(table, tolerance, places).0.flat_map(repair => repair.changed)
+  typos = possible_typos(table).filter(place => changed.has(place))
+  :nonlinear(Impasse { unsolved: copy unsolved, typos })
+}
+
+// Tries each possible typo in turn as one more unknown. Returns the repairs that this gives, and
+// the entries that couldn't be solved for.
+fn try_typos(table: Recipe, tolerance: Tolerance?, places: Size?) -> (List<Repair>, List<Place>) {
+  claim all_sound(table, result.0, tolerance)
+
   (blanks, suspects) = (table.blanks(), table.marked(:suspect))
   marked = blanks + suspects
+  is_near = is_near_miss(table, marked, tolerance)
+    or (not suspects.is_empty() and is_near_miss(table, blanks, tolerance))
   var repairs = List<Repair>(), undecided = List<Place>()
   for typo in possible_typos(table) {
     invariant all_sound(table, repairs, tolerance)
 
-    with_all = attempt(table, marked, tolerance, places, mistake: typo)
+    with_all = attempt(table, marked, tolerance, places, typo, is_near)
 
     // The suspects may all be right. Without them the conditions may be linear, and rounded ones
     // keep their last digits.
     if not suspects.is_empty()
         and (with_all is :nonlinear(_) or tolerance is not none)
-        and attempt(table, blanks, tolerance, places, mistake: typo) is :repaired(repair) {
+        and attempt(table, blanks, tolerance, places, typo, is_near) is :repaired(repair) {
       repairs.push(
         repair.leaving(if with_all is :nonlinear(_) { suspects } else { with_all.unsettled() })
       )
@@ -325,12 +359,17 @@ fn with_one_typo(table: Recipe, tolerance: Tolerance?, places: Size?) -> Repair 
     match with_all {
       :repaired(repair) => repairs.push(sparing_suspects(table, repair, tolerance, places, typo))
       :impossible => {}
-      :nonlinear(_) => undecided.push(typo)  // It could still be the mistake.
+      :nonlinear(_) | :unfinished => undecided.push(typo)  // It could still be the mistake.
     }
   }
 
-  only_repair(repairs.map(repair => repair.leaving(undecided)))
-    else fail if undecided.is_empty() { NoRepair.impossible } else { NoRepair.undecided(undecided) }
+  (repairs, undecided)
+}
+
+// Whether a mistake could be too slight to tell from rounding until it's been fitted. With nothing
+// else to solve for, there's no fit.
+fn is_near_miss(table: Recipe, marked: [Place], tolerance: Tolerance?) -> Bool {
+  tolerance is some(given) and not marked.is_empty() and solver.is_near_miss(table, marked, given)
 }
 
 // A repair that isn't exact moves every suspect a little. This looks for one that changes just
@@ -353,7 +392,7 @@ fn sparing_suspects(
   marked = table.blanks() + table.marked(:suspect)
   for count in 1..moved.size {
     fewer = marked.filter(place => table.value(place) is none or moved[..count].has(place))
-    if attempt(table, fewer, tolerance, places, mistake: typo) is :repaired(smaller) {
+    if attempt(table, fewer, tolerance, places, typo, may_be_slight: true) is :repaired(smaller) {
       return smaller.leaving(repair.unsettled)
     }
   }
@@ -396,40 +435,46 @@ fn Repair.leaving(self, places: [Place]) -> Repair {
   Repair { ..self, unsettled: @unsettled + kept }
 }
 
-type Attempt = repaired(Repair) | impossible | nonlinear(List<Place>)
+type Attempt = repaired(Repair) | impossible | nonlinear(List<Place>) | unfinished
 
 fn Attempt.unsettled(self) -> List<Place> {
   match self {
     :repaired(repair) => repair.unsettled
-    :impossible => []
+    :impossible | :unfinished => []
     :nonlinear(places) => places
   }
 }
 
-// Tries to restore the claimed orders by changing only the marked entries and the mistake. It's
-// impossible too if the mistake turns out to be right, so first try without one.
+// Tries to restore the claimed orders by changing only the marked entries and the mistake. To save
+// time, it's impossible too if the mistake turns out to be about right, unless it may be slight.
+// So first try without one.
 fn attempt(
   table: Recipe,
   marked: [Place],
   tolerance: Tolerance? = none,
   places: Size? = none,
   mistake: Place? = none,
+  may_be_slight: Bool = false,
 ) -> Attempt {
   proved require every place in marked { is_blank_or_suspect(table, place) }
   proved require if mistake is some(place) { not is_trusted(table, place) }
   claim if result is :repaired(repair) { is_sound(table, repair, tolerance) }
 
   unknowns = if mistake is some(place) { marked + [place] } else { copy marked }
+  has_to_move = if may_be_slight { none } else { mistake }
   proposed = match tolerance {
-    none => solver.propose(table, unknowns, mistake)
-    some(given) => solver.propose_within(table, unknowns, mistake, given, places)
+    none => solver.propose(table, unknowns, has_to_move)
+    some(given) => solver.propose_within(table, unknowns, has_to_move, given, places)
   }
 
   proposal = proposed else return :impossible
   if apply(table, unknowns, proposal, tolerance) is some(repair) { return :repaired(repair) }
 
-  // If every value was forced, there are no others to try.
-  if proposal.unsettled.is_empty() { :impossible } else { :nonlinear(proposal.unsettled) }
+  match proposal.shortfall {
+    :forced => :impossible
+    :nonlinear => :nonlinear(proposal.unsettled)
+    :unfinished => :unfinished
+  }
 }
 
 // Puts the values in the table and rechecks it. Returns none if they don't restore its orders.

@@ -832,3 +832,32 @@ test "I'm told of each entry that a mark would get repaired, wherever one blank 
   typed = nudged(original, each(original.entries.keys()), amount, :unmarked)
   expect_told_of_each_cure(text, blanked(typed, [each(original.entries.keys())]), tolerance)
 }
+
+test "blanks that make no difference don't stop the search for a slight typo" {
+  // The last weight is 0, so nothing settles the last time.
+  text = "order 3\n0 |\n1/2 | 1/2\n3/4 | 0 3/4\n? | ? 1/3 4/9\n| 2/9 1/3 4/9 0"
+  tolerance = within("1e-9")
+  table = nudged(rounded(text), :b(0, 0), tolerance.bound.mul(Fraction.whole(2)), :unmarked)
+  expect offered(table, tolerance).any(repair => blamed(table, repair) == [:b(0, 0)])
+}
+
+// Here c[3] is a few times the tolerance off, and some fits come too close to call.
+const close_call = """
+  order 5
+  0 |
+  0.2 | 0.2
+  0.2999995 | 0.075? 0.225
+  0.8 | 0.97777778 -3.73333333 3.55555556
+  0.88888889 | 2.95259869 -11.59579332 9.82289285 -0.29080933
+  1 | 2.84627525 -10.75757576 8.90642272 0.27840909 -0.2735313
+  1 | 0.09114583 0 0.4492363 0.65104167 -0.32237618 0.13095238?
+  | 0.09114583 0 0.4492363? 0.65104167 -0.32237618 0.13095238 0
+  """
+
+test "an entry whose fit isn't finished is named, and a repair that spares it is offered once" {
+  set_time_limit(120s)
+  tolerance = within("1e-7")
+  expect told(close_call, read(close_call), tolerance).contains("a[4,2]")
+  marked = read(close_call.replace("-3.73333333", "-3.73333333?"))
+  expect blamed(marked, find(marked, tolerance)).is_empty()
+}

@@ -4,7 +4,7 @@ import ./conditions { Outcome, RowFailure, TreeError, TreeFailure, Verdict }
 import ./equations
 import ./fraction { Fraction }
 import ./recipe { Place }
-import ./repair { NoRepair, Repair, Rounding }
+import ./repair { Impasse, NoRepair, Repair, Rounding }
 import ./source { Source }
 import ./tolerance { Tolerance }
 import ./trees { Tree }
@@ -193,8 +193,7 @@ pub fn describe_no_repair(source: Source, reason: NoRepair, tolerance: Tolerance
       + "One of these may be mistyped, but no linear condition settles it: {names(places)}\n"
       + "Fill in some blanks, or remove some marks, and try again.{or_loosen}"
     :ambiguous(repairs) => describe_choices(source, repairs, tolerance)
-    :nonlinear(places) => "No repair was found, since no linear condition settles these entries: "
-      + "{names(places)}\nFill in some of them, or remove their marks, and try again.{or_loosen}"
+    :nonlinear(impasse) => describe_impasse(impasse) + or_loosen
     :too_few_places(rounding) => describe_rounding(source, rounding, tolerance)
   }
 }
@@ -219,6 +218,13 @@ fn no_marked_values(tolerance: Tolerance?) -> Str {
   } else {
     "No repair was found by solving for the blank and suspect entries."
   }
+}
+
+fn describe_impasse(impasse: Impasse) -> Text {
+  text = "No repair was found, since no linear condition settles these entries: "
+    + "{names(impasse.unsolved)}\nFill in some of them, or remove their marks, and try again."
+  if impasse.typos.is_empty() { return text }
+  "{text}\nOr mark one of these with ?, since changing it gives a repair: {names(impasse.typos)}"
 }
 
 const mark_more = "If several entries may be wrong, mark each of them with ?."

@@ -25,7 +25,12 @@ pub fn propose_within(
         return exact
       }
 
-      try propose_fitted(table, unknowns, mistake, tolerance, places)
+      (try best_fit(
+        Solver.new(table, unknowns, mistake),
+        tolerance,
+        places,
+        tolerance.bound,
+      )).proposal
     }
   }
 

@@ -18,7 +18,14 @@ pub data Proposal {
   values: Map<Place, Fraction>,
   // The unknowns that no linear condition settled. They're as written, or 0 if they were blank.
   unsettled: List<Place>,
+  shortfall: Shortfall = :forced,
 }
+
+// What it means if a proposal fails its recheck.
+pub type Shortfall =
+  | forced      // there are no other values to try
+  | nonlinear   // other values for the unsettled entries might do
+  | unfinished  // a fit ran out of steps
 
 type Condition = row_sum(stage: Int) | tree(row: Int, tree: Tree)
 
@@ -63,7 +70,8 @@ fn Solver.new(table: Recipe, unknowns: [Place], mistake: Place? = none) -> Solve
 
 fn Solver.proposal(self) -> Proposal {
   values = @unknowns.map((place, value) => (place, @evaluate(value)))
-  Proposal { values: Map.of_pairs(values), unsettled: @free }
+  shortfall: Shortfall = if @free.is_empty() { :forced } else { :nonlinear }
+  Proposal { values: Map.of_pairs(values), unsettled: @free, shortfall }
 }
 
 fn Solver.evaluate(self, expression: Linear) -> Fraction {

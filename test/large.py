@@ -171,6 +171,18 @@ def expect_any_marks_to_cost_little(order, method):
             assert "a[6,6] was" in result.stderr, result.stderr
 
 
+def expect_quick_rounded_refusals(order, method):
+    """A table that's far from its order isn't fitted again for each entry that might be slightly
+    off."""
+    matrix, weights = method
+    last = len(matrix) - 1
+    swapped = {(last, 0): str(matrix[last][1]), (last, 1): str(matrix[last][0])}
+    for claimed, typos in [(order + 1, {}), (order, swapped)]:
+        text = rounded(write(claimed, matrix, weights, {**typos, (2, 0): "?"}))
+        result = run("repair --tolerance 1e-24", text, timeout=15)
+        assert result.stderr.startswith("No repair was found"), result.stderr
+
+
 if __name__ == "__main__":
     expect_order(14, collocation(13))
     expect_order(10, extrapolation(10))
@@ -189,3 +201,5 @@ if __name__ == "__main__":
     assert too_high.returncode == 1 and too_high.stderr.startswith("No repair"), too_high.stderr
     expect_marks_to_cost_little()
     expect_any_marks_to_cost_little(10, collocation(9))
+    expect_quick_rounded_refusals(12, collocation(11))
+    expect_quick_rounded_refusals(9, extrapolation(9))
