@@ -876,3 +876,15 @@ test "a typo that a mark would get repaired is named, though the suspects can't 
     expect result.exit_code == 1 and result.stdout == "" and result.stderr.contains("a[3,1]")
   })
 }
+
+test "rounding doesn't hide that a table's blanks aren't settled" with scenarios {
+  input = "order 3\n0 |\n0.5 | 0.5\n0.75 | 0 0.75\n1 | ? 0.33333333 ?\n| ? ? 0.44444444 ?\n"
+  with_tool(() => {
+    printed = repair_within("1e-7", input)
+    refused = repair_to(2, input, "1e-7")
+    expect printed.exit_code == 0 and refused.exit_code == 1 and refused.stdout == ""
+    for result in [printed, refused] {
+      expect result.stderr.cut_text("Other repairs may exist").1?.contains("a[4,3]") == true
+    }
+  })
+}

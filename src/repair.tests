@@ -861,3 +861,8 @@ test "an entry whose fit isn't finished is named, and a repair that spares it is
   marked = read(close_call.replace("-3.73333333", "-3.73333333?"))
   expect blamed(marked, find(marked, tolerance)).is_empty()
 }
+
+test "rounding doesn't hide that Fehlberg's first weights aren't settled" {
+  table = blanked(rounded(fehlberg, 8), List.filled_by(13, stage => Place.b(0, stage)))
+  expect find(table, within(each("1e-6", "1e-7", "3e-8"))).unsettled.has(:b(0, 11))
+}
