@@ -5,6 +5,7 @@ const rk4: Str = embed "../tables/rk4.txt"
 const dormand_prince: Str = embed "../tables/dormand-prince.txt"
 const fehlberg: Str = embed "../tables/fehlberg-8.txt"
 const ars: Str = embed "../tables/imex-ars443.txt"
+const published_ars: Str = embed "../tables/imex-ars343.txt"
 
 fn read(text: Str) -> Recipe { source.parse(text).recipe }
 
@@ -865,4 +866,37 @@ test "an entry whose fit isn't finished is named, and a repair that spares it is
 test "rounding doesn't hide that Fehlberg's first weights aren't settled" {
   table = blanked(rounded(fehlberg, 8), List.filled_by(13, stage => Place.b(0, stage)))
   expect find(table, within(each("1e-6", "1e-7", "3e-8"))).unsettled.has(:b(0, 11))
+}
+
+// The last weight is 0, so the last row can be almost anything.
+const bogacki_shampine = "order 3\n0 |\n1/2 | 1/2\n3/4 | 0 3/4\n1 | 2/9 1/3 4/9\n| 2/9 1/3 4/9 0"
+
+// The published values meet the orders too, so a repair that's far from them isn't the only one.
+fn expect_published_or_warned(text: Str, blanks: [Place]) {
+  original = rounded(text, 8)
+  table = blanked(copy original, blanks)
+  repair = find(table, within("1e-7")) catch _ { return }
+  if not repair.unsettled.is_empty() { return }
+  expect is_close(repair.table, original)
+  expect offered(blanked(read(text), blanks)).all(exact => exact.unsettled.is_empty())
+}
+
+test "a rounded table's blanks get their published values, or a warning" (are_blank: [Bool; 18]) {
+  for text in [bogacki_shampine, ars] {
+    places = read(text).entries.keys()
+    blanks = List.filled_by(places.size, at => at).filter(at => are_blank[at]).map(at => places[at])
+    expect_published_or_warned(text, blanks)
+  }
+}
+
+test "any blanks in the last row and the weights get their published values, or a warning" {
+  places = read(bogacki_shampine).entries.keys()[7..]
+  expect_published_or_warned(bogacki_shampine, places.filter(_ => each(false, true)))
+}
+
+test "weights that the conditions do settle get no warning" {
+  text = each(published_ars, rk4, collocation)
+  table = rounded(text)
+  blanks = table.entries.keys().filter(place => place is :b(_, _))
+  expect find(blanked(table, blanks), within(each("1e-8", "1e-5"))).unsettled.is_empty()
 }
