@@ -56,6 +56,7 @@ None.
 - When several suspects have to change and the result isn't exact, those that are furthest off change first, and the rest keep their digits and marks once the orders are met.
 - An order above twice the number of stages s is refused at once if T is at most 1/40^s. A looser T might meet it, so a repair is looked for.
 - When an unmarked entry has to change, each one that a `?` on it would get repaired is offered, however little it moves. One whose fit neither meets the orders nor rules them out is named in a warning.
+- When several entries are solved for, one that could move by about 0.1 within T keeps the value that was found, and is named in the warning that other repairs may exist, even if the repair is exact.
 - A search that finds nothing says "No repair was found", and suggests a looser tolerance.
 - If a repair or a choice moves an unmarked entry by at most 100 T, one line says that this may be only rounding, and suggests a looser tolerance. With `--places`, that goes by the written number, or by the solved one if rounding loses the repair.
 

@@ -94,7 +94,8 @@ A table that already meets its orders is printed unchanged. Otherwise `repair` f
 
 A tolerance has limits:
 - **A typo smaller than T may go unseen.**
-- **A solved value carries the other entries' rounding,** so its last digits needn't be the published ones. Above, those are ...392. Solving for several entries can magnify that rounding, and in rare cases it settles an entry that the exact table leaves free, so that you get no warning.
+- **A solved value carries the other entries' rounding,** so its last digits needn't be the published ones. Above, those are ...392. Solving for several entries can magnify that rounding.
+- **An entry is only called unsettled if it could move by about 0.1.** When several entries are solved for, a warning names each that could move that far, with the others making up for it, while the errors change by no more than T. That goes by the conditions' slopes at the repair. It catches an entry that the exact table leaves free, but one that could move by 0.05 gets no warning, and a very loose T warns of entries that the exact table settles.
 - **A T close to the table's own error can hide a repair, or blame a correct entry.** So a search that finds nothing says only "No repair was found", and if an unmarked entry moves by 100 T or less, you're told that this may be only rounding. A T that's far larger makes weak conditions look like rounding, which can hide one too. Ten to a hundred times the table's error works well.
 - Solving for many rounded entries at once is slower. A row of a dense table takes about 5 seconds at order 12, and 45 at order 14. With `--places 100` it takes two or three times as long.
 

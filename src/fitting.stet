@@ -213,10 +213,9 @@ fn Fitter.errors(self, proposal: Proposal) -> List<(Condition, Fraction)> {
 // One step of Gauss and Newton's method. It fails if the best values still leave errors whose
 // root mean square is beyond the bound, since then one of them always is.
 fn Fitter.improve(self, edit proposal: Proposal) {
-  settled = proposal.values.keys().filter(place => not proposal.unsettled.has(place))
+  settled = proposal.solved()
   var near = Solver.near(filled(@solver.table, proposal.values), settled, @scale)
-  var tangents = @fitted.map(condition => near.tangent(condition))
-  for edit tangent in tangents { tangent.round(@scale) }
+  tangents = near.tangents(@fitted)
   changes = linear.least_squares(tangents, settled, @scale)
 
   var excess = Fraction.whole(0)
@@ -243,7 +242,11 @@ fn Solver.near(table: Recipe, entries: [Place], scale: Integer) -> Solver {
   solver
 }
 
-// The condition's error, as it depends on those changes.
-fn Solver.tangent(edit self, condition: Condition) -> Linear {
-  @residual(condition) else panic("products of small changes are left out")
+// Each condition's error, as it depends on those changes.
+fn Solver.tangents(edit self, wanted: [Condition]) -> List<Linear> {
+  wanted.map(condition => {
+    var tangent = @residual(condition) else panic("products of small changes are left out")
+    @shorten(edit tangent)
+    tangent
+  })
 }

@@ -132,11 +132,7 @@ pub fn least_squares(
   for _, edit value in values { value.round(scale) }
   for unknown in unknowns {
     var derivative = Linear.zero()
-    for expression in expressions {
-      if expression.tops.get(unknown) is some(slope) {
-        derivative.add_ratio(slope, expression.bottom, expression)
-      }
-    }
+    derivative.add_derivative(expressions, unknown)
 
     var equation = Linear { top: derivative.top, tops: Map(), bottom: derivative.bottom }
     for place, top in derivative.tops { equation.add_ratio(top, derivative.bottom, values[place]) }
@@ -149,6 +145,36 @@ pub fn least_squares(
   }
 
   Map.of(unknowns, place => (place, values[place].constant()))
+}
+
+// Adds half the derivative of the sum of the expressions' squares.
+pub fn Linear.add_derivative(edit self, expressions: [Linear], unknown: Place) {
+  for expression in expressions {
+    if expression.tops.get(unknown) is some(slope) {
+      @add_ratio(slope, expression.bottom, expression)
+    }
+  }
+}
+
+// The diagonal of a positive definite matrix's inverse. Each row is an expression's coefficients.
+pub fn inverse_diagonal(take rows: Map<Place, Linear>, scale: Integer) -> Map<Place, Fraction> {
+  // Each step solves one row for its own unknown, whose name then stands for that row's value.
+  for pivot in rows.keys() {
+    var solved = replace(edit rows[pivot], Linear.unknown(pivot))
+    own = replace(edit solved.tops[pivot], solved.bottom.neg())
+    solved.replace_tops(own, top => top.neg())
+    for _, edit row in rows {
+      top = row.tops.swap_remove(pivot) else continue
+      row.add_ratio(top, copy row.bottom, solved)
+      row.round(scale)
+    }
+  }
+
+  Map.of(rows.keys(), place => (place, rows[place].coefficient(place)))
+}
+
+fn Linear.coefficient(self, unknown: Place) -> Fraction {
+  Fraction.ratio(@tops.get(unknown) else return Fraction.whole(0), @bottom)
 }
 
 // An expression that may have stopped being linear. Nothing more is kept about one that has.

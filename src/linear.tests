@@ -62,3 +62,9 @@ test "a shared denominator gives the values that separate fractions do" (
   sum.round(fraction.power_of_ten(1))
   expect sum.evaluate(_ => x.value()) == constant.rounded(1).add(slope.rounded(1).mul(x.value()))
 }
+
+test "the inverse's diagonal is found" {
+  rows = Map.of_pairs([(Place.c(0), line(7, 2, 1)), (Place.c(1), line(0, 1, 3))])
+  expect inverse_diagonal(rows, fraction.power_of_ten(10)).values().map(value => "{value}")
+    == ["3/5", "2/5"]
+}

@@ -883,6 +883,7 @@ test "rounding doesn't hide that a table's blanks aren't settled" with scenarios
     printed = repair_within("1e-7", input)
     refused = repair_to(2, input, "1e-7")
     expect printed.exit_code == 0 and refused.exit_code == 1 and refused.stdout == ""
+    expect printed.stderr.ends_with("not settled within the tolerance: a[4,1], a[4,3]\n")
     for result in [printed, refused] {
       expect result.stderr.cut_text("Other repairs may exist").1?.contains("a[4,3]") == true
     }

@@ -13,7 +13,7 @@ import ./tolerance { Tolerance }
 pub data Repair {
   table: Recipe,
   changed: List<Place>,
-  unsettled: List<Place>,          // entries that weren't solved for, so other repairs may exist
+  unsettled: List<Place>,          // entries that weren't settled, so other repairs may exist
   only_within: Tolerance? = none,  // the tolerance, if the orders are met but don't hold exactly
   chosen_places: Size? = none,     // how many decimal places the user asked for
 }
@@ -468,7 +468,15 @@ fn attempt(
   }
 
   proposal = proposed else return :impossible
-  if apply(table, unknowns, proposal, tolerance) is some(repair) { return :repaired(repair) }
+  if apply(table, unknowns, proposal, tolerance) is some(repair) {
+    // An entry that changes alone is settled by its row's sum.
+    if tolerance is some(given) and unknowns.size > 1 {
+      loose = solver.loose_entries(table, proposal, given)
+      return :repaired(Repair { ..repair, unsettled: repair.unsettled + loose })
+    }
+
+    return :repaired(repair)
+  }
 
   match proposal.shortfall {
     :forced => :impossible

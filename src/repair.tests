@@ -900,3 +900,10 @@ test "weights that the conditions do settle get no warning" {
   blanks = table.entries.keys().filter(place => place is :b(_, _))
   expect find(blanked(table, blanks), within(each("1e-8", "1e-5"))).unsettled.is_empty()
 }
+
+test "an entry isn't settled if it could move by a tenth within the tolerance" {
+  // The weights can trade 0.1 for an error of 0.1 times the second time.
+  (time, is_loose) = each(("9e-6", true), ("11e-6", false))
+  table = read("order 2\n0! |\n{time}! | {time}!\n| ? ?")
+  expect find(table, within("1e-6")).unsettled.is_empty() != is_loose
+}

@@ -162,11 +162,29 @@ pub fn describe_repair(source: Source, found: Repair, tolerance: Tolerance? = no
 
   if not found.unsettled.is_empty() {
     lines.push("Other repairs may exist, so this may not be the published table.")
-    lines.push("Not solved for, but kept as written or set to 0 if blank: {names(found.unsettled)}")
+    lines.append(describe_unsettled(source, found))
   }
 
   if found.may_be_rounding(source.recipe, tolerance) { lines.push(only_rounding) }
   lines.join("\n")
+}
+
+fn describe_unsettled(source: Source, found: Repair) -> List<Text> {
+  kept = found.unsettled.filter(place => {
+    found.table.value(place) == (source.recipe.value(place) else Fraction.whole(0))
+  })
+
+  loose = found.unsettled.filter(place => not kept.has(place))
+  var lines = List<Text>()
+  if not kept.is_empty() {
+    lines.push("Not solved for, but kept as written or set to 0 if blank: {names(kept)}")
+  }
+
+  if not loose.is_empty() {
+    lines.push("Solved for, but not settled within the tolerance: {names(loose)}")
+  }
+
+  lines
 }
 
 const only_rounding =

@@ -3,7 +3,7 @@
 //
 // Each condition that's linear in the unknowns eliminates one of them. That can make other
 // conditions linear, so those are put aside and tried again.
-part fitting, rounded
+part fitting, looseness, rounded
 
 import big { Integer }
 import ./audit
@@ -21,6 +21,10 @@ pub data Proposal {
   shortfall: Shortfall = :forced,
 }
 
+fn Proposal.solved(self) -> List<Place> {
+  @values.keys().filter(place => not @unsettled.has(place))
+}
+
 // What it means if a proposal fails its recheck.
 pub type Shortfall =
   | forced      // there are no other values to try
@@ -30,6 +34,13 @@ pub type Shortfall =
 type Condition = row_sum(stage: Int) | tree(row: Int, tree: Tree)
 
 type Row = a(stage: Int) | b(row: Int)
+
+fn Row.place(self, at: Int) -> Place {
+  match self {
+    :a(stage) => :a(stage, at)
+    :b(row) => :b(row, at)
+  }
+}
 
 data Contradiction {}
 
@@ -175,8 +186,11 @@ fn Solver.stage_weights(edit self, tree: Tree) -> List<Term> {
     branch_weights = @stage_weights(branch)
     @factors[branch.value] = List.filled_by(@table.stage_count, stage => {
       var sum = @dot(:a(stage), branch_weights)
-      if @precision is some(precision) and edit sum is :linear(value) { value.trim(precision) }
-      @shortened(sum)
+      if edit sum is :linear(value) {
+        if @precision is some(precision) { value.trim(precision) } else { value.reduce() }
+      }
+
+      sum
     })
   }
 
@@ -187,22 +201,17 @@ fn Solver.stage_weights(edit self, tree: Tree) -> List<Term> {
 fn Solver.dot(edit self, row: Row, weights: [Term]) -> Term {
   if not @rows.has(row) {
     @rows[row] = List.filled_by(@table.stage_count, at => {
-      @shortened(:linear(@entry(match row {
-        :a(stage) => Place.a(stage, at)
-        :b(index) => Place.b(index, at)
-      })))
+      var entry = @entry(row.place(at))
+      @shorten(edit entry)
+      Term.linear(entry)
     })
   }
 
   linear.dot(@rows[row], weights, @products)
 }
 
-fn Solver.shortened(self, take term: Term) -> Term {
-  if edit term is :linear(value) {
-    if @precision is some(precision) { value.round(precision.scale) } else { value.reduce() }
-  }
-
-  term
+fn Solver.shorten(self, edit value: Linear) {
+  if @precision is some(precision) { value.round(precision.scale) } else { value.reduce() }
 }
 
 fn Solver.entry(self, place: Place) -> Linear {
