@@ -19,7 +19,7 @@ data Fit { proposal: Proposal, is_met: Bool }
 
 // Whether the unknowns can bring the table so near its orders that one more entry might do the
 // rest by moving as little as the tolerance. That changes an error by the tolerance times a slope,
-// and the steepest in trials were some ten thousand.
+// and a million leaves room for the slopes of a table whose entries run into thousands.
 pub fn is_near_miss(table: Recipe, unknowns: [Place], tolerance: Tolerance) -> Bool {
   bound = tolerance.bound.mul(Fraction.whole(1_000_000))
   if unknowns is [place] and propose_alone(table, place, bound) is none { return false }

@@ -36,10 +36,10 @@ pub fn Repair.may_be_rounding(self, original: Recipe, tolerance: Tolerance?) -> 
 pub type NoRepair =
   | no_order_claimed
   | too_few_stages
-  | impossible  // no values for the blank and suspect entries would do, even with one typo
+  | impossible  // no values were found for the blank and suspect entries, even with one typo
   | undecided(List<Place>)  // none would do without a typo, and these couldn't be tried as one
   | ambiguous(List<Repair>)  // each of these would do
-  | nonlinear(Impasse)
+  | nonlinear(Impasse)  // some entries couldn't be solved for
   | too_few_places(Rounding)  // rounding spoils the repair, or one of several choices
 
 pub data Impasse {
@@ -305,6 +305,7 @@ fn with_one_suspect(
   only_repair(repairs.map(repair => repair.leaving(doubtful)))
 }
 
+// The last resort, which changes one unmarked entry.
 fn with_one_typo(table: Recipe, tolerance: Tolerance?, places: Size?) -> Repair {
   claim if succeeds { is_sound(table, result, tolerance) }
   claim if fails NoRepair(reason) { has_sound_choices(table, reason, tolerance) }

@@ -188,7 +188,7 @@ fn describe_unsettled(source: Source, found: Repair) -> List<Text> {
 }
 
 const only_rounding =
-  "An unmarked entry moves so little that this may be only rounding. " + "Try a looser tolerance."
+  "An unmarked entry moves so little that this may be only rounding. Try a looser tolerance."
 
 fn describe_change(source: Source, found: Repair, place: Place, tolerance: Tolerance?) -> Text {
   before: Text = match source.recipe.value(place) {
