@@ -89,7 +89,7 @@ Each row of weights stops at its claimed order, or at the first order with a fai
 
 A table that already meets its orders is printed unchanged. Otherwise `repair` fills the blanks, and prefers to change no suspect entry, then just one, then several, and last an unmarked entry. The rules above on marks, zeros, choices and warnings still apply.
 - An entry that changes alone makes its row's sum exact, or its weights sum to 1. Several entries get any values that meet the orders.
-- If an unmarked entry has to change, you're offered each one that a `?` on it would get repaired, however little it moves. A typo about the size of T can give many choices.
+- If an unmarked entry has to change, you're offered each one that a `?` on it would get repaired, however little it moves. One that couldn't be solved for is named in a warning. A typo about the size of T can give many choices.
 - Values that give the orders exactly are written as fractions. Otherwise each is a plain decimal, rounded ten places past T's first nonzero digit, which is 18 places for 1e-8. `--places` overrides both.
 
 A tolerance has limits:
@@ -97,7 +97,11 @@ A tolerance has limits:
 - **A solved value carries the other entries' rounding,** so its last digits needn't be the published ones. Above, those are ...392. Solving for several entries can magnify that rounding.
 - **An entry is only called unsettled if it could move by about 0.1.** When several entries are solved for, a warning names each that could move that far, with the others making up for it, while the errors change by no more than T. That goes by the conditions' slopes at the repair. It catches an entry that the exact table leaves free, but one that could move by 0.05 gets no warning, and a very loose T warns of entries that the exact table settles.
 - **A T close to the table's own error can hide a repair, or blame a correct entry.** So a search that finds nothing says only "No repair was found", and if an unmarked entry moves by 100 T or less, you're told that this may be only rounding. A T that's far larger makes weak conditions look like rounding, which can hide one too. Ten to a hundred times the table's error works well.
-- Solving for many rounded entries at once is slower. A row of a dense table takes about 5 seconds at order 12, and 45 at order 14. With `--places 100` it takes two or three times as long.
+
+Solving for many rounded entries at once stays slow:
+- A row of a dense table takes about a second at order 12, and 12 seconds at order 14. With `--places 100` it takes two or three times as long.
+- If the typo isn't among the marked entries, they're all fitted again for each entry that could be the typo. With 46 suspect weights at order 10, a typo that spoils its row's sum takes about 10 seconds, and a late digit in a dense table of order 12 with a suspect row takes 20.
+- **It can take minutes if a large table with many marks only just misses its order,** by less than a million times T, and no row's sum shows where. Then every entry gets a full fit, which takes two and a half minutes for those 46 stages. Remove the marks that you can, or loosen T.
 
 ## Choosing the decimal places
 With `repair --places N`, each number that changes is written as a plain decimal. It's rounded once from the solved value to N places, with halves away from zero and no trailing zeros or point. N is a whole number from 1 to 100, and it works with or without a tolerance.
@@ -148,9 +152,10 @@ It's proved that neither of these checks can be skipped. What's said above of th
 - That a well-formed table is accepted. It's proved only of each entry by itself.
 - The text of an equation's left side, and of its tree. Every equation up to order 12 is read back and compared with its tree, as are some much larger ones. Every one up to order 10 is worked out as it's printed, on one table, and compared with the checker's sum.
 - Reports and messages: their wording, that they show the results that were worked out, the subtraction in "N of M hold", the names and line numbers of entries, "off by", and that fractions are in lowest terms. Some reports are compared with what the listed equations give by hand.
-- With a tolerance: which T is refused, where a report stops, and picking its counts, failures and largest errors from the proved errors. Also which repair is preferred, the values that it gets and how they're rounded.
+- With a tolerance: which T is refused, where a report stops, and picking its counts, failures and largest errors from the proved errors. Also which repair is preferred, the values that it gets and how they're rounded, which entries are called unsettled, and when a looser tolerance is suggested.
 - With `--places`: which N is refused, that the repair is chosen before rounding, and how its numbers are rounded and spelled. Also that a new number has the same digits in the list of changes as in the table.
 - The command line, passing the chosen exit code on, and the exit codes that aren't named above.
 - That the zeros which count as trusted give the same changes, choices and warnings as with a `!`.
 - That a repair keeps your comments and layout, and the spelling of each entry that it doesn't change.
+- That you're told of each entry that a `?` would get repaired. That's tried by marking every entry of drawn tables in turn.
 - That a repair is found when there is one, so "No repair" isn't proved. Nor is it proved that an unmarked entry changes only when the blank and suspect ones wouldn't do, or that a repair is the only one or else comes with a warning.
