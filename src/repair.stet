@@ -311,13 +311,6 @@ fn with_one_typo(table: Recipe, tolerance: Tolerance?, places: Size?) -> Repair 
   claim if fails NoRepair(reason) { has_sound_choices(table, reason, tolerance) }
 
   (repairs, undecided) = try_typos(table, tolerance, places)
-
-  // One more unknown can lead a fit to values that it had missed, and then not be needed.
-  unmarked = table.marked(:unmarked)
-  for repair in repairs {
-    if not repair.changed.any(place => unmarked.has(place)) { return repair }
-  }
-
   only_repair(repairs.map(repair => repair.leaving(undecided)))
     else fail if undecided.is_empty() { NoRepair.impossible } else { NoRepair.undecided(undecided) }
 }
@@ -446,9 +439,9 @@ fn Attempt.unsettled(self) -> List<Place> {
   }
 }
 
-// Tries to restore the claimed orders by changing only the marked entries and the mistake. To save
-// time, it's impossible too if the mistake turns out to be about right, unless it may be slight.
-// So first try without one.
+// Tries to restore the claimed orders by changing only the marked entries and the mistake. It's
+// impossible too if the mistake turns out to be right, so first try without one. To save time, one
+// that's within the tolerance counts as right, unless it may be slight.
 fn attempt(
   table: Recipe,
   marked: [Place],
@@ -470,6 +463,10 @@ fn attempt(
 
   proposal = proposed else return :impossible
   if apply(table, unknowns, proposal, tolerance) is some(repair) {
+    if may_be_slight and mistake is some(place) and not repair.changed.has(place) {
+      return :impossible
+    }
+
     // An entry that changes alone is settled by its row's sum.
     if tolerance is some(given) and unknowns.size > 1 {
       loose = solver.loose_entries(table, proposal, given)

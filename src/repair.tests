@@ -855,12 +855,19 @@ const close_call = """
   | 0.09114583 0 0.4492363? 0.65104167 -0.32237618 0.13095238 0
   """
 
-test "an entry whose fit isn't finished is named, and a repair that spares it is offered once" {
+test "an entry whose fit isn't finished is named, and no choice is offered twice" {
   set_time_limit(120s)
   tolerance = within("1e-7")
   expect told(close_call, read(close_call), tolerance).contains("a[4,2]")
   marked = read(close_call.replace("-3.73333333", "-3.73333333?"))
-  expect blamed(marked, find(marked, tolerance)).is_empty()
+  culprits = offered(marked, tolerance).map(repair => blamed(marked, repair))
+  expect not culprits.is_empty() and culprits.all(places => places.size == 1)
+  expect Set.of(culprits).size == culprits.size
+}
+
+test "a mark gets no entry repaired that I wasn't told of, at the very edge of the tolerance" {
+  text = "order 3\n0 |\n0.3333333333 | 0.3333333333\n0.6666666677 | ? 0.6666666667\n| 0.25 0 0.75"
+  expect_told_of_each_cure(text, read(text), within("1e-9"))
 }
 
 test "rounding doesn't hide that Fehlberg's first weights aren't settled" {
