@@ -889,3 +889,123 @@ test "rounding doesn't hide that a table's blanks aren't settled" with scenarios
     }
   })
 }
+
+test "the conditions stop at the order that's asked for" with scenarios {
+  with_tool(() => {
+    stdout = run_command("conditions 4").stdout.cut_text("order 4").0
+    expect run_command("conditions 3") == CommandResult { stdout }
+  })
+}
+
+test "a wrong row sum keeps an order from being confirmed, though its trees hold" with scenarios {
+  stdout = """
+    Row sums: 1 of 2 hold
+        line 3: c[2] is 3/4, but its row sums to 1 (off by 2.5e-1)
+      Order 2 needs them all. Below, each c_i stands for the sum of its row.
+
+    Weights b
+      order 1: 1 of 1 hold
+      order 2: 1 of 1 hold
+      order 3: 0 of 2 hold
+        [t,t]  sum b_i c_i^2 should be 1/3, but is 1/2 (off by 1.6e-1)
+        (1 more)
+      Order reached: 1, because of the row sums. The claimed order 2 is NOT confirmed.
+
+    """
+  with_tool(() => {
+    expect run_command("check - -n 1", input: "order 2\n0 |\n3/4 | 1\n| 1/2 1/2\n")
+      == CommandResult { exit_code: 1, stdout }
+  })
+}
+
+test "a blank that nothing settles becomes 0, and is named" with scenarios {
+  input = "order 2\n0 |\n1 | 1\n1 | 1/2 1/2\n| ? ? ?\n"
+  with_tool(() => {
+    result = run_command("repair -", input: input)
+    expect result.exit_code == 0 and result.stdout == input.replace("? ? ?", "1/2 1/2 0")
+    expect result.stderr.ends_with(
+      "\nNot solved for, but kept as written or set to 0 if blank: b[3]\n"
+    )
+  })
+}
+
+test "loose entries get their values, and are named" with scenarios {
+  input = "order 2\n0! |\n8e-6! | 8e-6!\n| ? ?\n"
+  with_tool(() => {
+    result = repair_within("1e-6", input)
+    expect result.exit_code == 0 and result.stdout == input.replace("? ?", "-62499 62500")
+    expect result.stderr.ends_with(
+      "\nSolved for, but not settled within the tolerance: b[1], b[2]\n"
+    )
+  })
+}
+
+test "a loose blank that's written as 0 is named with those that weren't solved for"
+    with scenarios {
+  headings = """
+    Other repairs may exist, so this may not be the published table.
+    Not solved for, but kept as written or set to 0 if blank: b[2]
+    Solved for, but not settled within the tolerance: b[1]
+
+    """
+  solved_as_zero = "order 2\n0.5! | 0.5!\n0.52! | 0.52!\n| ? ?\n"
+  rounded_to_zero = solved_as_zero.replace("0.5!", "0.4998!")
+  with_tool(() => {
+    expect repair_within("0.01", solved_as_zero).stderr.ends_with(headings)
+    expect repair_to(1, rounded_to_zero, "0.01").stderr.ends_with(headings)
+    expect repair_within("0.01", rounded_to_zero).stderr.ends_with("the tolerance: b[1], b[2]\n")
+  })
+}
+
+test "a refusal over marks that can't be solved for says what to do" with scenarios {
+  stderr = """
+    No repair was found, since no linear condition settles these entries: c[2], c[3], b[1], b[3]
+    Fill in some of them, or remove their marks, and try again.
+    Or mark one of these with ?, since changing it gives a repair: a[3,1]
+
+    """
+  with_tool(() => {
+    expect run_command("repair -", input: "order 3\n0 |\n1/2? | ?\n1? | -1.1 2?\n| 1/6? ? 1/6?\n")
+      == CommandResult { exit_code: 1, stderr }
+  })
+}
+
+test "a repair that may be only rounding is printed, and says so" with scenarios {
+  stdout = "order 2\n0 |\n1! | 1!\n| 1/2       0.5\n"
+  stderr = """
+    line 4: b[1] was 0.5000003, and becomes 1/2
+    Rechecked: every condition up to order 2 now holds.
+    An unmarked entry moves so little that this may be only rounding. Try a looser tolerance.
+
+    """
+  with_tool(() => {
+    expect repair_within("1e-8", "order 2\n0 |\n1! | 1!\n| 0.5000003 0.5\n")
+      == CommandResult { stdout, stderr }
+  })
+}
+
+test "more places are suggested if they'd write the repair exactly" with scenarios {
+  stderr = """
+    No repair can be offered.
+    A repair of b[1], b[2] was found, but rounding it to 2 places loses the order.
+    Try more places or a tolerance, or leave out --places.
+
+    """
+  with_tool(() => {
+    expect repair_to(2, "order 2\n0 |\n4 | 4\n| ? ?\n") == CommandResult { exit_code: 1, stderr }
+  })
+}
+
+test "a shorter entry is padded before a comment, but not before a tab" with scenarios {
+  input = "order 3\n0\t|\n1/2\t| 1/2\n1\t| -1/22?\t2\n\t| 1/6\t2/3\t1/66?# Kutta\n"
+  stdout = "order 3\n0\t|\n1/2\t| 1/2\n1\t| -1\t2\n\t| 1/6\t2/3\t1/6  # Kutta\n"
+  stderr = """
+    line 4: a[3,1] was -1/22, and becomes -1
+    line 5: b[3] was 1/66, and becomes 1/6
+    Rechecked: every condition up to order 3 now holds.
+
+    """
+  with_tool(() => {
+    expect run_command("repair -", input: input) == CommandResult { stdout, stderr }
+  })
+}
