@@ -141,7 +141,7 @@ Repairing, where the last three also hold for each of several choices:
 - **An explicit table stays explicit,** unless a zero that you marked as suspect changes. And if every entry above the diagonal is zero, none of the unmarked ones there changes. A blank isn't a zero, so a table with a `?` on the diagonal doesn't count as explicit, and one with a `?` above it gets neither promise.
 - **A repair changes one unmarked entry at most.** It records each entry that it changes, once, and no other.
 
-The proofs rest on definitions, which are there to be read. src/theory.stet and src/trees.stet say what "has order p" and "meets order p" mean, src/notation.stet what a word means, src/layout.stet which word is which entry, and `is_sound` in src/repair.stet what a repair may do. They take the claims of Stet's own libraries as given, including its big integers.
+The proofs rest on definitions, which are there to be read. src/theory.stet and src/trees.stet say what "has order p" and "meets order p" mean, src/notation.stet what a word means, src/layout.stet which word is which entry, and src/soundness.stet what a repair may do. They take the claims of Stet's own libraries as given, including its big integers.
 
 ## What's checked on every run
 It's proved that neither of these checks can be skipped. What's said above of the printed table relies on the second.

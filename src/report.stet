@@ -1,4 +1,5 @@
 // Words the result of a check or a repair.
+import ./advice
 import ./audit { Audit, RoundedAudit }
 import ./conditions { Outcome, RowFailure, TreeError, TreeFailure, Verdict }
 import ./equations
@@ -165,7 +166,7 @@ pub fn describe_repair(source: Source, found: Repair, tolerance: Tolerance? = no
     lines.append(describe_unsettled(source, found))
   }
 
-  if found.may_be_rounding(source.recipe, tolerance) { lines.push(only_rounding) }
+  if advice.may_be_rounding(source.recipe, found, tolerance) { lines.push(only_rounding) }
   lines.join("\n")
 }
 
@@ -269,7 +270,7 @@ fn describe_rounding(source: Source, rounding: Rounding, tolerance: Tolerance?) 
   }
 
   text.add(warnings(source, kept + lost, tolerance))
-  more: Str = if rounding.could_use_more_places(tolerance) { "more places or " } else { "" }
+  more: Str = if advice.could_use_more_places(rounding, tolerance) { "more places or " } else { "" }
   looser = if tolerance is none { "a tolerance" } else { "a looser tolerance" }
   text.add("Try {more}{looser}, or leave out --places.")
   if kept.is_empty() { text } else { "{text}\n{choose_one}" }
@@ -295,7 +296,7 @@ fn list_choices(source: Source, repairs: [Repair], tolerance: Tolerance?) -> Tex
 
 fn warnings(source: Source, repairs: [Repair], tolerance: Tolerance?) -> Text {
   text = warn_of_unsettled(repairs)
-  may_be_rounding = repairs.any(found => found.may_be_rounding(source.recipe, tolerance))
+  may_be_rounding = repairs.any(found => advice.may_be_rounding(source.recipe, found, tolerance))
   if may_be_rounding { "{text}{only_rounding}\n" } else { text }
 }
 
