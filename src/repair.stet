@@ -1,6 +1,6 @@
 // Finds repairs. The solver proposes values, and a proposal only leaves this module once the
 // checker has passed the whole table.
-part attempt, search, soundness, proofs/repair
+part attempt, places, search, soundness, proofs/repair
 
 import big { Integer }
 import ./audit
@@ -11,6 +11,8 @@ import ./notation
 import ./recipe { Place, Recipe }
 import ./solver { Proposal }
 import ./tolerance { Tolerance }
+
+pub const max_places = 100  // the most that the user may choose
 
 pub data Repair {
   table: Recipe,
@@ -59,40 +61,31 @@ pub data Rounding {
   lost: List<Repair>,  // the others, with their numbers as they were solved
 }
 
-pub const max_places = 100
+// What the user asked for, which stays the same throughout a search.
+data Search { table: Recipe, tolerance: Tolerance? = none, chosen_places: Size? = none }
 
-// Finds a repair, and rounds its new numbers if the user chose their places. The rounding comes
-// last, or too few places would rule out the real mistake and put the blame on another entry.
-pub fn find(table: Recipe, tolerance: Tolerance? = none, places: Size? = none) -> Repair {
+// Finds a repair, and rounds its new numbers if the user chose their places.
+pub fn find(table: Recipe, tolerance: Tolerance? = none, chosen_places: Size? = none) -> Repair {
   claim if succeeds { is_sound(table, result, tolerance) }
   claim if fails NoRepair(reason) { has_sound_choices(table, reason, tolerance) }
 
-  chosen = places else return search(table, tolerance, none)
-  solved: List<Repair> = [search(table, tolerance, chosen)] catch :ambiguous(repairs) { repairs }
-  var kept = List<Repair>(), lost = List<Repair>()
-  for repair in solved {
-    invariant all_sound(table, kept, tolerance)
+  search = Search { table, tolerance, chosen_places }
+  places = chosen_places else return search.run()
 
-    if repair.rounded(table, tolerance, chosen) is some(rounded) {
-      if not kept.any(other => other.table == rounded.table) { kept.push(rounded) }
-    } else {
-      lost.push(repair)
-    }
-  }
-
-  if not lost.is_empty() {
-    fail NoRepair.too_few_places(Rounding { places: chosen, kept, lost })
-  }
-
-  only_repair(kept) else panic("a search finds a repair or fails")
+  // The rounding comes last, or too few places would rule out the real mistake and put the blame on
+  // another entry.
+  solved: List<Repair> = [search.run()] catch :ambiguous(repairs) { repairs }
+  search.round_all(solved, places)
 }
 
-// Returns none if the rounding loses an order.
-fn Repair.rounded(self, original: Recipe, tolerance: Tolerance?, places: Size) -> Repair? {
-  proved require is_sound(original, self, tolerance)
-  claim if result is some(repair) { is_sound(original, repair, tolerance) }
+// If several would do, we can't tell which entry was mistyped, so it fails.
+fn only_repair(repairs: [Repair]) -> Repair? {
+  claim if succeeds and result is some(repair) {
+    repairs.size == 1 and identical(repair, repairs[0])
+  }
 
-  values = Map.of(@changed, place => (place, @value(place).rounded(places)))
-  repair = try apply(original, @changed, Proposal { values, unsettled: @unsettled }, tolerance)
-  Repair { ..repair, chosen_places: places }
+  claim if fails NoRepair.ambiguous(choices) { identical(choices, repairs) }
+
+  if repairs.size > 1 { fail NoRepair.ambiguous(copy repairs) }
+  repairs.first()
 }

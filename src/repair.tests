@@ -330,7 +330,7 @@ fn recovers(original: Recipe, table: Recipe) -> Bool {
 
 // An unmarked entry may only change once the blank and suspect ones are known not to do.
 fn marks_could_explain(table: Recipe) -> Bool {
-  attempt(table, table.blanks() + table.marked(:suspect)) is not :impossible
+  Search { table }.attempt(table.blanks() + table.marked(:suspect)) is not :impossible
 }
 
 test "suspecting entries that are right doesn't hide a typo" (doubts: [Doubt; 9]) {

@@ -3,22 +3,22 @@ part of repair
 
 // Solves for the blank and suspect entries. If no values for them would do, it looks for one
 // mistyped entry among those that have no mark. With chosen places, the values stay as solved.
-fn search(table: Recipe, tolerance: Tolerance?, places: Size?) -> Repair {
-  claim if succeeds { is_sound(table, result, tolerance) }
-  claim if fails NoRepair(reason) { has_sound_choices(table, reason, tolerance) }
+fn Search.run(self) -> Repair {
+  claim if succeeds { is_sound(@table, result, @tolerance) }
+  claim if fails NoRepair(reason) { has_sound_choices(@table, reason, @tolerance) }
 
-  if table.orders.is_empty() { fail NoRepair.no_order_claimed }
-  if has_too_few_stages(table, tolerance) { fail NoRepair.too_few_stages }
-  if tolerance is some(given) { return search_within(table, given, places) }
+  if @table.orders.is_empty() { fail NoRepair.no_order_claimed }
+  if @has_too_few_stages() { fail NoRepair.too_few_stages }
+  if @tolerance is not none { return @run_within() }
 
-  match attempt(table, table.blanks() + table.marked(:suspect)) {
+  match @attempt(@table.blanks() + @table.marked(:suspect)) {
     :repaired(repair) => if repair.unsettled.is_empty() {
       repair
     } else {
-      with_fewer_suspects(table) else repair
+      @with_fewer_suspects() else repair
     }
-    :nonlinear(entries) => with_fewer_suspects(table) else fail impasse(table, entries, none, none)
-    :impossible | :unfinished => with_one_typo(table, none, none)
+    :nonlinear(entries) => @with_fewer_suspects() else fail @impasse(entries)
+    :impossible | :unfinished => @with_one_typo()
   }
 }
 
@@ -27,66 +27,57 @@ fn search(table: Recipe, tolerance: Tolerance?, places: Size?) -> Repair {
 // A very loose tolerance can get past it. With s stages, one of the sums of b c^k up to k = 2s is
 // off by at least the smallest eigenvalue of Hilbert's matrix of size s + 1, divided by s + 1,
 // and that's more than 1/40^s.
-fn has_too_few_stages(table: Recipe, tolerance: Tolerance?) -> Bool {
-  if table.orders.all(order => order <= 2 * table.stage_count) { return false }
-  given = tolerance else return true
-  least_error = Fraction.ratio(Integer.from_int(1), Integer.from_int(40).pow(table.stage_count))
+fn Search.has_too_few_stages(self) -> Bool {
+  if @table.orders.all(order => order <= 2 * @table.stage_count) { return false }
+  given = @tolerance else return true
+  least_error = Fraction.ratio(Integer.from_int(1), Integer.from_int(40).pow(@table.stage_count))
   given.bound.is_within(least_error)
 }
 
 // Solving for a rounded suspect changes its last digits even if it's right, so this starts with
 // none of them. What it learns from solving for them all is whether other repairs may exist.
-fn search_within(table: Recipe, tolerance: Tolerance, places: Size?) -> Repair {
-  claim if succeeds { is_sound(table, result, tolerance) }
-  claim if fails NoRepair(reason) { has_sound_choices(table, reason, tolerance) }
+fn Search.run_within(self) -> Repair {
+  claim if succeeds { is_sound(@table, result, @tolerance) }
+  claim if fails NoRepair(reason) { has_sound_choices(@table, reason, @tolerance) }
 
-  (blanks, suspects) = (table.blanks(), table.marked(:suspect))
-  with_none = attempt(table, blanks, tolerance, places)
+  (blanks, suspects) = (@table.blanks(), @table.marked(:suspect))
+  with_none = @attempt(blanks)
   if blanks.is_empty() and with_none is :repaired(unchanged) { return unchanged }
 
-  with_all = if suspects.is_empty() {
-    with_none
-  } else {
-    attempt(table, blanks + suspects, tolerance, places)
-  }
+  with_all = if suspects.is_empty() { with_none } else { @attempt(blanks + suspects) }
 
   doubtful: List<Place> = if with_all.unsettled().is_empty() { [] } else { suspects }
   if with_none is :repaired(repair) { return repair.leaving(doubtful) }
-  with_one_suspect(table, doubtful, tolerance, places) else match with_all {
-    :repaired(repair) => sparing_suspects(table, repair, tolerance, places)
-    :nonlinear(entries) => fail impasse(table, entries, tolerance, places)
-    :impossible | :unfinished => with_one_typo(table, tolerance, places)
+  @with_one_suspect(doubtful) else match with_all {
+    :repaired(repair) => @sparing_suspects(repair)
+    :nonlinear(entries) => fail @impasse(entries)
+    :impossible | :unfinished => @with_one_typo()
   }
 }
 
 // When there are more suspects than the conditions can settle, it's likely that most are right.
-fn with_fewer_suspects(table: Recipe) -> Repair? {
-  claim if succeeds and result is some(repair) { is_sound(table, repair, none) }
-  claim if fails NoRepair(reason) { has_sound_choices(table, reason, none) }
+fn Search.with_fewer_suspects(self) -> Repair? {
+  claim if succeeds and result is some(repair) { is_sound(@table, repair, @tolerance) }
+  claim if fails NoRepair(reason) { has_sound_choices(@table, reason, @tolerance) }
 
-  suspects = table.marked(:suspect)
-  if attempt(table, table.blanks()) is :repaired(repair) { return repair.leaving(suspects) }
-  with_one_suspect(table, suspects, none, none)
+  suspects = @table.marked(:suspect)
+  if @attempt(@table.blanks()) is :repaired(repair) { return repair.leaving(suspects) }
+  @with_one_suspect(suspects)
 }
 
 // The repair warns that the doubtful entries weren't solved for.
-fn with_one_suspect(
-  table: Recipe,
-  doubtful: [Place],
-  tolerance: Tolerance?,
-  places: Size?,
-) -> Repair? {
-  claim if succeeds and result is some(repair) { is_sound(table, repair, tolerance) }
-  claim if fails NoRepair(reason) { has_sound_choices(table, reason, tolerance) }
+fn Search.with_one_suspect(self, doubtful: [Place]) -> Repair? {
+  claim if succeeds and result is some(repair) { is_sound(@table, repair, @tolerance) }
+  claim if fails NoRepair(reason) { has_sound_choices(@table, reason, @tolerance) }
 
-  blanks = table.blanks()
-  suspects = table.marked(:suspect)
-  is_near = not suspects.is_empty() and is_near_miss(table, blanks, tolerance)
+  blanks = @table.blanks()
+  suspects = @table.marked(:suspect)
+  is_near = not suspects.is_empty() and @is_near_miss(blanks)
   var repairs = List<Repair>()
   for suspect in suspects {
-    invariant all_sound(table, repairs, tolerance)
+    invariant all_sound(@table, repairs, @tolerance)
 
-    :repaired(repair) = attempt(table, blanks, tolerance, places, suspect, is_near) else continue
+    :repaired(repair) = @attempt(blanks, suspect, is_near) else continue
     if not repairs.any(other => other.table == repair.table) { repairs.push(repair) }
   }
 
@@ -94,44 +85,43 @@ fn with_one_suspect(
 }
 
 // The last resort, which changes one unmarked entry.
-fn with_one_typo(table: Recipe, tolerance: Tolerance?, places: Size?) -> Repair {
-  claim if succeeds { is_sound(table, result, tolerance) }
-  claim if fails NoRepair(reason) { has_sound_choices(table, reason, tolerance) }
+fn Search.with_one_typo(self) -> Repair {
+  claim if succeeds { is_sound(@table, result, @tolerance) }
+  claim if fails NoRepair(reason) { has_sound_choices(@table, reason, @tolerance) }
 
-  (repairs, undecided) = try_typos(table, tolerance, places)
+  (repairs, undecided) = @try_typos()
   only_repair(repairs.map(repair => repair.leaving(undecided)))
     else fail if undecided.is_empty() { NoRepair.impossible } else { NoRepair.undecided(undecided) }
 }
 
 // The blank and suspect entries might still do, so no unmarked one may change. But one may have to.
-fn impasse(table: Recipe, unsolved: [Place], tolerance: Tolerance?, places: Size?) -> NoRepair {
+fn Search.impasse(self, unsolved: [Place]) -> NoRepair {
   claim result is :nonlinear(_)
 
-  changed = try_typos(table, tolerance, places).0.flat_map(repair => repair.changed)
-  typos = possible_typos(table).filter(place => changed.has(place))
+  changed = @try_typos().0.flat_map(repair => repair.changed)
+  typos = possible_typos(@table).filter(place => changed.has(place))
   :nonlinear(Impasse { unsolved: copy unsolved, typos })
 }
 
 // Tries each possible typo in turn as one more unknown. Returns the repairs that this gives, and
 // the entries that couldn't be solved for.
-fn try_typos(table: Recipe, tolerance: Tolerance?, places: Size?) -> (List<Repair>, List<Place>) {
-  claim all_sound(table, result.0, tolerance)
+fn Search.try_typos(self) -> (List<Repair>, List<Place>) {
+  claim all_sound(@table, result.0, @tolerance)
 
-  (blanks, suspects) = (table.blanks(), table.marked(:suspect))
+  (blanks, suspects) = (@table.blanks(), @table.marked(:suspect))
   marked = blanks + suspects
-  is_near = is_near_miss(table, marked, tolerance)
-    or (not suspects.is_empty() and is_near_miss(table, blanks, tolerance))
+  is_near = @is_near_miss(marked) or (not suspects.is_empty() and @is_near_miss(blanks))
   var repairs = List<Repair>(), undecided = List<Place>()
-  for typo in possible_typos(table) {
-    invariant all_sound(table, repairs, tolerance)
+  for typo in possible_typos(@table) {
+    invariant all_sound(@table, repairs, @tolerance)
 
-    with_all = attempt(table, marked, tolerance, places, typo, is_near)
+    with_all = @attempt(marked, typo, is_near)
 
     // The suspects may all be right. Without them the conditions may be linear, and rounded ones
     // keep their last digits.
     if not suspects.is_empty()
-        and (with_all is :nonlinear(_) or tolerance is not none)
-        and attempt(table, blanks, tolerance, places, typo, is_near) is :repaired(repair) {
+        and (with_all is :nonlinear(_) or @tolerance is not none)
+        and @attempt(blanks, typo, is_near) is :repaired(repair) {
       repairs.push(
         repair.leaving(if with_all is :nonlinear(_) { suspects } else { with_all.unsettled() })
       )
@@ -139,7 +129,7 @@ fn try_typos(table: Recipe, tolerance: Tolerance?, places: Size?) -> (List<Repai
     }
 
     match with_all {
-      :repaired(repair) => repairs.push(sparing_suspects(table, repair, tolerance, places, typo))
+      :repaired(repair) => repairs.push(@sparing_suspects(repair, typo))
       :impossible => {}
       :nonlinear(_) | :unfinished => undecided.push(typo)  // It could still be the mistake.
     }
@@ -150,31 +140,25 @@ fn try_typos(table: Recipe, tolerance: Tolerance?, places: Size?) -> (List<Repai
 
 // Whether a mistake could be too slight to tell from rounding until it's been fitted. With nothing
 // else to solve for, there's no fit.
-fn is_near_miss(table: Recipe, marked: [Place], tolerance: Tolerance?) -> Bool {
-  tolerance is some(given) and not marked.is_empty() and solver.is_near_miss(table, marked, given)
+fn Search.is_near_miss(self, marked: [Place]) -> Bool {
+  @tolerance is some(given) and not marked.is_empty() and solver.is_near_miss(@table, marked, given)
 }
 
 // A repair that isn't exact moves every suspect a little. This looks for one that changes just
 // those that moved furthest.
-fn sparing_suspects(
-  table: Recipe,
-  take repair: Repair,
-  tolerance: Tolerance?,
-  places: Size?,
-  typo: Place? = none,
-) -> Repair {
-  proved require is_sound(table, repair, tolerance)
-  proved require if typo is some(place) { not is_trusted(table, place) }
-  claim is_sound(table, result, tolerance)
+fn Search.sparing_suspects(self, take repair: Repair, typo: Place? = none) -> Repair {
+  proved require is_sound(@table, repair, @tolerance)
+  proved require if typo is some(place) { not is_trusted(@table, place) }
+  claim is_sound(@table, result, @tolerance)
 
   if repair.only_within is none { return repair }
 
-  var moved = table.marked(:suspect).filter(place => repair.changed.has(place))
-  moved.sort_with((x, y) => not repair.distance(table, x).is_within(repair.distance(table, y)))
-  marked = table.blanks() + table.marked(:suspect)
+  var moved = @table.marked(:suspect).filter(place => repair.changed.has(place))
+  moved.sort_with((x, y) => not repair.distance(@table, x).is_within(repair.distance(@table, y)))
+  marked = @table.blanks() + @table.marked(:suspect)
   for count in 1..moved.size {
-    fewer = marked.filter(place => table.value(place) is none or moved[..count].has(place))
-    if attempt(table, fewer, tolerance, places, typo, may_be_slight: true) is :repaired(smaller) {
+    fewer = marked.filter(place => @table.value(place) is none or moved[..count].has(place))
+    if @attempt(fewer, typo, may_be_slight: true) is :repaired(smaller) {
       return smaller.leaving(repair.unsettled)
     }
   }
@@ -191,16 +175,4 @@ fn possible_typos(table: Recipe) -> List<Place> {
 
   shape_zeros = table.shape_zeros()
   table.marked(:unmarked).filter(place => not shape_zeros.has(place))
-}
-
-// If several would do, we can't tell which entry was mistyped, so it fails.
-fn only_repair(repairs: [Repair]) -> Repair? {
-  claim if succeeds and result is some(repair) {
-    repairs.size == 1 and identical(repair, repairs[0])
-  }
-
-  claim if fails NoRepair.ambiguous(choices) { identical(choices, repairs) }
-
-  if repairs.size > 1 { fail NoRepair.ambiguous(copy repairs) }
-  repairs.first()
 }
