@@ -1,25 +1,32 @@
 // Chooses which entries to solve for, and which repair to prefer.
 part of repair
 
-// Solves for the blank and suspect entries. If no values for them would do, it looks for one
-// mistyped entry among those that have no mark. With chosen places, the values stay as solved.
+// Fills the blanks, and prefers to change no suspect entry, then one, then several, and last an
+// unmarked entry. With chosen places, the values stay as they were solved.
 fn Search.run(self) -> Repair {
   claim if succeeds { is_sound(@table, result, @tolerance) }
   claim if fails NoRepair(reason) { has_sound_choices(@table, reason, @tolerance) }
 
   if @table.orders.is_empty() { fail NoRepair.no_order_claimed }
   if @has_too_few_stages() { fail NoRepair.too_few_stages }
-  if @tolerance is not none { return @run_within() }
 
-  match @attempt(@table.blanks() + @table.marked(:suspect)) {
-    :repaired(repair) => if repair.unsettled.is_empty() {
-      repair
-    } else {
-      @with_fewer_suspects() else repair
-    }
-    :nonlinear(entries) => @with_fewer_suspects() else fail @impasse(entries)
-    :impossible | :unfinished => @with_one_typo()
-  }
+  (blanks, suspects) = (@table.blanks(), @table.marked(:suspect))
+  if suspects.is_empty() { return @conclude(@attempt(blanks)) }
+
+  // Only an exact table has this shortcut. Its suspects come out as written if they're right, so
+  // unless some are left unsettled, solving for all of them decides it. A rounded suspect would
+  // change its last digits even if it's right.
+  shortcut: Attempt? = if @tolerance is none { @attempt(blanks + suspects) } else { none }
+  if shortcut is some(decided) and decided.unsettled().is_empty() { return @conclude(decided) }
+
+  with_none = @attempt(blanks)
+  if blanks.is_empty() and with_none is :repaired(unchanged) { return unchanged }
+
+  // Even if fewer suspects will do, solving for them all shows whether other repairs may exist.
+  with_all = shortcut else @attempt(blanks + suspects)
+  doubtful: List<Place> = if with_all.unsettled().is_empty() { [] } else { suspects }
+  if with_none is :repaired(repair) { return repair.leaving(doubtful) }
+  @with_one_suspect(doubtful) else @conclude(with_all)
 }
 
 // This is Butcher's bound. Without it, a mistyped order could have us list trees for ever.
@@ -34,47 +41,15 @@ fn Search.has_too_few_stages(self) -> Bool {
   given.bound.is_within(least_error)
 }
 
-// Solving for a rounded suspect changes its last digits even if it's right, so this starts with
-// none of them. What it learns from solving for them all is whether other repairs may exist.
-fn Search.run_within(self) -> Repair {
-  claim if succeeds { is_sound(@table, result, @tolerance) }
-  claim if fails NoRepair(reason) { has_sound_choices(@table, reason, @tolerance) }
-
-  (blanks, suspects) = (@table.blanks(), @table.marked(:suspect))
-  with_none = @attempt(blanks)
-  if blanks.is_empty() and with_none is :repaired(unchanged) { return unchanged }
-
-  with_all = if suspects.is_empty() { with_none } else { @attempt(blanks + suspects) }
-
-  doubtful: List<Place> = if with_all.unsettled().is_empty() { [] } else { suspects }
-  if with_none is :repaired(repair) { return repair.leaving(doubtful) }
-  @with_one_suspect(doubtful) else match with_all {
-    :repaired(repair) => @sparing_suspects(repair)
-    :nonlinear(entries) => fail @impasse(entries)
-    :impossible | :unfinished => @with_one_typo()
-  }
-}
-
-// When there are more suspects than the conditions can settle, it's likely that most are right.
-fn Search.with_fewer_suspects(self) -> Repair? {
-  claim if succeeds and result is some(repair) { is_sound(@table, repair, @tolerance) }
-  claim if fails NoRepair(reason) { has_sound_choices(@table, reason, @tolerance) }
-
-  suspects = @table.marked(:suspect)
-  if @attempt(@table.blanks()) is :repaired(repair) { return repair.leaving(suspects) }
-  @with_one_suspect(suspects)
-}
-
 // The repair warns that the doubtful entries weren't solved for.
 fn Search.with_one_suspect(self, doubtful: [Place]) -> Repair? {
   claim if succeeds and result is some(repair) { is_sound(@table, repair, @tolerance) }
   claim if fails NoRepair(reason) { has_sound_choices(@table, reason, @tolerance) }
 
   blanks = @table.blanks()
-  suspects = @table.marked(:suspect)
-  is_near = not suspects.is_empty() and @is_near_miss(blanks)
+  is_near = @is_near_miss(blanks)
   var repairs = List<Repair>()
-  for suspect in suspects {
+  for suspect in @table.marked(:suspect) {
     invariant all_sound(@table, repairs, @tolerance)
 
     :repaired(repair) = @attempt(blanks, suspect, is_near) else continue
@@ -82,6 +57,42 @@ fn Search.with_one_suspect(self, doubtful: [Place]) -> Repair? {
   }
 
   only_repair(repairs.map(repair => repair.leaving(doubtful)))
+}
+
+// Takes the repair that came of solving for every blank and suspect entry. If none did, this turns
+// to the unmarked ones.
+fn Search.conclude(self, with_all: Attempt) -> Repair {
+  proved require if with_all is :repaired(repair) { is_sound(@table, repair, @tolerance) }
+  claim if succeeds { is_sound(@table, result, @tolerance) }
+  claim if fails NoRepair(reason) { has_sound_choices(@table, reason, @tolerance) }
+
+  match with_all {
+    :repaired(repair) => @sparing_suspects(repair)
+    :nonlinear(entries) => fail @impasse(entries)
+    :impossible | :unfinished => @with_one_typo()
+  }
+}
+
+// A repair that isn't exact moves every suspect a little. This looks for one that changes just
+// those that moved furthest.
+fn Search.sparing_suspects(self, take repair: Repair, typo: Place? = none) -> Repair {
+  proved require is_sound(@table, repair, @tolerance)
+  proved require if typo is some(place) { not is_trusted(@table, place) }
+  claim is_sound(@table, result, @tolerance)
+
+  if repair.only_within is none { return repair }
+
+  var moved = @table.marked(:suspect).filter(place => repair.changed.has(place))
+  moved.sort_with((x, y) => not repair.distance(@table, x).is_within(repair.distance(@table, y)))
+  marked = @table.blanks() + @table.marked(:suspect)
+  for count in 1..moved.size {
+    fewer = marked.filter(place => @table.value(place) is none or moved[..count].has(place))
+    if @attempt(fewer, typo, may_be_slight: true) is :repaired(smaller) {
+      return smaller.leaving(repair.unsettled)
+    }
+  }
+
+  repair
 }
 
 // The last resort, which changes one unmarked entry.
@@ -138,34 +149,6 @@ fn Search.try_typos(self) -> (List<Repair>, List<Place>) {
   (repairs, undecided)
 }
 
-// Whether a mistake could be too slight to tell from rounding until it's been fitted. With nothing
-// else to solve for, there's no fit.
-fn Search.is_near_miss(self, marked: [Place]) -> Bool {
-  @tolerance is some(given) and not marked.is_empty() and solver.is_near_miss(@table, marked, given)
-}
-
-// A repair that isn't exact moves every suspect a little. This looks for one that changes just
-// those that moved furthest.
-fn Search.sparing_suspects(self, take repair: Repair, typo: Place? = none) -> Repair {
-  proved require is_sound(@table, repair, @tolerance)
-  proved require if typo is some(place) { not is_trusted(@table, place) }
-  claim is_sound(@table, result, @tolerance)
-
-  if repair.only_within is none { return repair }
-
-  var moved = @table.marked(:suspect).filter(place => repair.changed.has(place))
-  moved.sort_with((x, y) => not repair.distance(@table, x).is_within(repair.distance(@table, y)))
-  marked = @table.blanks() + @table.marked(:suspect)
-  for count in 1..moved.size {
-    fewer = marked.filter(place => @table.value(place) is none or moved[..count].has(place))
-    if @attempt(fewer, typo, may_be_slight: true) is :repaired(smaller) {
-      return smaller.leaving(repair.unsettled)
-    }
-  }
-
-  repair
-}
-
 // Code that steps an explicit or diagonally implicit method never reads the zeros that make it so,
 // and a repair that changed one would be of no use to it.
 fn possible_typos(table: Recipe) -> List<Place> {
@@ -175,4 +158,10 @@ fn possible_typos(table: Recipe) -> List<Place> {
 
   shape_zeros = table.shape_zeros()
   table.marked(:unmarked).filter(place => not shape_zeros.has(place))
+}
+
+// Whether a mistake could be too slight to tell from rounding until it's been fitted. With nothing
+// else to solve for, there's no fit.
+fn Search.is_near_miss(self, marked: [Place]) -> Bool {
+  @tolerance is some(given) and not marked.is_empty() and solver.is_near_miss(@table, marked, given)
 }
