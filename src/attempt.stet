@@ -1,56 +1,66 @@
 // One try at a repair: the solver proposes values for some entries, and they're rechecked.
 part of repair
 
-type Attempt = repaired(Repair) | impossible | nonlinear(List<Place>) | unfinished
+type Attempt =
+  | repaired(Repair)
+  | dead_end(DeadEnd)
+  | nonlinear(List<Place>)  // other values for these entries might do
+  | unfinished              // a fit ran out of steps
 
 fn Attempt.unsettled(self) -> List<Place> {
   match self {
     :repaired(repair) => repair.unsettled
-    :impossible | :unfinished => []
-    :nonlinear(places) => places
+    :dead_end(_) | :unfinished => []
+    :nonlinear(entries) => entries
   }
 }
 
-// Tries to restore the claimed orders by changing only the marked entries and the mistake. It's
-// impossible too if the mistake turns out to be right, so first try without one. To save time, one
-// that's within the tolerance counts as right, unless it may be slight.
-fn Search.attempt(
-  self,
-  marked: [Place],
-  mistake: Place? = none,
-  may_be_slight: Bool = false,
-) -> Attempt {
+// An entry that's tried as the mistake. The attempt fails if it turns out to be right, so first try
+// without one.
+data Guess { entry: Place, size: MistakeSize }
+
+// How far off a guess is taken to be, which decides when it counts as right.
+type MistakeSize =
+  // It's right as soon as the solver settles it as written, or within the tolerance of that. Giving
+  // up so early saves most of the time.
+  | plain
+  // Moving it by less than the tolerance could be the repair. So it's solved for to the end, and is
+  // only right if the repair leaves it as it was.
+  | slight
+
+// Tries to restore the claimed orders by changing only the marked entries and the guess.
+fn Search.attempt(self, marked: [Place], guess: Guess? = none) -> Attempt {
   proved require every place in marked { is_blank_or_suspect(@table, place) }
-  proved require if mistake is some(place) { not is_trusted(@table, place) }
+  proved require if guess is some(tried) { not is_trusted(@table, tried.entry) }
   claim if result is :repaired(repair) { is_sound(@table, repair, @tolerance) }
 
-  unknowns = if mistake is some(place) { marked + [place] } else { copy marked }
-  has_to_move = if may_be_slight { none } else { mistake }
-  proposed = match @tolerance {
-    none => solver.propose(@table, unknowns, has_to_move)
-    some(given) => solver.propose_within(@table, unknowns, has_to_move, given, @chosen_places)
-  }
-
-  proposal = proposed else return :impossible
-  if @apply(unknowns, proposal) is some(repair) {
-    if may_be_slight and mistake is some(place) and not repair.changed.has(place) {
-      return :impossible
-    }
-
-    // An entry that changes alone is settled by its row's sum.
-    if @tolerance is some(given) and unknowns.size > 1 {
-      loose = solver.loose_entries(@table, proposal, given)
-      return :repaired(Repair { ..repair, unsettled: repair.unsettled + loose })
-    }
-
-    return :repaired(repair)
-  }
-
-  match proposal.shortfall {
-    :forced => :impossible
+  unknowns = if guess is some(tried) { marked + [tried.entry] } else { copy marked }
+  proposal = @propose(unknowns, guess) catch reason { return :dead_end(reason) }
+  repair = @apply(unknowns, proposal) else return match proposal.shortfall {
+    :forced => :dead_end(if @tolerance is none { :no_values } else { :none_found })
     :nonlinear => :nonlinear(proposal.unsettled)
     :unfinished => :unfinished
   }
+
+  if guess is some(Guess { entry, size: :slight }) and not repair.changed.has(entry) {
+    return :dead_end(:guess_is_right)
+  }
+
+  :repaired(Repair { ..repair, unsettled: repair.unsettled + @loose_entries(unknowns, proposal) })
+}
+
+fn Search.propose(self, unknowns: [Place], guess: Guess?) -> Proposal {
+  mistake: Place? = if guess is some(Guess { entry, size: :plain }) { entry } else { none }
+  match @tolerance {
+    none => solver.propose(@table, unknowns, mistake)
+    some(given) => solver.propose_within(@table, unknowns, mistake, given, @chosen_places)
+  }
+}
+
+// Only a tolerance leaves an entry loose, and one that changes alone is settled by its row's sum.
+fn Search.loose_entries(self, unknowns: [Place], proposal: Proposal) -> List<Place> {
+  given = @tolerance else return []
+  if unknowns.size > 1 { solver.loose_entries(@table, proposal, given) } else { [] }
 }
 
 // Puts the values in the table and rechecks it. Returns none if they don't restore its orders.

@@ -17,29 +17,40 @@ type Fitter {
 
 data Fit { proposal: Proposal, is_met: Bool }
 
+fn Fit.may_be_met(self) -> Bool { @is_met or @proposal.shortfall == :unfinished }
+
 // Whether the unknowns can bring the table so near its orders that one more entry might do the
 // rest by moving as little as the tolerance. That changes an error by the tolerance times a slope,
 // and a million leaves room for the slopes of a table whose entries run into thousands.
 pub fn is_near_miss(table: Recipe, unknowns: [Place], tolerance: Tolerance) -> Bool {
   bound = tolerance.bound.mul(Fraction.whole(1_000_000))
-  if unknowns is [place] and propose_alone(table, place, bound) is none { return false }
-  fit = best_fit(Solver.new(table, unknowns), tolerance, tolerance.places(), bound)
-    else return false
-  fit.is_met or fit.proposal.shortfall == :unfinished
+  if unknowns is [entry] {
+    _ = propose_alone(table, entry, bound) catch _ { return false }
+  }
+
+  fit = best_fit(Solver.new(table, unknowns), tolerance, tolerance.places(), bound) catch _ {
+    return false
+  }
+
+  fit.may_be_met()
 }
 
 // A coefficient that should be zero comes out as magnified rounding, and dividing by it would
 // settle an unknown at random. So small ones are ignored, unless the bound can't be met without
 // them.
-fn best_fit(solver: Solver, tolerance: Tolerance, places: Size, bound: Fraction) -> Fit? {
-  first = Fitter.new(solver, tolerance, places, bound, likely_noise(tolerance.bound)).fit()
-  if first?.is_met == true { return first }
-  second = Fitter.new(solver, tolerance, places, bound, tolerance.bound).fit()
-  if second is some(fit) and (fit.is_met or fit.proposal.shortfall == :unfinished) {
-    second
-  } else {
-    first
+fn best_fit(solver: Solver, tolerance: Tolerance, places: Size, bound: Fraction) -> Fit {
+  noise = likely_noise(tolerance.bound)
+  first = Fitter.new(solver, tolerance, places, bound, noise).fit() catch reason {
+    return second_fit(solver, tolerance, places, bound) else fail reason
   }
+
+  if first.is_met { first } else { second_fit(solver, tolerance, places, bound) else first }
+}
+
+// Uses the small coefficients too. Returns none if that doesn't help.
+fn second_fit(solver: Solver, tolerance: Tolerance, places: Size, bound: Fraction) -> Fit? {
+  fit = Fitter.new(solver, tolerance, places, bound, tolerance.bound).fit() catch _ { return none }
+  if fit.may_be_met() { fit } else { none }
 }
 
 // In trials on published tables, elimination magnified the rounding up to a thousand times, and
@@ -69,9 +80,9 @@ fn Fitter.new(
   Fitter { solver, bound, precision, scale }
 }
 
-// Returns none if the linear conditions disagree by more than rounding, or the mistake is right.
-fn Fitter.fit(take self) -> Fit? {
-  proposal = @guess() catch Contradiction(_) { return none }
+// Fails if the linear conditions disagree by more than rounding, or the mistake is right.
+fn Fitter.fit(take self) -> Fit {
+  proposal = @guess()
   @refine(proposal)
 }
 
@@ -105,7 +116,9 @@ fn Fitter.impose_linear(edit self, pending: [Condition]) -> List<Condition> {
   }
 
   @eliminate(edit equations)
-  if @solver.mistake is some(place) and @is_settled_as_written(place) { fail Contradiction {} }
+  if @solver.mistake is some(place) and @is_settled_as_written(place) {
+    fail DeadEnd.guess_is_right
+  }
 
   // The equations that are left over only have to agree with those that were used.
   errors = equations.map((condition, equation) => (condition, @solver.evaluate(equation)))
@@ -185,7 +198,7 @@ fn Fitter.refine(edit self, take proposal: Proposal) -> Fit {
   for _ in 0..max_steps {
     condition = @worst(@errors(proposal)) else return Fit { proposal, is_met: true }
     @fitted.push(condition)
-    @improve(edit proposal) catch Contradiction(_) { return Fit { proposal, is_met: false } }
+    @improve(edit proposal) catch DeadEnd(_) { return Fit { proposal, is_met: false } }
   }
 
   if proposal.shortfall == :forced { proposal.shortfall = :unfinished }
@@ -224,7 +237,7 @@ fn Fitter.improve(self, edit proposal: Proposal) {
     excess = excess.add(error.mul(error)).sub(@bound.mul(@bound))
   }
 
-  if excess.numerator.sign() > 0 { fail Contradiction {} }
+  if excess.numerator.sign() > 0 { fail DeadEnd.none_found }
 
   for place, change in changes { proposal.values[place] = proposal.values[place].add(change) }
 }

@@ -9,7 +9,7 @@ import ./fraction { Fraction }
 import ./layout
 import ./notation
 import ./recipe { Place, Recipe }
-import ./solver { Proposal }
+import ./solver { DeadEnd, Proposal }
 import ./tolerance { Tolerance }
 
 pub const max_places = 100  // the most that the user may choose
@@ -44,7 +44,7 @@ fn Repair.leaving(self, places: [Place]) -> Repair {
 pub type NoRepair =
   | no_order_claimed
   | too_few_stages
-  | impossible  // no values were found for the blank and suspect entries, even with one typo
+  | not_found  // no values were found for the blank and suspect entries, even with one typo
   | undecided(List<Place>)  // none would do without a typo, and these couldn't be tried as one
   | ambiguous(List<Repair>)  // each of these would do
   | nonlinear(Impasse)  // some entries couldn't be solved for

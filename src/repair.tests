@@ -56,7 +56,7 @@ test "where there's a choice, a suspect entry keeps its value and a blank gives 
 }
 
 test "values that meet the first conditions but not the rest are refused" {
-  expect find(read("order 3\n0! |\n1! | 1!\n| ? ?")) fails NoRepair.impossible
+  expect find(read("order 3\n0! |\n1! | 1!\n| ? ?")) fails NoRepair.not_found
 }
 
 test "entries that only appear in products aren't guessed at" {
@@ -85,7 +85,7 @@ test "one mistyped entry is found with no marks at all" {
 
 test "a mistyped entry that's trusted stays, so there's no repair" {
   original = read(each(rk4, dormand_prince))
-  expect find(mistyped(original, each(original.entries.keys()), :trusted)) fails NoRepair.impossible
+  expect find(mistyped(original, each(original.entries.keys()), :trusted)) fails NoRepair.not_found
 }
 
 // Stages 1 and 3 of this table have the same time, so order 3 can't tell their columns apart.
@@ -97,7 +97,7 @@ test "where two entries can make up for each other, both repairs are offered" {
   twins = if pair.has(place) { pair } else { other_pair }
   if not twins.has(place) {
     expect find(mistyped(original, place, :unmarked)).table == original
-    expect find(mistyped(original, place, :trusted)) fails NoRepair.impossible
+    expect find(mistyped(original, place, :trusted)) fails NoRepair.not_found
     return
   }
 
@@ -113,8 +113,8 @@ test "a mistyped entry is found beside a blank" {
 }
 
 test "a zero on an explicit table's diagonal is filled in only if it's suspect" {
-  expect find(read("order 2\n1/2 |\n| 1")) fails NoRepair.impossible
-  expect find(read("order 2\n1/2 | 0\n| 1")) fails NoRepair.impossible
+  expect find(read("order 2\n1/2 |\n| 1")) fails NoRepair.not_found
+  expect find(read("order 2\n1/2 | 0\n| 1")) fails NoRepair.not_found
   expect changes("order 2\n1/2 | 0?\n| 1") == "a[1,1]=1/2"
 }
 
@@ -265,7 +265,7 @@ test "repairs of a damaged table are fair, and keep to the marks if those explai
 
 test "a typo in each row of weights is one too many, unless one of them is marked" {
   table = mistyped(read(dormand_prince), :b(0, 2), :unmarked)
-  expect find(mistyped(table, :b(1, 3), :unmarked)) fails NoRepair.impossible
+  expect find(mistyped(table, :b(1, 3), :unmarked)) fails NoRepair.not_found
   expect find(mistyped(table, :b(1, 3), :suspect)).changed == [:b(1, 3), :b(0, 2)]
 }
 
@@ -304,7 +304,7 @@ fn expect_never_ruled_out(table: Recipe, tolerance: Tolerance? = none) {
       expect repairs.any(repair => repair.changed.has(typo) or repair.unsettled.has(typo))
     }
 
-    _ = find(typed, tolerance) catch reason { expect reason is not :impossible }
+    _ = find(typed, tolerance) catch reason { expect reason is not :not_found }
   }
 }
 
@@ -330,7 +330,7 @@ fn recovers(original: Recipe, table: Recipe) -> Bool {
 
 // An unmarked entry may only change once the blank and suspect ones are known not to do.
 fn marks_could_explain(table: Recipe) -> Bool {
-  Search { table }.attempt(table.blanks() + table.marked(:suspect)) is not :impossible
+  Search { table }.attempt(table.blanks() + table.marked(:suspect)) is not :dead_end(_)
 }
 
 test "suspecting entries that are right doesn't hide a typo" (doubts: [Doubt; 9]) {
@@ -414,7 +414,7 @@ test "a blank isn't a zero, so the zeros beside it are ordinary entries" {
 }
 
 test "a suspect zero is still a zero, so the others count as trusted" {
-  expect find(read("order 2\n0 | 0? 0?\n1 | 1/2! 0\n| 1/2! 1/2!")) fails NoRepair.impossible
+  expect find(read("order 2\n0 | 0? 0?\n1 | 1/2! 0\n| 1/2! 1/2!")) fails NoRepair.not_found
 }
 
 test "a zero of the shape that was mistyped as a number is found" {
@@ -450,13 +450,13 @@ test "one wrong entry of a rounded table is found, unless it's trusted" {
   expect repair.changed == [place]
     and repair.unsettled.is_empty()
     and is_close(repair.table, original)
-  expect find(mistyped(original, place, :trusted), within("1e-8")) fails NoRepair.impossible
+  expect find(mistyped(original, place, :trusted), within("1e-8")) fails NoRepair.not_found
 }
 
 test "a value that would do until it's rounded isn't offered" {
   // The weight 2/3 is just the tolerance off at order 2, and it's rounded up.
   table = read("order 2\n0! |\n0.765! | 0.765!\n| 1/3! ?")
-  expect find(table, within("0.01")) fails NoRepair.impossible
+  expect find(table, within("0.01")) fails NoRepair.not_found
   expect find(table, within("0.0101")).table.value(:b(0, 1)) == Fraction.parse("0.666666666667")
 }
 
@@ -510,7 +510,7 @@ test "the rounding is shared out if no condition can take it all" {
   // Weights that sum to 1 leave an error of 1.2e-8 at order 2.
   table = read("order 2\n0.500000012! | 0.500000012!\n0.500000012! | 0.500000012!\n| ? ?")
   expect find(table, within("1e-8")).unsettled == [:b(0, 1)]
-  expect find(table, within("7e-9")) fails NoRepair.impossible
+  expect find(table, within("7e-9")) fails NoRepair.not_found
 }
 
 test "a small coefficient isn't taken for rounding if the orders need it" {
@@ -571,7 +571,7 @@ test "the entry that was really mistyped in a rounded table is never ruled out" 
 
 test "a rounded table that's explicit stays so" {
   table = read("order 2\n0 | 0 0\n1 | 0.5! 0\n| 0.5 0.500000001")
-  expect find(table, within("1e-8")) fails NoRepair.impossible
+  expect find(table, within("1e-8")) fails NoRepair.not_found
 }
 
 test "a fit's own rounding doesn't show in the last digit" {
@@ -913,4 +913,16 @@ test "an entry isn't settled if it could move by a tenth within the tolerance" {
   (time, is_loose) = each(("9e-6", true), ("11e-6", false))
   table = read("order 2\n0! |\n{time}! | {time}!\n| ? ?")
   expect find(table, within("1e-6")).unsettled.is_empty() != is_loose
+}
+
+test "an attempt that fails says whether there are no values, none was found or the guess is right" {
+  table = read("order 2\n0 |\n1 | 1\n| 1/2 1/3")
+  tolerance = each(none, some(within("1e-8")))
+  reason: DeadEnd = if tolerance is none { :no_values } else { :none_found }
+  expect Search { table, tolerance }.attempt([], Guess { entry: :b(0, 0), size: :plain })
+    == :dead_end(reason)
+
+  search = Search { table: read("order 2\n0 |\n1 | 1\n| 1/2 ?"), tolerance }
+  guess = Guess { entry: :b(0, 0), size: each(MistakeSize.plain, MistakeSize.slight) }
+  expect search.attempt([:b(0, 1)], guess) == :dead_end(:guess_is_right)
 }

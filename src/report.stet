@@ -207,7 +207,7 @@ pub fn describe_no_repair(source: Source, reason: NoRepair, tolerance: Tolerance
   match reason {
     :no_order_claimed => `No order to restore. Add a line such as "order 4" to the table.`
     :too_few_stages => "No repair: a method's order can't be more than twice its number of stages."
-    :impossible => "{describe_dead_end(source, tolerance)}\n{mark_more}{or_loosen}"
+    :not_found => "{describe_dead_end(source, tolerance)}\n{mark_more}{or_loosen}"
     :undecided(places) => "{no_marked_values(tolerance)}\n"
       + "One of these may be mistyped, but no linear condition settles it: {names(places)}\n"
       + "Fill in some blanks, or remove some marks, and try again.{or_loosen}"

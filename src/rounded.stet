@@ -10,7 +10,7 @@ pub fn propose_within(
   mistake: Place?,
   tolerance: Tolerance,
   chosen_places: Size? = none,
-) -> Proposal? {
+) -> Proposal {
   places = match chosen_places {
     none => tolerance.places()
     some(chosen) => max(tolerance.places(), chosen) + 10
@@ -18,19 +18,11 @@ pub fn propose_within(
 
   var proposal = match unknowns {
     [] => return Proposal { values: Map(), unsettled: [] }
-    [place] => try propose_alone(table, place, tolerance.bound)
+    [place] => propose_alone(table, place, tolerance.bound)
     else => {
-      if has_wrong_row(table, unknowns, tolerance.bound) { return none }
-      if propose(table, unknowns, mistake) is some(exact) and is_exact(table, exact.values) {
-        return exact
-      }
-
-      (try best_fit(
-        Solver.new(table, unknowns, mistake),
-        tolerance,
-        places,
-        tolerance.bound,
-      )).proposal
+      if has_wrong_row(table, unknowns, tolerance.bound) { fail DeadEnd.none_found }
+      if exact_proposal(table, unknowns, mistake) is some(exact) { return exact }
+      best_fit(Solver.new(table, unknowns, mistake), tolerance, places, tolerance.bound).proposal
     }
   }
 
@@ -57,6 +49,12 @@ fn has_wrong_row(table: Recipe, unknowns: [Place], bound: Fraction) -> Bool {
   })
 }
 
+// Returns none unless solving the table as an exact one gives its orders exactly.
+fn exact_proposal(table: Recipe, unknowns: [Place], mistake: Place?) -> Proposal? {
+  proposal = propose(table, unknowns, mistake) catch _ { return none }
+  if is_exact(table, proposal.values) { proposal } else { none }
+}
+
 fn is_exact(table: Recipe, values: Map<Place, Fraction>) -> Bool {
   (audit.audit(filled(table, values)) else panic("every blank is an unknown")).is_confirmed
 }
@@ -78,11 +76,11 @@ fn value_alone(table: Recipe, place: Place) -> Fraction {
   solver.unknowns[place].constant()
 }
 
-fn propose_alone(table: Recipe, place: Place, bound: Fraction) -> Proposal? {
+fn propose_alone(table: Recipe, place: Place, bound: Fraction) -> Proposal {
   values = Map.of_pairs([(place, value_alone(table, place))])
   var solver = Solver.new(filled(table, values), [])
   for condition in solver.spot_checks() {
-    if not solver.error(condition).is_within(bound) { return none }
+    if not solver.error(condition).is_within(bound) { fail DeadEnd.none_found }
   }
 
   Proposal { values, unsettled: [] }

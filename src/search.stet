@@ -47,12 +47,12 @@ fn Search.with_one_suspect(self, doubtful: [Place]) -> Repair? {
   claim if fails NoRepair(reason) { has_sound_choices(@table, reason, @tolerance) }
 
   blanks = @table.blanks()
-  is_near = @is_near_miss(blanks)
+  size: MistakeSize = if @is_near_miss(blanks) { :slight } else { :plain }
   var repairs = List<Repair>()
   for suspect in @table.marked(:suspect) {
     invariant all_sound(@table, repairs, @tolerance)
 
-    :repaired(repair) = @attempt(blanks, suspect, is_near) else continue
+    :repaired(repair) = @attempt(blanks, Guess { entry: suspect, size }) else continue
     if not repairs.any(other => other.table == repair.table) { repairs.push(repair) }
   }
 
@@ -69,7 +69,7 @@ fn Search.conclude(self, with_all: Attempt) -> Repair {
   match with_all {
     :repaired(repair) => @sparing_suspects(repair)
     :nonlinear(entries) => fail @impasse(entries)
-    :impossible | :unfinished => @with_one_typo()
+    :dead_end(_) | :unfinished => @with_one_typo()
   }
 }
 
@@ -85,11 +85,10 @@ fn Search.sparing_suspects(self, take repair: Repair, typo: Place? = none) -> Re
   var moved = @table.marked(:suspect).filter(place => repair.changed.has(place))
   moved.sort_with((x, y) => not repair.distance(@table, x).is_within(repair.distance(@table, y)))
   marked = @table.blanks() + @table.marked(:suspect)
+  guess = typo.map(entry => Guess { entry, size: :slight })
   for count in 1..moved.size {
     fewer = marked.filter(place => @table.value(place) is none or moved[..count].has(place))
-    if @attempt(fewer, typo, may_be_slight: true) is :repaired(smaller) {
-      return smaller.leaving(repair.unsettled)
-    }
+    if @attempt(fewer, guess) is :repaired(smaller) { return smaller.leaving(repair.unsettled) }
   }
 
   repair
@@ -102,7 +101,7 @@ fn Search.with_one_typo(self) -> Repair {
 
   (repairs, undecided) = @try_typos()
   only_repair(repairs.map(repair => repair.leaving(undecided)))
-    else fail if undecided.is_empty() { NoRepair.impossible } else { NoRepair.undecided(undecided) }
+    else fail if undecided.is_empty() { NoRepair.not_found } else { NoRepair.undecided(undecided) }
 }
 
 // The blank and suspect entries might still do, so no unmarked one may change. But one may have to.
@@ -122,17 +121,19 @@ fn Search.try_typos(self) -> (List<Repair>, List<Place>) {
   (blanks, suspects) = (@table.blanks(), @table.marked(:suspect))
   marked = blanks + suspects
   is_near = @is_near_miss(marked) or (not suspects.is_empty() and @is_near_miss(blanks))
+  size: MistakeSize = if is_near { :slight } else { :plain }
   var repairs = List<Repair>(), undecided = List<Place>()
   for typo in possible_typos(@table) {
     invariant all_sound(@table, repairs, @tolerance)
 
-    with_all = @attempt(marked, typo, is_near)
+    guess = Guess { entry: typo, size }
+    with_all = @attempt(marked, guess)
 
     // The suspects may all be right. Without them the conditions may be linear, and rounded ones
     // keep their last digits.
     if not suspects.is_empty()
         and (with_all is :nonlinear(_) or @tolerance is not none)
-        and @attempt(blanks, typo, is_near) is :repaired(repair) {
+        and @attempt(blanks, guess) is :repaired(repair) {
       repairs.push(
         repair.leaving(if with_all is :nonlinear(_) { suspects } else { with_all.unsettled() })
       )
@@ -141,7 +142,7 @@ fn Search.try_typos(self) -> (List<Repair>, List<Place>) {
 
     match with_all {
       :repaired(repair) => repairs.push(@sparing_suspects(repair, typo))
-      :impossible => {}
+      :dead_end(_) => {}
       :nonlinear(_) | :unfinished => undecided.push(typo)  // It could still be the mistake.
     }
   }

@@ -31,6 +31,12 @@ pub type Shortfall =
   | nonlinear   // other values for the unsettled entries might do
   | unfinished  // a fit ran out of steps
 
+// Why solving for some entries gives no repair.
+pub type DeadEnd =
+  | no_values       // the exact conditions allow none
+  | none_found      // those that were tried don't meet the tolerance, though others might
+  | guess_is_right  // the entry that was tried as the mistake needn't change
+
 type Condition = row_sum(stage: Int) | tree(row: Int, tree: Tree)
 
 type Row = a(stage: Int) | b(row: Int)
@@ -42,18 +48,16 @@ fn Row.place(self, at: Int) -> Place {
   }
 }
 
-data Contradiction {}
-
-// Returns none if the linear conditions contradict each other, so that no values would do. The
-// table has to claim its orders, and every blank has to be among the unknowns.
+// Fails if the linear conditions contradict each other. The table has to claim its orders, and
+// every blank has to be among the unknowns.
 //
-// If one of the unknowns is being tried as the mistake, it also returns none as soon as that one
-// turns out to be right. The first conditions usually show that, and the later ones are costly.
-pub fn propose(table: Recipe, unknowns: [Place], mistake: Place? = none) -> Proposal? {
+// If one of the unknowns is being tried as the mistake, it also fails as soon as that one turns out
+// to be right. The first conditions usually show that, and the later ones are costly.
+pub fn propose(table: Recipe, unknowns: [Place], mistake: Place? = none) -> Proposal {
   require not table.orders.is_empty()
 
   var solver = Solver.new(table, unknowns, mistake)
-  solver.solve() catch Contradiction(_) { return none }
+  solver.solve()
   solver.proposal()
 }
 
@@ -143,14 +147,14 @@ fn Solver.impose_linear(edit self, pending: [Condition]) -> List<Condition> {
 // Makes the expression zero.
 fn Solver.impose(edit self, equation: Linear) {
   if equation.is_zero() { return }
-  if equation.is_constant() { fail Contradiction {} }
+  if equation.is_constant() { fail DeadEnd.no_values }
 
   // Blanks go first, so that what stays free is a suspect entry, which keeps its written value.
   candidates = equation.unknowns()
   pivot = candidates.first_where(place => @table.value(place) is none) else candidates[0]
   @eliminate(pivot, equation)
   for _, edit value in @unknowns { value.reduce() }
-  if @mistake is some(place) and @is_settled_as_written(place) { fail Contradiction {} }
+  if @mistake is some(place) and @is_settled_as_written(place) { fail DeadEnd.guess_is_right }
 }
 
 fn Solver.eliminate(edit self, pivot: Place, equation: Linear) {

@@ -3,7 +3,7 @@ import ./source
 // Solves for the blanks.
 fn solved(text: Str) -> Text {
   table = source.parse(text).recipe
-  proposal = propose(table, table.blanks()) else return "contradiction"
+  proposal = propose(table, table.blanks()) catch :no_values { return "contradiction" }
   values = proposal.values.map((place, value) => "{place}={value}")
   (values + proposal.unsettled.map(place => "({place} is free)")).join(" ")
 }
@@ -43,18 +43,18 @@ test "conditions that can't all hold are a contradiction" {
 
 test "an entry that's tried as the mistake is given up once it's settled as written" {
   heun = source.parse("order 2\n0 |\n1 | 1\n| 1/2 1/2").recipe
-  expect propose(heun, [:c(1)]) is not none
-  expect propose(heun, [:c(1)], mistake: :c(1)) is none
+  expect propose(heun, [:c(1)]) succeeds
+  expect propose(heun, [:c(1)], mistake: :c(1)) fails DeadEnd.guess_is_right
 
   mistyped = source.parse("order 2\n0 |\n2 | 1\n| 1/2 1/2").recipe
-  expect propose(mistyped, [:c(1)], mistake: :c(1)) is not none
+  expect propose(mistyped, [:c(1)], mistake: :c(1)) succeeds
 }
 
 // Solves for the blanks within 1e-8, which by itself gives 18 places.
 fn solved_within(text: Str, places: Size?) -> List<Fraction> {
   table = source.parse(text).recipe
   tolerance = Tolerance.parse("1e-8", table.orders)
-  propose_within(table, table.blanks(), none, tolerance, places)?.values.values() else []
+  propose_within(table, table.blanks(), none, tolerance, places).values.values()
 }
 
 test "a value is left as it was solved if the user chose the places" {
