@@ -7,9 +7,9 @@ type Attempt =
   | nonlinear(List<Place>)  // other values for these entries might do
   | unfinished              // a fit ran out of steps
 
-fn Attempt.unsettled(self) -> List<Place> {
+fn Attempt.in_doubt(self) -> List<Place> {
   match self {
-    :repaired(repair) => repair.unsettled
+    :repaired(repair) => repair.doubts.keys()
     :dead_end(_) | :unfinished => []
     :nonlinear(entries) => entries
   }
@@ -36,9 +36,9 @@ fn Search.attempt(self, marked: [Place], guess: Guess? = none) -> Attempt {
 
   unknowns = if guess is some(tried) { marked + [tried.entry] } else { copy marked }
   proposal = @propose(unknowns, guess) catch reason { return :dead_end(reason) }
-  repair = @apply(unknowns, proposal) else return match proposal.shortfall {
+  repair = @apply(unknowns, proposal.values) else return match proposal.shortfall {
     :forced => :dead_end(if @tolerance is none { :no_values } else { :none_found })
-    :nonlinear => :nonlinear(proposal.unsettled)
+    :nonlinear => :nonlinear(proposal.free)
     :unfinished => :unfinished
   }
 
@@ -46,7 +46,7 @@ fn Search.attempt(self, marked: [Place], guess: Guess? = none) -> Attempt {
     return :dead_end(:guess_is_right)
   }
 
-  :repaired(Repair { ..repair, unsettled: repair.unsettled + @loose_entries(unknowns, proposal) })
+  :repaired(repair.doubting(@table, proposal.free + @loose_entries(unknowns, proposal)))
 }
 
 fn Search.propose(self, unknowns: [Place], guess: Guess?) -> Proposal {
@@ -64,7 +64,7 @@ fn Search.loose_entries(self, unknowns: [Place], proposal: Proposal) -> List<Pla
 }
 
 // Puts the values in the table and rechecks it. Returns none if they don't restore its orders.
-fn Search.apply(self, unknowns: [Place], proposal: Proposal) -> Repair? {
+fn Search.apply(self, unknowns: [Place], values: Map<Place, Fraction>) -> Repair? {
   proved require every place in unknowns { not is_trusted(@table, place) }
   proved require every first in unknowns {
     every second in unknowns {
@@ -79,11 +79,11 @@ fn Search.apply(self, unknowns: [Place], proposal: Proposal) -> Repair? {
     invariant lists_changes(@table, repaired, changed)
     invariant every other: Place {
       if differs(@table, repaired, other) {
-        unknowns.has(other) and repaired.value(other) == proposal.values.get(other)
+        unknowns.has(other) and repaired.value(other) == values.get(other)
       }
     }
 
-    value = proposal.values[place]
+    value = values[place]
     if repaired.value(place) == value { continue }
     repaired.entries[place] = :given(value, :unmarked)
     changed.push(place)
@@ -92,7 +92,7 @@ fn Search.apply(self, unknowns: [Place], proposal: Proposal) -> Repair? {
   outcome = @recheck(repaired) else panic("every blank is an unknown")
   if outcome == :not_met { return none }
   only_within = if outcome == :met { @tolerance } else { none }
-  Repair { table: repaired, changed, unsettled: proposal.unsettled, only_within }
+  Repair { table: repaired, changed, only_within }
 }
 
 // Returns none if the table has a blank.

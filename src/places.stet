@@ -31,6 +31,6 @@ fn Search.round(self, solved: Repair, places: Size) -> Repair? {
   claim if result is some(repair) { is_sound(@table, repair, @tolerance) }
 
   values = Map.of(solved.changed, entry => (entry, solved.value(entry).rounded(places)))
-  repair = try @apply(solved.changed, Proposal { values, unsettled: solved.unsettled })
-  Repair { ..repair, chosen_places: places }
+  repair = try @apply(solved.changed, values)
+  Repair { ..repair.doubting(@table, solved.doubts.keys()), chosen_places: places }
 }

@@ -65,8 +65,8 @@ pub fn Recipe.shape_zeros(self) -> Set<Place> {
   Set.of(if @are_zero(diagonal) { above + diagonal } else { above })
 }
 
-fn Recipe.are_zero(self, places: [Place]) -> Bool {
-  places.all(place => @value(place) is some(value) and value.is_zero())
+fn Recipe.are_zero(self, entries: [Place]) -> Bool {
+  entries.all(place => @value(place) is some(value) and value.is_zero())
 }
 
 // The method that uses this row of weights, or none if one of its entries is blank.

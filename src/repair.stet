@@ -17,10 +17,14 @@ pub const max_places = 100  // the most that the user may choose
 pub data Repair {
   table: Recipe,
   changed: List<Place>,
-  unsettled: List<Place>,          // entries that weren't settled, so other repairs may exist
-  only_within: Tolerance? = none,  // the tolerance, if the orders are met but don't hold exactly
-  chosen_places: Size? = none,     // how many decimal places the user asked for
+  doubts: Map<Place, Doubt> = Map(),  // the entries that another repair may give other values
+  only_within: Tolerance? = none,     // the tolerance, if the orders are met but don't hold exactly
+  chosen_places: Size? = none,        // how many decimal places the user asked for
 }
+
+pub type Doubt =
+  | kept   // it has the value that was typed, or 0 if it was blank
+  | loose  // it was solved for and has a new value, which the tolerance doesn't settle
 
 // How many places the new numbers were rounded to, unless they're to be written as fractions.
 pub fn Repair.rounded_to(self) -> Size? { @chosen_places else @only_within?.places() }
@@ -33,12 +37,25 @@ pub fn Repair.distance(self, original: Recipe, place: Place) -> Fraction {
   @value(place).sub(original.value(place) else panic("a blank has no distance")).abs()
 }
 
-// Records that these entries weren't solved for, apart from any that the repair changed.
-fn Repair.leaving(self, places: [Place]) -> Repair {
-  claim identical(result, Repair { ..self, unsettled: result.unsettled })
+// Records that these entries are in doubt. The kind goes by the value that each ends up with, so
+// one that's solved for or rounded to its typed value, or a blank to 0, counts as kept.
+fn Repair.doubting(self, original: Recipe, entries: [Place]) -> Repair {
+  claim identical(result, Repair { ..self, doubts: result.doubts })
 
-  kept = places.filter(place => not @changed.has(place) and not @unsettled.has(place))
-  Repair { ..self, unsettled: @unsettled + kept }
+  var doubts = @doubts
+  for entry in entries {
+    typed = original.value(entry) else Fraction.whole(0)
+    doubts[entry] = if @value(entry) == typed { :kept } else { :loose }
+  }
+
+  Repair { ..self, doubts }
+}
+
+// Records that these entries weren't solved for, apart from any that the repair changed.
+fn Repair.leaving(self, original: Recipe, entries: [Place]) -> Repair {
+  claim identical(result, Repair { ..self, doubts: result.doubts })
+
+  @doubting(original, entries.filter(entry => not @changed.has(entry)))
 }
 
 pub type NoRepair =

@@ -19,7 +19,7 @@ test "any one entry of a published table is recovered" {
   for place in original.entries.keys() {
     var table = copy original
     table.entries[place] = :blank
-    expect find(table) == Repair { table: original, changed: [place], unsettled: [] }
+    expect find(table) == Repair { table: original, changed: [place] }
   }
 }
 
@@ -79,8 +79,7 @@ fn mistyped(original: Recipe, place: Place, mark: recipe.Mark) -> Recipe {
 test "one mistyped entry is found with no marks at all" {
   original = read(each(rk4, dormand_prince))
   place = each(original.entries.keys())
-  expect find(mistyped(original, place, :unmarked))
-    == Repair { table: original, changed: [place], unsettled: [] }
+  expect find(mistyped(original, place, :unmarked)) == Repair { table: original, changed: [place] }
 }
 
 test "a mistyped entry that's trusted stays, so there's no repair" {
@@ -170,7 +169,7 @@ test "blanks in a correct table are never called impossible" (is_implicit: Bool,
     return
   }
 
-  expect repair.table == original or not repair.unsettled.is_empty()
+  expect repair.table == original or not repair.doubts.is_empty()
 }
 
 // The one repair that's found, or each of those that the user has to choose from.
@@ -277,14 +276,14 @@ const small_methods: List<Text> = [
   "order 3\n1/3 | 5/12 -1/12\n1 | 3/4 1/4\n| 3/4 1/4",  // Radau IIA
 ]
 
-type Doubt = unmarked | blank | suspect
+type Marking = unmarked | blank | suspect
 
 // Each entry is blank or still has its right value.
-fn doubted(original: Recipe, doubts: [Doubt]) -> Recipe {
+fn with_markings(original: Recipe, markings: [Marking]) -> Recipe {
   var table = original
   for at, place in original.entries.keys() {
     value = original.value(place) else panic("a published table has no blanks")
-    table.entries[place] = match doubts[at] {
+    table.entries[place] = match markings[at] {
       :unmarked => :given(value, :unmarked)
       :blank => :blank
       :suspect => :given(value, :suspect)
@@ -301,15 +300,15 @@ fn expect_never_ruled_out(table: Recipe, tolerance: Tolerance? = none) {
     typed = mistyped(table, typo, :unmarked)
     repairs = offered(typed, tolerance)
     if repairs.any(repair => changes_to(:unmarked, typed, repair) > 0) {
-      expect repairs.any(repair => repair.changed.has(typo) or repair.unsettled.has(typo))
+      expect repairs.any(repair => repair.changed.has(typo) or repair.doubts.has(typo))
     }
 
     _ = find(typed, tolerance) catch reason { expect reason is not :not_found }
   }
 }
 
-test "the entry that was really mistyped is never ruled out" (doubts: [Doubt; 9]) {
-  for text in small_methods { expect_never_ruled_out(doubted(read(text), doubts)) }
+test "the entry that was really mistyped is never ruled out" (markings: [Marking; 9]) {
+  for text in small_methods { expect_never_ruled_out(with_markings(read(text), markings)) }
 }
 
 test "a typo is found among suspects that are right" {
@@ -333,14 +332,15 @@ fn marks_could_explain(table: Recipe) -> Bool {
   Search { table }.attempt(table.blanks() + table.marked(:suspect)) is not :dead_end(_)
 }
 
-test "suspecting entries that are right doesn't hide a typo" (doubts: [Doubt; 9]) {
-  without_suspects = doubts.map(doubt => if doubt is :suspect { Doubt.unmarked } else { doubt })
+test "suspecting entries that are right doesn't hide a typo" (markings: [Marking; 9]) {
+  without_suspects =
+    markings.map(marking => if marking is :suspect { Marking.unmarked } else { marking })
   for text in small_methods {
     original = read(text)
-    table = doubted(original, doubts)
+    table = with_markings(original, markings)
     for typo in table.marked(:unmarked) {
       typed = mistyped(table, typo, :unmarked)
-      if recovers(original, mistyped(doubted(original, without_suspects), typo, :unmarked)) {
+      if recovers(original, mistyped(with_markings(original, without_suspects), typo, :unmarked)) {
         expect recovers(original, typed) or marks_could_explain(typed)
       }
     }
@@ -447,9 +447,7 @@ test "one wrong entry of a rounded table is found, unless it's trusted" {
   original = rounded(each(rk4, dormand_prince))
   place = each(original.entries.keys())
   repair = find(mistyped(original, place, :unmarked), within("1e-8"))
-  expect repair.changed == [place]
-    and repair.unsettled.is_empty()
-    and is_close(repair.table, original)
+  expect repair.changed == [place] and repair.doubts.is_empty() and is_close(repair.table, original)
   expect find(mistyped(original, place, :trusted), within("1e-8")) fails NoRepair.not_found
 }
 
@@ -484,9 +482,9 @@ fn blanked(take table: Recipe, places: [Place]) -> Recipe {
 
 fn expect_recovered_if_exact_is(text: Str, blanks: [Place]) {
   exact = find(blanked(read(text), blanks)) catch _ { return }
-  if not exact.unsettled.is_empty() { return }
+  if not exact.doubts.is_empty() { return }
   repair = find(blanked(rounded(text), blanks), within("1e-8"))
-  expect repair.changed == exact.changed and repair.unsettled.is_empty()
+  expect repair.changed == exact.changed and repair.doubts.is_empty()
   expect is_close(repair.table, exact.table)
 }
 
@@ -509,13 +507,13 @@ test "rounding a table doesn't keep a whole row from being recovered" {
 test "the rounding is shared out if no condition can take it all" {
   // Weights that sum to 1 leave an error of 1.2e-8 at order 2.
   table = read("order 2\n0.500000012! | 0.500000012!\n0.500000012! | 0.500000012!\n| ? ?")
-  expect find(table, within("1e-8")).unsettled == [:b(0, 1)]
+  expect find(table, within("1e-8")).doubts.keys() == [:b(0, 1)]
   expect find(table, within("7e-9")) fails NoRepair.not_found
 }
 
 test "a small coefficient isn't taken for rounding if the orders need it" {
   repair = find(read("order 2\n0! |\n1e-6! | 1.0001e-6!\n| ? ?"), within("1e-8"))
-  expect repair.changed == [:b(0, 0), :b(0, 1)] and repair.unsettled.is_empty()
+  expect repair.changed == [:b(0, 0), :b(0, 1)] and repair.doubts.is_empty()
 }
 
 test "rounded suspects that can't be solved for aren't ruled out" {
@@ -562,10 +560,10 @@ test "repairs of a damaged rounded table are fair, and keep to the marks if thos
 }
 
 test "the entry that was really mistyped in a rounded table is never ruled out" (
-  doubts: [Doubt; 9],
+  markings: [Marking; 9],
 ) {
   for text in small_methods {
-    expect_never_ruled_out(doubted(rounded(text), doubts), within("1e-8"))
+    expect_never_ruled_out(with_markings(rounded(text), markings), within("1e-8"))
   }
 }
 
@@ -692,7 +690,8 @@ test "a rounded table's repair is the same one, whatever the places" {
   (kept, lost) = kept_and_lost(table, within("1e-8"), places)
   expect lost.is_empty() and kept.size == usual.size
   for at, repair in kept {
-    expect is_close(repair.table, usual[at].table) and repair.unsettled == usual[at].unsettled
+    expect is_close(repair.table, usual[at].table)
+      and repair.doubts.keys() == usual[at].doubts.keys()
     expect_told_as_printed(source.parse(text).rewrite(table, 10), repair, within("1e-8"), places)
   }
 }
@@ -805,7 +804,7 @@ table Slip | halves: Int {
 }
 
 test "I'm told of each entry that a mark would get repaired, however little it's off" (
-  doubts: [Doubt; 9],
+  markings: [Marking; 9],
   pick: u8,
   slip: Slip,
   is_low: Bool,
@@ -817,7 +816,7 @@ test "I'm told of each entry that a mark would get repaired, however little it's
     for given in [none, some(tolerance)] {
       original = if given is none { read(text) } else { rounded(text) }
       typo = original.entries.keys()[Int(pick) % original.entries.size]
-      var table = doubted(original, doubts)
+      var table = with_markings(original, markings)
       table.entries[typo] = original.entries[typo]
       typed = nudged(table, typo, if is_low { amount.neg() } else { amount }, :unmarked)
       expect_told_of_each_cure(text, typed, given)
@@ -872,7 +871,7 @@ test "a mark gets no entry repaired that I wasn't told of, at the very edge of t
 
 test "rounding doesn't hide that Fehlberg's first weights aren't settled" {
   table = blanked(rounded(fehlberg, 8), List.filled_by(13, stage => Place.b(0, stage)))
-  expect find(table, within(each("1e-6", "1e-7", "3e-8"))).unsettled.has(:b(0, 11))
+  expect find(table, within(each("1e-6", "1e-7", "3e-8"))).doubts.has(:b(0, 11))
 }
 
 // The last weight is 0, so the last row can be almost anything.
@@ -883,9 +882,9 @@ fn expect_published_or_warned(text: Str, blanks: [Place]) {
   original = rounded(text, 8)
   table = blanked(copy original, blanks)
   repair = find(table, within("1e-7")) catch _ { return }
-  if not repair.unsettled.is_empty() { return }
+  if not repair.doubts.is_empty() { return }
   expect is_close(repair.table, original)
-  expect offered(blanked(read(text), blanks)).all(exact => exact.unsettled.is_empty())
+  expect offered(blanked(read(text), blanks)).all(exact => exact.doubts.is_empty())
 }
 
 test "a rounded table's blanks get their published values, or a warning" (are_blank: [Bool; 18]) {
@@ -905,14 +904,14 @@ test "weights that the conditions do settle get no warning" {
   text = each(published_ars, rk4, collocation)
   table = rounded(text)
   blanks = table.entries.keys().filter(place => place is :b(_, _))
-  expect find(blanked(table, blanks), within(each("1e-8", "1e-5"))).unsettled.is_empty()
+  expect find(blanked(table, blanks), within(each("1e-8", "1e-5"))).doubts.is_empty()
 }
 
 test "an entry isn't settled if it could move by a tenth within the tolerance" {
   // The weights can trade 0.1 for an error of 0.1 times the second time.
   (time, is_loose) = each(("9e-6", true), ("11e-6", false))
   table = read("order 2\n0! |\n{time}! | {time}!\n| ? ?")
-  expect find(table, within("1e-6")).unsettled.is_empty() != is_loose
+  expect find(table, within("1e-6")).doubts.is_empty() != is_loose
 }
 
 test "an attempt that fails says whether there are no values, none was found or the guess is right" {

@@ -161,21 +161,18 @@ pub fn describe_repair(source: Source, found: Repair, tolerance: Tolerance? = no
     some(met) => "Rechecked: order {orders} is now {met}."
   })
 
-  if not found.unsettled.is_empty() {
+  if not found.doubts.is_empty() {
     lines.push("Other repairs may exist, so this may not be the published table.")
-    lines.append(describe_unsettled(source, found))
+    lines.append(describe_doubts(found))
   }
 
   if advice.may_be_rounding(source.recipe, found, tolerance) { lines.push(only_rounding) }
   lines.join("\n")
 }
 
-fn describe_unsettled(source: Source, found: Repair) -> List<Text> {
-  kept = found.unsettled.filter(place => {
-    found.table.value(place) == (source.recipe.value(place) else Fraction.whole(0))
-  })
-
-  loose = found.unsettled.filter(place => not kept.has(place))
+fn describe_doubts(found: Repair) -> List<Text> {
+  kept = found.doubts.keys().filter(entry => found.doubts[entry] == :kept)
+  loose = found.doubts.keys().filter(entry => found.doubts[entry] == :loose)
   var lines = List<Text>()
   if not kept.is_empty() {
     lines.push("Not solved for, but kept as written or set to 0 if blank: {names(kept)}")
@@ -208,8 +205,8 @@ pub fn describe_no_repair(source: Source, reason: NoRepair, tolerance: Tolerance
     :no_order_claimed => `No order to restore. Add a line such as "order 4" to the table.`
     :too_few_stages => "No repair: a method's order can't be more than twice its number of stages."
     :not_found => "{describe_dead_end(source, tolerance)}\n{mark_more}{or_loosen}"
-    :undecided(places) => "{no_marked_values(tolerance)}\n"
-      + "One of these may be mistyped, but no linear condition settles it: {names(places)}\n"
+    :undecided(entries) => "{no_marked_values(tolerance)}\n"
+      + "One of these may be mistyped, but no linear condition settles it: {names(entries)}\n"
       + "Fill in some blanks, or remove some marks, and try again.{or_loosen}"
     :ambiguous(repairs) => describe_choices(source, repairs, tolerance)
     :nonlinear(impasse) => describe_impasse(impasse) + or_loosen
@@ -301,9 +298,9 @@ fn warnings(source: Source, repairs: [Repair], tolerance: Tolerance?) -> Text {
 }
 
 fn warn_of_unsettled(repairs: [Repair]) -> Text {
-  unsettled = Set.of(repairs.flat_map(found => found.unsettled)).keys()
+  unsettled = Set.of(repairs.flat_map(found => found.doubts.keys())).keys()
   if unsettled.is_empty() { return "" }
   "Other repairs may exist, since no linear condition settles these entries: {names(unsettled)}\n"
 }
 
-fn names(places: [Place]) -> Text { places.map(place => "{place}").join(", ") }
+fn names(entries: [Place]) -> Text { entries.map(entry => "{entry}").join(", ") }

@@ -17,7 +17,7 @@ pub fn propose_within(
   }
 
   var proposal = match unknowns {
-    [] => return Proposal { values: Map(), unsettled: [] }
+    [] => return Proposal { values: Map(), free: [] }
     [place] => propose_alone(table, place, tolerance.bound)
     else => {
       if has_wrong_row(table, unknowns, tolerance.bound) { fail DeadEnd.none_found }
@@ -83,7 +83,7 @@ fn propose_alone(table: Recipe, place: Place, bound: Fraction) -> Proposal {
     if not solver.error(condition).is_within(bound) { fail DeadEnd.none_found }
   }
 
-  Proposal { values, unsettled: [] }
+  Proposal { values, free: [] }
 }
 
 // The conditions that a wrong guess most often fails. Without these, a claimed order that's too

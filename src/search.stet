@@ -17,15 +17,15 @@ fn Search.run(self) -> Repair {
   // unless some are left unsettled, solving for all of them decides it. A rounded suspect would
   // change its last digits even if it's right.
   shortcut: Attempt? = if @tolerance is none { @attempt(blanks + suspects) } else { none }
-  if shortcut is some(decided) and decided.unsettled().is_empty() { return @conclude(decided) }
+  if shortcut is some(decided) and decided.in_doubt().is_empty() { return @conclude(decided) }
 
   with_none = @attempt(blanks)
   if blanks.is_empty() and with_none is :repaired(unchanged) { return unchanged }
 
   // Even if fewer suspects will do, solving for them all shows whether other repairs may exist.
   with_all = shortcut else @attempt(blanks + suspects)
-  doubtful: List<Place> = if with_all.unsettled().is_empty() { [] } else { suspects }
-  if with_none is :repaired(repair) { return repair.leaving(doubtful) }
+  doubtful: List<Place> = if with_all.in_doubt().is_empty() { [] } else { suspects }
+  if with_none is :repaired(repair) { return repair.leaving(@table, doubtful) }
   @with_one_suspect(doubtful) else @conclude(with_all)
 }
 
@@ -56,7 +56,7 @@ fn Search.with_one_suspect(self, doubtful: [Place]) -> Repair? {
     if not repairs.any(other => other.table == repair.table) { repairs.push(repair) }
   }
 
-  only_repair(repairs.map(repair => repair.leaving(doubtful)))
+  only_repair(repairs.map(repair => repair.leaving(@table, doubtful)))
 }
 
 // Takes the repair that came of solving for every blank and suspect entry. If none did, this turns
@@ -88,7 +88,9 @@ fn Search.sparing_suspects(self, take repair: Repair, typo: Place? = none) -> Re
   guess = typo.map(entry => Guess { entry, size: :slight })
   for count in 1..moved.size {
     fewer = marked.filter(place => @table.value(place) is none or moved[..count].has(place))
-    if @attempt(fewer, guess) is :repaired(smaller) { return smaller.leaving(repair.unsettled) }
+    if @attempt(fewer, guess) is :repaired(smaller) {
+      return smaller.leaving(@table, repair.doubts.keys())
+    }
   }
 
   repair
@@ -100,7 +102,7 @@ fn Search.with_one_typo(self) -> Repair {
   claim if fails NoRepair(reason) { has_sound_choices(@table, reason, @tolerance) }
 
   (repairs, undecided) = @try_typos()
-  only_repair(repairs.map(repair => repair.leaving(undecided)))
+  only_repair(repairs.map(repair => repair.leaving(@table, undecided)))
     else fail if undecided.is_empty() { NoRepair.not_found } else { NoRepair.undecided(undecided) }
 }
 
@@ -134,9 +136,8 @@ fn Search.try_typos(self) -> (List<Repair>, List<Place>) {
     if not suspects.is_empty()
         and (with_all is :nonlinear(_) or @tolerance is not none)
         and @attempt(blanks, guess) is :repaired(repair) {
-      repairs.push(
-        repair.leaving(if with_all is :nonlinear(_) { suspects } else { with_all.unsettled() })
-      )
+      doubtful = if with_all is :nonlinear(_) { copy suspects } else { with_all.in_doubt() }
+      repairs.push(repair.leaving(@table, doubtful))
       continue
     }
 

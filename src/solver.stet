@@ -17,18 +17,16 @@ import ./trees { Generator, Tree }
 pub data Proposal {
   values: Map<Place, Fraction>,
   // The unknowns that no linear condition settled. They're as written, or 0 if they were blank.
-  unsettled: List<Place>,
+  free: List<Place>,
   shortfall: Shortfall = :forced,
 }
 
-fn Proposal.solved(self) -> List<Place> {
-  @values.keys().filter(place => not @unsettled.has(place))
-}
+fn Proposal.solved(self) -> List<Place> { @values.keys().filter(place => not @free.has(place)) }
 
 // What it means if a proposal fails its recheck.
 pub type Shortfall =
   | forced      // there are no other values to try
-  | nonlinear   // other values for the unsettled entries might do
+  | nonlinear   // other values for the free entries might do
   | unfinished  // a fit ran out of steps
 
 // Why solving for some entries gives no repair.
@@ -86,7 +84,7 @@ fn Solver.new(table: Recipe, unknowns: [Place], mistake: Place? = none) -> Solve
 fn Solver.proposal(self) -> Proposal {
   values = @unknowns.map((place, value) => (place, @evaluate(value)))
   shortfall: Shortfall = if @free.is_empty() { :forced } else { :nonlinear }
-  Proposal { values: Map.of_pairs(values), unsettled: @free, shortfall }
+  Proposal { values: Map.of_pairs(values), free: @free, shortfall }
 }
 
 fn Solver.evaluate(self, expression: Linear) -> Fraction {

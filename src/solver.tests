@@ -5,7 +5,7 @@ fn solved(text: Str) -> Text {
   table = source.parse(text).recipe
   proposal = propose(table, table.blanks()) catch :no_values { return "contradiction" }
   values = proposal.values.map((place, value) => "{place}={value}")
-  (values + proposal.unsettled.map(place => "({place} is free)")).join(" ")
+  (values + proposal.free.map(place => "({place} is free)")).join(" ")
 }
 
 test "all the weights follow from the stages" {
