@@ -87,48 +87,43 @@ fn Fitter.fit(take self) -> Fit {
 }
 
 fn Fitter.guess(edit self) -> Proposal {
-  var pending = @solver.row_sums(), generator = Generator.new()
-  while @solver.next_conditions(edit generator) is some(next) {
-    pending.extend(next)
-    loop {
-      free_count = @solver.free.size
-      pending = @impose_linear(pending)
-      if @solver.free.size == free_count { break }
-    }
-  }
+  nonlinear = impose_conditions(edit self)
 
   // If every condition was linear, the unknowns that are still free make no difference.
   var proposal = @solver.proposal()
-  if pending.is_empty() { proposal.shortfall = :forced }
+  if nonlinear.is_empty() { proposal.shortfall = :forced }
   proposal
 }
 
-// Imposes the conditions that are linear, and returns the rest.
-fn Fitter.impose_linear(edit self, pending: [Condition]) -> List<Condition> {
-  var equations = Map<Condition, Linear>(), nonlinear = List<Condition>()
-  for condition in pending {
-    if @solver.residual(condition) is some(equation) {
-      equations[condition] = equation
-      equations[condition].round(@scale)
-    } else {
-      nonlinear.push(condition)
+Fitter is Eliminator {
+  fn progress(self) -> read Solver { @solver }
+
+  fn impose_linear(edit self, pending: [Condition]) -> List<Condition> {
+    var equations = Map<Condition, Linear>(), nonlinear = List<Condition>()
+    for condition in pending {
+      if @solver.residual(condition) is some(equation) {
+        equations[condition] = equation
+        equations[condition].round(@scale)
+      } else {
+        nonlinear.push(condition)
+      }
     }
-  }
 
-  @eliminate(edit equations)
-  if @solver.mistake is some(place) and @is_settled_as_written(place) {
-    fail DeadEnd.guess_is_right
-  }
+    @eliminate(edit equations)
+    if @solver.mistake is some(place) and @is_settled_as_written(place) {
+      fail DeadEnd.guess_is_right
+    }
 
-  // The equations that are left over only have to agree with those that were used.
-  errors = equations.map((condition, equation) => (condition, @solver.evaluate(equation)))
-  if @worst(errors) is some(condition) {
-    @fitted.push(condition)
-    var trial = @solver.proposal()
-    @improve(edit trial)
-  }
+    // The equations that are left over only have to agree with those that were used.
+    errors = equations.map((condition, equation) => (condition, @solver.evaluate(equation)))
+    if @worst(errors) is some(condition) {
+      @fitted.push(condition)
+      var trial = @solver.proposal()
+      @improve(edit trial)
+    }
 
-  nonlinear
+    nonlinear
+  }
 }
 
 // Takes out one equation for each unknown that they can eliminate.

@@ -55,7 +55,7 @@ pub fn propose(table: Recipe, unknowns: [Place], mistake: Place? = none) -> Prop
   require not table.orders.is_empty()
 
   var solver = Solver.new(table, unknowns, mistake)
-  solver.solve()
+  _ = impose_conditions(edit solver)
   solver.proposal()
 }
 
@@ -91,16 +91,29 @@ fn Solver.evaluate(self, expression: Linear) -> Fraction {
   expression.evaluate(free => @table.value(free) else Fraction.whole(0))
 }
 
-fn Solver.solve(edit self) {
-  var pending = @row_sums(), generator = Generator.new()
-  while @next_conditions(edit generator) is some(next) {
+// A way to eliminate unknowns: exactly, as a Solver does, or allowing for rounding, as a Fitter
+// does.
+trait Eliminator {
+  progress(self) -> read Solver
+
+  // Imposes the conditions that are linear, and returns the rest.
+  impose_linear(edit self, pending: [Condition]) -> List<Condition> fails DeadEnd
+}
+
+// Takes the orders in turn, and retries the conditions that were put aside for as long as that
+// eliminates an unknown. Returns those that never became linear.
+fn impose_conditions<T: Eliminator>(edit eliminator: T) -> List<Condition> {
+  var pending = eliminator.progress().row_sums(), generator = Generator.new()
+  while eliminator.progress().next_conditions(edit generator) is some(next) {
     pending.extend(next)
     loop {
-      free_count = @free.size
-      pending = @impose_linear(pending)
-      if @free.size == free_count { break }
+      free_count = eliminator.progress().free.size
+      pending = eliminator.impose_linear(pending)
+      if eliminator.progress().free.size == free_count { break }
     }
   }
+
+  pending
 }
 
 // Order 1 doesn't need the row sums, but they're still the best value for a blank time.
@@ -128,18 +141,21 @@ fn Solver.next_conditions(self, edit generator: Generator) -> List<Condition>? {
   next
 }
 
-// Imposes the conditions that are linear, and returns the rest.
-fn Solver.impose_linear(edit self, pending: [Condition]) -> List<Condition> {
-  var nonlinear = List<Condition>()
-  for condition in pending {
-    if @residual(condition) is some(equation) {
-      @impose(equation)
-    } else {
-      nonlinear.push(condition)
-    }
-  }
+Solver is Eliminator {
+  fn progress(self) -> read Solver { self }
 
-  nonlinear
+  fn impose_linear(edit self, pending: [Condition]) -> List<Condition> {
+    var nonlinear = List<Condition>()
+    for condition in pending {
+      if @residual(condition) is some(equation) {
+        @impose(equation)
+      } else {
+        nonlinear.push(condition)
+      }
+    }
+
+    nonlinear
+  }
 }
 
 // Makes the expression zero.
