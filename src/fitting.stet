@@ -4,14 +4,11 @@
 // all the rounding to the rest. Least squares then shares it out with any that are too far off.
 part of solver
 
-// Most fits need one step or none. More only help if the tolerance is close to the table's error.
-const max_steps = 20
-
 type Fitter {
   solver: Solver,
-  bound: Fraction,  // the largest error that will do
-  precision: Precision,
-  scale: Integer,  // numbers are kept to multiples of 1/scale, or each step would lengthen them
+  bound: Fraction,               // the largest error that will do
+  terms: Precision,              // what's kept of the terms that a condition is built from
+  equation_scale: Integer,       // equations and their solutions are multiples of one over this
   fitted: List<Condition> = [],  // the conditions that least squares is applied to
 } where bound.numerator.sign() > 0
 
@@ -20,64 +17,38 @@ data Fit { proposal: Proposal, is_met: Bool }
 fn Fit.may_be_met(self) -> Bool { @is_met or @proposal.shortfall == :unfinished }
 
 // Whether the unknowns can bring the table so near its orders that one more entry might do the
-// rest by moving as little as the tolerance. That changes an error by the tolerance times a slope,
-// and a million leaves room for the slopes of a table whose entries run into thousands.
+// rest by moving as little as the tolerance.
 pub fn is_near_miss(table: Recipe, unknowns: [Place], tolerance: Tolerance) -> Bool {
-  bound = tolerance.bound.mul(Fraction.whole(1_000_000))
+  accuracy = Accuracy.near_miss(tolerance)
   if unknowns is [entry] {
-    _ = propose_alone(table, entry, bound) catch _ { return false }
+    _ = propose_alone(table, entry, accuracy.bound) catch _ { return false }
   }
 
-  fit = best_fit(Solver.new(table, unknowns), tolerance, tolerance.places(), bound) catch _ {
-    return false
-  }
-
+  fit = best_fit(Solver.new(table, unknowns), accuracy) catch _ { return false }
   fit.may_be_met()
 }
 
 // A coefficient that should be zero comes out as magnified rounding, and dividing by it would
 // settle an unknown at random. So small ones are ignored, unless the bound can't be met without
 // them.
-fn best_fit(solver: Solver, tolerance: Tolerance, places: Size, bound: Fraction) -> Fit {
-  noise = likely_noise(tolerance.bound)
-  first = Fitter.new(solver, tolerance, places, bound, noise).fit() catch reason {
-    return second_fit(solver, tolerance, places, bound) else fail reason
+fn best_fit(solver: Solver, accuracy: Accuracy) -> Fit {
+  first = Fitter.new(solver, accuracy, accuracy.likely_noise()).fit() catch reason {
+    return fit_small_coefficients(solver, accuracy) else fail reason
   }
 
-  if first.is_met { first } else { second_fit(solver, tolerance, places, bound) else first }
+  if first.is_met { first } else { fit_small_coefficients(solver, accuracy) else first }
 }
 
-// Uses the small coefficients too. Returns none if that doesn't help.
-fn second_fit(solver: Solver, tolerance: Tolerance, places: Size, bound: Fraction) -> Fit? {
-  fit = Fitter.new(solver, tolerance, places, bound, tolerance.bound).fit() catch _ { return none }
+// Ignores only those within the tolerance. Returns none if that doesn't help.
+fn fit_small_coefficients(solver: Solver, accuracy: Accuracy) -> Fit? {
+  fit = Fitter.new(solver, accuracy, accuracy.tolerance.bound).fit() catch _ { return none }
   if fit.may_be_met() { fit } else { none }
 }
 
-// In trials on published tables, elimination magnified the rounding up to a thousand times, and
-// few real coefficients were below 1e-5.
-fn likely_noise(bound: Fraction) -> Fraction {
-  (magnified, limit) = (bound.mul(Fraction.whole(1000)), Fraction.unit(5))
-  if magnified.is_within(limit) {
-    magnified
-  } else if bound.is_within(limit) {
-    limit
-  } else {
-    bound
-  }
-}
-
-fn Fitter.new(
-  take solver: Solver,
-  tolerance: Tolerance,
-  wanted_places: Size,
-  bound: Fraction,
-  noise: Fraction,
-) -> Fitter {
-  // The extra places keep our own rounding out of the digits that are written.
-  precision = Precision { scale: fraction.power_of_ten(wanted_places + 10), noise }
-  solver.precision = precision
-  scale = fraction.power_of_ten(wanted_places + tolerance.places())
-  Fitter { solver, bound, precision, scale }
+fn Fitter.new(take solver: Solver, accuracy: Accuracy, noise: Fraction) -> Fitter {
+  terms = Precision { scale: accuracy.term_scale(), noise }
+  solver.precision = terms
+  Fitter { solver, bound: accuracy.bound, terms, equation_scale: accuracy.equation_scale() }
 }
 
 // Fails if the linear conditions disagree by more than rounding, or the mistake is right.
@@ -103,7 +74,7 @@ Fitter is Eliminator {
     for condition in pending {
       if @solver.residual(condition) is some(equation) {
         equations[condition] = equation
-        equations[condition].round(@scale)
+        equations[condition].round(@equation_scale)
       } else {
         nonlinear.push(condition)
       }
@@ -128,7 +99,7 @@ Fitter is Eliminator {
 
 // Takes out one equation for each unknown that they can eliminate.
 fn Fitter.eliminate(edit self, edit equations: Map<Condition, Linear>) {
-  scale = @scale
+  scale = @equation_scale
   while @best_pivot(equations) is some((condition, pivot)) {
     chosen = equations.swap_remove(condition) else panic("a pivot is in one of the equations")
     for _, edit equation in equations {
@@ -143,10 +114,8 @@ fn Fitter.eliminate(edit self, edit equations: Map<Condition, Linear>) {
 
   // A value that's zero but for rounding has to wipe out the nonlinear terms that it multiplies.
   for _, edit value in @solver.unknowns {
-    value.trim(@precision)
-    if value.is_constant() and value.constant().is_within(@precision.noise) {
-      value = Linear.zero()
-    }
+    value.trim(@terms)
+    if value.is_constant() and value.constant().is_within(@terms.noise) { value = Linear.zero() }
   }
 }
 
@@ -154,7 +123,7 @@ fn Fitter.eliminate(edit self, edit equations: Map<Condition, Linear>) {
 fn Fitter.best_pivot(self, equations: Map<Condition, Linear>) -> (Condition, Place)? {
   for is_blank in [true, false] {
     among = Set.of(@solver.free.filter(place => (@solver.table.value(place) is none) == is_blank))
-    var best: (Condition, Place)? = none, largest = @precision.noise
+    var best: (Condition, Place)? = none, largest = @terms.noise
     for condition, equation in equations {
       if equation.steepest(among) is some((place, size)) and not size.is_within(largest) {
         best = (condition, place)
@@ -190,7 +159,7 @@ fn Fitter.worst(self, errors: [(Condition, Fraction)]) -> Condition? {
 
 // Fits the worst condition too, until all are met. One that's added again counts for more.
 fn Fitter.refine(edit self, take proposal: Proposal) -> Fit {
-  for _ in 0..max_steps {
+  for _ in 0..max_fit_steps {
     condition = @worst(@errors(proposal)) else return Fit { proposal, is_met: true }
     @fitted.push(condition)
     @improve(edit proposal) catch DeadEnd(_) { return Fit { proposal, is_met: false } }
@@ -222,9 +191,9 @@ fn Fitter.errors(self, proposal: Proposal) -> List<(Condition, Fraction)> {
 // root mean square is beyond the bound, since then one of them always is.
 fn Fitter.improve(self, edit proposal: Proposal) {
   settled = proposal.solved()
-  var near = Solver.near(filled(@solver.table, proposal.values), settled, @scale)
+  var near = Solver.near(filled(@solver.table, proposal.values), settled, @equation_scale)
   tangents = near.tangents(@fitted)
-  changes = linear.least_squares(tangents, settled, @scale)
+  changes = linear.least_squares(tangents, settled, @equation_scale)
 
   var excess = Fraction.whole(0)
   for tangent in tangents {

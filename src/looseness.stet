@@ -4,11 +4,12 @@
 // value that means nothing.
 part of solver
 
-// The solved entries that could move by a tenth, with the others making up for it, while the errors
-// change by no more than the tolerance. That goes by the slopes at the proposed values.
+// The solved entries that could move by more than `max_settled_move`, with the others making up for
+// it, while the errors change by no more than the tolerance. That goes by the slopes at the
+// proposed values.
 pub fn loose_entries(table: Recipe, proposal: Proposal, tolerance: Tolerance) -> List<Place> {
   var loose = proposal.solved()
-  scale = fraction.power_of_ten(2 * tolerance.places())
+  scale = square_scale(tolerance)
   var near = Solver.near(filled(table, proposal.values), loose, scale)
 
   // The sum of the errors' squares has these derivatives. It starts as if moving an entry by 1 were
@@ -18,6 +19,8 @@ pub fn loose_entries(table: Recipe, proposal: Proposal, tolerance: Tolerance) ->
   for place, edit derivative in derivatives {
     derivative.add_multiple(square, Linear.unknown(place))
   }
+
+  max_settled_square = max_settled_move.mul(max_settled_move)
 
   // More conditions can only hold an entry tighter, and the later ones are costly.
   var pending = Solver.new(table, []).row_sums(), generator = Generator.new()
@@ -29,7 +32,7 @@ pub fn loose_entries(table: Recipe, proposal: Proposal, tolerance: Tolerance) ->
 
     // Each is the square of how far an entry can move, in units of the change in the errors.
     slack = linear.inverse_diagonal(copy derivatives, scale)
-    loose.retain(place => not slack[place].mul(square).is_within(Fraction.unit(2)))
+    loose.retain(place => not slack[place].mul(square).is_within(max_settled_square))
   }
 
   loose

@@ -3,7 +3,6 @@ part of solver
 
 // The values are as they'll be written, so they're rounded unless they give the orders exactly.
 // But if the user chose the places, they're left as they were solved, to be rounded just once.
-// A fit is only good to so many places, and its own error past those mustn't tip an exact half.
 pub fn propose_within(
   table: Recipe,
   unknowns: [Place],
@@ -11,31 +10,45 @@ pub fn propose_within(
   tolerance: Tolerance,
   chosen_places: Size? = none,
 ) -> Proposal {
-  places = match chosen_places {
-    none => tolerance.places()
-    some(chosen) => max(tolerance.places(), chosen) + 10
+  accuracy = Accuracy { tolerance, bound: tolerance.bound, chosen_places }
+  match unknowns {
+    [] => Proposal { values: Map(), free: [] }
+    [entry] => finish(table, propose_alone(table, entry, accuracy.bound), accuracy)
+    else => propose_together(table, unknowns, mistake, accuracy)
   }
+}
 
-  var proposal = match unknowns {
-    [] => return Proposal { values: Map(), free: [] }
-    [place] => propose_alone(table, place, tolerance.bound)
-    else => {
-      if has_wrong_row(table, unknowns, tolerance.bound) { fail DeadEnd.none_found }
-      if exact_proposal(table, unknowns, mistake) is some(exact) { return exact }
-      best_fit(Solver.new(table, unknowns, mistake), tolerance, places, tolerance.bound).proposal
+fn propose_together(
+  table: Recipe,
+  unknowns: [Place],
+  mistake: Place?,
+  accuracy: Accuracy,
+) -> Proposal {
+  if has_wrong_row(table, unknowns, accuracy.bound) { fail DeadEnd.none_found }
+  if exact_proposal(table, unknowns, mistake) is some(exact) { return exact }
+  finish(table, best_fit(Solver.new(table, unknowns, mistake), accuracy).proposal, accuracy)
+}
+
+// Gives the entries that change their final values.
+fn finish(table: Recipe, take proposal: Proposal, accuracy: Accuracy) -> Proposal {
+  changed = proposal.values.keys().filter(entry => table.value(entry) != proposal.values[entry])
+
+  // Even among several unknowns, one may be all that changes.
+  if changed is [entry] { proposal.values[entry] = value_alone(table, entry) }
+  if needs_rounding(table, proposal, changed, accuracy) {
+    places = accuracy.value_places()
+    for entry in changed {
+      proposal.values[entry] = proposal.values[entry].rounded(places)
     }
   }
 
-  // Even among several unknowns, one may be all that changes.
-  changed = unknowns.filter(place => table.value(place) != proposal.values[place])
-  if changed is [place] { proposal.values[place] = value_alone(table, place) }
-  if chosen_places is not none and changed.size == 1 { return proposal }
-  if is_exact(table, proposal.values) { return proposal }
-  for place in changed {
-    proposal.values[place] = proposal.values[place].rounded(places)
-  }
-
   proposal
+}
+
+// Values that give the orders exactly are never rounded. With chosen places, this rounding only
+// drops a fit's own error, which an entry that changes alone doesn't have.
+fn needs_rounding(table: Recipe, proposal: Proposal, changed: [Place], accuracy: Accuracy) -> Bool {
+  (accuracy.chosen_places is none or changed.size != 1) and not is_exact(table, proposal.values)
 }
 
 // Whether a row that has no unknown is too far from its sum. Most guesses at a mistake leave one,

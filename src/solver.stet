@@ -3,7 +3,7 @@
 //
 // Each condition that's linear in the unknowns eliminates one of them. That can make other
 // conditions linear, so those are put aside and tried again.
-part fitting, looseness, rounded
+part accuracy, fitting, looseness, rounded
 
 import big { Integer }
 import ./audit
@@ -91,8 +91,7 @@ fn Solver.evaluate(self, expression: Linear) -> Fraction {
   expression.evaluate(free => @table.value(free) else Fraction.whole(0))
 }
 
-// A way to eliminate unknowns: exactly, as a Solver does, or allowing for rounding, as a Fitter
-// does.
+// A Solver eliminates unknowns exactly, and a Fitter allows for rounding.
 trait Eliminator {
   progress(self) -> read Solver
 
