@@ -3,12 +3,13 @@ import cli
 import io
 import system
 import ./audit
+import ./check_report
 import ./conditions { Outcome }
 import ./equations
 import ./layout
 import ./notation
 import ./repair
-import ./report
+import ./repair_report
 import ./source { Source }
 import ./tolerance { Tolerance }
 
@@ -104,7 +105,7 @@ fn check_table(file: cli.FileOrDash, options: Check) -> u8 {
   }
 
   result = audit.audit(table.recipe) else fail blank_entry(table)
-  Console.print(report.describe(table, result, options.failures).trim_end())
+  Console.print(check_report.describe_exact(table, result, options.failures).trim_end())
   if result.is_confirmed { 0 } else { order_not_reached }
 }
 
@@ -115,7 +116,7 @@ fn check_rounded(table: Source, tolerance: Tolerance, max_failures: Size) -> u8 
   }
 
   result = audit.audit_within(table.recipe, tolerance) else fail blank_entry(table)
-  Console.print(report.describe_rounded(table, result, tolerance, max_failures).trim_end())
+  Console.print(check_report.describe_within(table, result, tolerance, max_failures).trim_end())
   exit_code(result.outcome)
 }
 
@@ -150,7 +151,7 @@ fn repair_table(file: cli.FileOrDash, options: Repair) -> u8 {
   }
 
   found = repair.find(table.recipe, tolerance, options.places) catch reason {
-    io.print_error(report.describe_no_repair(table, reason, tolerance))
+    io.print_error(repair_report.describe_refusal(table, reason, tolerance))
     return if reason is :no_order_claimed { trouble } else { order_not_reached }
   }
 
@@ -158,7 +159,7 @@ fn repair_table(file: cli.FileOrDash, options: Repair) -> u8 {
     return io.report(trouble, "rkcheck: the table wasn't written: {e}")
   }
 
-  io.print_error(report.describe_repair(table, found, tolerance))
+  io.print_error(repair_report.describe_repair(table, found, tolerance))
   if found.only_within is none { 0 } else { order_only_met }
 }
 

@@ -1,4 +1,4 @@
-import ./report
+import ./repair_report
 import ./source
 
 const rk4: Str = embed "../tables/rk4.txt"
@@ -380,8 +380,8 @@ fn with_zeros_trusted(typed: Recipe) -> Recipe {
 // What the user is told, which includes each change, choice and warning.
 fn outcome(square: source.Source, table: Recipe) -> Text {
   typed = source.parse(square.rewrite(table))
-  repair = find(typed.recipe) catch reason { return report.describe_no_repair(typed, reason) }
-  report.describe_repair(typed, repair)
+  repair = find(typed.recipe) catch reason { return repair_report.describe_refusal(typed, reason) }
+  repair_report.describe_repair(typed, repair)
 }
 
 const small_squares: List<Text> = [
@@ -654,7 +654,7 @@ fn expect_told_as_printed(typed: Str, repair: Repair, tolerance: Tolerance?, pla
     seen.push("{was}, and becomes {word}")
   }
 
-  told = report.describe_repair(input, repair, tolerance)
+  told = repair_report.describe_repair(input, repair, tolerance)
   expect told.lines()
       .filter_map(line => line.cut_text(" was ").1)
       .map(change => "{change}")
@@ -707,10 +707,10 @@ test "too few places never put the blame on another entry" {
 fn told(layout: Str, table: Recipe, tolerance: Tolerance?, places: Size? = none) -> Text {
   typed = source.parse(source.parse(layout).rewrite(table))
   repair = find(typed.recipe, tolerance, places) catch reason {
-    return report.describe_no_repair(typed, reason, tolerance)
+    return repair_report.describe_refusal(typed, reason, tolerance)
   }
 
-  report.describe_repair(typed, repair, tolerance)
+  repair_report.describe_repair(typed, repair, tolerance)
 }
 
 // Only a few values are tried for each entry, so finding nothing never shows that there's nothing.
