@@ -2,10 +2,10 @@
 import server/scenarios { CommandResult, run_command }
 import ./by_hand
 import ./conditions { Method }
-
-const rk4: Str = embed "../tables/rk4.txt"
-const wicker_skamarock: Str = embed "../tables/wicker-skamarock.txt"
-const dormand_prince: Str = embed "../tables/dormand-prince.txt"
+import ./tests/helpers/tables {
+  bare_ars_343, dormand_prince, kennedy_carpenter, rk4, rounded_dormand_prince, suspect_rk4,
+  wicker_skamarock,
+}
 
 fn with_tool(scene: fn()) {
   scenarios.run(main, autostart: false, files: [("rk4", rk4)], scene)
@@ -343,7 +343,7 @@ const square_dormand_prince = """
 
   """
 
-const square_ars = """
+const square_ars_443 = """
   order 3
   1/2 | 1/2 0 0 0
   2/3 | 1/6 1/2 0 0
@@ -369,7 +369,7 @@ test "an explicit table that's written as a square gets its one repair" with sce
 }
 
 test "a diagonally implicit table that's written as a square gets its one repair" with scenarios {
-  expect_undone(square_ars, "1/2 | 1/2", "1/2 | 3/5", "line 2: a[1,1] was 3/5, and becomes 1/2")
+  expect_undone(square_ars_443, "1/2 | 1/2", "1/2 | 3/5", "line 2: a[1,1] was 3/5, and becomes 1/2")
 }
 
 test "an explicit table gets no repair if only an implicit one would do" with scenarios {
@@ -398,20 +398,11 @@ test "a zero that isn't part of the table's shape is an ordinary entry" with sce
   lobatto = "order 4\n0 | 0 0 0\n1/2 | 5/24 1/3 -1/24\n1 | 1/6 2/3 1/6\n| 1/6 2/3 1/6\n"
   (table, right, wrong, change) = each(
     (rk4_square, "0 0 1 0", "0 0 0 0", "line 5: a[4,3] was 0, and becomes 1"),
-    (square_ars, "1/6 1/2", "1/6 0", "line 3: a[2,2] was 0, and becomes 1/2"),
+    (square_ars_443, "1/6 1/2", "1/6 0", "line 3: a[2,2] was 0, and becomes 1/2"),
     (lobatto, "5/24 1/3", "5/24 0", "line 3: a[2,2] was 0, and becomes 1/3"),
   )
   expect_undone(table, right, wrong, change)
 }
-
-const rounded_ars = """
-  order 3
-  0.4358665215 | 0.4358665215
-  0.7179332608 | 0.2820667392 0.4358665215
-  1 | 1.208496649 -0.644363171 0.4358665215
-  | 1.208496649 -0.644363171 0.4358665215
-
-  """
 
 test "a rounded table is met within a tolerance, but not confirmed" with scenarios {
   stdout = """
@@ -425,15 +416,15 @@ test "a rounded table is met within a tolerance, but not confirmed" with scenari
 
     """
   with_tool(() => {
-    expect run_command("check - --tolerance 1e-8", input: rounded_ars)
+    expect run_command("check - --tolerance 1e-8", input: bare_ars_343)
       == CommandResult { exit_code: 3, stdout }
-    expect run_command("check - --tolerance 5.9e-10", input: rounded_ars).exit_code == 1
-    expect run_command("check -", input: rounded_ars).exit_code == 1
+    expect run_command("check - --tolerance 5.9e-10", input: bare_ars_343).exit_code == 1
+    expect run_command("check -", input: bare_ars_343).exit_code == 1
   })
 }
 
 test "a typo in a rounded table stands out from the rounding" with scenarios {
-  input = rounded_ars.replace("0.28206", "0.28260")
+  input = bare_ars_343.replace("0.28206", "0.28260")
   stdout = """
     Row sums: 2 of 3 within 1e-8 (largest error 5.3e-4)
         line 3: the row should sum to c[2], but is off by 5.3e-4
@@ -505,7 +496,7 @@ fn repair_within(tolerance: Str, input: Str) -> CommandResult {
 }
 
 test "a table that already meets its order is printed unchanged" with scenarios {
-  input = each(rounded_ars, rounded_ars.replace("5215", "5215?"))
+  input = each(bare_ars_343, bare_ars_343.replace("5215", "5215?"))
   stderr = "Order 3 is already met within 1e-8, but NOT confirmed. Nothing changed.\n"
   with_tool(() => {
     expect repair_within("1e-8", input) == CommandResult { exit_code: 3, stdout: input, stderr }
@@ -514,14 +505,14 @@ test "a table that already meets its order is printed unchanged" with scenarios 
 }
 
 test "a typo in a rounded table gets the value that makes its row's sum exact" with scenarios {
-  stdout = rounded_ars.replace("0.2820667392", "0.2820667393")
+  stdout = bare_ars_343.replace("0.2820667392", "0.2820667393")
   stderr = """
     line 3: a[2,1] was 0.2826067392, and becomes 0.2820667393
     Rechecked: order 3 is now met within 1e-8, but NOT confirmed.
 
     """
   with_tool(() => {
-    expect repair_within("1e-8", rounded_ars.replace("0.28206", "0.28260"))
+    expect repair_within("1e-8", bare_ars_343.replace("0.28206", "0.28260"))
       == CommandResult { exit_code: 3, stdout, stderr }
   })
 }
@@ -547,20 +538,6 @@ test "of five rounded suspects, only the wrong one changes" with scenarios {
     expect repair_within("1e-9", input) == CommandResult { exit_code: 3, stdout, stderr }
   })
 }
-
-const kennedy_carpenter = """
-  order 3 2
-  0 |
-  1767732205903/2027836641118 | 1767732205903/4055673282236 1767732205903/4055673282236
-  3/5 | 2746238789719/10658868560708 -640167445237/6845629431997 1767732205903/4055673282236
-  1 | {kennedy_carpenter_weights}
-  | {kennedy_carpenter_weights}
-  | 2756255671327/12835298489170 -10771552573575/22201958757719 9247589265047/10645013368117 ?
-
-  """
-
-const kennedy_carpenter_weights = "1471266399579/7840856788654 -4482444167858/7529755066697 "
-  + "11266239266428/11593286722821 1767732205903/4055673282236"
 
 test "a value that isn't exact is rounded ten places past the tolerance" with scenarios {
   with_tool(() => {
@@ -595,7 +572,7 @@ test "each choice that's only met says so" with scenarios {
 }
 
 test "conditions that disagree only by rounding don't prevent a repair" with scenarios {
-  input = rounded_ars.replace("\n| 1.208496649 -0.644363171 0.4358665215", "\n| ? ? ?")
+  input = bare_ars_343.replace("\n| 1.208496649 -0.644363171 0.4358665215", "\n| ? ? ?")
   with_tool(() => {
     result = repair_within("1e-8", input)
     expect result.exit_code == 3
@@ -612,14 +589,14 @@ fn repair_to(places: Int, input: Str, tolerance: Str? = none) -> CommandResult {
 }
 
 test "a new number gets the places that were chosen, and is padded as ever" with scenarios {
-  stdout = rounded_ars.replace("0.2820667392", "0.282066739 ")
+  stdout = bare_ars_343.replace("0.2820667392", "0.282066739 ")
   stderr = """
     line 3: a[2,1] was 0.2826067392, and becomes 0.282066739
     Rechecked: order 3 is now met within 1e-8, but NOT confirmed.
 
     """
   with_tool(() => {
-    expect repair_to(9, rounded_ars.replace("0.28206", "0.28260"), "1e-8")
+    expect repair_to(9, bare_ars_343.replace("0.28206", "0.28260"), "1e-8")
       == CommandResult { exit_code: 3, stdout, stderr }
   })
 }
@@ -631,8 +608,8 @@ test "a rounded table's blank weights get the places that were chosen" with scen
   )
   weights = "\n| 1.208496649 -0.644363171 0.4358665215"
   with_tool(() => {
-    result = repair_to(places, rounded_ars.replace(weights, "\n| {blanks}"), "1e-8")
-    expect result.exit_code == 3 and result.stdout == rounded_ars.replace(weights, "\n| {filled}")
+    result = repair_to(places, bare_ars_343.replace(weights, "\n| {blanks}"), "1e-8")
+    expect result.exit_code == 3 and result.stdout == bare_ars_343.replace(weights, "\n| {filled}")
     expect result.stderr.ends_with("met within 1e-8, but NOT confirmed.\n")
   })
 }
@@ -701,8 +678,6 @@ test "choices give the old numbers as typed, and the new ones as decimals" with 
       == CommandResult { exit_code: 1, stderr }
   })
 }
-
-const suspect_rk4 = "order 4\n0 |\n1/2 | 1/2\n1/2 | 0 1/2\n1 | 0 0 1\n| 1/6 1/3? 1/3 1/6\n"
 
 test "a suspect that's right isn't rounded" with scenarios {
   stderr = "The table already has order 4. Nothing changed.\n"
@@ -807,20 +782,6 @@ test "the bar stays put when a stage time that touches it gets shorter" with sce
   expect_undone(kutta, "1/2 |", "1/22|", "line 3: c[2] was 1/22, and becomes 1/2")
 }
 
-// It meets its order within 1e-12.
-const rounded_dormand_prince = """
-  order 5
-  0 |
-  0.2 | 0.2
-  0.3 | 0.075 0.225
-  0.8 | 0.977777777778 -3.733333333333 3.555555555556
-  0.888888888889 | 2.952598689224 -11.595793324188 9.822892851699 -0.290809327846
-  1 | 2.846275252525 -10.757575757576 8.906422717743 0.278409090909 -0.273531303602
-  1 | 0.091145833333 0 0.449236298293 0.651041666667 -0.322376179245 0.130952380952
-  | 0.091145833333 0 0.449236298293 0.651041666667 -0.322376179245 0.130952380952 0
-
-  """
-
 test "a repair that's missed within a tolerance isn't said not to exist" with scenarios {
   (tolerance, repaired, right, wrong) = each(
     ("1e-12", rounded_dormand_prince, "-10.757575757576", "-10.757575577576"),
@@ -857,7 +818,9 @@ test "more places aren't suggested when 100 is the most" with scenarios {
 
 test "beside a blank, a typo about the size of the tolerance is among the choices" with scenarios {
   radau = "order 3\n0.3333333333 | 0.4166666667 -0.0833333343\n1 | 0.75 0.25\n| 0.75 ?\n"
-  ars = rounded_ars.replace("\n0.4358665215", "\n?").replace("392 0.4358665215", "392 0.4358665315")
+  ars = bare_ars_343
+    .replace("\n0.4358665215", "\n?")
+    .replace("392 0.4358665215", "392 0.4358665315")
   (tolerance, input, typo) = each(("1e-9", radau, "a[1,2]"), ("1e-8", ars, "a[2,2]"))
   with_tool(() => {
     result = repair_within(tolerance, input)

@@ -1,13 +1,9 @@
+import ./recipe { Mark }
 import ./repair_report
 import ./source
-
-const rk4: Str = embed "../tables/rk4.txt"
-const dormand_prince: Str = embed "../tables/dormand-prince.txt"
-const fehlberg: Str = embed "../tables/fehlberg-8.txt"
-const ars: Str = embed "../tables/imex-ars443.txt"
-const published_ars: Str = embed "../tables/imex-ars343.txt"
-
-fn read(text: Str) -> Recipe { source.parse(text).recipe }
+import ./tests/helpers/tables {
+  ars_343, ars_443, collocation, dormand_prince, fehlberg, read, rk4, rounded, small_methods,
+}
 
 fn changes(text: Str) -> Text {
   repair = find(read(text))
@@ -15,7 +11,7 @@ fn changes(text: Str) -> Text {
 }
 
 test "any one entry of a published table is recovered" {
-  original = read(each(rk4, dormand_prince, fehlberg, ars))
+  original = read(each(rk4, dormand_prince, fehlberg, ars_443))
   for place in original.entries.keys() {
     var table = copy original
     table.entries[place] = :blank
@@ -69,7 +65,7 @@ test "there has to be an order to restore, which the stages could reach" {
   expect changes("order 2\n? | ?\n| ?") == "c[1]=1/2 a[1,1]=1/2 b[1]=1"
 }
 
-fn mistyped(original: Recipe, place: Place, mark: recipe.Mark) -> Recipe {
+fn mistyped(original: Recipe, place: Place, mark: Mark) -> Recipe {
   var table = original
   value = original.value(place) else panic("a published table has no blanks")
   table.entries[place] = :given(value.add(Fraction.whole(1)), mark)
@@ -89,7 +85,7 @@ test "a mistyped entry that's trusted stays, so there's no repair" {
 
 // Stages 1 and 3 of this table have the same time, so order 3 can't tell their columns apart.
 test "where two entries can make up for each other, both repairs are offered" {
-  original = read(ars)
+  original = read(ars_443)
   place = each(original.entries.keys())
   pair = [Place.a(2, 0), :a(2, 2)]
   other_pair = [Place.a(3, 0), :a(3, 2)]
@@ -160,7 +156,7 @@ test "a repair of any small table changes one unmarked entry at most, and is fin
 // The published values are a solution, so it would be a lie to say that there's none, or that a
 // different one is forced.
 test "blanks in a correct table are never called impossible" (is_implicit: Bool, picks: List<u8>) {
-  original = read(if is_implicit { ars } else { dormand_prince })
+  original = read(if is_implicit { ars_443 } else { dormand_prince })
   places = original.entries.keys()
   var table = copy original
   for pick in picks { table.entries[places[Int(pick) % places.size]] = :blank }
@@ -186,7 +182,7 @@ fn differences(table: Recipe, repair: Repair) -> List<Place> {
   table.entries.keys().filter(place => repair.table.entries[place] != table.entries[place])
 }
 
-fn changes_to(mark: recipe.Mark, table: Recipe, repair: Repair) -> Int {
+fn changes_to(mark: Mark, table: Recipe, repair: Repair) -> Int {
   differences(table, repair).count(place => table.entries[place] is :given(_, had) and had == mark)
 }
 
@@ -225,7 +221,7 @@ test "repairs are fair with up to four stages and three rows of weights" (
 
 fn row_text(cells: [Cell]) -> Text { cells.map(cell => cell.text).join(" ") }
 
-type Damage = blank | marked(recipe.Mark) | mistyped(recipe.Mark)
+type Damage = blank | marked(Mark) | mistyped(Mark)
 type Damages = List<(u8, Damage)> where it.size <= 6
 
 fn damaged(original: Recipe, damages: Damages) -> Recipe {
@@ -252,7 +248,7 @@ fn marks_explain(original: Recipe, table: Recipe) -> Bool {
 test "repairs of a damaged table are fair, and keep to the marks if those explain it" (
   damages: Damages,
 ) {
-  for text in [rk4, ars, dormand_prince] {
+  for text in [rk4, ars_443, dormand_prince] {
     original = read(text)
     table = damaged(original, damages)
     for repair in offered(table) {
@@ -267,14 +263,6 @@ test "a typo in each row of weights is one too many, unless one of them is marke
   expect find(mistyped(table, :b(1, 3), :unmarked)) fails NoRepair.not_found
   expect find(mistyped(table, :b(1, 3), :suspect)).changed == [:b(1, 3), :b(0, 2)]
 }
-
-// These have few conditions, so a few unknowns are enough to make those nonlinear.
-const small_methods: List<Text> = [
-  "order 3\n0 |\n1/2 | 1/2\n1 | -1 2\n| 1/6 2/3 1/6",   // Kutta
-  "order 3\n0 |\n1/3 | 1/3\n2/3 | 0 2/3\n| 1/4 0 3/4",  // Heun
-  "order 3\n0 |\n1 | 1\n1/2 | 1/4 1/4\n| 1/6 1/6 2/3",  // Shu and Osher
-  "order 3\n1/3 | 5/12 -1/12\n1 | 3/4 1/4\n| 3/4 1/4",  // Radau IIA
-]
 
 type Marking = unmarked | blank | suspect
 
@@ -402,7 +390,7 @@ test "a damaged square is repaired as if the zeros of its shape had a !" (damage
 }
 
 test "a typo gets the same repairs whether or not the zeros are written out" {
-  original = read(each(rk4, ars, dormand_prince))
+  original = read(each(rk4, ars_443, dormand_prince))
   table = mistyped(original, each(original.entries.keys()), :unmarked)
   expect offered(squared(table)).map(repair => repair.table)
     == offered(table).map(repair => squared(repair.table))
@@ -418,22 +406,12 @@ test "a suspect zero is still a zero, so the others count as trusted" {
 }
 
 test "a zero of the shape that was mistyped as a number is found" {
-  original = squared(read(each(rk4, ars)))
+  original = squared(read(each(rk4, ars_443)))
   place = each(original.entries.keys().filter(place => original.value(place) == Fraction.whole(0)))
   expect recovers(original, mistyped(original, place, :unmarked))
 }
 
 fn within(text: Str) -> Tolerance { Tolerance.parse(text, [1]) }
-
-// The table as a paper would print it, to this many places.
-fn rounded(text: Str, places: Size = 10) -> Recipe {
-  var table = read(text)
-  for _, edit entry in table.entries {
-    if entry is :given(value, mark) { entry = :given(value.rounded(places), mark) }
-  }
-
-  table
-}
 
 fn is_close(table: Recipe, other: Recipe) -> Bool {
   table.entries.keys().all(place => {
@@ -464,17 +442,6 @@ test "only a very loose tolerance gets past twice the number of stages" {
   expect find(midpoint, within("0.01")) fails NoRepair.too_few_stages
 }
 
-// Dense tables have products of unknowns that are linear only because their terms cancel.
-const collocation = """
-  order 6
-  0 | 0 0 0 0 0
-  1/4 | 251/2880 323/1440 -11/120 53/1440 -19/2880
-  1/2 | 29/360 31/90 1/15 1/90 -1/360
-  3/4 | 27/320 51/160 9/40 21/160 -3/320
-  1 | 7/90 16/45 2/15 16/45 7/90
-  | 7/90 16/45 2/15 16/45 7/90
-  """
-
 fn blanked(take table: Recipe, places: [Place]) -> Recipe {
   for place in places { table.entries[place] = :blank }
   table
@@ -491,14 +458,14 @@ fn expect_recovered_if_exact_is(text: Str, blanks: [Place]) {
 type Picks = List<u8> where it.size <= 8
 
 test "rounding a table doesn't keep its blanks from being recovered" (picks: Picks) {
-  for text in [ars, dormand_prince] {
+  for text in [ars_443, dormand_prince] {
     places = read(text).entries.keys()
     expect_recovered_if_exact_is(text, picks.map(pick => places[Int(pick) % places.size]))
   }
 }
 
 test "rounding a table doesn't keep a whole row from being recovered" {
-  (text, stage) = (each(ars, dormand_prince, collocation), each(0..7))
+  (text, stage) = (each(ars_443, dormand_prince, collocation), each(0..7))
   row = read(text).entries.keys().filter(place => place is :a(at, _) | :b(at, _) and at == stage)
   expect_recovered_if_exact_is(text, row.filter(place => place is :a(_, _)))
   expect_recovered_if_exact_is(text, row.filter(place => place is :b(_, _)))
@@ -529,7 +496,7 @@ test "rounded suspects that are right keep their digits, beside two that are wro
       :given(original.value(:b(0, stage)) else panic("no blanks"), :suspect)
   }
 
-  (other, mark) = each((Place.b(0, 4), recipe.Mark.suspect), (Place.c(4), recipe.Mark.unmarked))
+  (other, mark) = each((Place.b(0, 4), Mark.suspect), (Place.c(4), Mark.unmarked))
   repair = find(mistyped(mistyped(table, :b(0, 2), :suspect), other, mark), within("1e-8"))
   expect repair.changed == [:b(0, 2), other] and is_close(repair.table, original)
 }
@@ -545,7 +512,7 @@ test "repairs of a damaged rounded table are fair, and keep to the marks if thos
 ) {
   set_time_limit(120s)
   tolerance = within("1e-8")
-  for text in [rk4, ars, dormand_prince] {
+  for text in [rk4, ars_443, dormand_prince] {
     original = rounded(text)
     table = damaged(original, damages)
     for repair in offered(table, tolerance) {
@@ -613,7 +580,7 @@ test "with no tolerance, a repair is kept just if its rounded numbers are exact"
   damages: Damages,
   places: Places,
 ) {
-  for text in [rk4, ars, dormand_prince] {
+  for text in [rk4, ars_443, dormand_prince] {
     table = damaged(read(text), damages)
     by_hand = offered(table).map(exact => rounded_by_hand(table, exact, places))
     (kept, lost) = kept_and_lost(table, none, places)
@@ -667,7 +634,7 @@ test "each new number is listed as it's printed, and every other word is as type
   places: Places,
 ) {
   set_time_limit(120s)
-  for text in [rk4, ars, dormand_prince] {
+  for text in [rk4, ars_443, dormand_prince] {
     // An exponent gives the entries a spelling that the program never writes.
     typed = source.parse(text).rewrite(damaged(read(text), damages)).replace("/", "e0/")
     table = read(typed)
@@ -727,7 +694,7 @@ test "a search within a tolerance says only that it found no repair" (damages: D
 
 type Steps = Int where -120 <= it <= 120
 
-fn nudged(original: Recipe, place: Place, amount: Fraction, mark: recipe.Mark) -> Recipe {
+fn nudged(original: Recipe, place: Place, amount: Fraction, mark: Mark) -> Recipe {
   var table = original
   value = original.value(place) else panic("a published table has no blanks")
   table.entries[place] = :given(value.add(amount), mark)
@@ -740,7 +707,7 @@ test "rounding is suspected just if an unmarked entry moves by 100 T or less" (
   is_suspect: Bool,
 ) {
   tolerance = within("1e-8")
-  for text in [rk4, ars] {
+  for text in [rk4, ars_443] {
     original = read(text)
     place = original.entries.keys()[Int(pick) % original.entries.size]
     for steps in [drawn, -100, 101] {
@@ -767,7 +734,7 @@ test "with no tolerance, more places are suggested just if they'd save a repair"
   damages: Damages,
   places: FewPlaces,
 ) {
-  for text in [rk4, ars, "order 1\n0 |\n1 | 1\n| 1/16 15/16"] {
+  for text in [rk4, ars_443, "order 1\n0 |\n1 | 1\n| 1/16 15/16"] {
     table = damaged(read(text), damages)
     would_help = kept_and_lost(table, none, 100).1.size < kept_and_lost(table, none, places).1.size
     expect told(text, table, none, places).contains("more places") == would_help
@@ -888,7 +855,7 @@ fn expect_published_or_warned(text: Str, blanks: [Place]) {
 }
 
 test "a rounded table's blanks get their published values, or a warning" (are_blank: [Bool; 18]) {
-  for text in [bogacki_shampine, ars] {
+  for text in [bogacki_shampine, ars_443] {
     places = read(text).entries.keys()
     blanks = List.filled_by(places.size, at => at).filter(at => are_blank[at]).map(at => places[at])
     expect_published_or_warned(text, blanks)
@@ -901,7 +868,7 @@ test "any blanks in the last row and the weights get their published values, or 
 }
 
 test "weights that the conditions do settle get no warning" {
-  text = each(published_ars, rk4, collocation)
+  text = each(ars_343, rk4, collocation)
   table = rounded(text)
   blanks = table.entries.keys().filter(place => place is :b(_, _))
   expect find(blanked(table, blanks), within(each("1e-8", "1e-5"))).doubts.is_empty()
