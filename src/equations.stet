@@ -34,12 +34,6 @@ fn index_name(number: Int) -> Text {
   "{letters[at..at + 1]}{"'".repeat(number / letters.size)}"
 }
 
-test "every inner node of a tall tree has its own index" {
-  var tree = Tree.root
-  for _ in 0..18 { tree = trees.graft(:root, tree) }
-  expect equation(tree).ends_with("a_yz a_zi' a_i'j' c_j' = 1/121645100408832000")
-}
-
 // Each tree up to this order, with its condition.
 pub fn list(max_order: Int, print: fn(Str)) {
   var generator = trees.Generator.new()

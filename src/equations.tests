@@ -46,3 +46,9 @@ test "so does a tree with more indexes than letters, and powers of two digits" {
     expect_reads_back(tree)
   }
 }
+
+test "every inner node of a tall tree has its own index" {
+  var tree = Tree.root
+  for _ in 0..18 { tree = trees.graft(:root, tree) }
+  expect equation(tree).ends_with("a_yz a_zi' a_i'j' c_j' = 1/121645100408832000")
+}

@@ -11,6 +11,26 @@ fn with_tool(scene: fn()) {
   scenarios.run(main, autostart: false, files: [("rk4", rk4)], scene)
 }
 
+fn run_repair(input: Str, tolerance: Str? = none, places: Int? = none) -> CommandResult {
+  var command = "repair -"
+  if tolerance is some(text) { command.add(" --tolerance {text}") }
+  if places is some(count) { command.add(" --places {count}") }
+  run_command(command, input: input)
+}
+
+// Makes a typo in a table, and expects a repair that undoes it and says so, with no warning.
+fn expect_undone(table: Str, right: Str, wrong: Str, change: Str) {
+  with_tool(() => {
+    result = run_repair(table.replace(right, wrong))
+    expect result.exit_code == 0 and result.stdout == table
+    expect result.stderr.lines().size == 2 and result.stderr.starts_with("{change}\nRechecked: ")
+  })
+}
+
+fn refusal(message: Str) -> CommandResult {
+  CommandResult { exit_code: 2, stderr: "rkcheck: {message}\n" }
+}
+
 test "the conditions up to order 4 are the textbook's eight" with scenarios {
   stdout = """
     order 1: 1 condition
@@ -173,10 +193,6 @@ test "a table needn't claim an order" with scenarios {
   })
 }
 
-fn refusal(message: Str) -> CommandResult {
-  CommandResult { exit_code: 2, stderr: "rkcheck: {message}\n" }
-}
-
 test "input that can't be checked exits with 2" with scenarios {
   with_tool(() => {
     expect run_command("check x") == refusal(`"x": no such file or folder`)
@@ -200,7 +216,7 @@ test "a repair prints the table, and says what changed" with scenarios {
 
     """
   with_tool(() => {
-    expect run_command("repair -", input: input) == CommandResult { stdout: rk4, stderr }
+    expect run_repair(input) == CommandResult { stdout: rk4, stderr }
   })
 }
 
@@ -213,7 +229,7 @@ test "a table that's right is printed as it is" with scenarios {
 
 test "a repair that isn't forced says so" with scenarios {
   with_tool(() => {
-    result = run_command("repair -", input: "order 1\n0 |\n1 | 1\n| ? ?\n")
+    result = run_repair("order 1\n0 |\n1 | 1\n| ? ?\n")
     expect result.exit_code == 0 and result.stdout == "order 1\n0 |\n1 | 1\n| 1 0\n"
     expect result.stderr.contains("Other repairs may exist") and result.stderr.ends_with(": b[2]\n")
   })
@@ -228,7 +244,7 @@ test "no table is printed if there's no repair" with scenarios {
     ("order 2\n0 |\n? | ?\n| ? ?", 1, "no linear condition settles these entries: c[2], b[2]\n"),
   )
   with_tool(() => {
-    result = run_command("repair -", input: input)
+    result = run_repair(input)
     expect result.exit_code == exit_code and result.stdout == "" and result.stderr.contains(message)
   })
 }
@@ -240,7 +256,7 @@ test "two swapped digits are found with no marks" with scenarios {
 
     """
   with_tool(() => {
-    expect run_command("repair -", input: dormand_prince.replace("64448", "64484"))
+    expect run_repair(dormand_prince.replace("64448", "64484"))
       == CommandResult { stdout: dormand_prince, stderr }
   })
 }
@@ -254,8 +270,7 @@ test "when several entries could be the mistake, the user chooses" with scenario
 
     """
   with_tool(() => {
-    expect run_command("repair -", input: "order 1\n0 |\n1 | 1\n| 1/2 1/3")
-      == CommandResult { exit_code: 1, stderr }
+    expect run_repair("order 1\n0 |\n1 | 1\n| 1/2 1/3") == CommandResult { exit_code: 1, stderr }
   })
 }
 
@@ -268,14 +283,14 @@ test "each choice lists all of its changes" with scenarios {
 
     """
   with_tool(() => {
-    expect run_command("repair -", input: "order 1 1\n0 |\n1 | 1\n| 1/2 1/3\n| ? 0")
+    expect run_repair("order 1 1\n0 |\n1 | 1\n| 1/2 1/3\n| ? 0")
       == CommandResult { exit_code: 1, stderr }
   })
 }
 
 test "a trusted entry is printed just as it was typed, and the others give way" with scenarios {
   with_tool(() => {
-    result = run_command("repair -", input: "order 1\n0 |\n1 | 1\n| −0.50! 1/3\n")
+    result = run_repair("order 1\n0 |\n1 | 1\n| −0.50! 1/3\n")
     expect result.exit_code == 0 and result.stdout == "order 1\n0 |\n1 | 1\n| −0.50! 3/2\n"
   })
 }
@@ -295,7 +310,7 @@ test "a repair warns if another entry could still be the mistake" with scenarios
 
     """
   with_tool(() => {
-    result = run_command("repair -", input: "order 3\n0 |\n1/2 | 1/2\n2 | -1 ?\n| ? ? ?")
+    result = run_repair("order 3\n0 |\n1/2 | 1/2\n2 | -1 ?\n| ? ? ?")
     expect result.exit_code == 0 and result.stderr == stderr
   })
 }
@@ -308,7 +323,7 @@ test "an entry that could still be the mistake is named when no repair is found"
 
     """
   with_tool(() => {
-    expect run_command("repair -", input: "order 3\n0 |\n1/2 | 1/2\n2 | -1 ?\n| 1/6 ? ?")
+    expect run_repair("order 3\n0 |\n1/2 | 1/2\n2 | -1 ?\n| 1/6 ? ?")
       == CommandResult { exit_code: 1, stderr }
   })
 }
@@ -324,8 +339,7 @@ test "a list of choices says so if it may not be complete" with scenarios {
 
     """
   with_tool(() => {
-    expect run_command("repair -", input: "order 1\n0 |\n1 | 1\n| 1/2? 1/3?")
-      == CommandResult { exit_code: 1, stderr }
+    expect run_repair("order 1\n0 |\n1 | 1\n| 1/2? 1/3?") == CommandResult { exit_code: 1, stderr }
   })
 }
 
@@ -353,15 +367,6 @@ const square_ars_443 = """
 
   """
 
-// Makes a typo in a table, and expects a repair that undoes it and says so, with no warning.
-fn expect_undone(table: Str, right: Str, wrong: Str, change: Str) {
-  with_tool(() => {
-    result = run_command("repair -", input: table.replace(right, wrong))
-    expect result.exit_code == 0 and result.stdout == table
-    expect result.stderr.lines().size == 2 and result.stderr.starts_with("{change}\nRechecked: ")
-  })
-}
-
 test "an explicit table that's written as a square gets its one repair" with scenarios {
   // A shorter entry is padded, so that the next column stays where it was.
   repaired = square_dormand_prince.replace("1/5 | 1/5", "1/5 | 1/5 ")
@@ -374,7 +379,7 @@ test "a diagonally implicit table that's written as a square gets its one repair
 
 test "an explicit table gets no repair if only an implicit one would do" with scenarios {
   with_tool(() => {
-    result = run_command("repair -", input: "order 2\n0 | 0 0\n1 | 1/2! 0\n| 1/2 1/2\n")
+    result = run_repair("order 2\n0 | 0 0\n1 | 1/2! 0\n| 1/2 1/2\n")
     expect result.exit_code == 1 and result.stdout == "" and result.stderr.starts_with("No repair:")
   })
 }
@@ -491,16 +496,12 @@ test "a table with a blank can't be checked within a tolerance either" with scen
   })
 }
 
-fn repair_within(tolerance: Str, input: Str) -> CommandResult {
-  run_command("repair - --tolerance {tolerance}", input: input)
-}
-
 test "a table that already meets its order is printed unchanged" with scenarios {
   input = each(bare_ars_343, bare_ars_343.replace("5215", "5215?"))
   stderr = "Order 3 is already met within 1e-8, but NOT confirmed. Nothing changed.\n"
   with_tool(() => {
-    expect repair_within("1e-8", input) == CommandResult { exit_code: 3, stdout: input, stderr }
-    expect repair_within("1e-8", rk4) == run_command("repair rk4")
+    expect run_repair(input, "1e-8") == CommandResult { exit_code: 3, stdout: input, stderr }
+    expect run_repair(rk4, "1e-8") == run_command("repair rk4")
   })
 }
 
@@ -512,7 +513,7 @@ test "a typo in a rounded table gets the value that makes its row's sum exact" w
 
     """
   with_tool(() => {
-    expect repair_within("1e-8", bare_ars_343.replace("0.28206", "0.28260"))
+    expect run_repair(bare_ars_343.replace("0.28206", "0.28260"), "1e-8")
       == CommandResult { exit_code: 3, stdout, stderr }
   })
 }
@@ -535,13 +536,13 @@ test "of five rounded suspects, only the wrong one changes" with scenarios {
 
     """
   with_tool(() => {
-    expect repair_within("1e-9", input) == CommandResult { exit_code: 3, stdout, stderr }
+    expect run_repair(input, "1e-9") == CommandResult { exit_code: 3, stdout, stderr }
   })
 }
 
 test "a value that isn't exact is rounded ten places past the tolerance" with scenarios {
   with_tool(() => {
-    result = repair_within("1e-20", kennedy_carpenter)
+    result = run_repair(kennedy_carpenter, "1e-20")
     expect result.stdout == kennedy_carpenter.replace("?", "0.401696975141162401168454332842")
     expect result.exit_code == 3 and result.stderr.starts_with("line 7: b2[4] was blank")
   })
@@ -551,9 +552,9 @@ test "an exact repair is written as a fraction and exits with 0, whatever the to
     with scenarios {
   input = "order 4\n0 |\n0.5d0 | 0.5d0\n0.5d0 | 0 0.5d0\n1 | 0 0 1\n| 1/6! 1/8 1/3 1/6\n"
   with_tool(() => {
-    result = repair_within("1e-8", input)
+    result = run_repair(input, "1e-8")
     expect result.exit_code == 0 and result.stdout == input.replace("1/8", "1/3")
-    expect result == run_command("repair -", input: input)
+    expect result == run_repair(input)
   })
 }
 
@@ -566,7 +567,7 @@ test "each choice that's only met says so" with scenarios {
 
     """
   with_tool(() => {
-    expect repair_within("1e-8", "order 2\n1/2 | 1/2\n0.500000001 | 0.500000001\n| 5e-1 0.0")
+    expect run_repair("order 2\n1/2 | 1/2\n0.500000001 | 0.500000001\n| 5e-1 0.0", "1e-8")
       == CommandResult { exit_code: 1, stderr }
   })
 }
@@ -574,18 +575,13 @@ test "each choice that's only met says so" with scenarios {
 test "conditions that disagree only by rounding don't prevent a repair" with scenarios {
   input = bare_ars_343.replace("\n| 1.208496649 -0.644363171 0.4358665215", "\n| ? ? ?")
   with_tool(() => {
-    result = repair_within("1e-8", input)
+    result = run_repair(input, "1e-8")
     expect result.exit_code == 3
       and result.stderr.ends_with("met within 1e-8, but NOT confirmed.\n")
     expect result.stdout.lines()[4].words().map(word => word.first_bytes(9)).join(" ")
       == "| 1.2084966 -0.644363 0.4358665"
     expect run_command("check - --tolerance 1e-8", input: result.stdout).exit_code == 3
   })
-}
-
-fn repair_to(places: Int, input: Str, tolerance: Str? = none) -> CommandResult {
-  option: Text = if tolerance is some(text) { " --tolerance {text}" } else { "" }
-  run_command("repair -{option} --places {places}", input: input)
 }
 
 test "a new number gets the places that were chosen, and is padded as ever" with scenarios {
@@ -596,7 +592,7 @@ test "a new number gets the places that were chosen, and is padded as ever" with
 
     """
   with_tool(() => {
-    expect repair_to(9, bare_ars_343.replace("0.28206", "0.28260"), "1e-8")
+    expect run_repair(bare_ars_343.replace("0.28206", "0.28260"), "1e-8", places: 9)
       == CommandResult { exit_code: 3, stdout, stderr }
   })
 }
@@ -608,7 +604,7 @@ test "a rounded table's blank weights get the places that were chosen" with scen
   )
   weights = "\n| 1.208496649 -0.644363171 0.4358665215"
   with_tool(() => {
-    result = repair_to(places, bare_ars_343.replace(weights, "\n| {blanks}"), "1e-8")
+    result = run_repair(bare_ars_343.replace(weights, "\n| {blanks}"), "1e-8", places: places)
     expect result.exit_code == 3 and result.stdout == bare_ars_343.replace(weights, "\n| {filled}")
     expect result.stderr.ends_with("met within 1e-8, but NOT confirmed.\n")
   })
@@ -632,7 +628,7 @@ test "an exact repair is written as a decimal, and the other fractions stay" wit
     ),
   )
   with_tool(() => {
-    result = repair_to(places, input, each(none, "1e-8"))
+    result = run_repair(input, each(none, "1e-8"), places: places)
     expect result.exit_code == 0 and result.stdout == input.replace(old_word, new_word)
     expect result.stderr.starts_with("{change}Rechecked: every condition")
   })
@@ -640,7 +636,7 @@ test "an exact repair is written as a decimal, and the other fractions stay" wit
 
 test "more places may be chosen than the tolerance gives" with scenarios {
   with_tool(() => {
-    result = repair_to(24, kennedy_carpenter, "1e-8")
+    result = run_repair(kennedy_carpenter, "1e-8", places: 24)
     expect result.stdout == kennedy_carpenter.replace("?", "0.401696975141162401168454")
     expect result.exit_code == 3 and result.stderr.starts_with("line 7: b2[4] was blank")
   })
@@ -660,7 +656,7 @@ test "a number is rounded once, with halves away from zero" with scenarios {
   (order, time) = each((1, "0"), (2, "0.500000001"))
   input = "order {order}\n{time} | 0.5\n0.5 | 0.5\n| {other} ?\n"
   with_tool(() => {
-    result = repair_to(9, input, "1e-8")
+    result = run_repair(input, "1e-8", places: 9)
     expect result.exit_code == 3 and result.stdout == input.replace("?", weight)
   })
 }
@@ -674,7 +670,7 @@ test "choices give the old numbers as typed, and the new ones as decimals" with 
 
     """
   with_tool(() => {
-    expect repair_to(4, "order 2\n0 |\n0.5 | 0.5\n0.5 | 0.25 0.52\n| 0 0.5 0.5\n")
+    expect run_repair("order 2\n0 |\n0.5 | 0.5\n0.5 | 0.25 0.52\n| 0 0.5 0.5\n", places: 4)
       == CommandResult { exit_code: 1, stderr }
   })
 }
@@ -682,7 +678,8 @@ test "choices give the old numbers as typed, and the new ones as decimals" with 
 test "a suspect that's right isn't rounded" with scenarios {
   stderr = "The table already has order 4. Nothing changed.\n"
   with_tool(() => {
-    expect repair_to(each(1, 3, 100), suspect_rk4) == CommandResult { stdout: suspect_rk4, stderr }
+    expect run_repair(suspect_rk4, places: each(1, 3, 100))
+      == CommandResult { stdout: suspect_rk4, stderr }
   })
 }
 
@@ -715,7 +712,7 @@ test "a repair that rounding spoils isn't printed" with scenarios {
     """
   with_tool(() => {
     input = suspect_rk4.replace("1/3?", each("?", "1/8?", "1/8", "0.3333"))
-    expect repair_to(4, input, tolerance) == CommandResult { exit_code: 1, stderr }
+    expect run_repair(input, tolerance, places: 4) == CommandResult { exit_code: 1, stderr }
   })
 }
 
@@ -727,7 +724,7 @@ test "an exact repair is only met once it's rounded" with scenarios {
     """
   stdout = suspect_rk4.replace("1/3?", "0.3333333333")
   with_tool(() => {
-    expect repair_to(10, suspect_rk4.replace("1/3?", "1/8?"), "1e-8")
+    expect run_repair(suspect_rk4.replace("1/3?", "1/8?"), "1e-8", places: 10)
       == CommandResult { exit_code: 3, stdout, stderr }
   })
 }
@@ -742,13 +739,14 @@ test "rounding doesn't choose which entry was the mistake" with scenarios {
 
     """
   with_tool(() => {
-    expect repair_to(1, "order 1\n0 |\n1 | 1\n| 1/2 1/3") == CommandResult { exit_code: 1, stderr }
+    expect run_repair("order 1\n0 |\n1 | 1\n| 1/2 1/3", places: 1)
+      == CommandResult { exit_code: 1, stderr }
   })
 }
 
 test "a repair that rounding spoils keeps its warning" with scenarios {
   with_tool(() => {
-    result = repair_to(9, "order 3\n0 |\n1/2 | 1/2\n2 | -1 ?\n| ? ? ?")
+    result = run_repair("order 3\n0 |\n1/2 | 1/2\n2 | -1 ?\n| ? ? ?", places: 9)
     expect result.exit_code == 1 and result.stdout == ""
     expect result.stderr.contains("no linear condition settles these entries: c[3]\n")
   })
@@ -758,8 +756,8 @@ test "a repair that rounding spoils keeps its warning" with scenarios {
 test "entries that round back stay as typed, and choices that then agree are one" with scenarios {
   input = "order 2\n1 | 1\n0.25 | 0.25\n0.25 | 0.25\n0.43 | 0.43\n| ? 0.30? 3e-1? 0.109\n"
   with_tool(() => {
-    expect repair_within("0.01", input).stderr.starts_with("Each of these 2 repairs")
-    result = repair_to(1, input, "0.01")
+    expect run_repair(input, "0.01").stderr.starts_with("Each of these 2 repairs")
+    result = run_repair(input, "0.01", places: 1)
     expect result.exit_code == 3 and result.stdout == input.replace("| ?", "| 0.3")
     expect result.stderr.starts_with("line 6: b[1] was blank, and becomes 0.3\nRechecked: ")
   })
@@ -789,7 +787,7 @@ test "a repair that's missed within a tolerance isn't said not to exist" with sc
   )
   with_tool(() => {
     expect run_command("check - --tolerance {tolerance}", input: repaired).exit_code == 3
-    result = repair_within(tolerance, repaired.replace(right, wrong))
+    result = run_repair(repaired.replace(right, wrong), tolerance)
     expect result.exit_code == 1 and result.stdout == ""
     expect result.stderr.starts_with("No repair was found")
     expect result.stderr.contains("looser tolerance")
@@ -799,18 +797,18 @@ test "a repair that's missed within a tolerance isn't said not to exist" with sc
 test "choices that may be only rounding say so, once" with scenarios {
   input = rounded_dormand_prince.replace("-10.757575757576", "?")
   with_tool(() => {
-    result = repair_within("1e-12", input)
+    result = run_repair(input, "1e-12")
     expect result.exit_code == 1 and result.stdout == ""
     expect result.stderr.count("may be only rounding") == 1
     expect result.stderr.count("looser tolerance") == 1
-    expect repair_within("1e-11", input).stderr.count("becomes") == 1
+    expect run_repair(input, "1e-11").stderr.count("becomes") == 1
   })
 }
 
 test "more places aren't suggested when 100 is the most" with scenarios {
   with_tool(() => {
     (tolerance, advice) = each((none, "a tolerance"), (some("1e-200"), "a looser tolerance"))
-    result = repair_to(100, suspect_rk4.replace("1/3?", "?"), tolerance)
+    result = run_repair(suspect_rk4.replace("1/3?", "?"), tolerance, places: 100)
     expect result.exit_code == 1 and result.stdout == ""
     expect result.stderr.ends_with("\nTry {advice}, or leave out --places.\n")
   })
@@ -823,7 +821,7 @@ test "beside a blank, a typo about the size of the tolerance is among the choice
     .replace("392 0.4358665215", "392 0.4358665315")
   (tolerance, input, typo) = each(("1e-9", radau, "a[1,2]"), ("1e-8", ars, "a[2,2]"))
   with_tool(() => {
-    result = repair_within(tolerance, input)
+    result = run_repair(input, tolerance)
     expect result.exit_code == 1 and result.stdout == ""
     expect result.stderr.starts_with("Each of these") and result.stderr.contains("{typo} was")
   })
@@ -834,8 +832,8 @@ test "a typo that a mark would get repaired is named, though the suspects can't 
     with scenarios {
   input = "order 3\n0 |\n1/2? | ?\n1? | -1.1 2?\n| 1/6? ? 1/6?\n"
   with_tool(() => {
-    expect run_command("repair -", input: input.replace("-1.1", "-1.1?")).exit_code == 0
-    result = run_command("repair -", input: input)
+    expect run_repair(input.replace("-1.1", "-1.1?")).exit_code == 0
+    result = run_repair(input)
     expect result.exit_code == 1 and result.stdout == "" and result.stderr.contains("a[3,1]")
   })
 }
@@ -843,8 +841,8 @@ test "a typo that a mark would get repaired is named, though the suspects can't 
 test "rounding doesn't hide that a table's blanks aren't settled" with scenarios {
   input = "order 3\n0 |\n0.5 | 0.5\n0.75 | 0 0.75\n1 | ? 0.33333333 ?\n| ? ? 0.44444444 ?\n"
   with_tool(() => {
-    printed = repair_within("1e-7", input)
-    refused = repair_to(2, input, "1e-7")
+    printed = run_repair(input, "1e-7")
+    refused = run_repair(input, "1e-7", places: 2)
     expect printed.exit_code == 0 and refused.exit_code == 1 and refused.stdout == ""
     expect printed.stderr.ends_with("not settled within the tolerance: a[4,1], a[4,3]\n")
     for result in [printed, refused] {
@@ -884,7 +882,7 @@ test "a wrong row sum keeps an order from being confirmed, though its trees hold
 test "a blank that nothing settles becomes 0, and is named" with scenarios {
   input = "order 2\n0 |\n1 | 1\n1 | 1/2 1/2\n| ? ? ?\n"
   with_tool(() => {
-    result = run_command("repair -", input: input)
+    result = run_repair(input)
     expect result.exit_code == 0 and result.stdout == input.replace("? ? ?", "1/2 1/2 0")
     expect result.stderr.ends_with(
       "\nNot solved for, but kept as written or set to 0 if blank: b[3]\n"
@@ -895,7 +893,7 @@ test "a blank that nothing settles becomes 0, and is named" with scenarios {
 test "loose entries get their values, and are named" with scenarios {
   input = "order 2\n0! |\n8e-6! | 8e-6!\n| ? ?\n"
   with_tool(() => {
-    result = repair_within("1e-6", input)
+    result = run_repair(input, "1e-6")
     expect result.exit_code == 0 and result.stdout == input.replace("? ?", "-62499 62500")
     expect result.stderr.ends_with(
       "\nSolved for, but not settled within the tolerance: b[1], b[2]\n"
@@ -914,9 +912,9 @@ test "a loose blank that's written as 0 is named with those that weren't solved 
   solved_as_zero = "order 2\n0.5! | 0.5!\n0.52! | 0.52!\n| ? ?\n"
   rounded_to_zero = solved_as_zero.replace("0.5!", "0.4998!")
   with_tool(() => {
-    expect repair_within("0.01", solved_as_zero).stderr.ends_with(headings)
-    expect repair_to(1, rounded_to_zero, "0.01").stderr.ends_with(headings)
-    expect repair_within("0.01", rounded_to_zero).stderr.ends_with("the tolerance: b[1], b[2]\n")
+    expect run_repair(solved_as_zero, "0.01").stderr.ends_with(headings)
+    expect run_repair(rounded_to_zero, "0.01", places: 1).stderr.ends_with(headings)
+    expect run_repair(rounded_to_zero, "0.01").stderr.ends_with("the tolerance: b[1], b[2]\n")
   })
 }
 
@@ -928,7 +926,7 @@ test "a refusal over marks that can't be solved for says what to do" with scenar
 
     """
   with_tool(() => {
-    expect run_command("repair -", input: "order 3\n0 |\n1/2? | ?\n1? | -1.1 2?\n| 1/6? ? 1/6?\n")
+    expect run_repair("order 3\n0 |\n1/2? | ?\n1? | -1.1 2?\n| 1/6? ? 1/6?\n")
       == CommandResult { exit_code: 1, stderr }
   })
 }
@@ -942,7 +940,7 @@ test "a repair that may be only rounding is printed, and says so" with scenarios
 
     """
   with_tool(() => {
-    expect repair_within("1e-8", "order 2\n0 |\n1! | 1!\n| 0.5000003 0.5\n")
+    expect run_repair("order 2\n0 |\n1! | 1!\n| 0.5000003 0.5\n", "1e-8")
       == CommandResult { stdout, stderr }
   })
 }
@@ -955,7 +953,8 @@ test "more places are suggested if they'd write the repair exactly" with scenari
 
     """
   with_tool(() => {
-    expect repair_to(2, "order 2\n0 |\n4 | 4\n| ? ?\n") == CommandResult { exit_code: 1, stderr }
+    expect run_repair("order 2\n0 |\n4 | 4\n| ? ?\n", places: 2)
+      == CommandResult { exit_code: 1, stderr }
   })
 }
 
@@ -968,7 +967,5 @@ test "a shorter entry is padded before a comment, but not before a tab" with sce
     Rechecked: every condition up to order 3 now holds.
 
     """
-  with_tool(() => {
-    expect run_command("repair -", input: input) == CommandResult { stdout, stderr }
-  })
+  with_tool(() => { expect run_repair(input) == CommandResult { stdout, stderr } })
 }

@@ -1,13 +1,15 @@
 import ./recipe { Mark }
 import ./repair_report
 import ./source
+import ./tests/helpers/damage {
+  Damages, Marking, blanked, damaged, mistyped, with_mark, with_markings,
+}
+import ./tests/helpers/outcomes {
+  changes, changes_to, differences, expect_fair, is_close, kept_and_lost, offered, recovers, told,
+  within,
+}
 import ./tests/helpers/tables {
   ars_343, ars_443, collocation, dormand_prince, fehlberg, read, rk4, rounded, small_methods,
-}
-
-fn changes(text: Str) -> Text {
-  repair = find(read(text))
-  repair.changed.map(place => "{place}={repair.table.value(place) else panic("filled")}").join(" ")
 }
 
 test "any one entry of a published table is recovered" {
@@ -63,13 +65,6 @@ test "there has to be an order to restore, which the stages could reach" {
   expect find(read("0 |\n| ?")) fails NoRepair.no_order_claimed
   expect find(read("order 45\n? | ? ?\n? | ? ?\n| ? ?")) fails NoRepair.too_few_stages
   expect changes("order 2\n? | ?\n| ?") == "c[1]=1/2 a[1,1]=1/2 b[1]=1"
-}
-
-fn mistyped(original: Recipe, place: Place, mark: Mark) -> Recipe {
-  var table = original
-  value = original.value(place) else panic("a published table has no blanks")
-  table.entries[place] = :given(value.add(Fraction.whole(1)), mark)
-  table
 }
 
 test "one mistyped entry is found with no marks at all" {
@@ -157,45 +152,15 @@ test "a repair of any small table changes one unmarked entry at most, and is fin
 // different one is forced.
 test "blanks in a correct table are never called impossible" (is_implicit: Bool, picks: List<u8>) {
   original = read(if is_implicit { ars_443 } else { dormand_prince })
-  places = original.entries.keys()
+  entries = original.entries.keys()
   var table = copy original
-  for pick in picks { table.entries[places[Int(pick) % places.size]] = :blank }
+  for pick in picks { table.entries[entries[Int(pick) % entries.size]] = :blank }
   repair = find(table) catch reason {
     expect reason is :nonlinear(_)
     return
   }
 
   expect repair.table == original or not repair.doubts.is_empty()
-}
-
-// The one repair that's found, or each of those that the user has to choose from.
-fn offered(table: Recipe, tolerance: Tolerance? = none) -> List<Repair> {
-  repair = find(table, tolerance) catch reason {
-    return if reason is :ambiguous(repairs) { repairs } else { [] }
-  }
-
-  [repair]
-}
-
-// Compares the tables themselves, and doesn't believe what the repair says that it changed.
-fn differences(table: Recipe, repair: Repair) -> List<Place> {
-  table.entries.keys().filter(place => repair.table.entries[place] != table.entries[place])
-}
-
-fn changes_to(mark: Mark, table: Recipe, repair: Repair) -> Int {
-  differences(table, repair).count(place => table.entries[place] is :given(_, had) and had == mark)
-}
-
-fn expect_fair(table: Recipe, repair: Repair, tolerance: Tolerance? = none) {
-  expect repair.table.entries.keys() == table.entries.keys()
-  expect Set.of(repair.changed) == Set.of(differences(table, repair))
-  expect repair.changed.size == differences(table, repair).size
-  expect changes_to(:trusted, table, repair) == 0 and changes_to(:unmarked, table, repair) <= 1
-  for place in repair.changed {
-    expect repair.table.entries[place] is :given(value, :unmarked) and table.value(place) != value
-  }
-
-  expect find(repair.table, tolerance).changed.is_empty()
 }
 
 type StageCount = Int where 1 <= it <= 4
@@ -221,24 +186,7 @@ test "repairs are fair with up to four stages and three rows of weights" (
 
 fn row_text(cells: [Cell]) -> Text { cells.map(cell => cell.text).join(" ") }
 
-type Damage = blank | marked(Mark) | mistyped(Mark)
-type Damages = List<(u8, Damage)> where it.size <= 6
-
-fn damaged(original: Recipe, damages: Damages) -> Recipe {
-  places = original.entries.keys()
-  var table = original
-  for (pick, damage) in damages {
-    place = places[Int(pick) % places.size]
-    table.entries[place] = match damage {
-      :blank => :blank
-      :marked(mark) => :given(original.value(place) else panic("no blanks"), mark)
-      :mistyped(mark) => mistyped(original, place, mark).entries[place]
-    }
-  }
-
-  table
-}
-
+// Whether every entry that's wrong is blank or suspect.
 fn marks_explain(original: Recipe, table: Recipe) -> Bool {
   table.entries.all((place, entry) => {
     entry is :blank | :given(_, :suspect) or table.value(place) == original.value(place)
@@ -262,23 +210,6 @@ test "a typo in each row of weights is one too many, unless one of them is marke
   table = mistyped(read(dormand_prince), :b(0, 2), :unmarked)
   expect find(mistyped(table, :b(1, 3), :unmarked)) fails NoRepair.not_found
   expect find(mistyped(table, :b(1, 3), :suspect)).changed == [:b(1, 3), :b(0, 2)]
-}
-
-type Marking = unmarked | blank | suspect
-
-// Each entry is blank or still has its right value.
-fn with_markings(original: Recipe, markings: [Marking]) -> Recipe {
-  var table = original
-  for at, place in original.entries.keys() {
-    value = original.value(place) else panic("a published table has no blanks")
-    table.entries[place] = match markings[at] {
-      :unmarked => :given(value, :unmarked)
-      :blank => :blank
-      :suspect => :given(value, :suspect)
-    }
-  }
-
-  table
 }
 
 // Correcting the typo is a repair, so it would be a lie to say that there's none, or to blame
@@ -308,11 +239,6 @@ test "a typo among suspects that are right is offered beside a repair that chang
   table = read("order 3\n0 |\n1/2 | 1/2\n2 | -1 2?\n| 1/6? 2/3? 1/6?")
   expect offered(table).map(repair => repair.changed)
     == [[:c(2)], [:a(2, 1), :b(0, 0), :b(0, 1), :b(0, 2), :a(2, 0)]]
-}
-
-// Whether a repair is offered that has the published numbers.
-fn recovers(original: Recipe, table: Recipe) -> Bool {
-  offered(table).any(repair => repair.table.method(0) == original.method(0))
 }
 
 // An unmarked entry may only change once the blank and suspect ones are known not to do.
@@ -349,9 +275,9 @@ fn squared(original: Recipe) -> Recipe {
 
 // Puts a ! on each unmarked zero that counts as trusted, by the rule in README.md.
 fn with_zeros_trusted(typed: Recipe) -> Recipe {
-  places = typed.entries.keys()
-  above = places.filter(place => place is :a(stage, column) and column > stage)
-  diagonal = places.filter(place => place is :a(stage, column) and column == stage)
+  entries = typed.entries.keys()
+  above = entries.filter(place => place is :a(stage, column) and column > stage)
+  diagonal = entries.filter(place => place is :a(stage, column) and column == stage)
   var table = typed
   for part in [above, diagonal] {
     if part.any(place => typed.value(place) != Fraction.whole(0)) { break }
@@ -365,13 +291,6 @@ fn with_zeros_trusted(typed: Recipe) -> Recipe {
   table
 }
 
-// What the user is told, which includes each change, choice and warning.
-fn outcome(square: source.Source, table: Recipe) -> Text {
-  typed = source.parse(square.rewrite(table))
-  repair = find(typed.recipe) catch reason { return repair_report.describe_refusal(typed, reason) }
-  repair_report.describe_repair(typed, repair)
-}
-
 const small_squares: List<Text> = [
   "order 2\n0 | 0 0\n1 | 1 0\n| 1/2 1/2",  // Heun
   "order 3\n0 | 0 0 0\n1/2 | 1/2 0 0\n1 | -1 2 0\n| 1/6 2/3 1/6",  // Kutta
@@ -382,9 +301,8 @@ const small_squares: List<Text> = [
 
 test "a damaged square is repaired as if the zeros of its shape had a !" (damages: Damages) {
   for text in small_squares {
-    square = source.parse(text)
-    table = damaged(square.recipe, damages)
-    expect outcome(square, table) == outcome(square, with_zeros_trusted(table))
+    table = damaged(read(text), damages)
+    expect told(text, table) == told(text, with_zeros_trusted(table))
     for repair in offered(table) { expect_fair(table, repair) }
   }
 }
@@ -411,16 +329,6 @@ test "a zero of the shape that was mistyped as a number is found" {
   expect recovers(original, mistyped(original, place, :unmarked))
 }
 
-fn within(text: Str) -> Tolerance { Tolerance.parse(text, [1]) }
-
-fn is_close(table: Recipe, other: Recipe) -> Bool {
-  table.entries.keys().all(place => {
-    table.value(place) is some(x)
-      and other.value(place) is some(y)
-      and x.sub(y).rounded(4).is_zero()
-  })
-}
-
 test "one wrong entry of a rounded table is found, unless it's trusted" {
   original = rounded(each(rk4, dormand_prince))
   place = each(original.entries.keys())
@@ -442,11 +350,6 @@ test "only a very loose tolerance gets past twice the number of stages" {
   expect find(midpoint, within("0.01")) fails NoRepair.too_few_stages
 }
 
-fn blanked(take table: Recipe, places: [Place]) -> Recipe {
-  for place in places { table.entries[place] = :blank }
-  table
-}
-
 fn expect_recovered_if_exact_is(text: Str, blanks: [Place]) {
   exact = find(blanked(read(text), blanks)) catch _ { return }
   if not exact.doubts.is_empty() { return }
@@ -459,8 +362,8 @@ type Picks = List<u8> where it.size <= 8
 
 test "rounding a table doesn't keep its blanks from being recovered" (picks: Picks) {
   for text in [ars_443, dormand_prince] {
-    places = read(text).entries.keys()
-    expect_recovered_if_exact_is(text, picks.map(pick => places[Int(pick) % places.size]))
+    entries = read(text).entries.keys()
+    expect_recovered_if_exact_is(text, picks.map(pick => entries[Int(pick) % entries.size]))
   }
 }
 
@@ -491,10 +394,7 @@ test "rounded suspects that can't be solved for aren't ruled out" {
 test "rounded suspects that are right keep their digits, beside two that are wrong" {
   original = rounded(dormand_prince)
   var table = copy original
-  for stage in 0..7 {
-    table.entries[:b(0, stage)] =
-      :given(original.value(:b(0, stage)) else panic("no blanks"), :suspect)
-  }
+  for stage in 0..7 { table = with_mark(table, :b(0, stage), :suspect) }
 
   (other, mark) = each((Place.b(0, 4), Mark.suspect), (Place.c(4), Mark.unmarked))
   repair = find(mistyped(mistyped(table, :b(0, 2), :suspect), other, mark), within("1e-8"))
@@ -548,24 +448,7 @@ test "a fit's own rounding doesn't show in the last digit" {
 
 type Places = Int where 1 <= it <= 100
 
-// Every repair that was solved for, whether or not it survived rounding.
-fn kept_and_lost(
-  table: Recipe,
-  tolerance: Tolerance?,
-  places: Size,
-) -> (List<Repair>, List<Repair>) {
-  repair = find(table, tolerance, places) catch reason {
-    return match reason {
-      :ambiguous(repairs) => (repairs, [])
-      :too_few_places(rounding) => (rounding.kept, rounding.lost)
-      else => ([], [])
-    }
-  }
-
-  ([repair], [])
-}
-
-// The ticket's rule, as someone would apply it by hand to a repair in fractions.
+// What README.md says of --places, as someone would apply it by hand to a repair in fractions.
 fn rounded_by_hand(table: Recipe, exact: Repair, places: Size) -> Recipe {
   var result = table
   for place in exact.changed {
@@ -639,7 +522,7 @@ test "each new number is listed as it's printed, and every other word is as type
     typed = source.parse(text).rewrite(damaged(read(text), damages)).replace("/", "e0/")
     table = read(typed)
     for tolerance in [none, some(within("1e-8"))] {
-      for repair in kept_and_lost(table, tolerance, places).0 {
+      for repair in offered(table, tolerance, places) {
         expect_fair(table, repair, tolerance)
         expect_told_as_printed(typed, repair, tolerance, places)
       }
@@ -670,16 +553,6 @@ test "too few places never put the blame on another entry" {
     and rounding.lost.map(repair => repair.changed) == [[:b(0, 0)]]
 }
 
-// All that the user is told of a table that has this one's layout.
-fn told(layout: Str, table: Recipe, tolerance: Tolerance?, places: Size? = none) -> Text {
-  typed = source.parse(source.parse(layout).rewrite(table))
-  repair = find(typed.recipe, tolerance, places) catch reason {
-    return repair_report.describe_refusal(typed, reason, tolerance)
-  }
-
-  repair_report.describe_repair(typed, repair, tolerance)
-}
-
 // Only a few values are tried for each entry, so finding nothing never shows that there's nothing.
 test "a search within a tolerance says only that it found no repair" (damages: Damages) {
   for text in small_methods {
@@ -694,13 +567,6 @@ test "a search within a tolerance says only that it found no repair" (damages: D
 
 type Steps = Int where -120 <= it <= 120
 
-fn nudged(original: Recipe, place: Place, amount: Fraction, mark: Mark) -> Recipe {
-  var table = original
-  value = original.value(place) else panic("a published table has no blanks")
-  table.entries[place] = :given(value.add(amount), mark)
-  table
-}
-
 test "rounding is suspected just if an unmarked entry moves by 100 T or less" (
   pick: u8,
   drawn: Steps,
@@ -712,7 +578,7 @@ test "rounding is suspected just if an unmarked entry moves by 100 T or less" (
     place = original.entries.keys()[Int(pick) % original.entries.size]
     for steps in [drawn, -100, 101] {
       amount = tolerance.bound.mul(Fraction.whole(steps))
-      table = nudged(original, place, amount, if is_suspect { :suspect } else { :unmarked })
+      table = mistyped(original, place, if is_suspect { :suspect } else { :unmarked }, amount)
       if steps.abs() == 1 { continue }  // That may still meet the order.
       (some(right), some(typed)) = (original.value(place), table.value(place)) else panic("filled")
       for places in [none, some(1), some(20)] {
@@ -723,7 +589,7 @@ test "rounding is suspected just if an unmarked entry moves by 100 T or less" (
         expect told(text, table, tolerance, places).count("may be only rounding") == wanted
       }
 
-      expect not told(text, table, none).contains("rounding")
+      expect not told(text, table).contains("rounding")
     }
   }
 }
@@ -753,7 +619,7 @@ fn expect_told_of_each_cure(layout: Str, table: Recipe, tolerance: Tolerance?) {
   if repairs.any(repair => blamed(table, repair).is_empty()) { return }
   message = told(layout, table, tolerance)
   for place in table.marked(:unmarked) {
-    marked = nudged(table, place, Fraction.whole(0), :suspect)
+    marked = with_mark(table, place, :suspect)
     if offered(marked, tolerance).any(repair => blamed(table, repair) == [place]) {
       expect message.contains("{place}")
       expect repairs.is_empty() or repairs.any(repair => repair.changed.has(place))
@@ -785,7 +651,7 @@ test "I'm told of each entry that a mark would get repaired, however little it's
       typo = original.entries.keys()[Int(pick) % original.entries.size]
       var table = with_markings(original, markings)
       table.entries[typo] = original.entries[typo]
-      typed = nudged(table, typo, if is_low { amount.neg() } else { amount }, :unmarked)
+      typed = mistyped(table, typo, :unmarked, if is_low { amount.neg() } else { amount })
       expect_told_of_each_cure(text, typed, given)
     }
   }
@@ -796,7 +662,7 @@ test "I'm told of each entry that a mark would get repaired, wherever one blank 
   original = rounded(text)
   tolerance = within("1e-9")
   amount = each(tolerance.bound, tolerance.bound.neg())
-  typed = nudged(original, each(original.entries.keys()), amount, :unmarked)
+  typed = mistyped(original, each(original.entries.keys()), :unmarked, amount)
   expect_told_of_each_cure(text, blanked(typed, [each(original.entries.keys())]), tolerance)
 }
 
@@ -804,7 +670,7 @@ test "blanks that make no difference don't stop the search for a slight typo" {
   // The last weight is 0, so nothing settles the last time.
   text = "order 3\n0 |\n1/2 | 1/2\n3/4 | 0 3/4\n? | ? 1/3 4/9\n| 2/9 1/3 4/9 0"
   tolerance = within("1e-9")
-  table = nudged(rounded(text), :b(0, 0), tolerance.bound.mul(Fraction.whole(2)), :unmarked)
+  table = mistyped(rounded(text), :b(0, 0), :unmarked, tolerance.bound.mul(Fraction.whole(2)))
   expect offered(table, tolerance).any(repair => blamed(table, repair) == [:b(0, 0)])
 }
 
@@ -827,7 +693,7 @@ test "an entry whose fit isn't finished is named, and no choice is offered twice
   expect told(close_call, read(close_call), tolerance).contains("a[4,2]")
   marked = read(close_call.replace("-3.73333333", "-3.73333333?"))
   culprits = offered(marked, tolerance).map(repair => blamed(marked, repair))
-  expect not culprits.is_empty() and culprits.all(places => places.size == 1)
+  expect not culprits.is_empty() and culprits.all(entries => entries.size == 1)
   expect Set.of(culprits).size == culprits.size
 }
 
@@ -856,15 +722,16 @@ fn expect_published_or_warned(text: Str, blanks: [Place]) {
 
 test "a rounded table's blanks get their published values, or a warning" (are_blank: [Bool; 18]) {
   for text in [bogacki_shampine, ars_443] {
-    places = read(text).entries.keys()
-    blanks = List.filled_by(places.size, at => at).filter(at => are_blank[at]).map(at => places[at])
+    entries = read(text).entries.keys()
+    blanks =
+      List.filled_by(entries.size, at => at).filter(at => are_blank[at]).map(at => entries[at])
     expect_published_or_warned(text, blanks)
   }
 }
 
 test "any blanks in the last row and the weights get their published values, or a warning" {
-  places = read(bogacki_shampine).entries.keys()[7..]
-  expect_published_or_warned(bogacki_shampine, places.filter(_ => each(false, true)))
+  entries = read(bogacki_shampine).entries.keys()[7..]
+  expect_published_or_warned(bogacki_shampine, entries.filter(_ => each(false, true)))
 }
 
 test "weights that the conditions do settle get no warning" {
