@@ -1,17 +1,14 @@
 // These tests run the real main on a simulated machine.
 import server/scenarios { CommandResult, run_command }
-import ./by_hand
-import ./conditions { Method }
 import ./tests/helpers/tables {
-  bare_ars_343, dormand_prince, kennedy_carpenter, rk4, rounded_dormand_prince, suspect_rk4,
-  wicker_skamarock,
+  bare_ars_343, kennedy_carpenter, rk4, rounded_dormand_prince, suspect_rk4,
 }
 
-fn with_tool(scene: fn()) {
+pub fn with_tool(scene: fn()) {
   scenarios.run(main, autostart: false, files: [("rk4", rk4)], scene)
 }
 
-fn run_repair(input: Str, tolerance: Str? = none, places: Int? = none) -> CommandResult {
+pub fn run_repair(input: Str, tolerance: Str? = none, places: Int? = none) -> CommandResult {
   var command = "repair -"
   if tolerance is some(text) { command.add(" --tolerance {text}") }
   if places is some(count) { command.add(" --places {count}") }
@@ -19,7 +16,7 @@ fn run_repair(input: Str, tolerance: Str? = none, places: Int? = none) -> Comman
 }
 
 // Makes a typo in a table, and expects a repair that undoes it and says so, with no warning.
-fn expect_undone(table: Str, right: Str, wrong: Str, change: Str) {
+pub fn expect_undone(table: Str, right: Str, wrong: Str, change: Str) {
   with_tool(() => {
     result = run_repair(table.replace(right, wrong))
     expect result.exit_code == 0 and result.stdout == table
@@ -30,6 +27,8 @@ fn expect_undone(table: Str, right: Str, wrong: Str, change: Str) {
 fn refusal(message: Str) -> CommandResult {
   CommandResult { exit_code: 2, stderr: "rkcheck: {message}\n" }
 }
+
+// ---- Listing the conditions ----
 
 test "the conditions up to order 4 are the textbook's eight" with scenarios {
   stdout = """
@@ -54,144 +53,14 @@ test "the conditions up to order 4 are the textbook's eight" with scenarios {
   })
 }
 
-test "a true claim is confirmed, and the next order's first failures are shown" with scenarios {
-  stdout = """
-    Row sums: 4 of 4 hold
-
-    Weights b
-      order 1: 1 of 1 hold
-      order 2: 1 of 1 hold
-      order 3: 2 of 2 hold
-      order 4: 4 of 4 hold
-      order 5: 0 of 9 hold
-        [t,t,t,t]  sum b_i c_i^4 should be 1/5, but is 5/24 (off by 8.3e-3)
-        (8 more)
-      Order reached: 4. The claimed order 4 is confirmed.
-
-    """
+test "the conditions stop at the order that's asked for" with scenarios {
   with_tool(() => {
-    expect run_command("check rk4 -n 1") == CommandResult { stdout }
+    stdout = run_command("conditions 4").stdout.cut_text("order 4").0
+    expect run_command("conditions 3") == CommandResult { stdout }
   })
 }
 
-test "a false claim exits with 1" with scenarios {
-  stdout = """
-    Row sums: 3 of 3 hold
-
-    Weights b
-      order 1: 1 of 1 hold
-      order 2: 1 of 1 hold
-      order 3: 1 of 2 hold
-        [t,t]  sum b_i c_i^2 should be 1/3, but is 1/4 (off by -8.3e-2)
-      Order reached: 2. The claimed order 3 is NOT confirmed.
-
-    """
-  with_tool(() => {
-    expect run_command("check -", input: wicker_skamarock) == CommandResult { exit_code: 1, stdout }
-  })
-}
-
-// The counts and failures that someone would get by working through the listed conditions.
-fn report_by_hand(listing: Str, method: Method) -> List<Text> {
-  var lines = List<Text>()
-  for order, section in listing.split_text("order ").list() {
-    if order == 0 { continue }
-    listed = section.lines()[1..].map(line => "{line.trim()}")
-    failures = listed.filter_map(line => failure_by_hand(line, method))
-    lines.push("  order {order}: {listed.size - failures.size} of {listed.size} hold")
-    if not failures.is_empty() { return lines + failures }
-  }
-
-  panic("every listed condition holds")
-}
-
-fn failure_by_hand(line: Str, method: Method) -> Text? {
-  (tree, some(equation)) = line.cut_text("  ") else panic("{line} has no equation")
-  (left, some(right)) = equation.cut_text(" = ") else panic("{line} has no right side")
-  found = "{by_hand.read(left).value(method)}"
-  if found == right { none } else { "    {tree}  {left} should be {right}, but is {found}" }
-}
-
-test "a report has the counts and failures that the listed conditions give by hand" with scenarios {
-  input = each(
-    rk4,
-    wicker_skamarock,
-    dormand_prince,
-    dormand_prince.replace("3/40        9/40", "9/40 3/40"),
-    "0 | 0\n1/2 | 5/24 1/3 -1/24\n1 | 1/6 2/3 1/6\n| 1/6 2/3 1/6\n| 1/2 0 1/2\n| 1 1 1",
-  )
-  table = source.parse(input).recipe
-  with_tool(() => {
-    listing = run_command("conditions 6").stdout
-    var expected = List<Text>()
-    for row in 0..table.weight_rows {
-      expected.append(report_by_hand(listing, table.method(row) else panic("no blanks")))
-    }
-
-    printed = run_command("check - -n 100", input: input).stdout
-    lines = printed.lines().filter(line => line.starts_with("  order") or line.starts_with("    "))
-    expect lines.map(line => "{line.cut_text(" (off by").0}") == expected
-  })
-}
-
-test "a wrong stage time is named" with scenarios {
-  with_tool(() => {
-    result = run_command("check -", input: dormand_prince.replace("8/9 ", "7/9 "))
-    expect result.exit_code == 1
-    expect result.stdout.contains("line 8: c[5] is 7/9, but its row sums to 8/9 (off by 1.1e-1)")
-    expect result.stdout.count("Order reached: 1, because of the row sums.") == 2
-  })
-}
-
-test "each wrong stage time is counted, and they're named from the top down" with scenarios {
-  start = """
-    Row sums: 1 of 4 hold
-        line 1: c[1] is 1, but its row sums to 0 (off by -1.0e0)
-        line 3: c[3] is 1/2, but its row sums to 3/4 (off by 2.5e-1)
-        (1 more)
-
-    """
-  with_tool(() => {
-    input = "1 |\n1 | 1\n1/2 | 1/4 1/2\n0 | 1\n| 1 0 0 0"
-    expect run_command("check - -n 2", input: input).stdout.starts_with(start)
-  })
-}
-
-test "both claims of an embedded pair have to hold" with scenarios {
-  with_tool(() => {
-    for (orders, exit_code) in [("5 4", 0), ("4 3", 0), ("5 5", 1), ("6 4", 1)] {
-      input = dormand_prince.replace("order 5 4", "order {orders}")
-      expect run_command("check -", input: input).exit_code == exit_code
-    }
-  })
-}
-
-test "each row of weights is reported against its own claim" with scenarios {
-  with_tool(() => {
-    input = dormand_prince.replace("order 5 4", "order 4 5")
-    lines = run_command("check - -n 0", input: input).stdout.lines().map(line => "{line}")
-    expect lines.filter(line => line.starts_with("Weights") or line.contains("reached")) == [
-      "Weights b",
-      "  Order reached: 5. The claimed order 4 is confirmed.",
-      "Weights b2",
-      "  Order reached: 4. The claimed order 5 is NOT confirmed.",
-    ]
-  })
-}
-
-test "marks make no difference to a check" with scenarios {
-  with_tool(() => {
-    input = rk4.replace("1/6", "1/6?").replace("1/2", "1/2!")
-    expect run_command("check -", input: input) == run_command("check rk4")
-  })
-}
-
-test "a table needn't claim an order" with scenarios {
-  with_tool(() => {
-    result = run_command("check -", input: "0 |\n| 2")
-    expect result.exit_code == 0 and result.stdout.ends_with("  Order reached: 0.\n")
-  })
-}
+// ---- Input and options that can't be used ----
 
 test "input that can't be checked exits with 2" with scenarios {
   with_tool(() => {
@@ -207,23 +76,45 @@ test "input that can't be checked exits with 2" with scenarios {
   })
 }
 
-test "a repair prints the table, and says what changed" with scenarios {
-  input = rk4.replace("| 1/6  1/3 ", "| ?    1/8?")
-  stderr = """
-    line 9: b[1] was blank, and becomes 1/6
-    line 9: b[2] was 1/8, and becomes 1/3
-    Rechecked: every condition up to order 4 now holds.
-
-    """
+test "a table with a blank can't be checked within a tolerance either" with scenarios {
   with_tool(() => {
-    expect run_repair(input) == CommandResult { stdout: rk4, stderr }
+    expect run_command("check - --tolerance 1e-8", input: "order 1\n0 |\n| ?")
+      == refusal("line 3: b[1] is blank. To solve for it, use repair")
   })
 }
 
-test "a table that's right is printed as it is" with scenarios {
-  stderr = "The table already has order 4. Nothing changed.\n"
+test "a tolerance that can't be used exits with 2" with scenarios {
+  heun = "order 2\n0 |\n1 | 1\n| 1/2 1/2\n"
+  range = "the tolerance has to be above 0 and below 1/2!, the smallest right side of order 2"
+  (text, input, message) = each(
+    ("0.5", heun, range),
+    ("-1e-8", heun, range),
+    ("tiny", heun, `the tolerance "tiny" isn't a number such as 1e-8`),
+    ("1e-8", "0 |\n| 1", `a tolerance needs an order to meet. Add a line such as "order 4"`),
+  )
   with_tool(() => {
-    expect run_command("repair rk4") == CommandResult { stdout: rk4, stderr }
+    expect run_command("check - --tolerance {text}", input: input) == refusal(message)
+    expect run_command("repair - --tolerance {text}", input: input) == refusal(message)
+  })
+}
+
+test "places that can't be used exit with 2, and check takes none" with scenarios {
+  with_tool(() => {
+    command = each("0", "101", "-3", "2.5", "1e1", "ten", "99999999999999999999", "")
+    for result in [
+      run_command("repair - --places {command}".trim(), input: suspect_rk4),
+      run_command("check rk4 --places 3"),
+    ] {
+      expect result.exit_code == 2 and result.stdout == "" and result.stderr.contains("--places")
+    }
+  })
+}
+
+// ---- Help ----
+
+test "the help has the option" with scenarios {
+  with_tool(() => {
+    expect run_command("repair --help").stdout.contains("--places N")
   })
 }
 
@@ -246,18 +137,6 @@ test "no table is printed if there's no repair" with scenarios {
   with_tool(() => {
     result = run_repair(input)
     expect result.exit_code == exit_code and result.stdout == "" and result.stderr.contains(message)
-  })
-}
-
-test "two swapped digits are found with no marks" with scenarios {
-  stderr = """
-    line 8: a[5,3] was 64484/6561, and becomes 64448/6561
-    Rechecked: every condition up to order 5 and 4 now holds.
-
-    """
-  with_tool(() => {
-    expect run_repair(dormand_prince.replace("64448", "64484"))
-      == CommandResult { stdout: dormand_prince, stderr }
   })
 }
 
@@ -285,13 +164,6 @@ test "each choice lists all of its changes" with scenarios {
   with_tool(() => {
     expect run_repair("order 1 1\n0 |\n1 | 1\n| 1/2 1/3\n| ? 0")
       == CommandResult { exit_code: 1, stderr }
-  })
-}
-
-test "a trusted entry is printed just as it was typed, and the others give way" with scenarios {
-  with_tool(() => {
-    result = run_repair("order 1\n0 |\n1 | 1\n| −0.50! 1/3\n")
-    expect result.exit_code == 0 and result.stdout == "order 1\n0 |\n1 | 1\n| −0.50! 3/2\n"
   })
 }
 
@@ -407,93 +279,6 @@ test "a zero that isn't part of the table's shape is an ordinary entry" with sce
     (lobatto, "5/24 1/3", "5/24 0", "line 3: a[2,2] was 0, and becomes 1/3"),
   )
   expect_undone(table, right, wrong, change)
-}
-
-test "a rounded table is met within a tolerance, but not confirmed" with scenarios {
-  stdout = """
-    Row sums: 3 of 3 within 1e-8 (largest error 5.0e-10)
-
-    Weights b
-      order 1: 1 of 1 within 1e-8 (largest error 5.0e-10)
-      order 2: 1 of 1 within 1e-8 (largest error 5.0e-10)
-      order 3: 2 of 2 within 1e-8 (largest error 5.9e-10)
-      The claimed order 3 is met within 1e-8, but NOT confirmed.
-
-    """
-  with_tool(() => {
-    expect run_command("check - --tolerance 1e-8", input: bare_ars_343)
-      == CommandResult { exit_code: 3, stdout }
-    expect run_command("check - --tolerance 5.9e-10", input: bare_ars_343).exit_code == 1
-    expect run_command("check -", input: bare_ars_343).exit_code == 1
-  })
-}
-
-test "a typo in a rounded table stands out from the rounding" with scenarios {
-  input = bare_ars_343.replace("0.28206", "0.28260")
-  stdout = """
-    Row sums: 2 of 3 within 1e-8 (largest error 5.3e-4)
-        line 3: the row should sum to c[2], but is off by 5.3e-4
-      Order 2 needs them all. Below, each c_i stands for the sum of its row.
-
-    Weights b
-      order 1: 1 of 1 within 1e-8 (largest error 5.0e-10)
-      order 2: 0 of 1 within 1e-8 (largest error 3.4e-4)
-        [t]  sum b_i c_i should be 1/2, but is off by -3.4e-4
-      The claimed order 3 is NOT met within 1e-8.
-
-    """
-  with_tool(() => {
-    expect run_command("check - --tolerance 1e-8", input: input)
-      == CommandResult { exit_code: 1, stdout }
-    brief = run_command("check - --tolerance 1e-8 -n 0", input: input).stdout
-    expect brief.count("\n    (1 more)\n") == 2 and not brief.contains("off by")
-  })
-}
-
-test "each row of weights gets its own verdict, and the worst is the exit code" with scenarios {
-  input = "order 2 1\n0 |\n2.d0/3.d0 | 2/3\n| 2.5e-1 0.075D+1\n| 999E-3 0\n"
-  stdout = """
-    Row sums: 2 of 2 within 0.001 (largest error 0)
-
-    Weights b
-      order 1: 1 of 1 within 0.001 (largest error 0)
-      order 2: 1 of 1 within 0.001 (largest error 0)
-      The claimed order 2 is confirmed.
-
-    Weights b2
-      order 1: 1 of 1 within 0.001 (largest error 1.0e-3)
-      The claimed order 1 is met within 0.001, but NOT confirmed.
-
-    """
-  with_tool(() => {
-    command = "check - --tolerance 0.001"
-    expect run_command(command, input: input) == CommandResult { exit_code: 3, stdout }
-    for (b, b2, code) in [("1", "1", 0), ("0.999", "1", 3), ("2", "0.999", 1), ("0.999", "2", 1)] {
-      expect run_command(command, input: "order 1 1\n0 |\n| {b}\n| {b2}").exit_code == code
-    }
-  })
-}
-
-test "a tolerance that can't be used exits with 2" with scenarios {
-  heun = "order 2\n0 |\n1 | 1\n| 1/2 1/2\n"
-  range = "the tolerance has to be above 0 and below 1/2!, the smallest right side of order 2"
-  (text, input, message) = each(
-    ("0.5", heun, range),
-    ("-1e-8", heun, range),
-    ("tiny", heun, `the tolerance "tiny" isn't a number such as 1e-8`),
-    ("1e-8", "0 |\n| 1", `a tolerance needs an order to meet. Add a line such as "order 4"`),
-  )
-  with_tool(() => {
-    expect run_command("check - --tolerance {text}", input: input) == refusal(message)
-    expect run_command("repair - --tolerance {text}", input: input) == refusal(message)
-  })
-}
-
-test "a table with a blank can't be checked within a tolerance either" with scenarios {
-  with_tool(() => {
-    expect run_command("check - --tolerance 1e-8", input: "order 1\n0 |\n| ?")
-      == refusal("line 3: b[1] is blank. To solve for it, use repair")
-  })
 }
 
 test "a table that already meets its order is printed unchanged" with scenarios {
@@ -683,24 +468,6 @@ test "a suspect that's right isn't rounded" with scenarios {
   })
 }
 
-test "places that can't be used exit with 2, and check takes none" with scenarios {
-  with_tool(() => {
-    command = each("0", "101", "-3", "2.5", "1e1", "ten", "99999999999999999999", "")
-    for result in [
-      run_command("repair - --places {command}".trim(), input: suspect_rk4),
-      run_command("check rk4 --places 3"),
-    ] {
-      expect result.exit_code == 2 and result.stdout == "" and result.stderr.contains("--places")
-    }
-  })
-}
-
-test "the help has the option" with scenarios {
-  with_tool(() => {
-    expect run_command("repair --help").stdout.contains("--places N")
-  })
-}
-
 test "a repair that rounding spoils isn't printed" with scenarios {
   (tolerance, advice) =
     each((none, "a tolerance"), (some("1e-8"), "more places or a looser tolerance"))
@@ -761,23 +528,6 @@ test "entries that round back stay as typed, and choices that then agree are one
     expect result.exit_code == 3 and result.stdout == input.replace("| ?", "| 0.3")
     expect result.stderr.starts_with("line 6: b[1] was blank, and becomes 0.3\nRechecked: ")
   })
-}
-
-const kutta = """
-  order 3
-  0   |
-  1/2 | 1/2
-  1   | -1     2
-      | 1/6    2/3  1/6
-
-  """
-
-test "the next column stays put when a number with a typographic minus is replaced" with scenarios {
-  expect_undone(kutta, "-1   ", "−1/2?", "line 4: a[3,1] was -1/2, and becomes -1")
-}
-
-test "the bar stays put when a stage time that touches it gets shorter" with scenarios {
-  expect_undone(kutta, "1/2 |", "1/22|", "line 3: c[2] was 1/22, and becomes 1/2")
 }
 
 test "a repair that's missed within a tolerance isn't said not to exist" with scenarios {
@@ -848,34 +598,6 @@ test "rounding doesn't hide that a table's blanks aren't settled" with scenarios
     for result in [printed, refused] {
       expect result.stderr.cut_text("Other repairs may exist").1?.contains("a[4,3]") == true
     }
-  })
-}
-
-test "the conditions stop at the order that's asked for" with scenarios {
-  with_tool(() => {
-    stdout = run_command("conditions 4").stdout.cut_text("order 4").0
-    expect run_command("conditions 3") == CommandResult { stdout }
-  })
-}
-
-test "a wrong row sum keeps an order from being confirmed, though its trees hold" with scenarios {
-  stdout = """
-    Row sums: 1 of 2 hold
-        line 3: c[2] is 3/4, but its row sums to 1 (off by 2.5e-1)
-      Order 2 needs them all. Below, each c_i stands for the sum of its row.
-
-    Weights b
-      order 1: 1 of 1 hold
-      order 2: 1 of 1 hold
-      order 3: 0 of 2 hold
-        [t,t]  sum b_i c_i^2 should be 1/3, but is 1/2 (off by 1.6e-1)
-        (1 more)
-      Order reached: 1, because of the row sums. The claimed order 2 is NOT confirmed.
-
-    """
-  with_tool(() => {
-    expect run_command("check - -n 1", input: "order 2\n0 |\n3/4 | 1\n| 1/2 1/2\n")
-      == CommandResult { exit_code: 1, stdout }
   })
 }
 
@@ -956,16 +678,4 @@ test "more places are suggested if they'd write the repair exactly" with scenari
     expect run_repair("order 2\n0 |\n4 | 4\n| ? ?\n", places: 2)
       == CommandResult { exit_code: 1, stderr }
   })
-}
-
-test "a shorter entry is padded before a comment, but not before a tab" with scenarios {
-  input = "order 3\n0\t|\n1/2\t| 1/2\n1\t| -1/22?\t2\n\t| 1/6\t2/3\t1/66?# Kutta\n"
-  stdout = "order 3\n0\t|\n1/2\t| 1/2\n1\t| -1\t2\n\t| 1/6\t2/3\t1/6  # Kutta\n"
-  stderr = """
-    line 4: a[3,1] was -1/22, and becomes -1
-    line 5: b[3] was 1/66, and becomes 1/6
-    Rechecked: every condition up to order 3 now holds.
-
-    """
-  with_tool(() => { expect run_repair(input) == CommandResult { stdout, stderr } })
 }

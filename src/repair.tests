@@ -1,4 +1,3 @@
-import ./recipe { Mark }
 import ./repair_report
 import ./source
 import ./tests/helpers/damage {
@@ -396,7 +395,7 @@ test "rounded suspects that are right keep their digits, beside two that are wro
   var table = copy original
   for stage in 0..7 { table = with_mark(table, :b(0, stage), :suspect) }
 
-  (other, mark) = each((Place.b(0, 4), Mark.suspect), (Place.c(4), Mark.unmarked))
+  (other, mark) = each((Place.b(0, 4), recipe.Mark.suspect), (Place.c(4), recipe.Mark.unmarked))
   repair = find(mistyped(mistyped(table, :b(0, 2), :suspect), other, mark), within("1e-8"))
   expect repair.changed == [:b(0, 2), other] and is_close(repair.table, original)
 }
