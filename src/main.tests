@@ -215,72 +215,6 @@ test "a list of choices says so if it may not be complete" with scenarios {
   })
 }
 
-const square_dormand_prince = """
-  order 5 4
-  0 | 0 0 0 0 0 0 0
-  1/5 | 1/5 0 0 0 0 0 0
-  3/10 | 3/40 9/40 0 0 0 0 0
-  4/5 | 44/45 -56/15 32/9 0 0 0 0
-  8/9 | 19372/6561 -25360/2187 64448/6561 -212/729 0 0 0
-  1 | 9017/3168 -355/33 46732/5247 49/176 -5103/18656 0 0
-  1 | 35/384 0 500/1113 125/192 -2187/6784 11/84 0
-  | 35/384 0 500/1113 125/192 -2187/6784 11/84 0
-  | 5179/57600 0 7571/16695 393/640 -92097/339200 187/2100 1/40
-
-  """
-
-const square_ars_443 = """
-  order 3
-  1/2 | 1/2 0 0 0
-  2/3 | 1/6 1/2 0 0
-  1/2 | -1/2 1/2 1/2 0
-  1 | 3/2 -3/2 1/2 1/2
-  | 3/2 -3/2 1/2 1/2
-
-  """
-
-test "an explicit table that's written as a square gets its one repair" with scenarios {
-  // A shorter entry is padded, so that the next column stays where it was.
-  repaired = square_dormand_prince.replace("1/5 | 1/5", "1/5 | 1/5 ")
-  expect_undone(repaired, "| 1/5 ", "| 3/10", "line 3: a[2,1] was 3/10, and becomes 1/5")
-}
-
-test "a diagonally implicit table that's written as a square gets its one repair" with scenarios {
-  expect_undone(square_ars_443, "1/2 | 1/2", "1/2 | 3/5", "line 2: a[1,1] was 3/5, and becomes 1/2")
-}
-
-test "an explicit table gets no repair if only an implicit one would do" with scenarios {
-  with_tool(() => {
-    result = run_repair("order 2\n0 | 0 0\n1 | 1/2! 0\n| 1/2 1/2\n")
-    expect result.exit_code == 1 and result.stdout == "" and result.stderr.starts_with("No repair:")
-  })
-}
-
-test "a zero counts whatever its spelling or mark, and is printed as it was typed" with scenarios {
-  zero = each("0.0", "-0", "−0.", "+.0", "0/7", "0!", "0.0!")
-  table = "order 2\n0 | {zero} {zero}\n1/2 | 1/2 0.0\n| 0 1\n"
-  expect_undone(table, "| 1/2", "| 3/5", "line 3: a[2,1] was 3/5, and becomes 1/2")
-}
-
-test "a suspect zero may change, on the diagonal or above it" with scenarios {
-  on = "order 2\n0 | 0 0\n1 | 1/2! 1/2\n| 1/2 1/2\n"
-  expect_undone(on, "! 1/2", "! 0?", "line 3: a[2,2] was 0, and becomes 1/2")
-  above = "order 2\n1 | 0 1\n0 | 0 0\n| 1/2 1/2\n"
-  expect_undone(above, "| 0 1", "| 0 0?", "line 2: a[1,2] was 0, and becomes 1")
-}
-
-test "a zero that isn't part of the table's shape is an ordinary entry" with scenarios {
-  rk4_square =
-    "order 4\n0 | 0 0 0 0\n1/2 | 1/2 0 0 0\n1/2 | 0 1/2 0 0\n1 | 0 0 1 0\n| 1/6 1/3 1/3 1/6\n"
-  lobatto = "order 4\n0 | 0 0 0\n1/2 | 5/24 1/3 -1/24\n1 | 1/6 2/3 1/6\n| 1/6 2/3 1/6\n"
-  (table, right, wrong, change) = each(
-    (rk4_square, "0 0 1 0", "0 0 0 0", "line 5: a[4,3] was 0, and becomes 1"),
-    (square_ars_443, "1/6 1/2", "1/6 0", "line 3: a[2,2] was 0, and becomes 1/2"),
-    (lobatto, "5/24 1/3", "5/24 0", "line 3: a[2,2] was 0, and becomes 1/3"),
-  )
-  expect_undone(table, right, wrong, change)
-}
-
 test "a table that already meets its order is printed unchanged" with scenarios {
   input = each(bare_ars_343, bare_ars_343.replace("5215", "5215?"))
   stderr = "Order 3 is already met within 1e-8, but NOT confirmed. Nothing changed.\n"

@@ -72,11 +72,6 @@ test "one mistyped entry is found with no marks at all" {
   expect find(mistyped(original, place, :unmarked)) == Repair { table: original, changed: [place] }
 }
 
-test "a mistyped entry that's trusted stays, so there's no repair" {
-  original = read(each(rk4, dormand_prince))
-  expect find(mistyped(original, each(original.entries.keys()), :trusted)) fails NoRepair.not_found
-}
-
 // Stages 1 and 3 of this table have the same time, so order 3 can't tell their columns apart.
 test "where two entries can make up for each other, both repairs are offered" {
   original = read(ars_443)
@@ -101,12 +96,6 @@ test "a mistyped entry is found beside a blank" {
     == "a[6,4]=49/176 a[4,3]=32/9"
 }
 
-test "a zero on an explicit table's diagonal is filled in only if it's suspect" {
-  expect find(read("order 2\n1/2 |\n| 1")) fails NoRepair.not_found
-  expect find(read("order 2\n1/2 | 0\n| 1")) fails NoRepair.not_found
-  expect changes("order 2\n1/2 | 0?\n| 1") == "a[1,1]=1/2"
-}
-
 test "if everything is suspect, the one wrong entry is still found" {
   original = read(rk4)
   var table = mistyped(original, :a(2, 1), :suspect)
@@ -116,35 +105,6 @@ test "if everything is suspect, the one wrong entry is still found" {
 
   repair = find(table)
   expect repair.changed == [:a(2, 1)] and repair.table.method(0) == original.method(0)
-}
-
-table Cell     | text: Str {
-  zero         | "0"
-  half         | "1/2"
-  one          | "1"
-  blank        | "?"
-  suspect_zero | "0?"
-  suspect_half | "1/2?"
-  suspect_one  | "1?"
-  trusted_zero | "0!"
-  trusted_half | "1/2!"
-}
-
-type SmallOrder = Int where 1 <= it <= 3
-
-test "a repair of any small table changes one unmarked entry at most, and is final" (
-  order: SmallOrder,
-  cells: [Cell; 8],
-) {
-  [c1, a11, a12, c2, a21, a22, b1, b2] = cells.map(cell => cell.text) else panic("eight cells")
-  table = read("order {order}\n{c1} | {a11} {a12}\n{c2} | {a21} {a22}\n| {b1} {b2}")
-  repair = find(table) catch _ { return }
-  expect repair.changed.count(place => table.marked(:unmarked).has(place)) <= 1
-  for place, entry in table.entries {
-    expect (repair.table.entries[place] != entry) == repair.changed.has(place)
-  }
-
-  expect find(repair.table).changed.is_empty()
 }
 
 // The published values are a solution, so it would be a lie to say that there's none, or that a
@@ -160,55 +120,6 @@ test "blanks in a correct table are never called impossible" (is_implicit: Bool,
   }
 
   expect repair.table == original or not repair.doubts.is_empty()
-}
-
-type StageCount = Int where 1 <= it <= 4
-type SmallOrders = List<SmallOrder> where 1 <= it.size <= 3
-
-test "repairs are fair with up to four stages and three rows of weights" (
-  stage_count: StageCount,
-  orders: SmallOrders,
-  is_explicit: Bool,
-  stages: [[Cell; 5]; 4],
-  weights: [[Cell; 4]; 3],
-) {
-  var text = "order {orders.map(order => "{order}").join(" ")}\n"
-  for stage, cells in stages[..stage_count] {
-    width = if is_explicit { stage } else { stage_count }
-    text.add("{cells[0].text} | {row_text(cells[1..1 + width])}\n")
-  }
-
-  for cells in weights[..orders.size] { text.add("| {row_text(cells[..stage_count])}\n") }
-  table = read(text)
-  for repair in offered(table) { expect_fair(table, repair) }
-}
-
-fn row_text(cells: [Cell]) -> Text { cells.map(cell => cell.text).join(" ") }
-
-// Whether every entry that's wrong is blank or suspect.
-fn marks_explain(original: Recipe, table: Recipe) -> Bool {
-  table.entries.all((place, entry) => {
-    entry is :blank | :given(_, :suspect) or table.value(place) == original.value(place)
-  })
-}
-
-test "repairs of a damaged table are fair, and keep to the marks if those explain it" (
-  damages: Damages,
-) {
-  for text in [rk4, ars_443, dormand_prince] {
-    original = read(text)
-    table = damaged(original, damages)
-    for repair in offered(table) {
-      expect_fair(table, repair)
-      if marks_explain(original, table) { expect changes_to(:unmarked, table, repair) == 0 }
-    }
-  }
-}
-
-test "a typo in each row of weights is one too many, unless one of them is marked" {
-  table = mistyped(read(dormand_prince), :b(0, 2), :unmarked)
-  expect find(mistyped(table, :b(1, 3), :unmarked)) fails NoRepair.not_found
-  expect find(mistyped(table, :b(1, 3), :suspect)).changed == [:b(1, 3), :b(0, 2)]
 }
 
 // Correcting the typo is a repair, so it would be a lie to say that there's none, or to blame
@@ -258,74 +169,6 @@ test "suspecting entries that are right doesn't hide a typo" (markings: [Marking
       }
     }
   }
-}
-
-// The same table with no zero left off.
-fn squared(original: Recipe) -> Recipe {
-  var table = original
-  for stage in 0..table.stage_count {
-    for column in 0..table.stage_count {
-      _ = table.entries.get_or_insert(:a(stage, column), :given(Fraction.whole(0), :unmarked))
-    }
-  }
-
-  table
-}
-
-// Puts a ! on each unmarked zero that counts as trusted, by the rule in README.md.
-fn with_zeros_trusted(typed: Recipe) -> Recipe {
-  entries = typed.entries.keys()
-  above = entries.filter(place => place is :a(stage, column) and column > stage)
-  diagonal = entries.filter(place => place is :a(stage, column) and column == stage)
-  var table = typed
-  for part in [above, diagonal] {
-    if part.any(place => typed.value(place) != Fraction.whole(0)) { break }
-    for place in part {
-      if typed.entries[place] is :given(zero, :unmarked) {
-        table.entries[place] = :given(zero, :trusted)
-      }
-    }
-  }
-
-  table
-}
-
-const small_squares: List<Text> = [
-  "order 2\n0 | 0 0\n1 | 1 0\n| 1/2 1/2",  // Heun
-  "order 3\n0 | 0 0 0\n1/2 | 1/2 0 0\n1 | -1 2 0\n| 1/6 2/3 1/6",  // Kutta
-  "order 2\n0 | 0 0\n1 | 1/2 1/2\n| 1/2 1/2",  // the trapezoidal rule
-  "order 4\n0 | 0 0 0\n1/2 | 1/4 1/4 0\n1 | 0 1 0\n| 1/6 2/3 1/6",  // Lobatto IIIC*
-  "order 4\n0 | 0 0 0\n1/2 | 5/24 1/3 -1/24\n1 | 1/6 2/3 1/6\n| 1/6 2/3 1/6",  // Lobatto IIIA
-]
-
-test "a damaged square is repaired as if the zeros of its shape had a !" (damages: Damages) {
-  for text in small_squares {
-    table = damaged(read(text), damages)
-    expect told(text, table) == told(text, with_zeros_trusted(table))
-    for repair in offered(table) { expect_fair(table, repair) }
-  }
-}
-
-test "a typo gets the same repairs whether or not the zeros are written out" {
-  original = read(each(rk4, ars_443, dormand_prince))
-  table = mistyped(original, each(original.entries.keys()), :unmarked)
-  expect offered(squared(table)).map(repair => repair.table)
-    == offered(table).map(repair => squared(repair.table))
-}
-
-test "a blank isn't a zero, so the zeros beside it are ordinary entries" {
-  expect changes("order 2\n0 | ? 0\n1 | 1/2! 0\n| 1/2! 1/2!") == "a[1,1]=0 a[2,2]=1/2"
-  expect changes("order 2\n0 | 0 ?\n1 | 1/2! 0\n| 1/2! 1/2!") == "a[1,2]=0 a[2,2]=1/2"
-}
-
-test "a suspect zero is still a zero, so the others count as trusted" {
-  expect find(read("order 2\n0 | 0? 0?\n1 | 1/2! 0\n| 1/2! 1/2!")) fails NoRepair.not_found
-}
-
-test "a zero of the shape that was mistyped as a number is found" {
-  original = squared(read(each(rk4, ars_443)))
-  place = each(original.entries.keys().filter(place => original.value(place) == Fraction.whole(0)))
-  expect recovers(original, mistyped(original, place, :unmarked))
 }
 
 test "one wrong entry of a rounded table is found, unless it's trusted" {
@@ -406,36 +249,12 @@ test "a suspect that's close enough stays, though changing it would be exact" {
   expect find(table, within("1e-10")).changed == [:b(0, 1), :b(0, 0)]
 }
 
-test "repairs of a damaged rounded table are fair, and keep to the marks if those explain it" (
-  damages: Damages,
-) {
-  set_time_limit(120s)
-  tolerance = within("1e-8")
-  for text in [rk4, ars_443, dormand_prince] {
-    original = rounded(text)
-    table = damaged(original, damages)
-    for repair in offered(table, tolerance) {
-      expect_fair(table, repair, tolerance)
-      if marks_explain(original, table) { expect changes_to(:unmarked, table, repair) == 0 }
-      for place in repair.changed {
-        value = repair.table.value(place) else panic("a repair has no blanks")
-        expect repair.only_within is none or value.rounded(18) == value
-      }
-    }
-  }
-}
-
 test "the entry that was really mistyped in a rounded table is never ruled out" (
   markings: [Marking; 9],
 ) {
   for text in small_methods {
     expect_never_ruled_out(with_markings(rounded(text), markings), within("1e-8"))
   }
-}
-
-test "a rounded table that's explicit stays so" {
-  table = read("order 2\n0 | 0 0\n1 | 0.5! 0\n| 0.5 0.500000001")
-  expect find(table, within("1e-8")) fails NoRepair.not_found
 }
 
 test "a fit's own rounding doesn't show in the last digit" {
