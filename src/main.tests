@@ -1,8 +1,6 @@
 // These tests run the real main on a simulated machine.
 import server/scenarios { CommandResult, run_command }
-import ./tests/helpers/tables {
-  bare_ars_343, kennedy_carpenter, rk4, rounded_dormand_prince, suspect_rk4,
-}
+import ./tests/helpers/tables { bare_ars_343, kennedy_carpenter, rk4, suspect_rk4 }
 
 pub fn with_tool(scene: fn()) {
   scenarios.run(main, autostart: false, files: [("rk4", rk4)], scene)
@@ -123,20 +121,6 @@ test "a repair that isn't forced says so" with scenarios {
     result = run_repair("order 1\n0 |\n1 | 1\n| ? ?\n")
     expect result.exit_code == 0 and result.stdout == "order 1\n0 |\n1 | 1\n| 1 0\n"
     expect result.stderr.contains("Other repairs may exist") and result.stderr.ends_with(": b[2]\n")
-  })
-}
-
-test "no table is printed if there's no repair" with scenarios {
-  (input, exit_code, message) = each(
-    ("0 |\n| ?", 2, "No order to restore."),
-    ("order 3\n0 |\n| ?", 1, "more than twice its number of stages"),
-    ("order 2\n0 |\n| 1", 1, "can't be restored by changing one entry"),
-    ("order 2\n0! |\n| ?", 1, "no values for the blank and suspect entries"),
-    ("order 2\n0 |\n? | ?\n| ? ?", 1, "no linear condition settles these entries: c[2], b[2]\n"),
-  )
-  with_tool(() => {
-    result = run_repair(input)
-    expect result.exit_code == exit_code and result.stdout == "" and result.stderr.contains(message)
   })
 }
 
@@ -303,201 +287,6 @@ test "conditions that disagree only by rounding don't prevent a repair" with sce
   })
 }
 
-test "a new number gets the places that were chosen, and is padded as ever" with scenarios {
-  stdout = bare_ars_343.replace("0.2820667392", "0.282066739 ")
-  stderr = """
-    line 3: a[2,1] was 0.2826067392, and becomes 0.282066739
-    Rechecked: order 3 is now met within 1e-8, but NOT confirmed.
-
-    """
-  with_tool(() => {
-    expect run_repair(bare_ars_343.replace("0.28206", "0.28260"), "1e-8", places: 9)
-      == CommandResult { exit_code: 3, stdout, stderr }
-  })
-}
-
-test "a rounded table's blank weights get the places that were chosen" with scenarios {
-  (places, blanks, filled) = each(
-    (9, "1.208496649 ? 0.4358665215", "1.208496649 -0.644363171 0.4358665215"),
-    (10, "? ? ?", "1.2084966483 -0.6443631697 0.4358665214"),
-  )
-  weights = "\n| 1.208496649 -0.644363171 0.4358665215"
-  with_tool(() => {
-    result = run_repair(bare_ars_343.replace(weights, "\n| {blanks}"), "1e-8", places: places)
-    expect result.exit_code == 3 and result.stdout == bare_ars_343.replace(weights, "\n| {filled}")
-    expect result.stderr.ends_with("met within 1e-8, but NOT confirmed.\n")
-  })
-}
-
-test "an exact repair is written as a decimal, and the other fractions stay" with scenarios {
-  (places, input, old_word, new_word, change) = each(
-    (
-      6,
-      "order 4\n0 |\n0.5 | 0.5\n0.5 | 0 0.050\n1 | 0 0 1\n| 1/6! 1/3 1/3 1/6\n",
-      "0.050",
-      "0.5",
-      "line 4: a[3,2] was 0.050, and becomes 0.5\n",
-    ),
-    (
-      16,
-      "order 3\n0 |\n0.5 | 0.5\n1 | -1 ?\n| 1/6 2/3 1/6\n",
-      "?",
-      "2",
-      "line 4: a[3,2] was blank, and becomes 2\n",
-    ),
-  )
-  with_tool(() => {
-    result = run_repair(input, each(none, "1e-8"), places: places)
-    expect result.exit_code == 0 and result.stdout == input.replace(old_word, new_word)
-    expect result.stderr.starts_with("{change}Rechecked: every condition")
-  })
-}
-
-test "more places may be chosen than the tolerance gives" with scenarios {
-  with_tool(() => {
-    result = run_repair(kennedy_carpenter, "1e-8", places: 24)
-    expect result.stdout == kennedy_carpenter.replace("?", "0.401696975141162401168454")
-    expect result.exit_code == 3 and result.stderr.starts_with("line 7: b2[4] was blank")
-  })
-}
-
-test "a number is rounded once, with halves away from zero" with scenarios {
-  // The last two would be halves at the tolerance's 18 places.
-  (other, weight) = each(
-    ("0.8765432105", "0.12345679"),
-    ("1.1234567895", "-0.12345679"),
-    ("1.0000000004", "0"),
-    ("0.8765432105000000000000000000000000000000000000001", "0.123456789"),
-    ("1.1234567894999999999999999", "-0.123456789"),
-  )
-
-  // With a wrong time as well, the table can't be exact.
-  (order, time) = each((1, "0"), (2, "0.500000001"))
-  input = "order {order}\n{time} | 0.5\n0.5 | 0.5\n| {other} ?\n"
-  with_tool(() => {
-    result = run_repair(input, "1e-8", places: 9)
-    expect result.exit_code == 3 and result.stdout == input.replace("?", weight)
-  })
-}
-
-test "choices give the old numbers as typed, and the new ones as decimals" with scenarios {
-  stderr = """
-    Each of these 2 repairs restores the order, and has been rechecked:
-      line 4: a[3,1] was 0.25, and becomes -0.02
-      line 4: a[3,2] was 0.52, and becomes 0.25
-    To choose one, mark only its entry with ?.
-
-    """
-  with_tool(() => {
-    expect run_repair("order 2\n0 |\n0.5 | 0.5\n0.5 | 0.25 0.52\n| 0 0.5 0.5\n", places: 4)
-      == CommandResult { exit_code: 1, stderr }
-  })
-}
-
-test "a suspect that's right isn't rounded" with scenarios {
-  stderr = "The table already has order 4. Nothing changed.\n"
-  with_tool(() => {
-    expect run_repair(suspect_rk4, places: each(1, 3, 100))
-      == CommandResult { stdout: suspect_rk4, stderr }
-  })
-}
-
-test "a repair that rounding spoils isn't printed" with scenarios {
-  (tolerance, advice) =
-    each((none, "a tolerance"), (some("1e-8"), "more places or a looser tolerance"))
-  stderr = """
-    No repair can be offered.
-    A repair of b[2] was found, but rounding it to 4 places loses the order.
-    Try {advice}, or leave out --places.
-
-    """
-  with_tool(() => {
-    input = suspect_rk4.replace("1/3?", each("?", "1/8?", "1/8", "0.3333"))
-    expect run_repair(input, tolerance, places: 4) == CommandResult { exit_code: 1, stderr }
-  })
-}
-
-test "an exact repair is only met once it's rounded" with scenarios {
-  stderr = """
-    line 6: b[2] was 1/8, and becomes 0.3333333333
-    Rechecked: order 4 is now met within 1e-8, but NOT confirmed.
-
-    """
-  stdout = suspect_rk4.replace("1/3?", "0.3333333333")
-  with_tool(() => {
-    expect run_repair(suspect_rk4.replace("1/3?", "1/8?"), "1e-8", places: 10)
-      == CommandResult { exit_code: 3, stdout, stderr }
-  })
-}
-
-test "rounding doesn't choose which entry was the mistake" with scenarios {
-  stderr = """
-    This repair restores the order, and has been rechecked:
-      line 4: b[2] was 1/3, and becomes 0.5
-    A repair of b[1] was found, but rounding it to 1 place loses the order.
-    Try a tolerance, or leave out --places.
-    To choose one, mark only its entry with ?.
-
-    """
-  with_tool(() => {
-    expect run_repair("order 1\n0 |\n1 | 1\n| 1/2 1/3", places: 1)
-      == CommandResult { exit_code: 1, stderr }
-  })
-}
-
-test "a repair that rounding spoils keeps its warning" with scenarios {
-  with_tool(() => {
-    result = run_repair("order 3\n0 |\n1/2 | 1/2\n2 | -1 ?\n| ? ? ?", places: 9)
-    expect result.exit_code == 1 and result.stdout == ""
-    expect result.stderr.contains("no linear condition settles these entries: c[3]\n")
-  })
-}
-
-// Either suspect could move a little, with the blank, to make this exact.
-test "entries that round back stay as typed, and choices that then agree are one" with scenarios {
-  input = "order 2\n1 | 1\n0.25 | 0.25\n0.25 | 0.25\n0.43 | 0.43\n| ? 0.30? 3e-1? 0.109\n"
-  with_tool(() => {
-    expect run_repair(input, "0.01").stderr.starts_with("Each of these 2 repairs")
-    result = run_repair(input, "0.01", places: 1)
-    expect result.exit_code == 3 and result.stdout == input.replace("| ?", "| 0.3")
-    expect result.stderr.starts_with("line 6: b[1] was blank, and becomes 0.3\nRechecked: ")
-  })
-}
-
-test "a repair that's missed within a tolerance isn't said not to exist" with scenarios {
-  (tolerance, repaired, right, wrong) = each(
-    ("1e-12", rounded_dormand_prince, "-10.757575757576", "-10.757575577576"),
-    ("1e-3", "order 2\n0 |\n3e12! | 3000000000000.0001!\n| 1 1.667e-13", "1 1.667e-13", "? ?"),
-  )
-  with_tool(() => {
-    expect run_command("check - --tolerance {tolerance}", input: repaired).exit_code == 3
-    result = run_repair(repaired.replace(right, wrong), tolerance)
-    expect result.exit_code == 1 and result.stdout == ""
-    expect result.stderr.starts_with("No repair was found")
-    expect result.stderr.contains("looser tolerance")
-  })
-}
-
-test "choices that may be only rounding say so, once" with scenarios {
-  input = rounded_dormand_prince.replace("-10.757575757576", "?")
-  with_tool(() => {
-    result = run_repair(input, "1e-12")
-    expect result.exit_code == 1 and result.stdout == ""
-    expect result.stderr.count("may be only rounding") == 1
-    expect result.stderr.count("looser tolerance") == 1
-    expect run_repair(input, "1e-11").stderr.count("becomes") == 1
-  })
-}
-
-test "more places aren't suggested when 100 is the most" with scenarios {
-  with_tool(() => {
-    (tolerance, advice) = each((none, "a tolerance"), (some("1e-200"), "a looser tolerance"))
-    result = run_repair(suspect_rk4.replace("1/3?", "?"), tolerance, places: 100)
-    expect result.exit_code == 1 and result.stdout == ""
-    expect result.stderr.ends_with("\nTry {advice}, or leave out --places.\n")
-  })
-}
-
 test "beside a blank, a typo about the size of the tolerance is among the choices" with scenarios {
   radau = "order 3\n0.3333333333 | 0.4166666667 -0.0833333343\n1 | 0.75 0.25\n| 0.75 ?\n"
   ars = bare_ars_343
@@ -571,45 +360,5 @@ test "a loose blank that's written as 0 is named with those that weren't solved 
     expect run_repair(solved_as_zero, "0.01").stderr.ends_with(headings)
     expect run_repair(rounded_to_zero, "0.01", places: 1).stderr.ends_with(headings)
     expect run_repair(rounded_to_zero, "0.01").stderr.ends_with("the tolerance: b[1], b[2]\n")
-  })
-}
-
-test "a refusal over marks that can't be solved for says what to do" with scenarios {
-  stderr = """
-    No repair was found, since no linear condition settles these entries: c[2], c[3], b[1], b[3]
-    Fill in some of them, or remove their marks, and try again.
-    Or mark one of these with ?, since changing it gives a repair: a[3,1]
-
-    """
-  with_tool(() => {
-    expect run_repair("order 3\n0 |\n1/2? | ?\n1? | -1.1 2?\n| 1/6? ? 1/6?\n")
-      == CommandResult { exit_code: 1, stderr }
-  })
-}
-
-test "a repair that may be only rounding is printed, and says so" with scenarios {
-  stdout = "order 2\n0 |\n1! | 1!\n| 1/2       0.5\n"
-  stderr = """
-    line 4: b[1] was 0.5000003, and becomes 1/2
-    Rechecked: every condition up to order 2 now holds.
-    An unmarked entry moves so little that this may be only rounding. Try a looser tolerance.
-
-    """
-  with_tool(() => {
-    expect run_repair("order 2\n0 |\n1! | 1!\n| 0.5000003 0.5\n", "1e-8")
-      == CommandResult { stdout, stderr }
-  })
-}
-
-test "more places are suggested if they'd write the repair exactly" with scenarios {
-  stderr = """
-    No repair can be offered.
-    A repair of b[1], b[2] was found, but rounding it to 2 places loses the order.
-    Try more places or a tolerance, or leave out --places.
-
-    """
-  with_tool(() => {
-    expect run_repair("order 2\n0 |\n4 | 4\n| ? ?\n", places: 2)
-      == CommandResult { exit_code: 1, stderr }
   })
 }

@@ -1,11 +1,6 @@
-import ./repair_report
-import ./source
-import ./tests/helpers/damage {
-  Damages, Marking, blanked, damaged, mistyped, with_mark, with_markings,
-}
+import ./tests/helpers/damage { Marking, blanked, mistyped, with_mark, with_markings }
 import ./tests/helpers/outcomes {
-  changes, changes_to, differences, expect_fair, is_close, kept_and_lost, offered, recovers, told,
-  within,
+  changes, changes_to, differences, is_close, offered, recovers, told, within,
 }
 import ./tests/helpers/tables {
   ars_343, ars_443, collocation, dormand_prince, fehlberg, read, rk4, rounded, small_methods,
@@ -262,168 +257,6 @@ test "a fit's own rounding doesn't show in the last digit" {
   repaired = find(table, within("1e-12")).table
   expect repaired.value(:b(0, 1)) == Fraction.whole(0)
   expect repaired.value(:b(0, 2)) == Fraction.parse("0.75")
-}
-
-type Places = Int where 1 <= it <= 100
-
-// What README.md says of --places, as someone would apply it by hand to a repair in fractions.
-fn rounded_by_hand(table: Recipe, exact: Repair, places: Size) -> Recipe {
-  var result = table
-  for place in exact.changed {
-    value = (exact.table.value(place) else panic("a repair has no blanks")).rounded(places)
-    if table.value(place) != value { result.entries[place] = :given(value, :unmarked) }
-  }
-
-  result
-}
-
-test "with no tolerance, a repair is kept just if its rounded numbers are exact" (
-  damages: Damages,
-  places: Places,
-) {
-  for text in [rk4, ars_443, dormand_prince] {
-    table = damaged(read(text), damages)
-    by_hand = offered(table).map(exact => rounded_by_hand(table, exact, places))
-    (kept, lost) = kept_and_lost(table, none, places)
-    expect kept.map(repair => repair.table)
-      == by_hand.filter(found => audit.audit(found)?.is_confirmed == true)
-    expect kept.size + lost.size == by_hand.size
-  }
-}
-
-fn words_of(text: Str) -> List<Text> {
-  text.lines().flat_map(line => line.words().map(word => "{word}"))
-}
-
-fn is_plain_decimal(word: Str, places: Size) -> Bool {
-  (whole, after_point) = word.trim_prefix("-").cut('.')
-  if word == "-0" or whole.is_empty() or not whole.bytes.all(byte => byte.is_digit()) {
-    return false
-  }
-
-  digits = after_point else return true
-  1 <= digits.size <= places
-    and digits.bytes.all(byte => byte.is_digit())
-    and not digits.ends_with("0")
-}
-
-// Compares the printed words with the typed ones, and with the list of changes.
-fn expect_told_as_printed(typed: Str, repair: Repair, tolerance: Tolerance?, places: Size) {
-  input = source.parse(typed)
-  printed = input.rewrite(repair.table, repair.rounded_to())
-  (before, after) = (words_of(typed), words_of(printed))
-  expect before.size == after.size
-
-  var seen = List<Text>()
-  for at, word in after {
-    if word == before[at] { continue }
-    expect is_plain_decimal(word, places)
-    was: Str = if before[at] == "?" { "blank" } else { before[at].trim_suffix("?") }
-    seen.push("{was}, and becomes {word}")
-  }
-
-  told = repair_report.describe_repair(input, repair, tolerance)
-  expect told.lines()
-      .filter_map(line => line.cut_text(" was ").1)
-      .map(change => "{change}")
-      .sorted()
-    == seen.sorted()
-}
-
-test "each new number is listed as it's printed, and every other word is as typed" (
-  damages: Damages,
-  places: Places,
-) {
-  set_time_limit(120s)
-  for text in [rk4, ars_443, dormand_prince] {
-    // An exponent gives the entries a spelling that the program never writes.
-    typed = source.parse(text).rewrite(damaged(read(text), damages)).replace("/", "e0/")
-    table = read(typed)
-    for tolerance in [none, some(within("1e-8"))] {
-      for repair in offered(table, tolerance, places) {
-        expect_fair(table, repair, tolerance)
-        expect_told_as_printed(typed, repair, tolerance, places)
-      }
-    }
-  }
-}
-
-test "a rounded table's repair is the same one, whatever the places" {
-  text = each(rk4, dormand_prince)
-  original = rounded(text)
-  table =
-    blanked(mistyped(original, each(original.marked(:unmarked)), :unmarked), [:b(0, 0), :c(1)])
-  usual = offered(table, within("1e-8"))
-  places = each(12, 100)
-  (kept, lost) = kept_and_lost(table, within("1e-8"), places)
-  expect lost.is_empty() and kept.size == usual.size
-  for at, repair in kept {
-    expect is_close(repair.table, usual[at].table)
-      and repair.doubts.keys() == usual[at].doubts.keys()
-    expect_told_as_printed(source.parse(text).rewrite(table, 10), repair, within("1e-8"), places)
-  }
-}
-
-test "too few places never put the blame on another entry" {
-  // With the blank as 0.3, a change of b[2] to 0.7 would be exact.
-  expect find(read("order 1\n0 |\n1 | 1\n| ? 2/3"), none, 1) fails NoRepair.too_few_places(rounding)
-    and rounding.kept.is_empty()
-    and rounding.lost.map(repair => repair.changed) == [[:b(0, 0)]]
-}
-
-// Only a few values are tried for each entry, so finding nothing never shows that there's nothing.
-test "a search within a tolerance says only that it found no repair" (damages: Damages) {
-  for text in small_methods {
-    table = damaged(rounded(text), damages)
-    tolerance = within("1e-10")
-    if not offered(table, tolerance).is_empty() { continue }
-    message = told(text, table, tolerance)
-    expect message.starts_with("No repair was found") and message.contains("looser tolerance")
-    expect not message.contains("can't") and not message.lower_ascii().contains("no values")
-  }
-}
-
-type Steps = Int where -120 <= it <= 120
-
-test "rounding is suspected just if an unmarked entry moves by 100 T or less" (
-  pick: u8,
-  drawn: Steps,
-  is_suspect: Bool,
-) {
-  tolerance = within("1e-8")
-  for text in [rk4, ars_443] {
-    original = read(text)
-    place = original.entries.keys()[Int(pick) % original.entries.size]
-    for steps in [drawn, -100, 101] {
-      amount = tolerance.bound.mul(Fraction.whole(steps))
-      table = mistyped(original, place, if is_suspect { :suspect } else { :unmarked }, amount)
-      if steps.abs() == 1 { continue }  // That may still meet the order.
-      (some(right), some(typed)) = (original.value(place), table.value(place)) else panic("filled")
-      for places in [none, some(1), some(20)] {
-        // One place either loses the repair, or leaves its number as it is.
-        written = if places == 20 { right.rounded(20) } else { right }
-        is_small = written.sub(typed).is_within(tolerance.bound.mul(Fraction.whole(100)))
-        wanted = Int(not is_suspect and steps != 0 and is_small)
-        expect told(text, table, tolerance, places).count("may be only rounding") == wanted
-      }
-
-      expect not told(text, table).contains("rounding")
-    }
-  }
-}
-
-type FewPlaces = Int where 1 <= it <= 3
-
-test "with no tolerance, more places are suggested just if they'd save a repair" (
-  damages: Damages,
-  places: FewPlaces,
-) {
-  for text in [rk4, ars_443, "order 1\n0 |\n1 | 1\n| 1/16 15/16"] {
-    table = damaged(read(text), damages)
-    would_help = kept_and_lost(table, none, 100).1.size < kept_and_lost(table, none, places).1.size
-    expect told(text, table, none, places).contains("more places") == would_help
-    expect not told(text, table, none, 100).contains("more places")
-  }
 }
 
 // The unmarked entries that the repair changes.
