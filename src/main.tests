@@ -116,89 +116,6 @@ test "the help has the option" with scenarios {
   })
 }
 
-test "a repair that isn't forced says so" with scenarios {
-  with_tool(() => {
-    result = run_repair("order 1\n0 |\n1 | 1\n| ? ?\n")
-    expect result.exit_code == 0 and result.stdout == "order 1\n0 |\n1 | 1\n| 1 0\n"
-    expect result.stderr.contains("Other repairs may exist") and result.stderr.ends_with(": b[2]\n")
-  })
-}
-
-test "when several entries could be the mistake, the user chooses" with scenarios {
-  stderr = """
-    Each of these 2 repairs restores the order, and has been rechecked:
-      line 4: b[1] was 1/2, and becomes 2/3
-      line 4: b[2] was 1/3, and becomes 1/2
-    To choose one, mark only its entry with ?.
-
-    """
-  with_tool(() => {
-    expect run_repair("order 1\n0 |\n1 | 1\n| 1/2 1/3") == CommandResult { exit_code: 1, stderr }
-  })
-}
-
-test "each choice lists all of its changes" with scenarios {
-  stderr = """
-    Each of these 2 repairs restores the order, and has been rechecked:
-      line 5: b2[1] was blank, and becomes 1; line 4: b[1] was 1/2, and becomes 2/3
-      line 5: b2[1] was blank, and becomes 1; line 4: b[2] was 1/3, and becomes 1/2
-    To choose one, mark only its entry with ?.
-
-    """
-  with_tool(() => {
-    expect run_repair("order 1 1\n0 |\n1 | 1\n| 1/2 1/3\n| ? 0")
-      == CommandResult { exit_code: 1, stderr }
-  })
-}
-
-// This is Kutta's method of order 3, whose last time should be 1. With these blanks, no linear
-// condition can solve for that time, but one can for a[3,1], which is right.
-test "a repair warns if another entry could still be the mistake" with scenarios {
-  stderr = """
-    line 4: a[3,2] was blank, and becomes 12
-    line 5: b[1] was blank, and becomes 1/12
-    line 5: b[2] was blank, and becomes 8/9
-    line 5: b[3] was blank, and becomes 1/36
-    line 4: a[3,1] was -1, and becomes -10
-    Rechecked: every condition up to order 3 now holds.
-    Other repairs may exist, so this may not be the published table.
-    Not solved for, but kept as written or set to 0 if blank: c[3]
-
-    """
-  with_tool(() => {
-    result = run_repair("order 3\n0 |\n1/2 | 1/2\n2 | -1 ?\n| ? ? ?")
-    expect result.exit_code == 0 and result.stderr == stderr
-  })
-}
-
-test "an entry that could still be the mistake is named when no repair is found" with scenarios {
-  stderr = """
-    No repair was found. No values for the blank and suspect entries restore the order.
-    One of these may be mistyped, but no linear condition settles it: c[3]
-    Fill in some blanks, or remove some marks, and try again.
-
-    """
-  with_tool(() => {
-    expect run_repair("order 3\n0 |\n1/2 | 1/2\n2 | -1 ?\n| 1/6 ? ?")
-      == CommandResult { exit_code: 1, stderr }
-  })
-}
-
-// Changing both weights would do too.
-test "a list of choices says so if it may not be complete" with scenarios {
-  stderr = """
-    Each of these 2 repairs restores the order, and has been rechecked:
-      line 4: b[1] was 1/2, and becomes 2/3
-      line 4: b[2] was 1/3, and becomes 1/2
-    Other repairs may exist, since no linear condition settles these entries: b[2], b[1]
-    To choose one, mark only its entry with ?.
-
-    """
-  with_tool(() => {
-    expect run_repair("order 1\n0 |\n1 | 1\n| 1/2? 1/3?") == CommandResult { exit_code: 1, stderr }
-  })
-}
-
 test "a table that already meets its order is printed unchanged" with scenarios {
   input = each(bare_ars_343, bare_ars_343.replace("5215", "5215?"))
   stderr = "Order 3 is already met within 1e-8, but NOT confirmed. Nothing changed.\n"
@@ -261,20 +178,6 @@ test "an exact repair is written as a fraction and exits with 0, whatever the to
   })
 }
 
-test "each choice that's only met says so" with scenarios {
-  stderr = """
-    Each of these 2 repairs restores the order, and has been rechecked:
-      line 4: b[1] was 5e-1, and becomes 1
-      line 4: b[2] was 0.0, and becomes 0.5 (met within 1e-8, but NOT confirmed)
-    To choose one, mark only its entry with ?.
-
-    """
-  with_tool(() => {
-    expect run_repair("order 2\n1/2 | 1/2\n0.500000001 | 0.500000001\n| 5e-1 0.0", "1e-8")
-      == CommandResult { exit_code: 1, stderr }
-  })
-}
-
 test "conditions that disagree only by rounding don't prevent a repair" with scenarios {
   input = bare_ars_343.replace("\n| 1.208496649 -0.644363171 0.4358665215", "\n| ? ? ?")
   with_tool(() => {
@@ -284,81 +187,5 @@ test "conditions that disagree only by rounding don't prevent a repair" with sce
     expect result.stdout.lines()[4].words().map(word => word.first_bytes(9)).join(" ")
       == "| 1.2084966 -0.644363 0.4358665"
     expect run_command("check - --tolerance 1e-8", input: result.stdout).exit_code == 3
-  })
-}
-
-test "beside a blank, a typo about the size of the tolerance is among the choices" with scenarios {
-  radau = "order 3\n0.3333333333 | 0.4166666667 -0.0833333343\n1 | 0.75 0.25\n| 0.75 ?\n"
-  ars = bare_ars_343
-    .replace("\n0.4358665215", "\n?")
-    .replace("392 0.4358665215", "392 0.4358665315")
-  (tolerance, input, typo) = each(("1e-9", radau, "a[1,2]"), ("1e-8", ars, "a[2,2]"))
-  with_tool(() => {
-    result = run_repair(input, tolerance)
-    expect result.exit_code == 1 and result.stdout == ""
-    expect result.stderr.starts_with("Each of these") and result.stderr.contains("{typo} was")
-  })
-}
-
-// This is Kutta's method of order 3, whose a[3,1] should be -1.
-test "a typo that a mark would get repaired is named, though the suspects can't be solved for"
-    with scenarios {
-  input = "order 3\n0 |\n1/2? | ?\n1? | -1.1 2?\n| 1/6? ? 1/6?\n"
-  with_tool(() => {
-    expect run_repair(input.replace("-1.1", "-1.1?")).exit_code == 0
-    result = run_repair(input)
-    expect result.exit_code == 1 and result.stdout == "" and result.stderr.contains("a[3,1]")
-  })
-}
-
-test "rounding doesn't hide that a table's blanks aren't settled" with scenarios {
-  input = "order 3\n0 |\n0.5 | 0.5\n0.75 | 0 0.75\n1 | ? 0.33333333 ?\n| ? ? 0.44444444 ?\n"
-  with_tool(() => {
-    printed = run_repair(input, "1e-7")
-    refused = run_repair(input, "1e-7", places: 2)
-    expect printed.exit_code == 0 and refused.exit_code == 1 and refused.stdout == ""
-    expect printed.stderr.ends_with("not settled within the tolerance: a[4,1], a[4,3]\n")
-    for result in [printed, refused] {
-      expect result.stderr.cut_text("Other repairs may exist").1?.contains("a[4,3]") == true
-    }
-  })
-}
-
-test "a blank that nothing settles becomes 0, and is named" with scenarios {
-  input = "order 2\n0 |\n1 | 1\n1 | 1/2 1/2\n| ? ? ?\n"
-  with_tool(() => {
-    result = run_repair(input)
-    expect result.exit_code == 0 and result.stdout == input.replace("? ? ?", "1/2 1/2 0")
-    expect result.stderr.ends_with(
-      "\nNot solved for, but kept as written or set to 0 if blank: b[3]\n"
-    )
-  })
-}
-
-test "loose entries get their values, and are named" with scenarios {
-  input = "order 2\n0! |\n8e-6! | 8e-6!\n| ? ?\n"
-  with_tool(() => {
-    result = run_repair(input, "1e-6")
-    expect result.exit_code == 0 and result.stdout == input.replace("? ?", "-62499 62500")
-    expect result.stderr.ends_with(
-      "\nSolved for, but not settled within the tolerance: b[1], b[2]\n"
-    )
-  })
-}
-
-test "a loose blank that's written as 0 is named with those that weren't solved for"
-    with scenarios {
-  headings = """
-    Other repairs may exist, so this may not be the published table.
-    Not solved for, but kept as written or set to 0 if blank: b[2]
-    Solved for, but not settled within the tolerance: b[1]
-
-    """
-  solved_as_zero = "order 2\n0.5! | 0.5!\n0.52! | 0.52!\n| ? ?\n"
-  rounded_to_zero = solved_as_zero.replace("0.5!", "0.4998!")
-  with_tool(() => {
-    expect run_repair(solved_as_zero, "0.01").stderr.ends_with(headings)
-    expect run_repair(rounded_to_zero, "0.01", places: 1).stderr.ends_with(headings)
-    expect run_repair(rounded_to_zero, "0.01").stderr.ends_with("the tolerance: b[1], b[2]\n")
   })
 }

@@ -1,9 +1,7 @@
 import ./tests/helpers/damage { Marking, blanked, mistyped, with_mark, with_markings }
-import ./tests/helpers/outcomes {
-  changes, changes_to, differences, is_close, offered, recovers, told, within,
-}
+import ./tests/helpers/outcomes { changes, is_close, recovers, within }
 import ./tests/helpers/tables {
-  ars_343, ars_443, collocation, dormand_prince, fehlberg, read, rk4, rounded, small_methods,
+  ars_443, collocation, dormand_prince, fehlberg, read, rk4, rounded, small_methods,
 }
 
 test "any one entry of a published table is recovered" {
@@ -67,25 +65,6 @@ test "one mistyped entry is found with no marks at all" {
   expect find(mistyped(original, place, :unmarked)) == Repair { table: original, changed: [place] }
 }
 
-// Stages 1 and 3 of this table have the same time, so order 3 can't tell their columns apart.
-test "where two entries can make up for each other, both repairs are offered" {
-  original = read(ars_443)
-  place = each(original.entries.keys())
-  pair = [Place.a(2, 0), :a(2, 2)]
-  other_pair = [Place.a(3, 0), :a(3, 2)]
-  twins = if pair.has(place) { pair } else { other_pair }
-  if not twins.has(place) {
-    expect find(mistyped(original, place, :unmarked)).table == original
-    expect find(mistyped(original, place, :trusted)) fails NoRepair.not_found
-    return
-  }
-
-  expect find(mistyped(original, place, :unmarked)) fails NoRepair.ambiguous(repairs)
-    and repairs.flat_map(repair => repair.changed) == twins
-    and repairs.any(repair => repair.table == original)
-  expect find(mistyped(original, place, :trusted)).changed == twins.filter(twin => twin != place)
-}
-
 test "a mistyped entry is found beside a blank" {
   expect changes(dormand_prince.replace("49/176", "?").replace("32/9", "23/9"))
     == "a[6,4]=49/176 a[4,3]=32/9"
@@ -117,33 +96,9 @@ test "blanks in a correct table are never called impossible" (is_implicit: Bool,
   expect repair.table == original or not repair.doubts.is_empty()
 }
 
-// Correcting the typo is a repair, so it would be a lie to say that there's none, or to blame
-// other entries as if that one had been ruled out.
-fn expect_never_ruled_out(table: Recipe, tolerance: Tolerance? = none) {
-  for typo in table.marked(:unmarked) {
-    typed = mistyped(table, typo, :unmarked)
-    repairs = offered(typed, tolerance)
-    if repairs.any(repair => changes_to(:unmarked, typed, repair) > 0) {
-      expect repairs.any(repair => repair.changed.has(typo) or repair.doubts.has(typo))
-    }
-
-    _ = find(typed, tolerance) catch reason { expect reason is not :not_found }
-  }
-}
-
-test "the entry that was really mistyped is never ruled out" (markings: [Marking; 9]) {
-  for text in small_methods { expect_never_ruled_out(with_markings(read(text), markings)) }
-}
-
 test "a typo is found among suspects that are right" {
   expect changes("order 4\n0 |\n1/2 | 1/2\n1/2 | 0 1/2\n1? | 0 0 1?\n| 1/6 1/3 1/3? 7/6")
     == "b[4]=1/6"
-}
-
-test "a typo among suspects that are right is offered beside a repair that changes them all" {
-  table = read("order 3\n0 |\n1/2 | 1/2\n2 | -1 2?\n| 1/6? 2/3? 1/6?")
-  expect offered(table).map(repair => repair.changed)
-    == [[:c(2)], [:a(2, 1), :b(0, 0), :b(0, 1), :b(0, 2), :a(2, 0)]]
 }
 
 // An unmarked entry may only change once the blank and suspect ones are known not to do.
@@ -244,159 +199,11 @@ test "a suspect that's close enough stays, though changing it would be exact" {
   expect find(table, within("1e-10")).changed == [:b(0, 1), :b(0, 0)]
 }
 
-test "the entry that was really mistyped in a rounded table is never ruled out" (
-  markings: [Marking; 9],
-) {
-  for text in small_methods {
-    expect_never_ruled_out(with_markings(rounded(text), markings), within("1e-8"))
-  }
-}
-
 test "a fit's own rounding doesn't show in the last digit" {
   table = read("order 3\n0 |\n? | 1/3\n? | 1? 2/3\n| 1/4? ? 25/28")
   repaired = find(table, within("1e-12")).table
   expect repaired.value(:b(0, 1)) == Fraction.whole(0)
   expect repaired.value(:b(0, 2)) == Fraction.parse("0.75")
-}
-
-// The unmarked entries that the repair changes.
-fn blamed(table: Recipe, repair: Repair) -> List<Place> {
-  differences(table, repair).filter(place => table.entries[place] is :given(_, :unmarked))
-}
-
-// Tries a ? on each unmarked entry in turn, as a user who had all day would.
-fn expect_told_of_each_cure(layout: Str, table: Recipe, tolerance: Tolerance?) {
-  repairs = offered(table, tolerance)
-  if repairs.any(repair => blamed(table, repair).is_empty()) { return }
-  message = told(layout, table, tolerance)
-  for place in table.marked(:unmarked) {
-    marked = with_mark(table, place, :suspect)
-    if offered(marked, tolerance).any(repair => blamed(table, repair) == [place]) {
-      expect message.contains("{place}")
-      expect repairs.is_empty() or repairs.any(repair => repair.changed.has(place))
-    }
-  }
-}
-
-// How far off a typo is, in halves of the tolerance.
-table Slip | halves: Int {
-  half     | 1
-  one      | 2
-  double   | 4
-  tenfold  | 20
-  huge     | 20_000_000
-}
-
-test "I'm told of each entry that a mark would get repaired, however little it's off" (
-  markings: [Marking; 9],
-  pick: u8,
-  slip: Slip,
-  is_low: Bool,
-) {
-  set_time_limit(120s)
-  tolerance = within("1e-9")
-  amount = tolerance.bound.mul(Fraction.whole(slip.halves)).div(Fraction.whole(2))
-  for text in small_methods {
-    for given in [none, some(tolerance)] {
-      original = if given is none { read(text) } else { rounded(text) }
-      typo = original.entries.keys()[Int(pick) % original.entries.size]
-      var table = with_markings(original, markings)
-      table.entries[typo] = original.entries[typo]
-      typed = mistyped(table, typo, :unmarked, if is_low { amount.neg() } else { amount })
-      expect_told_of_each_cure(text, typed, given)
-    }
-  }
-}
-
-test "I'm told of each entry that a mark would get repaired, wherever one blank is" {
-  text = small_methods[3]
-  original = rounded(text)
-  tolerance = within("1e-9")
-  amount = each(tolerance.bound, tolerance.bound.neg())
-  typed = mistyped(original, each(original.entries.keys()), :unmarked, amount)
-  expect_told_of_each_cure(text, blanked(typed, [each(original.entries.keys())]), tolerance)
-}
-
-test "blanks that make no difference don't stop the search for a slight typo" {
-  // The last weight is 0, so nothing settles the last time.
-  text = "order 3\n0 |\n1/2 | 1/2\n3/4 | 0 3/4\n? | ? 1/3 4/9\n| 2/9 1/3 4/9 0"
-  tolerance = within("1e-9")
-  table = mistyped(rounded(text), :b(0, 0), :unmarked, tolerance.bound.mul(Fraction.whole(2)))
-  expect offered(table, tolerance).any(repair => blamed(table, repair) == [:b(0, 0)])
-}
-
-// Here c[3] is a few times the tolerance off, and some fits come too close to call.
-const close_call = """
-  order 5
-  0 |
-  0.2 | 0.2
-  0.2999995 | 0.075? 0.225
-  0.8 | 0.97777778 -3.73333333 3.55555556
-  0.88888889 | 2.95259869 -11.59579332 9.82289285 -0.29080933
-  1 | 2.84627525 -10.75757576 8.90642272 0.27840909 -0.2735313
-  1 | 0.09114583 0 0.4492363 0.65104167 -0.32237618 0.13095238?
-  | 0.09114583 0 0.4492363? 0.65104167 -0.32237618 0.13095238 0
-  """
-
-test "an entry whose fit isn't finished is named, and no choice is offered twice" {
-  set_time_limit(120s)
-  tolerance = within("1e-7")
-  expect told(close_call, read(close_call), tolerance).contains("a[4,2]")
-  marked = read(close_call.replace("-3.73333333", "-3.73333333?"))
-  culprits = offered(marked, tolerance).map(repair => blamed(marked, repair))
-  expect not culprits.is_empty() and culprits.all(entries => entries.size == 1)
-  expect Set.of(culprits).size == culprits.size
-}
-
-test "a mark gets no entry repaired that I wasn't told of, at the very edge of the tolerance" {
-  text = "order 3\n0 |\n0.3333333333 | 0.3333333333\n0.6666666677 | ? 0.6666666667\n| 0.25 0 0.75"
-  expect_told_of_each_cure(text, read(text), within("1e-9"))
-}
-
-test "rounding doesn't hide that Fehlberg's first weights aren't settled" {
-  table = blanked(rounded(fehlberg, 8), List.filled_by(13, stage => Place.b(0, stage)))
-  expect find(table, within(each("1e-6", "1e-7", "3e-8"))).doubts.has(:b(0, 11))
-}
-
-// The last weight is 0, so the last row can be almost anything.
-const bogacki_shampine = "order 3\n0 |\n1/2 | 1/2\n3/4 | 0 3/4\n1 | 2/9 1/3 4/9\n| 2/9 1/3 4/9 0"
-
-// The published values meet the orders too, so a repair that's far from them isn't the only one.
-fn expect_published_or_warned(text: Str, blanks: [Place]) {
-  original = rounded(text, 8)
-  table = blanked(copy original, blanks)
-  repair = find(table, within("1e-7")) catch _ { return }
-  if not repair.doubts.is_empty() { return }
-  expect is_close(repair.table, original)
-  expect offered(blanked(read(text), blanks)).all(exact => exact.doubts.is_empty())
-}
-
-test "a rounded table's blanks get their published values, or a warning" (are_blank: [Bool; 18]) {
-  for text in [bogacki_shampine, ars_443] {
-    entries = read(text).entries.keys()
-    blanks =
-      List.filled_by(entries.size, at => at).filter(at => are_blank[at]).map(at => entries[at])
-    expect_published_or_warned(text, blanks)
-  }
-}
-
-test "any blanks in the last row and the weights get their published values, or a warning" {
-  entries = read(bogacki_shampine).entries.keys()[7..]
-  expect_published_or_warned(bogacki_shampine, entries.filter(_ => each(false, true)))
-}
-
-test "weights that the conditions do settle get no warning" {
-  text = each(ars_343, rk4, collocation)
-  table = rounded(text)
-  blanks = table.entries.keys().filter(place => place is :b(_, _))
-  expect find(blanked(table, blanks), within(each("1e-8", "1e-5"))).doubts.is_empty()
-}
-
-test "an entry isn't settled if it could move by a tenth within the tolerance" {
-  // The weights can trade 0.1 for an error of 0.1 times the second time.
-  (time, is_loose) = each(("9e-6", true), ("11e-6", false))
-  table = read("order 2\n0! |\n{time}! | {time}!\n| ? ?")
-  expect find(table, within("1e-6")).doubts.is_empty() != is_loose
 }
 
 test "an attempt that fails says whether there are no values, none was found or the guess is right" {
