@@ -1,8 +1,14 @@
-import ./tests/helpers/damage { Marking, blanked, mistyped, with_mark, with_markings }
-import ./tests/helpers/outcomes { changes, is_close, recovers, within }
-import ./tests/helpers/tables {
-  ars_443, collocation, dormand_prince, fehlberg, read, rk4, rounded, small_methods,
+// Whether the search finds the repair. src/tests/ has the other rules of repair, a file for each.
+import ./tests/helpers/damage { Marking, mistyped, with_markings }
+import ./tests/helpers/outcomes { changes, recovers, within }
+import ./tests/helpers/tables { ars_443, dormand_prince, fehlberg, read, rk4, small_methods }
+
+// An unmarked entry may only change once the blank and suspect ones are known not to do.
+fn marks_could_explain(table: Recipe) -> Bool {
+  Search { table }.attempt(table.blanks() + table.marked(:suspect)) is not :dead_end(_)
 }
+
+// ---- Blanks ----
 
 test "any one entry of a published table is recovered" {
   original = read(each(rk4, dormand_prince, fehlberg, ars_443))
@@ -29,6 +35,23 @@ test "a whole row of Dormand and Prince's table is recovered" {
   expect find(table).table == original
 }
 
+// The published values are a solution, so it would be a lie to say that there's none, or that a
+// different one is forced.
+test "blanks in a correct table are never called impossible" (is_implicit: Bool, picks: List<u8>) {
+  original = read(if is_implicit { ars_443 } else { dormand_prince })
+  entries = original.entries.keys()
+  var table = copy original
+  for pick in picks { table.entries[entries[Int(pick) % entries.size]] = :blank }
+  repair = find(table) catch reason {
+    expect reason is :nonlinear(_)
+    return
+  }
+
+  expect repair.table == original or not repair.doubts.is_empty()
+}
+
+// ---- Suspects ----
+
 test "a suspect entry changes only if it's wrong" {
   expect changes(
     dormand_prince.replace("64448/6561", "64484/6561?").replace("-212/729", "-212/729?")
@@ -45,19 +68,18 @@ test "where there's a choice, a suspect entry keeps its value and a blank gives 
   expect changes("order 1\n0 |\n1 | 1\n| ? 1/4?") == "b[1]=3/4"
 }
 
-test "values that meet the first conditions but not the rest are refused" {
-  expect find(read("order 3\n0! |\n1! | 1!\n| ? ?")) fails NoRepair.not_found
+test "if everything is suspect, the one wrong entry is still found" {
+  original = read(rk4)
+  var table = mistyped(original, :a(2, 1), :suspect)
+  for _, edit entry in table.entries {
+    if entry is :given(value, _) { entry = :given(value, :suspect) }
+  }
+
+  repair = find(table)
+  expect repair.changed == [:a(2, 1)] and repair.table.method(0) == original.method(0)
 }
 
-test "entries that only appear in products aren't guessed at" {
-  expect find(read("order 2\n0 |\n? | ?\n| ? ?")) fails NoRepair.nonlinear(_)
-}
-
-test "there has to be an order to restore, which the stages could reach" {
-  expect find(read("0 |\n| ?")) fails NoRepair.no_order_claimed
-  expect find(read("order 45\n? | ? ?\n? | ? ?\n| ? ?")) fails NoRepair.too_few_stages
-  expect changes("order 2\n? | ?\n| ?") == "c[1]=1/2 a[1,1]=1/2 b[1]=1"
-}
+// ---- One typo among the unmarked entries ----
 
 test "one mistyped entry is found with no marks at all" {
   original = read(each(rk4, dormand_prince))
@@ -70,40 +92,9 @@ test "a mistyped entry is found beside a blank" {
     == "a[6,4]=49/176 a[4,3]=32/9"
 }
 
-test "if everything is suspect, the one wrong entry is still found" {
-  original = read(rk4)
-  var table = mistyped(original, :a(2, 1), :suspect)
-  for _, edit entry in table.entries {
-    if entry is :given(value, _) { entry = :given(value, :suspect) }
-  }
-
-  repair = find(table)
-  expect repair.changed == [:a(2, 1)] and repair.table.method(0) == original.method(0)
-}
-
-// The published values are a solution, so it would be a lie to say that there's none, or that a
-// different one is forced.
-test "blanks in a correct table are never called impossible" (is_implicit: Bool, picks: List<u8>) {
-  original = read(if is_implicit { ars_443 } else { dormand_prince })
-  entries = original.entries.keys()
-  var table = copy original
-  for pick in picks { table.entries[entries[Int(pick) % entries.size]] = :blank }
-  repair = find(table) catch reason {
-    expect reason is :nonlinear(_)
-    return
-  }
-
-  expect repair.table == original or not repair.doubts.is_empty()
-}
-
 test "a typo is found among suspects that are right" {
   expect changes("order 4\n0 |\n1/2 | 1/2\n1/2 | 0 1/2\n1? | 0 0 1?\n| 1/6 1/3 1/3? 7/6")
     == "b[4]=1/6"
-}
-
-// An unmarked entry may only change once the blank and suspect ones are known not to do.
-fn marks_could_explain(table: Recipe) -> Bool {
-  Search { table }.attempt(table.blanks() + table.marked(:suspect)) is not :dead_end(_)
 }
 
 test "suspecting entries that are right doesn't hide a typo" (markings: [Marking; 9]) {
@@ -121,19 +112,12 @@ test "suspecting entries that are right doesn't hide a typo" (markings: [Marking
   }
 }
 
-test "one wrong entry of a rounded table is found, unless it's trusted" {
-  original = rounded(each(rk4, dormand_prince))
-  place = each(original.entries.keys())
-  repair = find(mistyped(original, place, :unmarked), within("1e-8"))
-  expect repair.changed == [place] and repair.doubts.is_empty() and is_close(repair.table, original)
-  expect find(mistyped(original, place, :trusted), within("1e-8")) fails NoRepair.not_found
-}
+// ---- No repair ----
 
-test "a value that would do until it's rounded isn't offered" {
-  // The weight 2/3 is just the tolerance off at order 2, and it's rounded up.
-  table = read("order 2\n0! |\n0.765! | 0.765!\n| 1/3! ?")
-  expect find(table, within("0.01")) fails NoRepair.not_found
-  expect find(table, within("0.0101")).table.value(:b(0, 1)) == Fraction.parse("0.666666666667")
+test "there has to be an order to restore, which the stages could reach" {
+  expect find(read("0 |\n| ?")) fails NoRepair.no_order_claimed
+  expect find(read("order 45\n? | ? ?\n? | ? ?\n| ? ?")) fails NoRepair.too_few_stages
+  expect changes("order 2\n? | ?\n| ?") == "c[1]=1/2 a[1,1]=1/2 b[1]=1"
 }
 
 test "only a very loose tolerance gets past twice the number of stages" {
@@ -142,68 +126,12 @@ test "only a very loose tolerance gets past twice the number of stages" {
   expect find(midpoint, within("0.01")) fails NoRepair.too_few_stages
 }
 
-fn expect_recovered_if_exact_is(text: Str, blanks: [Place]) {
-  exact = find(blanked(read(text), blanks)) catch _ { return }
-  if not exact.doubts.is_empty() { return }
-  repair = find(blanked(rounded(text), blanks), within("1e-8"))
-  expect repair.changed == exact.changed and repair.doubts.is_empty()
-  expect is_close(repair.table, exact.table)
+test "values that meet the first conditions but not the rest are refused" {
+  expect find(read("order 3\n0! |\n1! | 1!\n| ? ?")) fails NoRepair.not_found
 }
 
-type Picks = List<u8> where it.size <= 8
-
-test "rounding a table doesn't keep its blanks from being recovered" (picks: Picks) {
-  for text in [ars_443, dormand_prince] {
-    entries = read(text).entries.keys()
-    expect_recovered_if_exact_is(text, picks.map(pick => entries[Int(pick) % entries.size]))
-  }
-}
-
-test "rounding a table doesn't keep a whole row from being recovered" {
-  (text, stage) = (each(ars_443, dormand_prince, collocation), each(0..7))
-  row = read(text).entries.keys().filter(place => place is :a(at, _) | :b(at, _) and at == stage)
-  expect_recovered_if_exact_is(text, row.filter(place => place is :a(_, _)))
-  expect_recovered_if_exact_is(text, row.filter(place => place is :b(_, _)))
-}
-
-test "the rounding is shared out if no condition can take it all" {
-  // Weights that sum to 1 leave an error of 1.2e-8 at order 2.
-  table = read("order 2\n0.500000012! | 0.500000012!\n0.500000012! | 0.500000012!\n| ? ?")
-  expect find(table, within("1e-8")).doubts.keys() == [:b(0, 1)]
-  expect find(table, within("7e-9")) fails NoRepair.not_found
-}
-
-test "a small coefficient isn't taken for rounding if the orders need it" {
-  repair = find(read("order 2\n0! |\n1e-6! | 1.0001e-6!\n| ? ?"), within("1e-8"))
-  expect repair.changed == [:b(0, 0), :b(0, 1)] and repair.doubts.is_empty()
-}
-
-test "rounded suspects that can't be solved for aren't ruled out" {
-  table = rounded("order 3\n0 |\n1/3? | 1/3?\n2/3 | 0.2? 41/30?\n| 1/4 0 3/4")
-  expect find(table, within("1e-8")) fails NoRepair.nonlinear(_)
-}
-
-test "rounded suspects that are right keep their digits, beside two that are wrong" {
-  original = rounded(dormand_prince)
-  var table = copy original
-  for stage in 0..7 { table = with_mark(table, :b(0, stage), :suspect) }
-
-  (other, mark) = each((Place.b(0, 4), recipe.Mark.suspect), (Place.c(4), recipe.Mark.unmarked))
-  repair = find(mistyped(mistyped(table, :b(0, 2), :suspect), other, mark), within("1e-8"))
-  expect repair.changed == [:b(0, 2), other] and is_close(repair.table, original)
-}
-
-test "a suspect that's close enough stays, though changing it would be exact" {
-  table = read("order 2\n0 |\n1 | 1\n| 0.500000001? ?")
-  expect find(table, within("1e-8")).changed == [:b(0, 1)]
-  expect find(table, within("1e-10")).changed == [:b(0, 1), :b(0, 0)]
-}
-
-test "a fit's own rounding doesn't show in the last digit" {
-  table = read("order 3\n0 |\n? | 1/3\n? | 1? 2/3\n| 1/4? ? 25/28")
-  repaired = find(table, within("1e-12")).table
-  expect repaired.value(:b(0, 1)) == Fraction.whole(0)
-  expect repaired.value(:b(0, 2)) == Fraction.parse("0.75")
+test "entries that only appear in products aren't guessed at" {
+  expect find(read("order 2\n0 |\n? | ?\n| ? ?")) fails NoRepair.nonlinear(_)
 }
 
 test "an attempt that fails says whether there are no values, none was found or the guess is right" {
